@@ -1,0 +1,3 @@
+// Rounds a weather imager's readings in steps matched to each detector's noise.
+
+pub module
