@@ -1,0 +1,21 @@
+const detector = Detector { dark_level: 100.0, read_noise: 3.0, gain: 0.25, max_count: 4095 }
+
+test "a view has the detector's level and noise" {
+  var rng = random.new(1)
+  errors = detector.view(1564.0, 10_000, edit rng).map(sample => Int(sample) - 1664)
+  expect (errors.sum() / 10_000).abs() < 1
+  expect 380 < errors.sum(error => error * error) / 10_000 < 420
+}
+
+test "a dead or overloaded detector gives markers" {
+  var rng = random.new(1)
+  expect detector.view(5000.0, 2, edit rng) == [saturated, saturated]
+  expect Detector { ..detector, is_dead: true }.view(10.0, 2, edit rng) == [dead, dead]
+}
+
+test "the converter's range includes both ends" {
+  var rng = random.new(1)
+  quiet = Detector { dark_level: 0.0, read_noise: 0.0, gain: 0.0, max_count: 4095 }
+  expect quiet.observe(4095.0, edit rng) == 4095 and quiet.observe(4096.0, edit rng) == saturated
+  expect Detector { ..quiet, read_noise: 5.0 }.view(0.0, 100, edit rng).min() == 0
+}
