@@ -2,8 +2,8 @@
 // satellite and the ground get the same tables from the same numbers.
 import ./counts { Count }
 
-type Millionths = Decimal(6)
-type Hundredths = Decimal(2)
+pub type Millionths = Decimal(6)
+pub type Hundredths = Decimal(2)
 
 // In counts squared. The limit is the square of a sample's whole range.
 pub const max_variance = 1 << 32

@@ -1,0 +1,111 @@
+// Fits a detector's noise to its calibration views.
+//
+// Too much noise in a fit would round real signal away, while too little only costs bits. So each
+// choice here errs low.
+import ./counts { Count, is_marker }
+import ./noise { Millionths, Noise, max_gain }
+
+pub type FitError = no_dark_readings | no_brighter_view
+
+pub FitError is Shown {
+  fn text(self) -> Text {
+    match self {
+      :no_dark_readings => "the dark view has fewer than two readings"
+      :no_brighter_view => "no lit view with two or more readings is brighter than the dark view"
+    }
+  }
+}
+
+// How many standard errors each estimate is lowered by.
+const caution = 3.0
+
+// A difference of this many standard errors isn't chance.
+const significance = 5.0
+
+// The variance that rounding to whole counts adds. No view is known better than this.
+const rounding_variance = 1.0 / 12.0
+
+// A sample is a spike if it's this many median deviations from the median, which is about 6 sigma.
+const spike_deviations = 9
+
+data Summary { mean: F64, variance: F64, size: Size }
+
+// The dark view is of no signal, such as deep space. Each lit view is of a steady source, such as a
+// blackbody or a lamp. Markers and spikes are left out, and so is a view that they leave empty.
+pub fn fit(dark_view: [u16], lit_views: [List<u16>]) -> Noise fails FitError {
+  dark = summarize(dark_view) else fail :no_dark_readings
+  lit = lit_views.filter_map(view => summarize(view)).filter(view => view.mean >= dark.mean + 1.0)
+  if lit.is_empty() { fail :no_brighter_view }
+
+  variance = lowered(dark.variance, dark.relative_error())
+  gain = min(cautious_gain(dark, lit), F64(max_gain))
+  Noise {
+    dark_level: dark.mean.ceil().to_int() else panic("a mean of readings is finite"),
+    dark_variance: Millionths.from_float(variance, :down) else panic("readings are 16 bits"),
+    gain: Millionths.from_float(gain, :down) else panic("the gain was limited"),
+  }
+}
+
+// Fits a line through the dark view by weighted least squares, and returns a low estimate of its
+// slope.
+fn cautious_gain(dark: Summary, lit: [Summary]) -> F64 {
+  // A chance difference between two dim views would be a wild slope at the top of the range.
+  if not lit.any(view => view.is_clearly_noisier_than(dark)) { return 0.0 }
+
+  var rise = 0.0, precision = 0.0
+  for view in lit {
+    signal = view.mean - dark.mean
+    weight = 1.0 / (view.standard_error().powi(2) + dark.standard_error().powi(2))
+    rise += weight * signal * (view.variance - dark.variance)
+    precision += weight * signal * signal
+  }
+
+  if rise <= 0.0 { return 0.0 }
+  lowered(rise / precision, precision.sqrt() / rise)
+}
+
+fn lowered(estimate: F64, relative_error: F64) -> F64 {
+  estimate / (1.0 + caution * relative_error)
+}
+
+fn Summary.is_clearly_noisier_than(self, other: Summary) -> Bool {
+  ratio = @variance / max(other.variance, rounding_variance)
+  ratio > (significance * @relative_error().hypot(other.relative_error())).exp()
+}
+
+// The standard error of the variance, as a share of it.
+fn Summary.relative_error(self) -> F64 { (2.0 / F64(@size - 1)).sqrt() }
+
+fn Summary.standard_error(self) -> F64 { max(@variance, rounding_variance) * @relative_error() }
+
+fn summarize(view: [u16]) -> Summary? {
+  readings = without_spikes(view.filter(sample => not is_marker(sample)))
+  if readings.size < 2 { return none }
+
+  mean = readings.sum(reading => F64(reading)) / F64(readings.size)
+  about_mean = readings.sum(reading => (F64(reading) - mean).powi(2))
+
+  // A source that drifts widens the spread about the mean, but hardly changes that of neighbors.
+  var between_neighbors = 0.0
+  for i in 1..readings.size {
+    between_neighbors += (F64(readings[i]) - F64(readings[i - 1])).powi(2) / 2.0
+  }
+
+  variance = min(about_mean, between_neighbors) / F64(readings.size - 1)
+  Summary { mean, variance, size: readings.size }
+}
+
+// One cosmic ray in a view could otherwise multiply its variance.
+fn without_spikes(readings: [u16]) -> List<u16> {
+  center = median(readings.map(reading => Int(reading))) else return []
+  deviation = median(readings.map(reading => (Int(reading) - center).abs())) else return []
+
+  // The median of whole deviations can be half a count too low, and is 0 for a quiet detector.
+  limit = spike_deviations * (2 * deviation + 1) / 2
+  readings.filter(reading => (Int(reading) - center).abs() <= limit)
+}
+
+fn median(take values: List<Int>) -> Int? {
+  values.sort_by_int(value => value)
+  values.get(values.size / 2)
+}

@@ -1,0 +1,76 @@
+import random
+import ../simulator { Detector }
+import ./counts { dead, saturated }
+
+const detector = Detector { dark_level: 400.0, read_noise: 4.0, gain: 0.25, max_count: 16_383 }
+
+// Returns a dark view and then a view of each signal.
+fn views(seed: Int, size: Size, signals: [F64]) -> List<List<u16>> {
+  var rng = random.new(seed)
+  [detector.view(0.0, size, edit rng)]
+    + signals.map(signal => detector.view(signal, size, edit rng))
+}
+
+// Whether the fitted noise is between these shares of the true noise, over the whole range.
+fn is_between(noise: Noise, low: F64, high: F64) -> Bool {
+  [0, 10, 100, 1000, 15_000].all(signal => {
+    low <= noise.sigma(400 + signal) / detector.sigma(F64(signal)) <= high
+  })
+}
+
+test "a fit worked by hand" {
+  // The variances are 1 and 100, and with 201 readings each has a relative error of 0.1.
+  dark = [u16(99), 101].repeat(100) + [100]
+  lit = [u16(1090), 1110].repeat(100) + [1100]
+
+  // The variance is 1 / (1 + 3 * 0.1). The gain is 0.099 / (1 + 3 * sqrt(10^2 + 0.1^2) / 99).
+  expect fit(dark, [lit]) == Noise { dark_level: 100, dark_variance: 0.76923, gain: 0.075975 }
+}
+
+test "the fit is close to the true noise, and errs low" {
+  all = views(each(0..20), 2000, [1000.0, 4000.0, 12_000.0])
+  expect is_between(fit(all[0], all[1..]), 0.9, 1.02)
+}
+
+test "spikes, markers and drift don't pass for noise" {
+  var all = views(1, 2000, [8000.0])
+  for edit view in all {
+    for i, edit sample in view { sample += u16(i / 20) }
+    (view[7], view[500], view[501], view[900]) = (16_000, dead, saturated, 0)
+  }
+
+  expect is_between(fit(all[0], all[1..]), 0.5, 1.02)
+  expect fit(all[0], all[1..]).sigma(8450) > 0.9 * detector.sigma(8000.0)
+}
+
+test "a lit view near the dark level doesn't give a wild slope" {
+  all = views(each(0..20), 200, [3.0])
+  expect is_between(fit(all[0], all[1..]), 0.0, 1.05)
+}
+
+test "short views still find that noise grows" {
+  all = views(each(0..20), 32, [12_000.0])
+  expect is_between(fit(all[0], all[1..]), 0.3, 1.1)
+}
+
+test "the order of lit views doesn't matter, and useless ones are left out" {
+  all = views(2, 500, [2000.0, 9000.0, 30_000.0])
+  expect all[3].all(sample => sample == saturated)
+  expect fit(all[0], [all[3], all[2], [], all[0], all[1]]) == fit(all[0], all[1..3])
+}
+
+test "views that can't give a fit are refused" {
+  expect fit([dead, dead, dead], [[dead, dead]]) fails :no_dark_readings
+  expect fit([5], [[90, 95]]) fails :no_dark_readings
+  expect fit([5, 6], []) fails :no_brighter_view
+  expect fit([5, 6], [[saturated, 90], [1, 2]]) fails :no_brighter_view
+}
+
+test "a detector without noise gets none" {
+  expect fit([7, 7, 7], [[900, 900, 900]]) == Noise { dark_level: 7, dark_variance: 0, gain: 0 }
+}
+
+test "no views cause a panic" (dark: List<u16>, lit: List<List<u16>>) {
+  noise = fit(dark, lit) catch _ { return }
+  expect dark.any(sample => sample >= noise.dark_level)
+}
