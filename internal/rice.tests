@@ -1,0 +1,87 @@
+fn written(numbers: [u16]) -> List<u8> {
+  var out = List<u8>()
+  write(numbers, edit out)
+  out
+}
+
+fn read_all(bytes: [u8], count: Size) -> List<u16> {
+  var input = cursor.new(bytes)
+  numbers = read(edit input, count)
+  expect input.is_at_end()
+  numbers
+}
+
+// Writes the format one bit at a time.
+fn plain_write(numbers: [u16]) -> List<u8> {
+  var bits = List<Int>()
+  for chunk in numbers.chunks(32) {
+    block = chunk.list() + List.filled(32 - chunk.size, u16(0))
+    var split = 0
+    while block.sum(number => Int(number)) + 16 >= 67 * (1 << split) { split += 1 }
+    for number in [split] + block.map(number => Int(number) >> split) {
+      bits.append(List.filled(number, 0) + [1])
+    }
+
+    for bit in 0..split { bits.append(block.map(number => (Int(number) >> bit) & 1)) }
+  }
+
+  to_bytes(bits)
+}
+
+fn to_bytes(bits: [Int]) -> List<u8> {
+  var bytes = List.filled(bits.size.ceil_div(8), u8(0))
+  for i, bit in bits { bytes[i / 8] |= u8(bit << (i % 8)) }
+  bytes
+}
+
+fn expect_round_trip(numbers: [u16]) {
+  expect written(numbers) == plain_write(numbers)
+  expect read_all(written(numbers), numbers.size) == numbers
+}
+
+test "the format, worked by hand" {
+  expect written([2, 0, 1]) == [0b1101_1001, 0xff, 0xff, 0xff, 0b1111]
+  expect written([]).is_empty()
+}
+
+test "any numbers come back" (numbers: List<u16>) { expect_round_trip(numbers) }
+
+test "blocks of every split come back" (steps: List<(Block, Split)>) {
+  expect_round_trip(steps.flat_map(((block, shift)) => block.map(number => number >> shift)))
+}
+
+test "one large number among zeros comes back, wherever it is" {
+  at = each(0, 15, 16, 31)
+  var numbers = List<u16>()
+  for large in List.filled_by(300, n => n) + [4270, 34_287, 65_535] {
+    var block = [u16(0); block_size]
+    block[at] = u16(large)
+    numbers.extend(block)
+  }
+
+  expect_round_trip(numbers)
+}
+
+test "the largest numbers come back" { expect_round_trip(List.filled(3000, u16(65_535))) }
+
+test "writing keeps what came before, and reading leaves what comes after" {
+  var out: List<u8> = [7]
+  write([9, 9], edit out)
+  out.push(0xff)
+
+  var input = cursor.new(out)
+  expect input.u8() == 7 and read(edit input, 2) == [9, 9] and input.rest == [0xff]
+}
+
+test "input that's cut short is refused" {
+  bytes = written([u16(900), 0, 5].flat_map(number => List.filled(32, number)))
+  for size in 0..bytes.size { expect read_all(bytes[..size], 96) fails _ }
+}
+
+test "an impossible count, split or number is refused" {
+  ones = List.filled(600, 1)
+  expect read_all([0xff], 1 << 40) fails Malformed {}
+  expect read_all(List.filled(100, u8(0)), 1) fails Malformed {}
+  expect read_all(to_bytes(List.filled(16, 0) + ones), 1) fails Malformed {}
+  expect read_all(to_bytes(List.filled(15, 0) + [1, 0, 0] + ones), 1) fails Malformed {}
+}
