@@ -1,3 +1,186 @@
-// Rounds a weather imager's readings in steps matched to each detector's noise.
+// Rounds a weather imager's readings in steps matched to each detector's noise, and packs each scan
+// line into a packet that decodes by itself. A packet holds:
+//
+//   4 bytes   a fingerprint of the settings that its rounding depends on
+//   varints   the detector, the tolerance in hundredths, the line's number and the scene's width
+//   ...       the scene's readings (internal/readings.stet)
+//   4 bytes   the CRC-32C of all the rest
+//
+// Numbers are little-endian, and varints are LEB128.
 
 pub module
+
+import crc
+import cursor
+import leb128
+import ./internal/companding { Table }
+import ./internal/counts
+import ./internal/dither
+import ./internal/fitting
+import ./internal/noise
+import ./internal/readings
+import ./internal/rice
+
+pub type Hundredths = noise.Hundredths
+
+pub type Millionths = noise.Millionths
+
+pub type Count = counts.Count
+pub type Noise = noise.Noise
+pub type Variance = noise.Variance
+pub type Gain = noise.Gain
+pub type Tolerance = noise.Tolerance
+pub type FitError = fitting.FitError
+
+// Fits a detector's noise to a view of no signal, such as deep space, and one or more views of
+// steady sources, such as a blackbody. The fit errs low, and more so the shorter the views are.
+pub fn fit_noise(dark_view: [u16], lit_views: [List<u16>]) -> Noise fails FitError {
+  fitting.fit(dark_view, lit_views)
+}
+
+// What the satellite and the ground have to agree on.
+pub data Settings {
+  detectors: List<Noise>,
+  max_count: Count,  // The highest reading, such as 16_383 for a 14-bit converter.
+  seed: u64,  // For the dither.
+  tolerances: List<Tolerance> = [0.5, 1, 2, 4],  // Each detector gets a table for each of these.
+  max_width: Size = 1 << 20,  // The most scene samples in a line, which limits a decoder's memory.
+} where not tolerances.is_empty(), "needs at least one tolerance"
+
+// One sweep of one detector.
+pub data Line {
+  detector: Size,  // Its position in the settings.
+  number: u64,     // It picks the dither, so give each of a detector's lines its own.
+  scene: List<u16>,
+}
+
+// A line as it comes back. Each reading is within `tolerance` times its noise of the original.
+pub data Received { line: Line, tolerance: Tolerance }
+
+pub type PackError =
+  | unknown_detector(Size)
+  | unknown_tolerance(Tolerance)
+  | too_wide(Size)
+  | out_of_range(column: Size)
+
+pub PackError is Shown {
+  fn text(self) -> Text {
+    match self {
+      :unknown_detector(detector) => "the settings have no detector {detector}"
+      :unknown_tolerance(tolerance) => "the settings have no tolerance of {tolerance}"
+      :too_wide(width) => "the scene has {width} samples, which is more than max_width"
+      :out_of_range(column) => "the reading in column {column} is above max_count"
+    }
+  }
+}
+
+pub type UnpackError = damaged | other_settings | too_wide(Size)
+
+pub UnpackError is Shown {
+  fn text(self) -> Text {
+    match self {
+      :damaged => "the packet is damaged"
+      :other_settings => "the packet was made with other settings"
+      :too_wide(width) => "the scene has {width} samples, which is more than max_width"
+    }
+  }
+}
+
+// The tables for some settings. Packing and unpacking don't change it, so no line depends on
+// another, and any number of threads can share it.
+pub type Codec {
+  pub readonly settings: Settings,
+  tables: List<Table>,  // For each detector, one for each tolerance.
+}
+
+pub fn Codec.new(take settings: Settings) -> Codec {
+  var tables = List<Table>()
+  for detector in settings.detectors {
+    for tolerance in settings.tolerances {
+      tables.push(Table.new(detector, tolerance, settings.max_count))
+    }
+  }
+
+  Codec { settings, tables }
+}
+
+// Packs a line so that each reading comes back within `tolerance` times its noise.
+pub fn Codec.pack(self, line: Line, tolerance: Tolerance) -> List<u8> fails PackError {
+  if line.detector >= @settings.detectors.size { fail :unknown_detector(line.detector) }
+  rounding = @table_for(line.detector, tolerance) else fail :unknown_tolerance(tolerance)
+  if line.scene.size > @settings.max_width { fail :too_wide(line.scene.size) }
+  if line.scene.find_where(sample => sample > @settings.max_count) is some(column) {
+    fail :out_of_range(column)
+  }
+
+  var packet = List<u8>()
+  packet.put_le32(@settings.fingerprint(line.detector, tolerance))
+  for field in [u64(line.detector), u64(tolerance.units), line.number, u64(line.scene.size)] {
+    leb128.put(edit packet, field)
+  }
+
+  dithers = dither.for_line(@settings.seed, line.detector, line.number, line.scene.size)
+  readings.write(line.scene, rounding, dithers, edit packet)
+  packet.put_le32(crc.crc32c(0, packet))
+  packet
+}
+
+// Unpacks one whole packet. Packets may come in any order, and any of them may be missing.
+pub fn Codec.unpack(self, packet: [u8]) -> Received fails UnpackError {
+  checksum = packet.le32(packet.size - 4) else fail :damaged
+  body = packet[..packet.size - 4]
+  if crc.crc32c(0, body) != checksum { fail :damaged }
+
+  @read_body(body) catch problem {
+    match problem {
+      UnpackError(refusal) => fail refusal
+      cursor.Error(_) | rice.Malformed(_) => fail :damaged
+    }
+  }
+}
+
+fn Codec.read_body(self, body: [u8]) -> Received {
+  var input = cursor.new(body)
+  fingerprint = input.le32()
+  detector = input.varint_size()
+  tolerance = Tolerance.of(noise.Hundredths.units(input.varint_size())) else fail rice.Malformed {}
+  number = input.varint()
+  width = input.varint_size()
+
+  rounding = @table_for(detector, tolerance) else fail UnpackError.other_settings
+  if fingerprint != @settings.fingerprint(detector, tolerance) { fail UnpackError.other_settings }
+  if width > @settings.max_width { fail UnpackError.too_wide(width) }
+
+  dithers = dither.for_line(@settings.seed, detector, number, width)
+  scene = readings.read(edit input, rounding, dithers)
+  if not input.is_at_end() { fail rice.Malformed {} }
+  Received { line: Line { detector, number, scene }, tolerance }
+}
+
+fn Codec.table_for(self, detector: Size, tolerance: Tolerance) -> read Table? {
+  if detector >= @settings.detectors.size { return none }
+  position = try @settings.tolerances.find(tolerance)
+  @tables[detector * @settings.tolerances.size + position]
+}
+
+// Change this along with the format, the dither or the way that tables are built.
+const format_version = 1
+
+// With another table or dither, a packet would decode to wrong readings that look right. This
+// covers just one table, so that refitting a detector doesn't disturb the packets of the others.
+fn Settings.fingerprint(self, detector: Size, tolerance: Tolerance) -> u32 {
+  fit = @detectors[detector]
+  var sum = crc.crc32(0, @seed.le_bytes())
+  for field in [
+    format_version,
+    @max_count,
+    tolerance.units,
+    fit.dark_level,
+    fit.dark_variance.units,
+    fit.gain.units,
+  ] {
+    sum = crc.crc32(sum, u64(field).le_bytes())
+  }
+
+  sum
+}

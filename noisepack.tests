@@ -1,0 +1,137 @@
+import random
+
+const settings = Settings {
+  detectors: [
+    Noise { dark_level: 40, dark_variance: 4, gain: 0.25 },
+    Noise { dark_level: 90, dark_variance: 30, gain: 1.5 },
+    Noise.zero(),
+  ],
+  max_count: 1023,
+  seed: 7,
+}
+
+type Detector = Int where 0 <= it < 3
+type Reading = Int where 0 <= it <= 1023
+
+fn line_of(detector: Detector, number: u64, scene: [Reading]) -> Line {
+  Line { detector, number, scene: scene.map(reading => u16(reading)) }
+}
+
+fn sample_line(detector: Detector, number: u64) -> Line {
+  var rng = random.new(number)
+  line_of(detector, number, List.filled_by(200, column => 4 * column + rng.below(40)))
+}
+
+fn with_checksum(body: [u8]) -> List<u8> { concat([body, crc.crc32c(0, body).le_bytes()]) }
+
+fn expect_faithful(sent: Line, received: Received) {
+  back = received.line
+  expect back.detector == sent.detector and back.number == sent.number
+  expect back.scene.size == sent.scene.size
+  for column, reading in sent.scene {
+    limit = F64(received.tolerance.units) / 100.0 * settings.detectors[sent.detector].sigma(reading)
+    expect (F64(back.scene[column]) - F64(reading)).abs() <= limit + 1e-9
+  }
+}
+
+test "readings come back within the tolerance" (
+  detector: Detector,
+  number: u64,
+  scene: List<Reading>,
+) {
+  codec = Codec(settings)
+  line = line_of(detector, number, scene)
+  for tolerance in settings.tolerances {
+    received = codec.unpack(codec.pack(line, tolerance))
+    expect received.tolerance == tolerance
+    expect_faithful(line, received)
+  }
+}
+
+test "a tolerance of zero is lossless" {
+  codec = Codec(Settings { ..settings, tolerances: [0] })
+  expect codec.unpack(codec.pack(sample_line(1, 5), 0)).line == sample_line(1, 5)
+}
+
+test "lines decode the same whichever others are lost, and in any order" (arrivals: List<u8>) {
+  lines = List.filled_by(9, i => sample_line(i % 3, u64(i / 3)))
+  satellite = Codec(settings)
+  packets = lines.map(line => satellite.pack(line, 1))
+  with_none_lost = packets.map(packet => satellite.unpack(packet))
+
+  ground = Codec(settings)
+  for arrival in arrivals {
+    expect ground.unpack(packets[arrival % 9]) == with_none_lost[arrival % 9]
+  }
+}
+
+// A step is about 100 counts here, so plain rounding would turn this ramp into two or three bands.
+test "a smooth ramp keeps its shape, down each column" {
+  codec = Codec(settings)
+  ramp = List.filled_by(200, column => Reading(600 + column))
+  var totals = [0; 200]
+  for number in 0..2500 {
+    scene = codec.unpack(codec.pack(line_of(0, u64(number), ramp), 4)).line.scene
+    for column, reading in scene { totals[column] += reading }
+  }
+
+  for column, total in totals { expect (total - 2500 * ramp[column]).abs() < 2500 * 5 / 2 }
+}
+
+test "a line that doesn't suit the settings is refused" {
+  codec = Codec(Settings { ..settings, max_width: 3 })
+  line = line_of(0, 0, [1, 2, 1023])
+  expect codec.pack(line, 1) succeeds
+  expect codec.pack(Line { ..line, detector: 3 }, 1) fails :unknown_detector(3)
+  expect codec.pack(line, 0.75) fails :unknown_tolerance(_)
+  expect codec.pack(Line { ..line, scene: [1, 2, 3, 4] }, 1) fails :too_wide(4)
+  expect codec.pack(Line { ..line, scene: [1, 1024, 3] }, 1) fails :out_of_range(1)
+}
+
+test "a flipped bit, a cut or an extra byte is refused" {
+  codec = Codec(settings)
+  packet = codec.pack(sample_line(0, 1), 1)
+  for bit in 0..packet.size * 8 {
+    var flipped = copy packet
+    flipped[bit / 8] ^= u8(1) << (bit % 8)
+    expect codec.unpack(flipped) fails :damaged
+  }
+
+  for size in 0..packet.size { expect codec.unpack(packet[..size]) fails :damaged }
+  expect codec.unpack(packet + [0]) fails :damaged
+}
+
+test "a packet of the wrong length is refused, even with a good checksum" {
+  codec = Codec(settings)
+  packet = codec.pack(sample_line(0, 1), 1)
+  body = packet[..packet.size - 4]
+  for size in 0..body.size {
+    expect codec.unpack(with_checksum(body[..size])) fails :damaged
+  }
+
+  expect codec.unpack(with_checksum(concat([body, "x"]))) fails :damaged
+}
+
+test "a packet from other settings is refused" {
+  packet = Codec(settings).pack(sample_line(0, 1), 1)
+  fit = settings.detectors[0]
+  for other in [
+    Settings { ..settings, seed: 8 },
+    Settings { ..settings, max_count: 1024 },
+    Settings { ..settings, tolerances: [2] },
+    Settings { ..settings, detectors: [] },
+    Settings { ..settings, detectors: [Noise { ..fit, dark_level: 41 }] },
+    Settings { ..settings, detectors: [Noise { ..fit, dark_variance: 4.000001 }] },
+    Settings { ..settings, detectors: [Noise { ..fit, gain: 0.250001 }] },
+  ] {
+    expect Codec(other).unpack(packet) fails :other_settings
+  }
+
+  expect Codec(Settings { ..settings, max_width: 199 }).unpack(packet) fails :too_wide(200)
+}
+
+test "changing other detectors or tolerances doesn't disturb a packet" {
+  packet = Codec(settings).pack(sample_line(0, 1), 1)
+  changed = Settings { ..settings, detectors: [settings.detectors[0]], tolerances: [3, 1] }
+  expect Codec(changed).unpack(packet) == Codec(settings).unpack(packet)
+}
