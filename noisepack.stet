@@ -3,6 +3,7 @@
 //
 //   4 bytes   a fingerprint of the settings that its rounding depends on
 //   varints   the detector, the tolerance in hundredths, the line's number and the scene's width
+//   ...       the scene's markers (internal/markers.stet)
 //   ...       the scene's readings (internal/readings.stet)
 //   4 bytes   the CRC-32C of all the rest
 //
@@ -17,6 +18,7 @@ import ./internal/companding { Table }
 import ./internal/counts
 import ./internal/dither
 import ./internal/fitting
+import ./internal/markers
 import ./internal/noise
 import ./internal/readings
 import ./internal/rice
@@ -31,6 +33,10 @@ pub type Variance = noise.Variance
 pub type Gain = noise.Gain
 pub type Tolerance = noise.Tolerance
 pub type FitError = fitting.FitError
+
+// The two highest values of a sample are markers, and not readings.
+pub const dead: u16 = counts.dead
+pub const saturated: u16 = counts.saturated
 
 // Fits a detector's noise to a view of no signal, such as deep space, and one or more views of
 // steady sources, such as a blackbody. The fit errs low, and more so the shorter the views are.
@@ -49,9 +55,9 @@ pub data Settings {
 
 // One sweep of one detector.
 pub data Line {
-  detector: Size,  // Its position in the settings.
-  number: u64,     // It picks the dither, so give each of a detector's lines its own.
-  scene: List<u16>,
+  detector: Size,    // Its position in the settings.
+  number: u64,       // It picks the dither, so give each of a detector's lines its own.
+  scene: List<u16>,  // Readings, which are rounded, and markers, which come back exactly.
 }
 
 // A line as it comes back. Each reading is within `tolerance` times its noise of the original.
@@ -109,7 +115,7 @@ pub fn Codec.pack(self, line: Line, tolerance: Tolerance) -> List<u8> fails Pack
   if line.detector >= @settings.detectors.size { fail :unknown_detector(line.detector) }
   rounding = @table_for(line.detector, tolerance) else fail :unknown_tolerance(tolerance)
   if line.scene.size > @settings.max_width { fail :too_wide(line.scene.size) }
-  if line.scene.find_where(sample => sample > @settings.max_count) is some(column) {
+  if first_out_of_range(line.scene, @settings.max_count) is some(column) {
     fail :out_of_range(column)
   }
 
@@ -119,10 +125,17 @@ pub fn Codec.pack(self, line: Line, tolerance: Tolerance) -> List<u8> fails Pack
     leb128.put(edit packet, field)
   }
 
-  dithers = dither.for_line(@settings.seed, line.detector, line.number, line.scene.size)
-  readings.write(line.scene, rounding, dithers, edit packet)
+  (runs, values) = markers.separate(line.scene)
+  markers.write(runs, edit packet)
+  dithers = dither.for_line(@settings.seed, line.detector, line.number, values.size)
+  readings.write(values, rounding, dithers, edit packet)
   packet.put_le32(crc.crc32c(0, packet))
   packet
+}
+
+simd fn first_out_of_range(scene: [u16], max_count: Count) -> Size? {
+  highest = u16(max_count)
+  scene.find_where(sample => (sample > highest) & (sample < dead))
 }
 
 // Unpacks one whole packet. Packets may come in any order, and any of them may be missing.
@@ -151,8 +164,9 @@ fn Codec.read_body(self, body: [u8]) -> Received {
   if fingerprint != @settings.fingerprint(detector, tolerance) { fail UnpackError.other_settings }
   if width > @settings.max_width { fail UnpackError.too_wide(width) }
 
-  dithers = dither.for_line(@settings.seed, detector, number, width)
-  scene = readings.read(edit input, rounding, dithers)
+  (runs, reading_count) = markers.read(edit input, width)
+  dithers = dither.for_line(@settings.seed, detector, number, reading_count)
+  scene = markers.merge(runs, readings.read(edit input, rounding, dithers))
   if not input.is_at_end() { fail rice.Malformed {} }
   Received { line: Line { detector, number, scene }, tolerance }
 }

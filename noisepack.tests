@@ -19,7 +19,10 @@ fn line_of(detector: Detector, number: u64, scene: [Reading]) -> Line {
 
 fn sample_line(detector: Detector, number: u64) -> Line {
   var rng = random.new(number)
-  line_of(detector, number, List.filled_by(200, column => 4 * column + rng.below(40)))
+  var line = line_of(detector, number, List.filled_by(200, column => 4 * column + rng.below(40)))
+  line.scene[50] = dead
+  line.scene[150..160].fill(saturated)
+  line
 }
 
 fn with_checksum(body: [u8]) -> List<u8> { concat([body, crc.crc32c(0, body).le_bytes()]) }
@@ -29,6 +32,12 @@ fn expect_faithful(sent: Line, received: Received) {
   expect back.detector == sent.detector and back.number == sent.number
   expect back.scene.size == sent.scene.size
   for column, reading in sent.scene {
+    if reading == dead or reading == saturated {
+      expect back.scene[column] == reading
+      continue
+    }
+
+    expect back.scene[column] <= settings.max_count
     limit = F64(received.tolerance.units) / 100.0 * settings.detectors[sent.detector].sigma(reading)
     expect (F64(back.scene[column]) - F64(reading)).abs() <= limit + 1e-9
   }
@@ -46,6 +55,33 @@ test "readings come back within the tolerance" (
     expect received.tolerance == tolerance
     expect_faithful(line, received)
   }
+}
+
+type Sample = reading(Reading) | dead | saturated
+
+test "markers come back exactly, among any readings" (detector: Detector, samples: List<Sample>) {
+  scene = samples.map(sample => match sample {
+    :reading(count) => u16(count)
+    :dead => dead
+    :saturated => saturated
+  })
+
+  codec = Codec(settings)
+  line = Line { detector, number: 0, scene }
+  expect_faithful(line, codec.unpack(codec.pack(line, 4)))
+}
+
+test "the highest readings don't turn into markers" {
+  codec = Codec(Settings { ..settings, max_count: 65_533, tolerances: [4] })
+  scene = List.filled_by(2000, i => u16(65_533 - i / 10))
+  back = codec.unpack(codec.pack(Line { detector: 1, number: 0, scene }, 4)).line.scene
+  expect back.max() == 65_533
+}
+
+test "a dead detector's line takes only a few bytes" {
+  codec = Codec(settings)
+  line = Line { detector: 2, number: 0, scene: List.filled(5000, dead) }
+  expect codec.pack(line, 1).size < 20 and codec.unpack(codec.pack(line, 1)).line == line
 }
 
 test "a tolerance of zero is lossless" {
@@ -86,6 +122,7 @@ test "a line that doesn't suit the settings is refused" {
   expect codec.pack(line, 0.75) fails :unknown_tolerance(_)
   expect codec.pack(Line { ..line, scene: [1, 2, 3, 4] }, 1) fails :too_wide(4)
   expect codec.pack(Line { ..line, scene: [1, 1024, 3] }, 1) fails :out_of_range(1)
+  expect codec.pack(Line { ..line, scene: [dead, 1, dead - 1] }, 1) fails :out_of_range(2)
 }
 
 test "a flipped bit, a cut or an extra byte is refused" {
