@@ -3,6 +3,7 @@
 //
 //   4 bytes   a fingerprint of the settings that its rounding depends on
 //   varints   the detector, the tolerance in hundredths, the line's number and the scene's width
+//   ...       the calibration views (internal/views.stet)
 //   ...       the scene's markers (internal/markers.stet)
 //   ...       the scene's readings (internal/readings.stet)
 //   4 bytes   the CRC-32C of all the rest
@@ -22,6 +23,7 @@ import ./internal/markers
 import ./internal/noise
 import ./internal/readings
 import ./internal/rice
+import ./internal/views
 
 pub type Hundredths = noise.Hundredths
 
@@ -55,8 +57,9 @@ pub data Settings {
 
 // One sweep of one detector.
 pub data Line {
-  detector: Size,    // Its position in the settings.
-  number: u64,       // It picks the dither, so give each of a detector's lines its own.
+  detector: Size,  // Its position in the settings.
+  number: u64,  // It picks the dither, so give each of a detector's lines its own.
+  calibration: List<List<u16>> = [],  // Views of space or a blackbody. They come back exactly.
   scene: List<u16>,  // Readings, which are rounded, and markers, which come back exactly.
 }
 
@@ -125,6 +128,7 @@ pub fn Codec.pack(self, line: Line, tolerance: Tolerance) -> List<u8> fails Pack
     leb128.put(edit packet, field)
   }
 
+  views.write(line.calibration, edit packet)
   (runs, values) = markers.separate(line.scene)
   markers.write(runs, edit packet)
   dithers = dither.for_line(@settings.seed, line.detector, line.number, values.size)
@@ -164,11 +168,12 @@ fn Codec.read_body(self, body: [u8]) -> Received {
   if fingerprint != @settings.fingerprint(detector, tolerance) { fail UnpackError.other_settings }
   if width > @settings.max_width { fail UnpackError.too_wide(width) }
 
+  calibration = views.read(edit input)
   (runs, reading_count) = markers.read(edit input, width)
   dithers = dither.for_line(@settings.seed, detector, number, reading_count)
   scene = markers.merge(runs, readings.read(edit input, rounding, dithers))
   if not input.is_at_end() { fail rice.Malformed {} }
-  Received { line: Line { detector, number, scene }, tolerance }
+  Received { line: Line { detector, number, calibration, scene }, tolerance }
 }
 
 fn Codec.table_for(self, detector: Size, tolerance: Tolerance) -> read Table? {

@@ -20,6 +20,7 @@ fn line_of(detector: Detector, number: u64, scene: [Reading]) -> Line {
 fn sample_line(detector: Detector, number: u64) -> Line {
   var rng = random.new(number)
   var line = line_of(detector, number, List.filled_by(200, column => 4 * column + rng.below(40)))
+  line.calibration = [[41, 39, 40, dead, 42], [801, 790, 812]]
   line.scene[50] = dead
   line.scene[150..160].fill(saturated)
   line
@@ -30,6 +31,7 @@ fn with_checksum(body: [u8]) -> List<u8> { concat([body, crc.crc32c(0, body).le_
 fn expect_faithful(sent: Line, received: Received) {
   back = received.line
   expect back.detector == sent.detector and back.number == sent.number
+  expect back.calibration == sent.calibration
   expect back.scene.size == sent.scene.size
   for column, reading in sent.scene {
     if reading == dead or reading == saturated {
@@ -68,6 +70,14 @@ test "markers come back exactly, among any readings" (detector: Detector, sample
 
   codec = Codec(settings)
   line = Line { detector, number: 0, scene }
+  expect_faithful(line, codec.unpack(codec.pack(line, 4)))
+}
+
+test "calibration views come back exactly, at the coarsest tolerance" (
+  calibration: List<List<u16>>,
+) {
+  codec = Codec(settings)
+  line = Line { ..sample_line(1, 0), calibration }
   expect_faithful(line, codec.unpack(codec.pack(line, 4)))
 }
 
