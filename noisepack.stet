@@ -71,6 +71,7 @@ pub type PackError =
   | unknown_tolerance(Tolerance)
   | too_wide(Size)
   | out_of_range(column: Size)
+  | no_room(bytes_needed: Size)
 
 pub PackError is Shown {
   fn text(self) -> Text {
@@ -79,6 +80,8 @@ pub PackError is Shown {
       :unknown_tolerance(tolerance) => "the settings have no tolerance of {tolerance}"
       :too_wide(width) => "the scene has {width} samples, which is more than max_width"
       :out_of_range(column) => "the reading in column {column} is above max_count"
+      :no_room(bytes_needed) =>
+        "the line takes at least {bytes_needed} bytes, which is over max_bytes"
     }
   }
 }
@@ -135,6 +138,22 @@ pub fn Codec.pack(self, line: Line, tolerance: Tolerance) -> List<u8> fails Pack
   readings.write(values, rounding, dithers, edit packet)
   packet.put_le32(crc.crc32c(0, packet))
   packet
+}
+
+// Packs a line with the finest of the settings' tolerances that fits in `max_bytes`. The packet
+// says which that was.
+pub fn Codec.pack_to_fit(self, line: Line, max_bytes: Size) -> List<u8> fails PackError {
+  claim if succeeds { result.size <= max_bytes }
+
+  // A coarser table nearly always gives a smaller packet, but not always, so none is skipped.
+  var sizes = List<Size>()
+  for tolerance in @settings.tolerances.sorted() {
+    packet = @pack(line, tolerance)
+    if packet.size <= max_bytes { return packet }
+    sizes.push(packet.size)
+  }
+
+  fail :no_room(sizes.min() else panic("the settings have a tolerance"))
 }
 
 simd fn first_out_of_range(scene: [u16], max_count: Count) -> Size? {

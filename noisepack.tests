@@ -124,6 +124,19 @@ test "a smooth ramp keeps its shape, down each column" {
   for column, total in totals { expect (total - 2500 * ramp[column]).abs() < 2500 * 5 / 2 }
 }
 
+test "a tight link gets the finest table that fits" {
+  codec = Codec(Settings { ..settings, tolerances: [2, 0, 0.5] })
+  line = sample_line(0, 1)
+  (exact, fine, coarse) = (codec.pack(line, 0), codec.pack(line, 0.5), codec.pack(line, 2))
+  expect exact.size > fine.size > coarse.size
+
+  expect codec.pack_to_fit(line, exact.size) == exact
+  expect codec.pack_to_fit(line, exact.size - 1) == fine
+  expect codec.pack_to_fit(line, fine.size - 1) == coarse
+  expect codec.pack_to_fit(line, coarse.size - 1) fails :no_room(needed) and needed == coarse.size
+  expect codec.pack_to_fit(Line { ..line, detector: 3 }, 9000) fails :unknown_detector(3)
+}
+
 test "a line that doesn't suit the settings is refused" {
   codec = Codec(Settings { ..settings, max_width: 3 })
   line = line_of(0, 0, [1, 2, 1023])
