@@ -14,6 +14,7 @@ pub module
 
 import crc
 import cursor
+import json { Json }
 import leb128
 import ./internal/companding { Table }
 import ./internal/counts
@@ -54,6 +55,9 @@ pub data Settings {
   tolerances: List<Tolerance> = [0.5, 1, 2, 4],  // Each detector gets a table for each of these.
   max_width: Size = 1 << 20,  // The most scene samples in a line, which limits a decoder's memory.
 } where not tolerances.is_empty(), "needs at least one tolerance"
+
+// Every number is exact in JSON, so the ground builds the same tables from a copy.
+pub Settings is Json
 
 // One sweep of one detector.
 pub data Line {

@@ -195,3 +195,17 @@ test "changing other detectors or tolerances doesn't disturb a packet" {
   changed = Settings { ..settings, detectors: [settings.detectors[0]], tolerances: [3, 1] }
   expect Codec(changed).unpack(packet) == Codec(settings).unpack(packet)
 }
+
+test "settings reach the ground unchanged, as JSON" (sent: Settings) {
+  expect json.decode<Settings>(json.encode(sent)) == sent
+}
+
+const settings_json =
+  `{"detectors":[{"dark_level":40,"dark_variance":4,"gain":0.25}],"max_count":1023,"seed":7}`
+
+test "impossible settings are refused as they're read" {
+  expect json.decode<Settings>(settings_json).detectors[0] == settings.detectors[0]
+  for (good, bad) in [("0.25", "-1"), ("1023", "65534"), (":7", `:7,"tolerances":[]`)] {
+    expect json.decode<Settings>(settings_json.replace(good, bad)) fails json.Error { .. }
+  }
+}
