@@ -38,3 +38,21 @@ pub fn Detector.view(self, signal: F64, size: Size, edit rng: random.Rng) -> Lis
 
   List.filled_by(size, _ => @observe(signal, edit rng))
 }
+
+// Returns the brightness of a made-up Earth, from 0 to 1: a dim, smooth sea with bright, ragged
+// clouds.
+pub fn weather(row: Int, column: Int) -> F64 {
+  (y, x) = (F64(row), F64(column))
+  sea = 0.08 + 0.03 * (x / 700.0 + y / 450.0).sin()
+
+  // Each wave is about half as long and half as high as the last, and points another way.
+  var swirl = 0.0, length = 160.0, height = 1.0
+  for wave in 0..5 {
+    angle = 2.4 * F64(wave)
+    swirl += height * ((x * angle.cos() + y * angle.sin()) / length + 1.5 * swirl).sin()
+    (length, height) = (length / 2.1, height / 2.0)
+  }
+
+  cloud = ((swirl - 0.3) / 1.5).clamp(0.0, 1.0)
+  sea + (1.0 - sea) * cloud * cloud
+}

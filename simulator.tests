@@ -19,3 +19,10 @@ test "the converter's range includes both ends" {
   expect quiet.observe(4095.0, edit rng) == 4095 and quiet.observe(4096.0, edit rng) == saturated
   expect Detector { ..quiet, read_noise: 5.0 }.view(0.0, 100, edit rng).min() == 0
 }
+
+test "the weather has both sea and cloud" {
+  row = List.filled_by(4000, column => weather(700, column))
+  expect row.all(brightness => 0.0 < brightness <= 1.0)
+  expect row.count(brightness => brightness < 0.12) > 1000
+  expect row.count(brightness => brightness > 0.3) > 200
+}
