@@ -1,0 +1,66 @@
+// Times packing and unpacking on one core, for a full disk as a geostationary imager scans it.
+import noisepack { Codec, Line, Settings }
+import random
+import ../simulator { Detector }
+
+const side = 5424
+const detector_count = 16
+const max_count = 16_383
+
+// The fastest of several runs is the one that other programs disturbed least.
+fn best_time<E>(work: fn() fails E) -> Duration fails E {
+  var best = 1h
+  for _ in 0..5 {
+    start = Clock.monotonic()
+    work()
+    best = min(best, Clock.monotonic() - start)
+  }
+
+  best
+}
+
+fn rate(time: Duration) -> Text { (F64(side * side) / time.float_seconds() / 1e6).to_fixed(0) }
+
+fn main() {
+  var rng = random.new(1)
+  imager = List.filled_by(detector_count, index => {
+    Detector { dark_level: 400.0, read_noise: 4.0 + F64(index) / 4.0, gain: 0.25, max_count }
+  })
+
+  detectors = imager.map(detector => {
+    noisepack.fit_noise(detector.view(0.0, 4000, edit rng), [detector.view(9000.0, 4000, edit rng)])
+  })
+
+  lines = List.filled_by(side, row => {
+    detector = imager[row % detector_count]
+    Line {
+      detector: row % detector_count,
+      number: u64(row),
+      calibration: [detector.view(0.0, 32, edit rng), detector.view(9000.0, 32, edit rng)],
+      scene: List.filled_by(side, column => {
+        detector.observe(17_000.0 * simulator.weather(row, column), edit rng)
+      }),
+    }
+  })
+
+  start = Clock.monotonic()
+  codec = Codec(Settings { detectors, max_count, seed: 42, tolerances: [0, 0.5, 1, 2, 4] })
+  Console.print("Built the tables in {(Clock.monotonic() - start).ms()} ms.")
+
+  for tolerance in codec.settings.tolerances {
+    var packets = List.filled(side, List<u8>()), checksum = 0
+    packing = best_time(() => {
+      for row, line in lines { packets[row] = codec.pack(line, tolerance) }
+    })
+
+    unpacking = best_time(() => {
+      for packet in packets { checksum += codec.unpack(packet).line.scene[0] }
+    })
+
+    bits = F64(8 * packets.sum(packet => packet.size)) / F64(side * side)
+    Console.print(
+      "Tolerance {tolerance}: {bits.to_fixed(2)} bits a sample. Packs {rate(packing)} and unpacks "
+        + "{rate(unpacking)} million samples a second (checksum {checksum})."
+    )
+  }
+}
