@@ -13,12 +13,12 @@
 // cell leads back to a slot in the window, and each dither leads to a different one. So a reading
 // comes back as one of its window's counts, and on average as their mean. The window is chosen to
 // keep every count within the allowed error, and the mean as near the reading as it can be.
-import ./counts { Count }
+import ./counts { Count, dead }
 import ./noise { Noise, Tolerance }
 
 const slots_per_cell = 256
 
-data Cell { start: u16, width: u16 }
+data Cell { start: u16, width: u16 } where Int(start) + width < dead
 
 pub type Table {
   cells: List<Cell>,   // By code.
@@ -38,6 +38,8 @@ pub inline fn Table.round(self, reading: u16, dither: u8) -> u16 {
 }
 
 pub inline fn Table.restore(self, code: u16, dither: u8) -> u16 {
+  require code < @code_count()
+
   u16(@cells[code].count_at(slots_per_cell - 1 - dither))
 }
 

@@ -28,22 +28,19 @@ pub simd fn read(edit input: cursor.Cursor, rounding: Table, dithers: [u8]) -> L
   var code = input.le16()
   surprises = rice.read(edit input, dithers.size - 1)
 
-  // This holds the changes of code, then the codes, and then the readings. The first and last of
-  // these passes can use vectors if they're apart from the running sum.
+  // This holds the changes of code at first. Working them out apart from the running sum lets that
+  // pass use vectors.
   var values = List.filled(dithers.size, u16(0))
-  for i in 0..surprises.size {
-    values[i + 1] = change_of(surprises[i], dithers[i], dithers[i + 1])
+  for i in 1..values.size {
+    values[i] = change_of(surprises[i - 1], dithers[i - 1], dithers[i])
   }
 
-  var highest = u16(0)
-  for edit value in values {
-    code +%= value
-    value = code
-    highest = max(highest, code)
+  for i in 0..values.size {
+    code +%= values[i]
+    if code >= rounding.code_count() { fail Malformed {} }
+    values[i] = rounding.restore(code, dithers[i])
   }
 
-  if highest >= rounding.code_count() { fail Malformed {} }
-  for i in 0..values.size { values[i] = rounding.restore(values[i], dithers[i]) }
   values
 }
 

@@ -48,7 +48,8 @@ pub simd fn write(numbers: [u16], edit out: List<u8>) {
       var size = group_size
       for i in 0..group_size { size += high[first + i] }
       if size <= word_bits {
-        // From the last number to the first, each one pushes the later ones up.
+        // From the last number to the first, each one pushes the later ones up. Each is under
+        // word_bits, so the mask only spares a guard.
         var bits = u64(0)
         for i in reverse 0..group_size { bits = ((bits <<% 1) | 1) <<% Int(high[first + i] & 63) }
         low_bits.add_bits(edit word, edit used, bits, size)
@@ -107,6 +108,8 @@ inline fn put_unary(edit out: [u8], edit at: Int, edit word: u64, edit used: Int
 
 // Reads this many numbers, and moves the cursor past them.
 pub simd fn read(edit input: cursor.Cursor, count: Size) -> List<u16> {
+  claim if succeeds { result.size == count }
+
   bytes = input.rest
 
   // A number takes at least a bit, so a false count can't claim much memory.
