@@ -45,3 +45,20 @@ pub spec fn is_within(noise: Noise, tolerance: Tolerance, reading: Int, error: I
   variance = noise.dark_variance.units + noise.gain.units * signal
   error * error * 100 * 100 * 1_000_000 <= tolerance.units * tolerance.units * variance
 }
+
+pub proof fn allowed_error_grows(noise: Noise, tolerance: Tolerance, low: Count, high: Count) {
+  require low <= high
+  claim noise.allowed_error(low, tolerance) <= noise.allowed_error(high, tolerance)
+}
+
+pub proof fn smaller_error_is_within(
+  noise: Noise,
+  tolerance: Tolerance,
+  reading: Count,
+  error: Int,
+) {
+  require -noise.allowed_error(reading, tolerance)
+    <= error
+    <= noise.allowed_error(reading, tolerance)
+  claim is_within(noise, tolerance, reading, error)
+}
