@@ -106,16 +106,25 @@ pub UnpackError is Shown {
 // another, and any number of threads can share it.
 pub type Codec {
   pub readonly settings: Settings,
-  tables: List<Table>,  // For each detector, one for each tolerance.
+  tables: List<List<Table>>,  // For each detector, one for each tolerance.
+}
+  claim @tables.size == @settings.detectors.size
+  claim every detector in 0..@tables.size {
+    are_for(@tables[detector], @settings.detectors[detector], @settings)
+  }
+
+spec fn are_for(tables: [Table], fit: Noise, settings: Settings) -> Bool {
+  tables.size == settings.tolerances.size and every i in 0..tables.size {
+    tables[i].noise == fit
+      and tables[i].tolerance == settings.tolerances[i]
+      and tables[i].max_count == settings.max_count
+  }
 }
 
 pub fn Codec.new(take settings: Settings) -> Codec {
-  var tables = List<Table>()
-  for detector in settings.detectors {
-    for tolerance in settings.tolerances {
-      tables.push(Table.new(detector, tolerance, settings.max_count))
-    }
-  }
+  tables = settings.detectors.map(fit => {
+    settings.tolerances.map(tolerance => Table.new(fit, tolerance, settings.max_count))
+  })
 
   Codec { settings, tables }
 }
@@ -167,6 +176,9 @@ simd fn first_out_of_range(scene: [u16], max_count: Count) -> Size? {
 
 // Unpacks one whole packet. Packets may come in any order, and any of them may be missing.
 pub fn Codec.unpack(self, packet: [u8]) -> Received fails UnpackError {
+  claim never panics
+  claim terminates
+
   checksum = packet.le32(packet.size - 4) else fail :damaged
   body = packet[..packet.size - 4]
   if crc.crc32c(0, body) != checksum { fail :damaged }
@@ -200,9 +212,17 @@ fn Codec.read_body(self, body: [u8]) -> Received {
 }
 
 fn Codec.table_for(self, detector: Size, tolerance: Tolerance) -> read Table? {
+  claim (result is not none)
+    == (detector < @settings.detectors.size and @settings.tolerances.has(tolerance))
+  claim if result is some(found) {
+    found.noise == @settings.detectors[detector]
+      and found.tolerance == tolerance
+      and found.max_count == @settings.max_count
+  }
+
   if detector >= @settings.detectors.size { return none }
   position = try @settings.tolerances.find(tolerance)
-  @tables[detector * @settings.tolerances.size + position]
+  @tables[detector][position]
 }
 
 // Change this along with the format, the dither or the way that tables are built.
@@ -211,6 +231,8 @@ const format_version = 1
 // With another table or dither, a packet would decode to wrong readings that look right. This
 // covers just one table, so that refitting a detector doesn't disturb the packets of the others.
 fn Settings.fingerprint(self, detector: Size, tolerance: Tolerance) -> u32 {
+  require detector < @detectors.size
+
   fit = @detectors[detector]
   var sum = crc.crc32(0, @seed.le_bytes())
   for field in [

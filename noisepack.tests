@@ -209,3 +209,13 @@ test "impossible settings are refused as they're read" {
     expect json.decode<Settings>(settings_json.replace(good, bad)) fails json.Error { .. }
   }
 }
+
+test "a forged packet is refused, or gives readings in range" (changes: List<(u8, u8)>) {
+  codec = Codec(settings)
+  packet = codec.pack(sample_line(0, 1), 1)
+  var body = copy packet[..packet.size - 4]
+  for (at, byte) in changes.first_items(3) { body[Int(at) % body.size] = byte }
+
+  received = codec.unpack(with_checksum(body)) catch _ { return }
+  expect received.line.scene.all(sample => sample <= 1023 or sample == dead or sample == saturated)
+}

@@ -30,10 +30,14 @@ pub simd fn separate(scene: [u16]) -> (List<Run>, List<u16>) {
 
 // Undoes `separate`.
 pub fn merge(runs: [Run], take readings: List<u16>) -> List<u16> {
+  proved require runs.sum(run => run.gap) <= readings.size
+
   if runs.is_empty() { return readings }
 
   var scene = List<u16>(), rest = readings[..]
-  for run in runs {
+  for done, run in runs {
+    invariant rest.size >= runs[done..].sum(later => later.gap)
+
     scene.extend(rest[..run.gap])
     scene.grow_by(run.size, if run.is_saturated { saturated } else { dead })
     rest = rest[run.gap..]
@@ -53,8 +57,12 @@ pub fn write(runs: [Run], edit out: List<u8>) {
 
 // Returns the runs of a scene of this width, and how many readings it has.
 pub fn read(edit input: cursor.Cursor, width: Size) -> (List<Run>, Size) {
+  claim if succeeds { result.0.sum(run => run.gap) <= result.1 <= width }
+
   var runs = List<Run>(), columns_left = width, reading_count = width
   for _ in 0..input.varint_size() {
+    invariant runs.sum(run => run.gap) + columns_left == reading_count <= width
+
     gap = input.varint_size()
     size_and_kind = input.varint_size()
     size = size_and_kind / 2

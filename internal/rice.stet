@@ -118,10 +118,14 @@ pub simd fn read(edit input: cursor.Cursor, count: Size) -> List<u16> {
   var numbers = List<u16>(), position = 0
   numbers.reserve(count.round_up(block_size))
   for _ in 0..count by block_size {
+    invariant 0 <= position <= bytes.size * 8
+
     split = Split.of(read_unary(bytes, edit position)) else fail Malformed {}
 
     var high = [u16(0); block_size]
     for first in 0..block_size by group_size {
+      invariant 0 <= position <= bytes.size * 8 + 128 * (first + 1)
+
       var bits = low_bits.peek_at(bytes, position) & ((1 << word_bits) - 1)
       if bits.count_ones() >= group_size {
         var start = 0
@@ -134,7 +138,11 @@ pub simd fn read(edit input: cursor.Cursor, count: Size) -> List<u16> {
 
         position += start
       } else {
-        for i in 0..group_size { high[first + i] = read_unary(bytes, edit position) }
+        for i in 0..group_size {
+          invariant 0 <= position <= bytes.size * 8 + 128 * (first + i + 1)
+
+          high[first + i] = read_unary(bytes, edit position)
+        }
       }
     }
 
@@ -144,6 +152,8 @@ pub simd fn read(edit input: cursor.Cursor, count: Size) -> List<u16> {
     for i in 0..block_size { block[i] = high[i] <<% split }
 
     for bit in 0..split {
+      invariant 0 <= position <= bytes.size * 8 + 128 * (block_size + bit + 1)
+
       plane = u32.wrap(low_bits.peek_at(bytes, position))
       mask = u16(1) << bit
       for i in 0..block_size {
@@ -153,16 +163,20 @@ pub simd fn read(edit input: cursor.Cursor, count: Size) -> List<u16> {
       position += block_size
     }
 
+    // Reading past the end gives zeros, so that's only noticed here.
+    if position > bytes.size * 8 { fail Malformed {} }
     numbers.extend(block)
   }
 
-  // Reading past the end gives zeros, so that's only noticed here.
   _ = input.bytes(position.ceil_div(8))
   numbers.truncate(count)
   numbers
 }
 
 inline fn read_unary(bytes: [u8], edit position: Int) -> u16 {
+  proved require 0 <= position <= 1 << 60
+  claim if succeeds { old position < position <= old position + 128 }
+
   start = position
   while position - start < unary_budget {
     zeros = low_bits.peek_at(bytes, position).trailing_zeros()
