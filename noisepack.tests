@@ -1,3 +1,4 @@
+import codec as bytes_codec
 import random
 
 const settings = Settings {
@@ -218,4 +219,14 @@ test "a forged packet is refused, or gives readings in range" (changes: List<(u8
 
   received = codec.unpack(with_checksum(body)) catch _ { return }
   expect received.line.scene.all(sample => sample <= 1023 or sample == dead or sample == saturated)
+}
+
+// If this fails, stored packets would decode differently, so format_version has to change.
+test "the format doesn't drift" {
+  codec = Codec(settings)
+  scene: List<u16> = [0, 45, 200, dead, 600, 610, 1023, saturated]
+  packet = codec.pack(Line { detector: 0, number: 300, calibration: [[41, 39]], scene }, 1)
+  expect bytes_codec.hex(packet)
+    == "2c0392fe0064ac020801022900f1ffffff0f0203020303000084000118f0ffffff1f00000017000000ff9688ca"
+  expect codec.unpack(packet).line.scene == [0, 47, 201, dead, 589, 603, 1023, saturated]
 }
