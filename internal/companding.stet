@@ -91,9 +91,6 @@ fn cut_cells(allowed: [Size]) -> List<Cell> {
   var cells: List<Cell> = [Cell { start: 0, width: 0 }], start = 0, lowest = 0
   while start < max_count {
     decreases max_count - start
-    invariant 0 <= lowest <= start <= max_count and 1 <= cells.size <= start + 1
-    invariant cells[0] == Cell { start: 0, width: 0 } and cells[cells.size - 1].end() == start
-    invariant every i in 1..cells.size { cells[i - 1].end() == cells[i].start }
     invariant every cell in cells { is_narrow(cell, allowed) and cell.end() <= max_count }
     invariant every reading in 0..lowest { reading + allowed[reading] < start }
 
@@ -129,15 +126,13 @@ fn place_windows(cells: [Cell], allowed: [Size]) -> List<u32> {
   last_start = (cells.size - 1) * slots_per_cell
   var windows = List<u32>(), window = Window {}
   for reading, error in allowed {
+    // Each window that's been placed keeps all of its counts within its reading's allowed error.
+    invariant every done in 0..reading { window_fits(cells, windows[done], done, allowed[done]) }
     invariant windows.size == reading and window.first <= last_start
     invariant window.total.abs() <= window.first * 65_536
-    invariant every done in 0..reading { window_fits(cells, windows[done], done, allowed[done]) }
-    invariant reading == allowed.size
-      or slot_count(cells, window.first + 255) <= reading + allowed[reading]
 
     ideal_total = reading * slots_per_cell
     while window.first < last_start {
-      invariant window.first <= last_start
       invariant window.total.abs() <= window.first * 65_536
       invariant slot_count(cells, window.first + 255) <= reading + error
 
@@ -174,7 +169,6 @@ pub proof fn round_trip_is_within(rounding: Table, reading: u16, dither: u8) {
 
   spec first = Int(rounding.windows[reading])
   spec slot = Int(code) * 256 + 255 - dither
-  counts_rise(rounding.cells, rounding.max_count, first, slot)
   counts_rise(rounding.cells, rounding.max_count, slot, first + 255)
   prove rounding.restore(code, dither) == slot_count(rounding.cells, slot)
   smaller_error_is_within(

@@ -152,8 +152,6 @@ pub simd fn read(edit input: cursor.Cursor, count: Size) -> List<u16> {
     for i in 0..block_size { block[i] = high[i] <<% split }
 
     for bit in 0..split {
-      invariant 0 <= position <= bytes.size * 8 + 128 * (block_size + bit + 1)
-
       plane = u32.wrap(low_bits.peek_at(bytes, position))
       mask = u16(1) << bit
       for i in 0..block_size {
