@@ -18,3 +18,19 @@ SPEC.md is a brief, so these were decided here. Each is the owner's to overturn.
 4. Losing a scan line never changes how any other line decodes.
 5. Rounding doesn't shift averages, so a smooth scene forms no bands.
 6. A damaged packet, or one made with other settings, is refused. It doesn't crash the ground station.
+
+## Other rules
+- `pack` refuses a reading above `max_count`. A calibration view may hold any 16-bit values.
+- A scene has at most `max_width` samples, which is 2^20 unless the settings say otherwise.
+- A tolerance is from 0 to 1000, in hundredths. Errors are whole counts, so a reading whose allowed
+  error is under one count comes back exactly.
+- Steps narrow near 0 and `max_count`, so averages hold there too.
+- If no tolerance fits, `pack_to_fit` fails, and says how many bytes the line needs.
+- A packet is tied to the seed, `max_count`, its tolerance and its own detector's noise. Refitting
+  another detector, or adding a tolerance, doesn't disturb it.
+- Lines with the same detector and number get the same dither, so their errors don't average out.
+- A fit leaves out markers, spikes of over about six standard deviations, and lit views that aren't a
+  count brighter than the dark view. Slow drift isn't counted as noise.
+- A fit's variance and gain are each lowered by three standard errors. Its gain is 0 unless some lit
+  view is clearly noisier than the dark one.
+- Below the dark view's level, noise is taken to be the dark view's.
