@@ -2,7 +2,7 @@
 //
 // Too much noise in a fit would round real signal away, while too little only costs bits. So each
 // choice here errs low.
-import ./counts { Count, is_marker }
+import ./counts { Count, dead }
 import ./noise { Millionths, Noise, max_gain }
 
 pub type FitError = no_dark_readings | no_brighter_view
@@ -28,7 +28,7 @@ const rounding_variance = 1.0 / 12.0
 // A sample is a spike if it's this many median deviations from the median, which is about 6 sigma.
 const spike_deviations = 9
 
-data Summary { mean: F64, variance: F64, size: Size }
+pub data Summary { mean: F64, variance: F64, size: Size }
 
 // The dark view is of no signal, such as deep space. Each lit view is of a steady source, such as a
 // blackbody or a lamp. Markers and spikes are left out, and so is a view that they leave empty.
@@ -78,34 +78,83 @@ fn Summary.relative_error(self) -> F64 { (2.0 / F64(@size - 1)).sqrt() }
 
 fn Summary.standard_error(self) -> F64 { max(@variance, rounding_variance) * @relative_error() }
 
-fn summarize(view: [u16]) -> Summary? {
-  readings = without_spikes(view.filter(sample => not is_marker(sample)))
-  if readings.size < 2 { return none }
+simd fn summarize(view: [u16]) -> Summary? {
+  (low, high) = try range_without_spikes(view)
+  var size = 0, total = 0
+  for part in view.chunks(max_part) {
+    var part_total = u32(0)
+    for sample in part {
+      part_total += if (low <= sample) & (sample <= high) { sample } else { 0 }
+    }
 
-  mean = readings.sum(reading => F64(reading)) / F64(readings.size)
-  about_mean = readings.sum(reading => (F64(reading) - mean).powi(2))
-
-  // A source that drifts widens the spread about the mean, but hardly changes that of neighbors.
-  var between_neighbors = 0.0
-  for i in 1..readings.size {
-    between_neighbors += (F64(readings[i]) - F64(readings[i - 1])).powi(2) / 2.0
+    size += count_between(part, low, high)
+    total += part_total
   }
 
-  variance = min(about_mean, between_neighbors) / F64(readings.size - 1)
-  Summary { mean, variance, size: readings.size }
+  if size < 2 { return none }
+  mean = F64(total) / F64(size)
+
+  // A source that drifts widens the spread about the mean, but hardly changes that of neighbors.
+  var about_mean = 0.0, between_neighbors = 0.0
+  var previous = F64(try view.first_where(sample => low <= sample <= high))
+  for sample in view {
+    if not (low <= sample <= high) { continue }
+    reading = F64(sample)
+    about_mean += (reading - mean) * (reading - mean)
+    between_neighbors += (reading - previous) * (reading - previous) / 2.0
+    previous = reading
+  }
+
+  variance = min(about_mean, between_neighbors) / F64(size - 1)
+  Summary { mean, variance, size }
 }
 
-// One cosmic ray in a view could otherwise multiply its variance.
-fn without_spikes(readings: [u16]) -> List<u16> {
-  center = median(readings.map(reading => Int(reading))) else return []
-  deviation = median(readings.map(reading => (Int(reading) - center).abs())) else return []
+// Returns the lowest and highest samples that are neither spikes nor markers. One cosmic ray in a
+// view could otherwise multiply its variance.
+//
+// Each median is found by halving a range and counting what's in it, which is faster than a sort.
+inline fn range_without_spikes(view: [u16]) -> (u16, u16)? {
+  var lowest = dead, highest = u16(0)
+  for sample in view {
+    lowest = min(lowest, sample)
+    highest = max(highest, if sample < dead { sample } else { 0 })
+  }
+
+  if lowest == dead { return none }
+  half = count_between(view, lowest, highest) / 2
+  center = first_true(lowest, highest, top => count_between(view, lowest, u16(top)) > half)
+  deviation = first_true(0, highest - lowest, reach => {
+    count_between(view, u16(max(center - reach, lowest)), u16(min(center + reach, highest))) > half
+  })
 
   // The median of whole deviations can be half a count too low, and is 0 for a quiet detector.
   limit = spike_deviations * (2 * deviation + 1) / 2
-  readings.filter(reading => (Int(reading) - center).abs() <= limit)
+  (u16(max(center - limit, lowest)), u16(min(center + limit, highest)))
 }
 
-fn median(take values: List<Int>) -> Int? {
-  values.sort_by_int(value => value)
-  values.get(values.size / 2)
+// Returns the first number that passes a test which `last` passes, as do all after one that does.
+inline fn first_true(first: Int, last: Int, passes: fn(Int) -> Bool) -> Int {
+  var low = first, high = last
+  while low < high {
+    decreases high - low
+
+    middle = low + (high - low) / 2
+    if passes(middle) { high = middle } else { low = middle + 1 }
+  }
+
+  low
+}
+
+// A part's size fits in 16 bits and its total in 32, so vectors can add them up without a guard.
+const max_part = 1 << 15
+
+inline fn count_between(view: [u16], low: u16, high: u16) -> Int {
+  var count = 0
+  for part in view.chunks(max_part) {
+    var part_count = u16(0)
+    for sample in part { part_count += u16((low <= sample) & (sample <= high)) }
+    count += part_count
+  }
+
+  count
 }

@@ -1,6 +1,7 @@
 import random
 import ../simulator { Detector }
-import ./counts { dead, saturated }
+import ./counts { saturated }
+import ./plain/fitting as plain
 
 const detector = Detector { dark_level: 400.0, read_noise: 4.0, gain: 0.25, max_count: 16_383 }
 
@@ -73,4 +74,18 @@ test "a detector without noise gets none" {
 test "no views cause a panic" (dark: List<u16>, lit: List<List<u16>>) {
   noise = fit(dark, lit) catch _ { return }
   expect dark.any(sample => sample >= noise.dark_level)
+}
+
+test "any view has the plain summary" (view: List<u16>, shift: u8) {
+  expect summarize(view) == plain.summarize(view)
+
+  // These are closer together, and some are markers.
+  close = view.map(sample => saturated - (sample >> (shift % 16)))
+  expect summarize(close) == plain.summarize(close)
+}
+
+test "a long view with spikes and markers has the plain summary" {
+  var view = copy views(3, each(4000, 70_000), [15_000.0])[each(0, 1)]
+  (view[0], view[1], view[500], view[901]) = (dead, 60_000, saturated, 0)
+  expect summarize(view) == plain.summarize(view)
 }
