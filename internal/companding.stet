@@ -13,219 +13,170 @@
 // cell leads back to a slot in the window, and each dither leads to a different one. So a reading
 // comes back as one of its window's counts, and on average as their mean. The window is chosen to
 // keep every count within the allowed error, and the mean as near the reading as it can be.
-import ./counts { Count, dead }
-import ./noise { Noise, Tolerance, allowed_error_grows, is_within, smaller_error_is_within }
+//
+// A window for every reading would be 64 KB a table, and an imager's tables would never be in the
+// processor's cache. So a table only lists pieces of shapes, which all tables share (shapes.stet),
+// and the windows are put together from those for each line.
+import ./counts { Count }
+import ./noise { Noise, Tolerance }
+import ./shapes { Library, Shapes, cells_in_shape, count_at, middle_of, row_size, slots_per_cell }
 
-const slots_per_cell = 256
+const page_size = 256
 
-data Cell { start: u16, width: u16 } where Int(start) + width < dead
+// From the reading `first` up to the next piece, windows follow a shape that starts at `code`.
+data Piece { first: u16, code: u16, shape: u32 }
 
 pub type Table {
   pub readonly noise: Noise,
   pub readonly tolerance: Tolerance,
   pub readonly max_count: Count,
-  cells: List<Cell>,   // By code.
-  windows: List<u32>,  // The first slot of each reading's window.
+  starts: List<u16>,    // Where each code's cell starts, and then where the last one ends.
+  pieces: List<Piece>,  // They cover the readings from 1, and the last is empty.
+  pages: List<u16>,     // The lowest code of each page of readings, apart from the reading 0.
 }
-  claim @windows.size == @max_count + 1 and are_joined(@cells, @max_count)
-  claim every reading in 0..@windows.size {
-    window_fits(@cells, @windows[reading], reading, @noise.allowed_error(reading, @tolerance))
-  }
 
-pub fn Table.new(noise: Noise, tolerance: Tolerance, max_count: Count) -> Table {
-  claim never panics
+// The table is to be used with the shapes that this library ends up with.
+pub fn Table.new(
+  noise: Noise,
+  tolerance: Tolerance,
+  max_count: Count,
+  edit library: Library,
+) -> Table {
   claim result.noise == noise and result.tolerance == tolerance and result.max_count == max_count
 
-  allowed = List.filled_by(max_count + 1, reading => noise.allowed_error(reading, tolerance))
-  prove only_grows(allowed) by {
-    prove every low in 0..allowed.size {
-      every high in low..allowed.size { allowed[low] <= allowed[high] }
-    } by {
-      allowed_error_grows(noise, tolerance, low, high)
-    }
-  }
+  runs = cut_cells(noise, tolerance, max_count)
+  pieces = pieces_of(runs, edit library)
 
-  cells = cut_cells(allowed)
-  windows = place_windows(cells, allowed)
-  Table { noise, tolerance, max_count, cells, windows }
+  var piece = 0
+  pages = List.filled_by(max_count / page_size + 1, page => {
+    reading = max(page * page_size, 1)
+    if reading > max_count { return u16(0) }
+    while pieces[piece + 1].first <= reading { piece += 1 }
+    u16(pieces[piece].window(reading, library.shapes) / slots_per_cell)
+  })
+
+  Table { noise, tolerance, max_count, starts: starts_of(runs), pieces, pages }
 }
 
-pub fn Table.code_count(self) -> Size { @cells.size }
-
-pub inline fn Table.round(self, reading: u16, dither: u8) -> u16 {
-  require reading <= @max_count
-  claim never panics
-
-  u16((Int(@windows[reading]) + dither) / slots_per_cell)
-}
-
-pub inline fn Table.restore(self, code: u16, dither: u8) -> u16 {
-  require code < @code_count()
-  claim never panics
-
-  u16(@cells[code].count_at(slots_per_cell - 1 - dither))
-}
-
-inline fn Cell.count_at(self, offset: Int) -> Int {
-  Int(@start) + Int(@width) * offset / slots_per_cell
-}
-
-fn count_of(cells: [Cell], slot: Size) -> Int {
-  require slot < cells.size * slots_per_cell
-  claim result == slot_count(cells, slot)
-
-  cells[slot / slots_per_cell].count_at(slot % slots_per_cell)
-}
+// Some cells of one width in a row.
+data Run { start: u16, width: u16, cells: Size }
 
 // A window spans about one cell's width, so a cell is no wider than the allowed range of any
 // reading that can reach it. Those ranges only grow, so the lowest such reading decides.
 //
 // There's a cell of no width at each end. It lets a window shrink as it nears the end of the range,
 // where it would otherwise be lopsided, and shift the average.
-fn cut_cells(allowed: [Size]) -> List<Cell> {
-  proved require 1 <= allowed.size <= dead and only_grows(allowed)
-  claim are_joined(result, allowed.size - 1)
-  claim every cell in result { is_narrow(cell, allowed) }
-
-  max_count = allowed.size - 1
-  var cells: List<Cell> = [Cell { start: 0, width: 0 }], start = 0, lowest = 0
-  while start < max_count {
-    decreases max_count - start
-    invariant every cell in cells { is_narrow(cell, allowed) and cell.end() <= max_count }
-    invariant every reading in 0..lowest { reading + allowed[reading] < start }
-
-    while lowest + allowed[lowest] < start {
-      invariant 0 <= lowest <= start
-      invariant every reading in 0..lowest { reading + allowed[reading] < start }
-
-      lowest += 1
+fn cut_cells(noise: Noise, tolerance: Tolerance, max_count: Count) -> List<Run> {
+  var runs: List<Run> = [Run { start: 0, width: 0, cells: 1 }]
+  var start = 0, error = noise.allowed_error(0, tolerance), done = -1
+  while start + 2 * error + 1 <= max_count {
+    // The readings after `done` and up to `last` are allowed just this error. There may be none.
+    last = noise.last_reading_allowed(error, tolerance)
+    if last > done and last + error >= start {
+      width = 2 * error + 1
+      cells = (min(last + error, max_count - width) - start) / width + 1
+      runs.push(Run { start: u16(start), width: u16(width), cells })
+      start += cells * width
     }
 
-    width = min(2 * allowed[lowest] + 1, max_count - start)
-    cells.push(Cell { start: u16(start), width: u16(width) })
-    start += width
+    (error, done) = (error + 1, last)
   }
 
-  cells.push(Cell { start: u16(max_count), width: 0 })
-  cells
+  if start < max_count {
+    runs.push(Run { start: u16(start), width: u16(max_count - start), cells: 1 })
+  }
+
+  runs.push(Run { start: u16(max_count), width: 0, cells: 1 })
+  runs
 }
 
-// A window that slides up the slots, with the total of their counts.
-data Window { first: Size = 0, total: Int = 0 }
-
-// Slides one window up the table, since a higher reading never needs a lower one.
-fn place_windows(cells: [Cell], allowed: [Size]) -> List<u32> {
-  proved require 1 <= allowed.size <= dead and only_grows(allowed)
-  proved require are_joined(cells, allowed.size - 1)
-  proved require every cell in cells { is_narrow(cell, allowed) }
-  claim result.size == allowed.size
-  claim every reading in 0..result.size {
-    window_fits(cells, result[reading], reading, allowed[reading])
+fn starts_of(runs: [Run]) -> List<u16> {
+  var starts = List<u16>()
+  starts.reserve_exact(runs.sum(run => run.cells) + 1)
+  for run in runs {
+    for cell in 0..run.cells { starts.push(u16(run.start + cell * run.width)) }
   }
 
-  last_start = (cells.size - 1) * slots_per_cell
-  var windows = List<u32>(), window = Window {}
-  for reading, error in allowed {
-    // Each window that's been placed keeps all of its counts within its reading's allowed error.
-    invariant every done in 0..reading { window_fits(cells, windows[done], done, allowed[done]) }
-    invariant windows.size == reading and window.first <= last_start
-    invariant window.total.abs() <= window.first * 65_536
+  starts.push(starts[starts.size - 1])
+  starts
+}
 
-    ideal_total = reading * slots_per_cell
-    while window.first < last_start {
-      invariant window.total.abs() <= window.first * 65_536
-      invariant slot_count(cells, window.first + 255) <= reading + error
-
-      leaving = count_of(cells, window.first)
-      entering = count_of(cells, window.first + slots_per_cell)
-      next_total = window.total + entering - leaving
-      is_too_low = leaving < reading - error
-      is_next_nearer = window.total + next_total < 2 * ideal_total
-      if not (is_too_low or (is_next_nearer and entering <= reading + error)) { break }
-      proof low_window_can_slide(cells, allowed, window.first, reading)
-      window = Window { first: window.first + 1, total: next_total }
+fn pieces_of(runs: [Run], edit library: Library) -> List<Piece> {
+  var pieces = List<Piece>(), code = 0
+  pieces.reserve_exact(runs.sum(run => (run.cells - 1).ceil_div(cells_in_shape(run.width)) + 1))
+  for i, run in runs {
+    first = run.start + middle_of(run.width) + 1
+    last = run.cells - 1
+    if last > 0 {
+      shape = library.find(run.width, run.width)
+      for cell in 0..last by cells_in_shape(run.width) {
+        pieces.push(Piece { first: u16(first + cell * run.width), code: u16(code + cell), shape })
+      }
     }
 
-    windows.push(u32(window.first))
+    shape = library.find(run.width, runs.get(i + 1)?.width else 0)
+    pieces.push(Piece { first: u16(first + last * run.width), code: u16(code + last), shape })
+    code += run.cells
+  }
+
+  pieces
+}
+
+// The first slot of the window of one of this piece's readings.
+inline fn Piece.window(self, reading: Size, shapes: Shapes) -> Size {
+  Int(@code) * slots_per_cell + shapes.slots[Int(@shape) * row_size + reading - @first]
+}
+
+pub fn Table.code_count(self) -> Size { @starts.size - 1 }
+
+pub fn Table.round(self, shapes: Shapes, reading: u16, dither: u8) -> u16 {
+  require reading <= @max_count
+
+  if reading == 0 { return 0 }
+  piece = @pieces[@pieces.partition_point(each => each.first <= reading) - 1]
+  u16((piece.window(reading, shapes) + dither) / slots_per_cell)
+}
+
+// Rounds each reading as `round` does.
+pub simd fn Table.round_all(self, shapes: Shapes, readings: [u16], dithers: [u8]) -> List<u16> {
+  require dithers.size == readings.size
+
+  // Putting all of the windows together takes as long as looking up this many.
+  if readings.size < @max_count / 256 {
+    return List.filled_by(readings.size, i => @round(shapes, readings[i], dithers[i]))
+  }
+
+  windows = @low_windows(shapes)
+  List.filled_by(readings.size, i => {
+    reading = readings[i]
+    lowest = if reading == 0 { 0 } else { @pages[reading / page_size] }
+    lowest + (((windows[reading] +% dithers[i]) / slots_per_cell -% lowest) & 255)
+  })
+}
+
+// Returns the low 16 bits of each reading's window, which fit in the fastest cache. They give the
+// low 8 bits of its code, and its page gives the rest.
+inline fn Table.low_windows(self, shapes: Shapes) -> List<u16> {
+  // A piece's last row runs over into the next piece, which then overwrites it.
+  var windows = List.filled(@max_count + 1 + row_size, u16(0))
+  for i in 1..@pieces.size {
+    piece = @pieces[i - 1]
+    base = piece.code <<% 8
+    var from = Int(piece.shape) * row_size
+    for to in Int(piece.first)..Int(@pieces[i].first) by row_size {
+      row = shapes.slots[from..from + row_size]
+      edit target = windows[to..to + row_size]
+      for k in 0..row_size { target[k] = base +% row[k] }
+      from += row_size
+    }
   }
 
   windows
 }
 
-// The rest of this file is only for proofs.
+pub inline fn Table.restore(self, code: u16, dither: u8) -> u16 {
+  require code < @code_count()
 
-// Whatever the dither, a reading comes back within the tolerance, and inside the table's range.
-pub proof fn round_trip_is_within(rounding: Table, reading: u16, dither: u8) {
-  require reading <= rounding.max_count
-
-  spec code = rounding.round(reading, dither)
-  claim code < rounding.code_count() and rounding.restore(code, dither) <= rounding.max_count
-  claim is_within(
-    rounding.noise,
-    rounding.tolerance,
-    reading,
-    rounding.restore(code, dither) - reading,
-  )
-
-  spec first = Int(rounding.windows[reading])
-  spec slot = Int(code) * 256 + 255 - dither
-  counts_rise(rounding.cells, rounding.max_count, slot, first + 255)
-  prove rounding.restore(code, dither) == slot_count(rounding.cells, slot)
-  smaller_error_is_within(
-    rounding.noise,
-    rounding.tolerance,
-    reading,
-    rounding.restore(code, dither) - reading,
-  )
-}
-
-spec fn Cell.end(self) -> Int { Int(@start) + @width }
-
-spec fn slot_count(cells: [Cell], slot: Int) -> Int {
-  cell = cells.get(slot / 256) else return 0
-  Int(cell.start) + Int(cell.width) * (slot % 256) / 256
-}
-
-spec fn only_grows(allowed: [Size]) -> Bool {
-  every low in 0..allowed.size {
-    every high in low..allowed.size { allowed[low] <= allowed[high] }
-  }
-}
-
-// Whether the cells cover the range without a gap, from one of no width to another.
-spec fn are_joined(cells: [Cell], max_count: Int) -> Bool {
-  2 <= cells.size <= max_count + 2
-    and cells[0].end() == 0
-    and cells[cells.size - 1].start == max_count
-    and (every i in 1..cells.size { cells[i - 1].end() == cells[i].start })
-    and (every cell in cells { cell.end() <= max_count })
-}
-
-// Whether a cell is no wider than the allowed range of any reading that can reach it.
-spec fn is_narrow(cell: Cell, allowed: [Size]) -> Bool {
-  every reading in 0..allowed.size {
-    if reading + allowed[reading] >= cell.start { cell.width <= 2 * allowed[reading] + 1 }
-  }
-}
-
-spec fn window_fits(cells: [Cell], first: Int, reading: Int, error: Int) -> Bool {
-  first + 256 <= cells.size * 256
-    and reading - error <= slot_count(cells, first)
-    and slot_count(cells, first + 255) <= reading + error
-}
-
-proof fn counts_rise(cells: [Cell], max_count: Int, low: Int, high: Int) {
-  require are_joined(cells, max_count), 0 <= low <= high < cells.size * 256, high <= low + 256
-  claim slot_count(cells, low) <= slot_count(cells, high) <= max_count
-}
-
-// A window whose first count is too low has room to take in one more slot.
-proof fn low_window_can_slide(cells: [Cell], allowed: [Size], first: Int, reading: Int) {
-  require are_joined(cells, allowed.size - 1), every cell in cells { is_narrow(cell, allowed) }
-  require 0 <= first < (cells.size - 1) * 256, 0 <= reading < allowed.size
-  claim if slot_count(cells, first) < reading - allowed[reading] {
-    slot_count(cells, first + 256) <= reading + allowed[reading]
-  }
-
-  prove is_narrow(cells[first / 256], allowed) and is_narrow(cells[first / 256 + 1], allowed)
+  start = @starts[code]
+  u16(start + count_at(@starts[Int(code) + 1] - start, slots_per_cell - 1 - dither))
 }

@@ -1,18 +1,42 @@
 import ./noise { Hundredths, Millionths, max_gain, max_variance }
+import ./plain/companding as plain
 
 const typical = Noise { dark_level: 40, dark_variance: 4, gain: 0.25 }
 
+fn table_of(noise: Noise, tolerance: Tolerance, max_count: Count) -> (Table, Shapes) {
+  var library = Library()
+  rounding = Table.new(noise, tolerance, max_count, edit library)
+  (rounding, library.finish())
+}
+
 // Tries every reading with every dither. The limit is worked out in floats, from the spec's words.
 fn expect_faithful(noise: Noise, tolerance: Tolerance, max_count: Count) {
-  rounding = Table.new(noise, tolerance, max_count)
+  (rounding, all_shapes) = table_of(noise, tolerance, max_count)
+  proved = plain.Table.new(noise, tolerance, max_count)
+  expect rounding.code_count() == proved.code_count()
+
+  // A row for each dither, in one call, since a short list takes another path.
+  size = max_count + 1
+  codes = rounding.round_all(
+    all_shapes,
+    List.filled_by(size, reading => u16(reading)).repeat(256),
+    List.filled_by(256 * size, i => u8(i / size)),
+  )
+
   for reading in 0..=max_count {
+    probe = u8(reading * 7 % 256)
+    expect rounding.round(all_shapes, u16(reading), probe) == proved.round(u16(reading), probe)
+
     signal = F64(max(reading - noise.dark_level, 0))
     variance = (F64(noise.dark_variance.units) + F64(noise.gain.units) * signal) / 1e6
     limit = F64(tolerance.units) / 100.0 * variance.sqrt()
 
     var lowest = reading, highest = reading, total_error = 0
     for dither in 0..256 {
-      restored = Int(rounding.restore(rounding.round(u16(reading), u8(dither)), u8(dither)))
+      code = codes[dither * size + reading]
+      restored = Int(rounding.restore(code, u8(dither)))
+      expect code == proved.round(u16(reading), u8(dither))
+      expect restored == proved.restore(code, u8(dither))
       (lowest, highest) = (min(lowest, restored), max(highest, restored))
       total_error += restored - reading
     }
@@ -27,9 +51,9 @@ fn expect_faithful(noise: Noise, tolerance: Tolerance, max_count: Count) {
 
 test "a table worked by hand" {
   // An error of 1 is allowed everywhere, so the cells are 3 wide, but for those at the ends.
-  rounding = Table.new(Noise { dark_level: 0, dark_variance: 1, gain: 0 }, 1, 10)
-  expect rounding.cells.map(cell => Int(cell.start)) == [0, 0, 3, 6, 9, 10]
-  expect [u8(0), 100, 200].map(dither => rounding.round(6, dither)) == [2, 3, 3]
+  (rounding, all_shapes) = table_of(Noise { dark_level: 0, dark_variance: 1, gain: 0 }, 1, 10)
+  expect rounding.starts == [0, 0, 3, 6, 9, 10, 10]
+  expect [u8(0), 100, 200].map(dither => rounding.round(all_shapes, 6, dither)) == [2, 3, 3]
   expect [rounding.restore(2, 0), rounding.restore(3, 100), rounding.restore(3, 200)] == [5, 7, 6]
 }
 
@@ -67,9 +91,10 @@ test "the widest range is faithful, from no noise to the most" {
 
 // A table that kept every count would pass the tests above.
 test "steps widen with the noise, and use nearly all that it allows" {
-  cells = Table.new(typical, 1, 16_383).cells
-  expect cells[1..cells.size - 2].is_sorted_by(cell => cell.width)
-  for cell in cells[1..cells.size - 2] {
-    expect (F64(cell.width) - 2.0 * typical.sigma(cell.start)).abs() < 1.5
+  starts = table_of(typical, 1, 16_383).0.starts
+  widths = List.filled_by(starts.size - 4, i => starts[i + 2] - starts[i + 1])
+  expect widths.is_sorted()
+  for i, width in widths {
+    expect (F64(width) - 2.0 * typical.sigma(starts[i + 1])).abs() < 1.5
   }
 }

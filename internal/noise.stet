@@ -1,6 +1,6 @@
 // A detector's noise, and how far it lets a reading move. There are no floats here, so that the
 // satellite and the ground get the same tables from the same numbers.
-import ./counts { Count }
+import ./counts { Count, dead }
 
 pub type Millionths = Decimal(6)
 pub type Hundredths = Decimal(2)
@@ -33,6 +33,19 @@ pub fn Noise.allowed_error(self, reading: Count, tolerance: Tolerance) -> Size {
 
   square = i128(tolerance.units * tolerance.units) * @variance_units(reading)
   Int(square / 10_000_000_000).isqrt()
+}
+
+// The highest reading whose allowed error is at most this, which the reading 0's has to be. It may
+// be above any real reading.
+pub fn Noise.last_reading_allowed(self, error: Size, tolerance: Tolerance) -> Size {
+  require error < 1 << 15
+
+  // Growth that doesn't fit in a u64 would use up any room in less than a count.
+  scale = u64(tolerance.units * tolerance.units)
+  growth = scale.checked_mul(u64(@gain.units)) else return @dark_level
+  if growth == 0 { return dead }
+  room = u64((error + 1) * (error + 1)) * 10_000_000_000 - scale * u64(@dark_variance.units)
+  @dark_level + Int(min((room - 1) / growth, dead))
 }
 
 fn Noise.variance_units(self, reading: Count) -> Size {

@@ -25,3 +25,10 @@ test "the largest noise and tolerance don't overflow" {
   expect loudest.allowed_error(0, 1000) == 65_536_000
   expect loudest.allowed_error(65_533, 1000) == 92_680_839
 }
+
+test "the last reading that's allowed an error" {
+  expect noise.last_reading_allowed(4, 1) == 163 and noise.last_reading_allowed(3, 1) == 127
+  expect noise.last_reading_allowed(0, 0) >= dead
+  expect Noise { dark_level: 7, dark_variance: 0, gain: max_gain }.last_reading_allowed(0, 1000)
+    == 7
+}

@@ -4,14 +4,14 @@ import crc
 import cursor
 import leb128
 import ../../noisepack { Line, PackError, Received, Settings, UnpackError }
-import ../companding { Table }
 import ../counts { dead }
 import ../dither
 import ../markers
 import ../noise { Hundredths, Tolerance }
-import ../readings
 import ../rice
 import ../views
+import ./companding { Table }
+import ./readings
 
 pub type Codec { settings: Settings, tables: List<List<Table>> }
 
