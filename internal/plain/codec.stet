@@ -6,12 +6,12 @@ import leb128
 import ../../noisepack { Line, PackError, Received, Settings, UnpackError }
 import ../counts { dead }
 import ../dither
-import ../markers
 import ../noise { Hundredths, Tolerance }
-import ../rice
-import ../views
 import ./companding { Table }
+import ./markers
 import ./readings
+import ./rice
+import ./views
 
 pub type Codec { settings: Settings, tables: List<List<Table>> }
 

@@ -1,9 +1,7 @@
-// Packs a line's readings: rounds each to a code, and stores how it differs from a prediction.
-//
-// The first code takes two bytes, and the rest are Rice coded. No readings take no bytes.
+// A line's readings, a pass at a time. ../readings.stet describes the format.
 import cursor
 import ./companding { Table }
-import ../rice { Malformed }
+import ./rice { Malformed }
 
 // Each reading has to be in the table's range.
 pub fn write(readings: [u16], rounding: Table, dithers: [u8], edit out: List<u8>) {
