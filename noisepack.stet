@@ -24,7 +24,6 @@ import ./internal/markers
 import ./internal/noise
 import ./internal/readings
 import ./internal/rice
-import ./internal/shapes { Library, Shapes }
 import ./internal/views
 
 pub type Hundredths = noise.Hundredths
@@ -108,7 +107,6 @@ pub UnpackError is Shown {
 pub type Codec {
   pub readonly settings: Settings,
   tables: List<List<Table>>,  // For each detector, one for each tolerance.
-  shapes: Shapes,
 }
   claim @tables.size == @settings.detectors.size
   claim every detector in 0..@tables.size {
@@ -124,14 +122,11 @@ spec fn are_for(tables: [Table], fit: Noise, settings: Settings) -> Bool {
 }
 
 pub fn Codec.new(take settings: Settings) -> Codec {
-  var library = Library()
   tables = settings.detectors.map(fit => {
-    settings.tolerances.map(
-      tolerance => Table.new(fit, tolerance, settings.max_count, edit library)
-    )
+    settings.tolerances.map(tolerance => Table.new(fit, tolerance, settings.max_count))
   })
 
-  Codec { settings, tables, shapes: library.finish() }
+  Codec { settings, tables }
 }
 
 // Packs a line so that each reading comes back within `tolerance` times its noise.
@@ -153,7 +148,7 @@ pub fn Codec.pack(self, line: Line, tolerance: Tolerance) -> List<u8> fails Pack
   (runs, values) = markers.separate(line.scene)
   markers.write(runs, edit packet)
   dithers = dither.for_line(@settings.seed, line.detector, line.number, values.size)
-  readings.write(values, rounding, @shapes, dithers, edit packet)
+  readings.write(values, rounding, dithers, edit packet)
   packet.put_le32(crc.crc32c(0, packet))
   packet
 }

@@ -3,29 +3,21 @@ import ./plain/companding as plain
 
 const typical = Noise { dark_level: 40, dark_variance: 4, gain: 0.25 }
 
-fn table_of(noise: Noise, tolerance: Tolerance, max_count: Count) -> (Table, Shapes) {
-  var library = Library()
-  rounding = Table.new(noise, tolerance, max_count, edit library)
-  (rounding, library.finish())
-}
-
 // Tries every reading with every dither. The limit is worked out in floats, from the spec's words.
 fn expect_faithful(noise: Noise, tolerance: Tolerance, max_count: Count) {
-  (rounding, all_shapes) = table_of(noise, tolerance, max_count)
+  rounding = Table.new(noise, tolerance, max_count)
   proved = plain.Table.new(noise, tolerance, max_count)
   expect rounding.code_count() == proved.code_count()
 
-  // A row for each dither, in one call, since a short list takes another path.
   size = max_count + 1
-  codes = rounding.round_all(
-    all_shapes,
+  codes = rounding.rounder.round_all(
     List.filled_by(size, reading => u16(reading)).repeat(256),
     List.filled_by(256 * size, i => u8(i / size)),
   )
 
   for reading in 0..=max_count {
     probe = u8(reading * 7 % 256)
-    expect rounding.round(all_shapes, u16(reading), probe) == proved.round(u16(reading), probe)
+    expect rounding.rounder.round(u16(reading), probe) == proved.round(u16(reading), probe)
 
     signal = F64(max(reading - noise.dark_level, 0))
     variance = (F64(noise.dark_variance.units) + F64(noise.gain.units) * signal) / 1e6
@@ -51,9 +43,9 @@ fn expect_faithful(noise: Noise, tolerance: Tolerance, max_count: Count) {
 
 test "a table worked by hand" {
   // An error of 1 is allowed everywhere, so the cells are 3 wide, but for those at the ends.
-  (rounding, all_shapes) = table_of(Noise { dark_level: 0, dark_variance: 1, gain: 0 }, 1, 10)
+  rounding = Table.new(Noise { dark_level: 0, dark_variance: 1, gain: 0 }, 1, 10)
   expect rounding.starts == [0, 0, 3, 6, 9, 10, 10]
-  expect [u8(0), 100, 200].map(dither => rounding.round(all_shapes, 6, dither)) == [2, 3, 3]
+  expect [u8(0), 100, 200].map(dither => rounding.rounder.round(6, dither)) == [2, 3, 3]
   expect [rounding.restore(2, 0), rounding.restore(3, 100), rounding.restore(3, 200)] == [5, 7, 6]
 }
 
@@ -91,7 +83,7 @@ test "the widest range is faithful, from no noise to the most" {
 
 // A table that kept every count would pass the tests above.
 test "steps widen with the noise, and use nearly all that it allows" {
-  starts = table_of(typical, 1, 16_383).0.starts
+  starts = Table.new(typical, 1, 16_383).starts
   widths = List.filled_by(starts.size - 4, i => starts[i + 2] - starts[i + 1])
   expect widths.is_sorted()
   for i, width in widths {

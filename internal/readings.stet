@@ -4,20 +4,13 @@
 import cursor
 import ./companding { Table }
 import ./rice { Malformed }
-import ./shapes { Shapes }
 
 // Each reading has to be in the table's range.
-pub simd fn write(
-  readings: [u16],
-  rounding: Table,
-  shapes: Shapes,
-  dithers: [u8],
-  edit out: List<u8>,
-) {
+pub simd fn write(readings: [u16], rounding: Table, dithers: [u8], edit out: List<u8>) {
   require dithers.size == readings.size
 
   if readings.is_empty() { return }
-  codes = rounding.round_all(shapes, readings, dithers)
+  codes = rounding.rounder.round_all(readings, dithers)
 
   var surprises = List.filled(readings.size - 1, u16(0))
   for i in 0..surprises.size {
