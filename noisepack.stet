@@ -131,26 +131,7 @@ pub fn Codec.new(take settings: Settings) -> Codec {
 
 // Packs a line so that each reading comes back within `tolerance` times its noise.
 pub fn Codec.pack(self, line: Line, tolerance: Tolerance) -> List<u8> fails PackError {
-  if line.detector >= @settings.detectors.size { fail :unknown_detector(line.detector) }
-  rounding = @table_for(line.detector, tolerance) else fail :unknown_tolerance(tolerance)
-  if line.scene.size > @settings.max_width { fail :too_wide(line.scene.size) }
-  if first_out_of_range(line.scene, @settings.max_count) is some(column) {
-    fail :out_of_range(column)
-  }
-
-  var packet = List<u8>()
-  packet.put_le32(@settings.fingerprint(line.detector, tolerance))
-  for field in [u64(line.detector), u64(tolerance.units), line.number, u64(line.scene.size)] {
-    leb128.put(edit packet, field)
-  }
-
-  views.write(line.calibration, edit packet)
-  (runs, values) = markers.separate(line.scene)
-  markers.write(runs, edit packet)
-  dithers = dither.for_line(@settings.seed, line.detector, line.number, values.size)
-  readings.write(values, rounding, dithers, edit packet)
-  packet.put_le32(crc.crc32c(0, packet))
-  packet
+  @pack_within(line, tolerance, 1 << 56) else panic("no list is that long")
 }
 
 // Packs a line with the finest of the settings' tolerances that fits in `max_bytes`. The packet
@@ -159,19 +140,42 @@ pub fn Codec.pack_to_fit(self, line: Line, max_bytes: Size) -> List<u8> fails Pa
   claim if succeeds { result.size <= max_bytes }
 
   // A coarser table nearly always gives a smaller packet, but not always, so none is skipped.
-  var sizes = List<Size>()
   for tolerance in @settings.tolerances.sorted() {
-    packet = @pack(line, tolerance)
-    if packet.size <= max_bytes { return packet }
-    sizes.push(packet.size)
+    if @pack_within(line, tolerance, max_bytes) is some(packet) { return packet }
   }
 
+  sizes = @settings.tolerances.map(tolerance => @pack(line, tolerance).size)
   fail :no_room(sizes.min() else panic("the settings have a tolerance"))
 }
 
-simd fn first_out_of_range(scene: [u16], max_count: Count) -> Size? {
-  highest = u16(max_count)
-  scene.find_where(sample => (sample > highest) & (sample < dead))
+// Returns none if the packet would be over `max_bytes`, perhaps without checking all the readings.
+fn Codec.pack_within(self, line: Line, tolerance: Tolerance, max_bytes: Size) -> List<u8>?
+    fails PackError {
+  claim if succeeds and result is some(packet) { packet.size <= max_bytes }
+
+  if line.detector >= @settings.detectors.size { fail :unknown_detector(line.detector) }
+  rounding = @table_for(line.detector, tolerance) else fail :unknown_tolerance(tolerance)
+  if line.scene.size > @settings.max_width { fail :too_wide(line.scene.size) }
+
+  var scene = markers.Separator(line.scene, @settings.max_count), packet = List<u8>()
+  packet.reserve(200)
+  packet.put_le32(@settings.fingerprint(line.detector, tolerance))
+  for field in [u64(line.detector), u64(tolerance.units), line.number, u64(line.scene.size)] {
+    leb128.put(edit packet, field)
+  }
+
+  views.write(line.calibration, edit packet)
+  offsets = dither.for_line(@settings.seed, line.detector, line.number)
+  room = max(max_bytes - packet.size, 0)
+  packed = try (readings.pack(edit scene, rounding.rounder, offsets, room) catch refusal {
+    fail :out_of_range(refusal.column)
+  })
+
+  scene.write(edit packet)
+  packet.reserve_exact(packed.size + 4)
+  packet.extend(packed)
+  packet.put_le32(crc.crc32c(0, packet))
+  if packet.size <= max_bytes { packet } else { none }
 }
 
 // Unpacks one whole packet. Packets may come in any order, and any of them may be missing.
@@ -205,7 +209,7 @@ fn Codec.read_body(self, body: [u8]) -> Received {
 
   calibration = views.read(edit input)
   (runs, reading_count) = markers.read(edit input, width)
-  dithers = dither.for_line(@settings.seed, detector, number, reading_count)
+  dithers = dither.for_line(@settings.seed, detector, number).list(reading_count)
   scene = markers.merge(runs, readings.read(edit input, rounding, dithers))
   if not input.is_at_end() { fail rice.Malformed {} }
   Received { line: Line { detector, number, calibration, scene }, tolerance }

@@ -1,7 +1,22 @@
 import ./noise { Hundredths, Millionths, max_gain, max_variance }
 import ./plain/companding as plain
+import ./rounding { strip_size }
+import ./rows { batch_size }
 
 const typical = Noise { dark_level: 40, dark_variance: 4, gain: 0.25 }
+
+fn round_all(rounder: Rounder, take readings: List<u16>, take dithers: List<u8>) -> List<u16> {
+  size = readings.size.round_up(strip_size)
+  readings.grow_to(size, 0)
+  dithers.grow_to(size, 0)
+  var codes = List.filled(size, u16(0))
+  for start in 0..size by batch_size {
+    end = min(start + batch_size, size)
+    rounder.round_rows(readings[start..end], dithers[start..end], edit codes[start..end])
+  }
+
+  codes
+}
 
 // Tries every reading with every dither. The limit is worked out in floats, from the spec's words.
 fn expect_faithful(noise: Noise, tolerance: Tolerance, max_count: Count) {
@@ -10,7 +25,8 @@ fn expect_faithful(noise: Noise, tolerance: Tolerance, max_count: Count) {
   expect rounding.code_count() == proved.code_count()
 
   size = max_count + 1
-  codes = rounding.rounder.round_all(
+  codes = round_all(
+    rounding.rounder,
     List.filled_by(size, reading => u16(reading)).repeat(256),
     List.filled_by(256 * size, i => u8(i / size)),
   )

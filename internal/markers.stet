@@ -4,31 +4,100 @@
 // before it, and twice its length, plus 1 if it's saturated.
 import cursor
 import leb128
-import ./counts { dead, is_marker, saturated }
+import masks
+import ./counts { Count, dead, is_marker, saturated }
 import ./rice { Malformed }
+import ./rows { row_size }
 
 // Some of the same marker in a row. The gap is the number of readings since the last run.
 pub data Run { gap: Size, size: Size, is_saturated: Bool }
 
-// Returns a scene's runs of markers, and its readings.
-pub simd fn separate(scene: [u16]) -> (List<Run>, List<u16>) {
-  var runs = List<Run>(), readings = List<u16>(), rest = scene
-  readings.reserve(scene.size)
-  while rest.find_where(sample => is_marker(sample)) is some(gap) {
-    decreases rest.size
+pub data OutOfRange { column: Size }
 
-    marker = rest[gap]
-    size = rest[gap..].find_where(sample => sample != marker) else (rest.size - gap)
-    runs.push(Run { gap, size, is_saturated: marker == saturated })
-    readings.extend(rest[..gap])
-    rest = rest[gap + size..]
-  }
+// Hands out a scene's readings a few at a time, and notes the markers that it passes. That way the
+// scene is fetched from memory while its earlier readings are being packed.
+pub type Separator {
+  scene: [u16],
+  max_count: u16,
+  column: Size = 0,
+  last_run_end: Size = 0,
+  run_count: Size = 0,
+  runs: List<u8> = [],  // As they're stored.
+} where last_run_end <= column <= scene.size
 
-  readings.extend(rest)
-  (runs, readings)
+pub fn Separator.new(scene: [u16], max_count: Count) -> Separator {
+  for at in 0..min(scene.size, fetch_ahead) by 256 { scene.prefetch(at) }
+  Separator { scene, max_count: u16(max_count) }
 }
 
-// Undoes `separate`.
+const fetch_ahead = 1024
+
+pub fn Separator.width(self) -> Size { @scene.size }
+
+// Stores the next `wanted` readings, or all that are left, and returns how many. It may overwrite
+// the row after them.
+pub inline fn Separator.next(edit self, wanted: Size, edit readings: [u16]) -> Size
+    fails OutOfRange {
+  require wanted + row_size <= readings.size
+
+  var count = 0, column = @column
+  while count < wanted and column < @scene.size {
+    decreases @scene.size - column
+
+    @scene.prefetch(column + fetch_ahead)
+    row = rows.padded_at(@scene, column)
+    for k in 0..row_size { readings[count + k] = row[k] }
+
+    others = masks.bitmask_x32(k => row[k] > @max_count)
+    room = min(wanted - count, @scene.size - column)
+    if others == 0 and room >= row_size {
+      (count, column) = (count + row_size, column + row_size)
+    } else {
+      size = min(others.trailing_zeros(), room)
+      (count, column) = (count + size, column + size)
+      if size < room { column = @pass_run(column) }
+    }
+  }
+
+  @column = column
+  count
+}
+
+// Notes the run of markers that starts here, and returns its end.
+inline fn Separator.pass_run(edit self, start: Size) -> Size fails OutOfRange {
+  claim if succeeds { start < result <= @scene.size }
+
+  marker = @scene[start]
+  if not is_marker(marker) { fail OutOfRange { column: start } }
+
+  var end = start
+  loop {
+    @scene.prefetch(end + fetch_ahead)
+    row = rows.padded_at(@scene, end)
+    others = masks.bitmask_x32(k => row[k] != marker)
+    if others != 0 {
+      end += others.trailing_zeros()
+      break
+    }
+
+    end += row_size
+  }
+
+  leb128.put(edit @runs, u64(start - @last_run_end))
+  leb128.put(edit @runs, u64(2 * (end - start) + Int(marker == saturated)))
+  @run_count += 1
+  @column = end
+  @last_run_end = end
+  end
+}
+
+// Writes the markers that have been passed.
+pub fn Separator.write(self, edit out: List<u8>) {
+  leb128.put(edit out, u64(@run_count))
+  out.extend(@runs)
+}
+
+// Puts the markers back among the readings.
 pub fn merge(runs: [Run], take readings: List<u16>) -> List<u16> {
   proved require runs.sum(run => run.gap) <= readings.size
 
@@ -45,14 +114,6 @@ pub fn merge(runs: [Run], take readings: List<u16>) -> List<u16> {
 
   scene.extend(rest)
   scene
-}
-
-pub fn write(runs: [Run], edit out: List<u8>) {
-  leb128.put(edit out, u64(runs.size))
-  for run in runs {
-    leb128.put(edit out, u64(run.gap))
-    leb128.put(edit out, u64(2 * run.size + Int(run.is_saturated)))
-  }
 }
 
 // Returns the runs of a scene of this width, and how many readings it has.

@@ -3,22 +3,68 @@
 // The first code takes two bytes, and the rest are Rice coded. No readings take no bytes.
 import cursor
 import ./companding { Table }
+import ./dither { Dither, dither_step }
+import ./markers { OutOfRange, Separator }
 import ./rice { Malformed }
+import ./rounding { Rounder, strip_size }
+import ./rows { batch_size, row_size }
 
-// Each reading has to be in the table's range.
-pub simd fn write(readings: [u16], rounding: Table, dithers: [u8], edit out: List<u8>) {
-  require dithers.size == readings.size
+// Returns the packed readings of the separator's scene. It gives up, and returns none, if they're
+// clearly over `max_bytes`.
+pub simd fn pack(
+  edit scene: Separator,
+  rounder: Rounder,
+  offsets: Dither,
+  max_bytes: Size,
+) -> List<u8>? fails OutOfRange {
+  var readings = [u16(0); batch_size + row_size], out = List<u8>()
+  if scene.next(1, edit readings) == 0 { return out }
 
-  if readings.is_empty() { return }
-  codes = rounding.rounder.round_all(readings, dithers)
+  // Each of these starts with the item before the batch.
+  var dithers = [u8(0); batch_size + dither_step], codes = [u16(0); row_size + batch_size]
+  offsets.fill(0, edit dithers[..dither_step])
+  codes[row_size - 1] = rounder.round(readings[0], dithers[0])
+  out.reserve(scene.width() / 2 + 1300)
+  out.put_le16(codes[row_size - 1])
 
-  var surprises = List.filled(readings.size - 1, u16(0))
-  for i in 0..surprises.size {
-    surprises[i] = surprise_of(codes[i + 1] -% codes[i], dithers[i], dithers[i + 1])
+  var writer = rice.Writer(out)
+  for done in 0..scene.width() by batch_size {
+    count = scene.next(batch_size, edit readings)
+    if count == 0 { break }
+    size = count.round_up(strip_size)
+    readings[count..size].fill(0)
+    offsets.fill(done + dither_step, edit dithers[dither_step..dither_step + size])
+    rounder.round_rows(
+      readings[..size],
+      dithers[1..size + 1],
+      edit codes[row_size..row_size + size],
+    )
+
+    writer.put_batch(count.ceil_div(row_size), edit out, i => {
+      at = i * row_size
+      var surprises = [u16(0); row_size]
+      for k in 0..row_size {
+        change = codes[row_size + at + k] -% codes[row_size + at + k - 1]
+        surprises[k] = surprise_of(change, dithers[at + k], dithers[at + k + 1])
+      }
+
+      if count - at < row_size {
+        left = u16(count - at)
+        for k in 0..row_size {
+          surprises[k] = if u16(k) < left { surprises[k] } else { 0 }
+        }
+      }
+
+      surprises
+    })
+
+    if writer.at > max_bytes { return none }
+    codes[row_size - 1] = codes[row_size - 1 + batch_size]
+    for k in 0..dither_step { dithers[k] = dithers[batch_size + k] }
   }
 
-  out.put_le16(codes[0])
-  rice.write(surprises, edit out)
+  writer.finish(edit out)
+  out
 }
 
 // Reads one reading for each dither.

@@ -1,15 +1,18 @@
-import ./dither
 import ./noise { Noise }
 
 type Reading = u16 where it <= 1023
 
 const typical = Noise { dark_level: 40, dark_variance: 4, gain: 0.25 }
 
+fn packed(readings: [u16], rounding: Table, offsets: Dither) -> List<u8> {
+  var scene = Separator(readings, rounding.max_count)
+  pack(edit scene, rounding.rounder, offsets, 1 << 40) else panic("it has room")
+}
+
 test "packing adds nothing to the table's own rounding" (readings: List<Reading>, seed: u64) {
   rounding = Table.new(typical, 1, 1023)
-  dithers = dither.for_line(seed, 0, 0, readings.size)
-  var out = List<u8>()
-  write(readings.map(reading => u16(reading)), rounding, dithers, edit out)
+  dithers = dither.for_line(seed, 0, 0).list(readings.size)
+  out = packed(readings.map(reading => u16(reading)), rounding, dither.for_line(seed, 0, 0))
 
   var input = cursor.new(out)
   expected = List.filled_by(readings.size, i => {
@@ -20,9 +23,8 @@ test "packing adds nothing to the table's own rounding" (readings: List<Reading>
 }
 
 test "a steady reading costs about a bit and a third" {
-  var out = List<u8>()
   steady = List.filled(8000, u16(each(500, 503, 507)))
-  write(steady, Table.new(typical, 1, 1023), dither.for_line(1, 0, 0, 8000), edit out)
+  out = packed(steady, Table.new(typical, 1, 1023), dither.for_line(1, 0, 0))
   expect F64(out.size * 8) / 8000.0 < 1.4
 }
 

@@ -13,8 +13,9 @@ import cursor
 import hint
 import masks
 import cursor/low_bits
+import ./rows { batch_size }
 
-pub const block_size = 32
+pub const block_size = rows.row_size
 
 pub type Block = [u16; block_size]
 
@@ -37,39 +38,62 @@ const word_bits = 56
 
 pub data Malformed {}
 
-// Blocks are written in batches, so that each step is a short loop whose passes overlap.
-const batch_blocks = 16
+const batch_blocks = rows.batch_rows
 
 // Every block's first few planes are handled whether it has them or not, since its split is too
 // hard to predict.
 const usual_planes = 4
 
 pub simd fn write(numbers: [u16], edit out: List<u8>) {
-  write_blocks(numbers.size, edit out, start => block_at(numbers, start))
-}
-
-// Writes `count` numbers. `block_from` is given the position of each block's first, in order.
-pub inline fn write_blocks(count: Size, edit out: List<u8>, block_from: fn(Size) -> Block) {
-  var batch = Batch {}, at: Size = out.size, word = u64(0), used: BitOfByte = 0
-  for first in 0..count by batch_blocks * block_size {
-    blocks = min((count - first).ceil_div(block_size), batch_blocks)
-    for i in 0..blocks { batch.add(i, block_from(first + i * block_size)) }
-    batch.choose_splits()
-    for i in 0..blocks { batch.split_block(i) }
-    for i in 0..blocks by 4 { batch.make_groups(i) }
-
-    out.grow_to(at + (blocks - 1) * max_block_bytes + block_room, 0)
-    for i in 0..blocks {
-      at += batch.put_block(i, edit out[at..at + block_room], edit word, edit used)
-    }
+  var writer = Writer(out)
+  for first in 0..numbers.size by batch_size {
+    blocks = min(numbers.size - first, batch_size).ceil_div(block_size)
+    writer.put_batch(blocks, edit out, i => rows.padded_at(numbers, first + i * block_size))
   }
 
-  out.truncate(at)
-  if used > 0 { out.push(u8(word)) }
+  writer.finish(edit out)
+}
+
+// Adds blocks to the end of a list, which may have spare bytes at its end until `finish`.
+pub type Writer {
+  pub readonly at: Size,
+  word: u64 = 0,
+  used: BitOfByte = 0,
+  batch: Batch = Batch {},
+}
+
+pub inline fn Writer.new(out: [u8]) -> Writer { Writer { at: out.size } }
+
+// `block` is called for each block, in order.
+pub inline fn Writer.put_batch(
+  edit self,
+  blocks: Size,
+  edit out: List<u8>,
+  block: fn(BatchIndex) -> Block,
+) {
+  require 0 < blocks <= batch_blocks
+
+  for i in 0..blocks { @batch.add(i, block(i)) }
+  @batch.choose_splits()
+  for i in 0..blocks { @batch.split_block(i) }
+  for i in 0..blocks by 4 { @batch.make_groups(i) }
+
+  var at = @at, word = @word, used: BitOfByte = @used
+  out.grow_to(at + (blocks - 1) * max_block_bytes + block_room, 0)
+  for i in 0..blocks {
+    at += @batch.put_block(i, edit out[at..at + block_room], edit word, edit used)
+  }
+
+  (@at, @word, @used) = (at, word, used)
+}
+
+pub inline fn Writer.finish(self, edit out: List<u8>) {
+  out.truncate(@at)
+  if @used > 0 { out.push(u8(@word)) }
 }
 
 type BitOfByte = Int where 0 <= it < 8
-type BatchIndex = Int where 0 <= it < batch_blocks
+pub type BatchIndex = Int where 0 <= it < batch_blocks
 
 data Batch {
   blocks: [Block; batch_blocks] = [[0; block_size]; batch_blocks],
@@ -199,17 +223,6 @@ inline fn put_bits(
   total = used + size
   out.store_le64(at, all)
   (at, word, used) = (at + (total >> 3), all >> (total & 56), total & 7)
-}
-
-inline fn block_at(numbers: [u16], start: Size) -> Block {
-  var block = [u16(0); block_size]
-  if start + block_size <= numbers.size {
-    for i in 0..block_size { block[i] = numbers[start + i] }
-  } else {
-    for i, number in numbers[start..] { block[i] = number }
-  }
-
-  block
 }
 
 inline fn put_unary(

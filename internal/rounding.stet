@@ -5,16 +5,13 @@
 // is estimated, and the few readings that are too near it to tell are worked out exactly.
 import hint
 import masks
+import ./rows { Row, batch_rows, batch_size, row_at, row_size, times }
 import ./windows { last_reading, middle_of, roughness, slots_per_cell }
 
-pub const row_size = 32
-pub type Row = [u16; row_size]
-
+// Rows are rounded a few at a time.
 const strip_rows = 4
+pub const strip_size = strip_rows * row_size
 type Strip = [Row; strip_rows]
-
-// The most rows that are rounded in one call.
-pub const max_rows = 16
 
 // Some cells of one width in a row.
 pub data Run { start: u16, width: u16, cells: Size }
@@ -100,7 +97,7 @@ pub fn Rounder.round(self, reading: u16, dither: u8) -> u16 {
 
 // Rounds each reading as `round` does.
 pub inline fn Rounder.round_rows(self, readings: [u16], dithers: [u8], edit codes: [u16]) {
-  require readings.size % (strip_rows * row_size) == 0, readings.size <= max_rows * row_size
+  require readings.size % strip_size == 0, readings.size <= batch_size
   require dithers.size == readings.size, codes.size == readings.size
 
   var highest = u16(0)
@@ -109,24 +106,24 @@ pub inline fn Rounder.round_rows(self, readings: [u16], dithers: [u8], edit code
   }
 
   // A group gets wrong codes for the readings above its own, and the next group mends them.
-  var runs = [[u16(0); row_size]; max_rows], doubts = [u32(0); max_rows], any_doubt = u32(0)
-  rows = readings.size / row_size
+  var runs = [[u16(0); row_size]; batch_rows], doubts = [u32(0); batch_rows], any_doubt = u32(0)
+  row_count = readings.size / row_size
   for group in @groups {
     if group.first_reading > highest { break }
 
-    for first in 0..rows by strip_rows {
+    for first in 0..row_count by strip_rows {
       var strip = [[u16(0); row_size]; strip_rows]
-      for i in 0..strip_rows { strip[i] = row_at(readings, first + i) }
+      for i in 0..strip_rows { strip[i] = row_at(readings, (first + i) * row_size) }
       found = group.find_runs(strip)
       for i in 0..strip_rows { runs[first + i] = found[i] }
     }
 
-    for i in 0..rows {
-      row = row_at(readings, i)
+    for i in 0..row_count {
+      row = row_at(readings, i * row_size)
       var slots = [u16(0); row_size]
       for k in 0..row_size { slots[k] = u16(~dithers[i * row_size + k]) << 8 }
       (found, doubt) = group.round_row(row, slots, runs[i], @fraction_bits)
-      old_codes = row_at(codes, i)
+      old_codes = row_at(codes, i * row_size)
       for k in 0..row_size {
         codes[i * row_size + k] = if row[k] >= group.first_reading {
           found[k]
@@ -141,7 +138,7 @@ pub inline fn Rounder.round_rows(self, readings: [u16], dithers: [u8], edit code
   }
 
   if any_doubt != 0 {
-    for i in 0..rows {
+    for i in 0..row_count {
       while doubts[i] != 0 {
         decreases doubts[i].count_ones()
 
@@ -151,29 +148,6 @@ pub inline fn Rounder.round_rows(self, readings: [u16], dithers: [u8], edit code
       }
     }
   }
-}
-
-// Rounds any number of readings.
-pub simd fn Rounder.round_all(self, readings: [u16], dithers: [u8]) -> List<u16> {
-  require dithers.size == readings.size
-
-  size = readings.size.round_up(strip_rows * row_size)
-  var padded = copy readings, padded_dithers = copy dithers, codes = List.filled(size, u16(0))
-  padded.grow_to(size, 0)
-  padded_dithers.grow_to(size, 0)
-  for start in 0..size by max_rows * row_size {
-    end = min(start + max_rows * row_size, size)
-    @round_rows(padded[start..end], padded_dithers[start..end], edit codes[start..end])
-  }
-
-  codes.truncate(readings.size)
-  codes
-}
-
-inline fn row_at(numbers: [u16], i: Size) -> Row {
-  var row = [u16(0); row_size]
-  for k in 0..row_size { row[k] = numbers[i * row_size + k] }
-  row
 }
 
 // Returns the position of each reading's run. Each step of a search waits for the one before, so
@@ -249,6 +223,3 @@ pub inline fn look_up(column: Column, positions: Row) -> Row {
   for k in 0..row_size { found[k] = items[Int(positions[k]) & (group_size - 1)] }
   found
 }
-
-// Multiplies by a fraction of 65,536, and rounds down.
-pub inline fn times(number: u16, fraction: u16) -> u16 { u16((u32(number) * fraction) >> 16) }

@@ -5,9 +5,9 @@ import cursor
 import leb128
 import ../../noisepack { Line, PackError, Received, Settings, UnpackError }
 import ../counts { dead }
-import ../dither
 import ../noise { Hundredths, Tolerance }
 import ./companding { Table }
+import ./dither
 import ./markers
 import ./readings
 import ./rice

@@ -1,0 +1,30 @@
+// A row is 32 numbers that the hot loops treat as one vector.
+
+pub const row_size = 32
+pub type Row = [u16; row_size]
+
+// Lines are worked on in batches of this many rows, a step at a time. A batch stays in the fastest
+// cache, and each step is a short loop whose passes the processor can overlap.
+pub const batch_rows = 16
+pub const batch_size = batch_rows * row_size
+
+pub inline fn row_at(numbers: [u16], start: Size) -> Row {
+  require start + row_size <= numbers.size
+
+  var row = [u16(0); row_size]
+  for k in 0..row_size { row[k] = numbers[start + k] }
+  row
+}
+
+// Like row_at, with zeros for what's past the end.
+pub inline fn padded_at(numbers: [u16], start: Size) -> Row {
+  require start <= numbers.size
+
+  if start + row_size <= numbers.size { return row_at(numbers, start) }
+  var row = [u16(0); row_size]
+  for k, number in numbers[start..] { row[k] = number }
+  row
+}
+
+// Multiplies by a fraction of 65,536, and rounds down.
+pub inline fn times(number: u16, fraction: u16) -> u16 { u16((u32(number) * fraction) >> 16) }
