@@ -195,7 +195,7 @@ pub fn Codec.unpack(self, packet: [u8]) -> Received fails UnpackError {
   }
 }
 
-fn Codec.read_body(self, body: [u8]) -> Received {
+simd fn Codec.read_body(self, body: [u8]) -> Received {
   var input = cursor.new(body)
   fingerprint = input.le32()
   detector = input.varint_size()
@@ -209,8 +209,10 @@ fn Codec.read_body(self, body: [u8]) -> Received {
 
   calibration = views.read(edit input)
   (runs, reading_count) = markers.read(edit input, width)
-  dithers = dither.for_line(@settings.seed, detector, number).list(reading_count)
-  scene = markers.merge(runs, readings.read(edit input, rounding, dithers))
+  var merger = markers.Merger(runs, width)
+  offsets = dither.for_line(@settings.seed, detector, number)
+  readings.read(edit input, rounding, offsets, reading_count, batch => merger.add(batch))
+  scene = merger.finish()
   if not input.is_at_end() { fail rice.Malformed {} }
   Received { line: Line { detector, number, calibration, scene }, tolerance }
 }

@@ -75,6 +75,7 @@ fn scan(views: [Views], edit image: [Line], edit totals: Totals) {
   satellite = timed(edit totals.building, () => Codec(settings))
   ground = timed(edit totals.building, () => Codec(settings))
 
+  totals.checksum = 0
   for channel in 0..image_count {
     for row, edit line in image { line.number = u64(channel * side + row) }
     packets = timed(edit totals.packing, () => {

@@ -17,16 +17,21 @@
 // A window for every reading would be 64 KB a table, and an imager's tables would never be in the
 // processor's cache. So a table only lists its runs of cells that have one width, and a code is
 // worked out from those (rounding.stet).
+import masks
 import ./counts { Count }
 import ./noise { Noise, Tolerance }
 import ./rounding { Rounder, Run }
+import ./rows { row_at, row_size, times }
 import ./windows { count_at, slots_per_cell }
+
+const nearby = 64
 
 pub type Table {
   pub readonly noise: Noise,
   pub readonly tolerance: Tolerance,
   pub readonly max_count: Count,
   pub readonly rounder: Rounder,
+  cell_count: Size,
   starts: List<u16>,  // Where each code's cell starts, and then where the last one ends.
 }
 
@@ -34,7 +39,14 @@ pub fn Table.new(noise: Noise, tolerance: Tolerance, max_count: Count) -> Table 
   claim result.noise == noise and result.tolerance == tolerance and result.max_count == max_count
 
   runs = cut_cells(noise, tolerance, max_count)
-  Table { noise, tolerance, max_count, rounder: Rounder(runs), starts: starts_of(runs) }
+  Table {
+    noise,
+    tolerance,
+    max_count,
+    rounder: Rounder(runs),
+    cell_count: runs.sum(run => run.cells),
+    starts: starts_of(runs),
+  }
 }
 
 // A window spans about one cell's width, so a cell is no wider than the allowed range of any
@@ -68,20 +80,45 @@ fn cut_cells(noise: Noise, tolerance: Tolerance, max_count: Count) -> List<Run> 
 
 fn starts_of(runs: [Run]) -> List<u16> {
   var starts = List<u16>()
-  starts.reserve_exact(runs.sum(run => run.cells) + 1)
+  starts.reserve_exact(max(runs.sum(run => run.cells), nearby) + 1)
   for run in runs {
     for cell in 0..run.cells { starts.push(u16(run.start + cell * run.width)) }
   }
 
-  starts.push(starts[starts.size - 1])
+  starts.grow_to(max(starts.size, nearby) + 1, starts[starts.size - 1])
   starts
 }
 
-pub fn Table.code_count(self) -> Size { @starts.size - 1 }
+pub fn Table.code_count(self) -> Size { @cell_count }
 
 pub inline fn Table.restore(self, code: u16, dither: u8) -> u16 {
   require code < @code_count()
 
   start = @starts[code]
   u16(start + count_at(@starts[Int(code) + 1] - start, slots_per_cell - 1 - dither))
+}
+
+// Replaces a row's codes with their readings. Returns false if one isn't a code of this table.
+pub inline fn Table.restore_row(self, edit values: [u16], dithers: [u8]) -> Bool {
+  require values.size == row_size, dithers.size == row_size
+
+  // Most rows' codes are near their middle one, and those cells fit in vectors.
+  lowest = max(min(Int(values[row_size / 2]) - nearby / 2, @cell_count - nearby), 0)
+  limit = u16(min(@cell_count, nearby))
+  var places = [u16(0); row_size], starts = [u16(0); row_size], ends = [u16(0); row_size]
+  for k in 0..row_size { places[k] = values[k] -% u16(lowest) }
+  if masks.bitmask_x32(k => places[k] >= limit) == 0 {
+    starts = rows.look_up(@starts[lowest..lowest + nearby], places)
+    ends = rows.look_up(@starts[lowest + 1..lowest + 1 + nearby], places)
+  } else {
+    if masks.bitmask_x32(k => values[k] >= u16(@cell_count)) != 0 { return false }
+    for k in 0..row_size { starts[k] = @starts[values[k]] }
+    for k in 0..row_size { ends[k] = @starts[Int(values[k]) + 1] }
+  }
+
+  for k in 0..row_size {
+    values[k] = starts[k] +% times(ends[k] -% starts[k], u16(~dithers[k]) << 8)
+  }
+
+  true
 }

@@ -60,7 +60,7 @@ fn expect_faithful(noise: Noise, tolerance: Tolerance, max_count: Count) {
 test "a table worked by hand" {
   // An error of 1 is allowed everywhere, so the cells are 3 wide, but for those at the ends.
   rounding = Table.new(Noise { dark_level: 0, dark_variance: 1, gain: 0 }, 1, 10)
-  expect rounding.starts == [0, 0, 3, 6, 9, 10, 10]
+  expect rounding.starts[..rounding.code_count()] == [0, 0, 3, 6, 9, 10]
   expect [u8(0), 100, 200].map(dither => rounding.rounder.round(6, dither)) == [2, 3, 3]
   expect [rounding.restore(2, 0), rounding.restore(3, 100), rounding.restore(3, 200)] == [5, 7, 6]
 }

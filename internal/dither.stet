@@ -26,10 +26,3 @@ pub inline fn Dither.fill(self, first: Size, edit offsets: [u8]) {
     for k in 0..8 { states[k] +%= 8 *% splitmix.increment }
   }
 }
-
-pub simd fn Dither.list(self, size: Size) -> List<u8> {
-  var offsets = List.filled(size.round_up(dither_step), u8(0))
-  @fill(0, edit offsets)
-  offsets.truncate(size)
-  offsets
-}

@@ -1,7 +1,10 @@
 import ./plain/dither as plain
 
 fn offsets_of(seed: u64, detector: Size, line_number: u64, size: Size) -> List<u8> {
-  for_line(seed, detector, line_number).list(size)
+  var offsets = List.filled(size.round_up(dither_step), u8(0))
+  for_line(seed, detector, line_number).fill(0, edit offsets)
+  offsets.truncate(size)
+  offsets
 }
 
 test "a line's offsets are repeatable" (seed: u64, detector: u8, line_number: u64, size: u8) {

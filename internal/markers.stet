@@ -97,24 +97,31 @@ pub fn Separator.write(self, edit out: List<u8>) {
   out.extend(@runs)
 }
 
-// Puts the markers back among the readings.
-pub fn merge(runs: [Run], take readings: List<u16>) -> List<u16> {
-  proved require runs.sum(run => run.gap) <= readings.size
+// Builds a scene by putting the markers back among its readings, as they come.
+pub type Merger { runs: [Run], scene: List<u16> = [], gap_filled: Size = 0 }
 
-  if runs.is_empty() { return readings }
+pub fn Merger.new(runs: [Run], width: Size) -> Merger {
+  var merger = Merger { runs }
+  merger.scene.reserve_exact(width)
+  merger.add([])
+  merger
+}
 
-  var scene = List<u16>(), rest = readings[..]
-  for done, run in runs {
-    invariant rest.size >= runs[done..].sum(later => later.gap)
-
-    scene.extend(rest[..run.gap])
-    scene.grow_by(run.size, if run.is_saturated { saturated } else { dead })
-    rest = rest[run.gap..]
+pub fn Merger.add(edit self, readings: [u16]) {
+  var rest = readings
+  while @runs.first() is some(run) and run.gap - @gap_filled <= rest.size {
+    @scene.extend(rest[..run.gap - @gap_filled])
+    @scene.grow_by(run.size, if run.is_saturated { saturated } else { dead })
+    rest = rest[run.gap - @gap_filled..]
+    @runs = @runs[1..]
+    @gap_filled = 0
   }
 
-  scene.extend(rest)
-  scene
+  @scene.extend(rest)
+  @gap_filled += rest.size
 }
+
+pub fn Merger.finish(take self) -> List<u16> { take @scene }
 
 // Returns the runs of a scene of this width, and how many readings it has.
 pub fn read(edit input: cursor.Cursor, width: Size) -> (List<Run>, Size) {

@@ -34,7 +34,9 @@ test "any scene comes back" (samples: List<HighSample>, at_once: u8) {
   var input = cursor.new(out)
   (runs, reading_count) = read(edit input, scene.size)
   expect reading_count == readings.size and input.is_at_end()
-  expect merge(runs, readings) == scene
+  var merger = Merger(runs, scene.size)
+  for part in readings.chunks(Int(at_once) + 1) { merger.add(part) }
+  expect merger.finish() == scene
 }
 
 test "a run that passes the end of the line is refused" {

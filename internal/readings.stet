@@ -6,8 +6,9 @@ import ./companding { Table }
 import ./dither { Dither, dither_step }
 import ./markers { OutOfRange, Separator }
 import ./rice { Malformed }
+import ./rice_reader { Index, Reader }
 import ./rounding { Rounder, strip_size }
-import ./rows { batch_size, row_size }
+import ./rows { batch_size, row_at, row_size, running_sums }
 
 // Returns the packed readings of the separator's scene. It gives up, and returns none, if they're
 // clearly over `max_bytes`.
@@ -67,26 +68,62 @@ pub simd fn pack(
   out
 }
 
-// Reads one reading for each dither.
-pub simd fn read(edit input: cursor.Cursor, rounding: Table, dithers: [u8]) -> List<u16> {
-  if dithers.is_empty() { return [] }
-  var code = input.le16()
-  surprises = rice.read(edit input, dithers.size - 1)
+// Reads this many readings, and passes them to `deliver` a batch at a time.
+pub inline fn read(
+  edit input: cursor.Cursor,
+  rounding: Table,
+  offsets: Dither,
+  count: Size,
+  deliver: fn([u16]),
+) {
+  if count == 0 { return }
+  var dithers = [u8(0); batch_size + dither_step], values = [u16(0); batch_size]
+  offsets.fill(0, edit dithers[..dither_step])
 
-  // This holds the changes of code at first. Working them out apart from the running sum lets that
-  // pass use vectors.
-  var values = List.filled(dithers.size, u16(0))
-  for i in 1..values.size {
-    values[i] = change_of(surprises[i - 1], dithers[i - 1], dithers[i])
+  first_code = input.le16()
+  if first_code >= rounding.code_count() { fail Malformed {} }
+  deliver([rounding.restore(first_code, dithers[0])])
+
+  var reader = Reader(input.rest, count - 1), index = Index(), carried = [first_code; row_size]
+  for done in 0..count - 1 by batch_size {
+    size = min(count - 1 - done, batch_size)
+    row_count = size.ceil_div(row_size)
+    offsets.fill(
+      done + dither_step,
+      edit dithers[dither_step..dither_step + size.round_up(dither_step)],
+    )
+
+    reader.read(edit index, row_count, (i, surprises) => {
+      at = i * row_size
+      for k in 0..row_size {
+        values[at + k] = change_of(surprises[k], dithers[at + k], dithers[at + k + 1])
+      }
+    })
+
+    for i in 0..row_count {
+      sums = running_sums(row_at(values, i * row_size))
+      for k in 0..row_size { values[i * row_size + k] = sums[k] +% carried[k] }
+      for k in 0..row_size { carried[k] +%= sums[row_size - 1] }
+    }
+
+    // The last row's padding isn't codes.
+    last_code = values[size - 1]
+    values[size..row_count * row_size].fill(last_code)
+    for i in 0..row_count {
+      at = i * row_size
+      if not rounding.restore_row(
+        edit values[at..at + row_size],
+        dithers[at + 1..at + 1 + row_size],
+      ) {
+        fail Malformed {}
+      }
+    }
+
+    deliver(values[..size])
+    for k in 0..dither_step { dithers[k] = dithers[batch_size + k] }
   }
 
-  for i in 0..values.size {
-    code +%= values[i]
-    if code >= rounding.code_count() { fail Malformed {} }
-    values[i] = rounding.restore(code, dithers[i])
-  }
-
-  values
+  reader.finish(edit input)
 }
 
 // Ranks a change of code by how unlikely it is, from 0. A steady reading's code moves with its

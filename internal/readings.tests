@@ -1,4 +1,5 @@
 import ./noise { Noise }
+import ./plain/dither as plain_dither
 
 type Reading = u16 where it <= 1023
 
@@ -9,17 +10,24 @@ fn packed(readings: [u16], rounding: Table, offsets: Dither) -> List<u8> {
   pack(edit scene, rounding.rounder, offsets, 1 << 40) else panic("it has room")
 }
 
+fn unpacked(edit input: cursor.Cursor, rounding: Table, offsets: Dither, count: Size) -> List<u16> {
+  var readings = List<u16>()
+  read(edit input, rounding, offsets, count, batch => readings.extend(batch))
+  readings
+}
+
 test "packing adds nothing to the table's own rounding" (readings: List<Reading>, seed: u64) {
   rounding = Table.new(typical, 1, 1023)
-  dithers = dither.for_line(seed, 0, 0).list(readings.size)
-  out = packed(readings.map(reading => u16(reading)), rounding, dither.for_line(seed, 0, 0))
+  offsets = dither.for_line(seed, 0, 0)
+  dithers = plain_dither.for_line(seed, 0, 0, readings.size)
+  out = packed(readings.map(reading => u16(reading)), rounding, offsets)
 
   var input = cursor.new(out)
   expected = List.filled_by(readings.size, i => {
     rounding.restore(rounding.rounder.round(readings[i], dithers[i]), dithers[i])
   })
 
-  expect read(edit input, rounding, dithers) == expected and input.is_at_end()
+  expect unpacked(edit input, rounding, offsets, readings.size) == expected and input.is_at_end()
 }
 
 test "a steady reading costs about a bit and a third" {
@@ -30,9 +38,10 @@ test "a steady reading costs about a bit and a third" {
 
 test "a code that the table doesn't have is refused" {
   rounding = Table.new(typical, 1, 1023)
+  offsets = dither.for_line(0, 0, 0)
   var last = cursor.new(u16(rounding.code_count() - 1).le_bytes())
-  expect read(edit last, rounding, [0]) == [1023]
+  expect unpacked(edit last, rounding, offsets, 1) == [1023]
 
   var beyond = cursor.new(u16(rounding.code_count()).le_bytes())
-  expect read(edit beyond, rounding, [0]) fails Malformed {}
+  expect unpacked(edit beyond, rounding, offsets, 1) fails Malformed {}
 }

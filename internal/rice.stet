@@ -9,17 +9,15 @@
 //
 // Unary is that many 0 bits and then a 1. Bytes fill from their lowest bit, and the last is filled
 // with zeros. Keeping the low bits apart lets vector instructions move 32 of them at once.
-import cursor
 import hint
 import masks
-import cursor/low_bits
 import ./rows { batch_size }
 
 pub const block_size = rows.row_size
 
 pub type Block = [u16; block_size]
 
-type Split = Int where 0 <= it <= 15
+pub type Split = Int where 0 <= it <= 15
 
 // A split is chosen so that the unary numbers of its block add up to less than this. That's where
 // one more plain bit starts to pay, for numbers that come from noise.
@@ -42,7 +40,7 @@ const batch_blocks = rows.batch_rows
 
 // Every block's first few planes are handled whether it has them or not, since its split is too
 // hard to predict.
-const usual_planes = 4
+pub const usual_planes = 4
 
 pub simd fn write(numbers: [u16], edit out: List<u8>) {
   var writer = Writer(out)
@@ -239,87 +237,4 @@ inline fn put_unary(
   }
 
   put_bits(edit out, edit at, edit word, edit used, u64(1) << zeros, zeros + 1)
-}
-
-// Reads this many numbers, and moves the cursor past them.
-pub simd fn read(edit input: cursor.Cursor, count: Size) -> List<u16> {
-  claim if succeeds { result.size == count }
-
-  bytes = input.rest
-
-  // A number takes at least a bit, so a false count can't claim much memory.
-  if count > bytes.size * 8 { fail Malformed {} }
-
-  var numbers = List<u16>(), position = 0
-  numbers.reserve(count.round_up(block_size))
-  for _ in 0..count by block_size {
-    invariant 0 <= position <= bytes.size * 8
-
-    split = Split.of(read_unary(bytes, edit position)) else fail Malformed {}
-
-    var high = [u16(0); block_size]
-    for first in 0..block_size by group_size {
-      invariant 0 <= position <= bytes.size * 8 + 128 * (first + 1)
-
-      var bits = low_bits.peek_at(bytes, position) & ((1 << word_bits) - 1)
-      if bits.count_ones() >= group_size {
-        var start = 0
-        for i in 0..group_size {
-          one = bits.trailing_zeros()
-          high[first + i] = u16.wrap(one - start)
-          start = one + 1
-          bits &= bits -% 1
-        }
-
-        position += start
-      } else {
-        for i in 0..group_size {
-          invariant 0 <= position <= bytes.size * 8 + 128 * (first + i + 1)
-
-          high[first + i] = read_unary(bytes, edit position)
-        }
-      }
-    }
-
-    var block = [u16(0); block_size], all_high = u16(0)
-    for i in 0..block_size { all_high |= high[i] }
-    if all_high > u16.max_value() >> split { fail Malformed {} }
-    for i in 0..block_size { block[i] = high[i] <<% split }
-
-    for bit in 0..split {
-      plane = u32.wrap(low_bits.peek_at(bytes, position))
-      mask = u16(1) << bit
-      for i in 0..block_size {
-        block[i] |= if (plane >> i) & 1 != 0 { mask } else { 0 }
-      }
-
-      position += block_size
-    }
-
-    // Reading past the end gives zeros, so that's only noticed here.
-    if position > bytes.size * 8 { fail Malformed {} }
-    numbers.extend(block)
-  }
-
-  _ = input.bytes(position.ceil_div(8))
-  numbers.truncate(count)
-  numbers
-}
-
-inline fn read_unary(bytes: [u8], edit position: Int) -> u16 {
-  proved require 0 <= position <= 1 << 60
-  claim if succeeds { old position < position <= old position + 128 }
-
-  start = position
-  while position - start < unary_budget {
-    zeros = low_bits.peek_at(bytes, position).trailing_zeros()
-    if zeros < word_bits {
-      position += zeros + 1
-      return u16(position - start - 1)
-    }
-
-    position += word_bits
-  }
-
-  fail Malformed {}
 }

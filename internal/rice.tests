@@ -1,3 +1,7 @@
+import cursor
+import ./plain/rice as plain
+import ./rice_reader { read }
+
 fn written(numbers: [u16]) -> List<u8> {
   var out = List<u8>()
   write(numbers, edit out)
@@ -84,4 +88,18 @@ test "an impossible count, split or number is refused" {
   expect read_all(List.filled(100, u8(0)), 1) fails Malformed {}
   expect read_all(to_bytes(List.filled(16, 0) + ones), 1) fails Malformed {}
   expect read_all(to_bytes(List.filled(15, 0) + [1, 0, 0] + ones), 1) fails Malformed {}
+}
+
+test "numbers that are too long are refused just where the plain reader refuses them" {
+  for zeros in [55, 56, 66, 67, 111, 112, 256, 4000, 65_536] {
+    long = List.filled(zeros, 0) + [1]
+    for bits in [[1].list() + long + List.filled(31, 1), [1].list() + long.repeat(32)] {
+      if bits.size > 70_000 { continue }
+      bytes = to_bytes(bits)
+      var input = cursor.new(bytes)
+      expected = plain.read(edit input, 32) catch _ { [] }
+      expect (read_all(bytes, 32) catch _ { [] }) == expected
+      expect expected.is_empty() == (zeros > 111)
+    }
+  }
 }

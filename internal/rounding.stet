@@ -5,7 +5,7 @@
 // is estimated, and the few readings that are too near it to tell are worked out exactly.
 import hint
 import masks
-import ./rows { Row, batch_rows, batch_size, row_at, row_size, times }
+import ./rows { Row, batch_rows, batch_size, look_up, row_at, row_size, times }
 import ./windows { last_reading, middle_of, roughness, slots_per_cell }
 
 // Rows are rounded a few at a time.
@@ -215,11 +215,4 @@ inline fn Group.round_row(
     codes,
     masks.bitmask_x32(k => (readings[k] > middles[k]) & (distances[k] <= margins[k] +% margins[k])),
   )
-}
-
-pub inline fn look_up(column: Column, positions: Row) -> Row {
-  var items = [u16(0); group_size], found = [u16(0); row_size]
-  for i in 0..group_size { items[i] = column[i] }
-  for k in 0..row_size { found[k] = items[Int(positions[k]) & (group_size - 1)] }
-  found
 }

@@ -28,3 +28,28 @@ pub inline fn padded_at(numbers: [u16], start: Size) -> Row {
 
 // Multiplies by a fraction of 65,536, and rounds down.
 pub inline fn times(number: u16, fraction: u16) -> u16 { u16((u32(number) * fraction) >> 16) }
+
+// Returns each number plus all of those before it, wrapped to 16 bits.
+pub inline fn running_sums(row: Row) -> Row {
+  plus_earlier(plus_earlier(plus_earlier(plus_earlier(plus_earlier(row, 1), 2), 4), 8), 16)
+}
+
+inline fn plus_earlier(row: Row, distance: Size) -> Row {
+  var earlier = [u16(0); row_size], sums = [u16(0); row_size]
+  for k in 0..row_size {
+    earlier[k] = if k >= distance { row[k - distance] } else { 0 }
+  }
+
+  for k in 0..row_size { sums[k] = row[k] +% earlier[k] }
+  sums
+}
+
+// Looks up each position, modulo 64. With AVX-512 that's one instruction.
+pub inline fn look_up(numbers: [u16], positions: Row) -> Row {
+  require numbers.size == 64
+
+  var items = [u16(0); 64], found = [u16(0); row_size]
+  for i in 0..64 { items[i] = numbers[i] }
+  for k in 0..row_size { found[k] = items[Int(positions[k]) & 63] }
+  found
+}

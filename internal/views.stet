@@ -6,6 +6,7 @@ import cursor
 import leb128
 import ./readings { unzigzag, zigzag }
 import ./rice
+import ./rice_reader
 
 pub fn write(views: [List<u16>], edit out: List<u8>) {
   leb128.put(edit out, u64(views.size))
@@ -28,7 +29,7 @@ fn read_view(edit input: cursor.Cursor) -> List<u16> {
 
   var sample = input.le16()
   var view: List<u16> = [sample]
-  for difference in rice.read(edit input, size - 1) {
+  for difference in rice_reader.read(edit input, size - 1) {
     sample +%= unzigzag(difference)
     view.push(sample)
   }
