@@ -24,6 +24,7 @@ import ./internal/markers
 import ./internal/noise
 import ./internal/readings
 import ./internal/rice
+import ./internal/rice_reader
 import ./internal/views
 
 pub type Hundredths = noise.Hundredths
@@ -207,11 +208,19 @@ simd fn Codec.read_body(self, body: [u8]) -> Received {
   if fingerprint != @settings.fingerprint(detector, tolerance) { fail UnpackError.other_settings }
   if width > @settings.max_width { fail UnpackError.too_wide(width) }
 
-  calibration = views.read(edit input)
+  var index = rice_reader.Index()
+  calibration = views.read(edit input, edit index)
   (runs, reading_count) = markers.read(edit input, width)
   var merger = markers.Merger(runs, width)
   offsets = dither.for_line(@settings.seed, detector, number)
-  readings.read(edit input, rounding, offsets, reading_count, batch => merger.add(batch))
+  readings.read(
+    edit input,
+    edit index,
+    rounding,
+    offsets,
+    reading_count,
+    batch => merger.add(batch),
+  )
   scene = merger.finish()
   if not input.is_at_end() { fail rice.Malformed {} }
   Received { line: Line { detector, number, calibration, scene }, tolerance }

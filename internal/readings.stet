@@ -8,7 +8,7 @@ import ./markers { OutOfRange, Separator }
 import ./rice { Malformed }
 import ./rice_reader { Index, Reader }
 import ./rounding { Rounder, strip_size }
-import ./rows { batch_size, row_at, row_size, running_sums }
+import ./rows { accumulate, batch_size, row_size }
 
 // Returns the packed readings of the separator's scene. It gives up, and returns none, if they're
 // clearly over `max_bytes`.
@@ -71,20 +71,24 @@ pub simd fn pack(
 // Reads this many readings, and passes them to `deliver` a batch at a time.
 pub inline fn read(
   edit input: cursor.Cursor,
+  edit index: Index,
   rounding: Table,
   offsets: Dither,
   count: Size,
   deliver: fn([u16]),
 ) {
   if count == 0 { return }
-  var dithers = [u8(0); batch_size + dither_step], values = [u16(0); batch_size]
-  offsets.fill(0, edit dithers[..dither_step])
 
+  // This starts with the dither before the batch.
+  var dithers = [u8(0); batch_size + dither_step]
+  offsets.fill(0, edit dithers[..dither_step])
   first_code = input.le16()
   if first_code >= rounding.code_count() { fail Malformed {} }
   deliver([rounding.restore(first_code, dithers[0])])
 
-  var reader = Reader(input.rest, count - 1), index = Index(), carried = [first_code; row_size]
+  // A batch's values are changes of code at first, then codes, and then readings.
+  var values = [u16(0); batch_size], last_code = [first_code; row_size]
+  var reader = Reader(input.rest, count - 1)
   for done in 0..count - 1 by batch_size {
     size = min(count - 1 - done, batch_size)
     row_count = size.ceil_div(row_size)
@@ -93,24 +97,25 @@ pub inline fn read(
       edit dithers[dither_step..dither_step + size.round_up(dither_step)],
     )
 
+    // Each block waits for the end of the one before, which leaves time to add up an earlier row.
     reader.read(edit index, row_count, (i, surprises) => {
       at = i * row_size
       for k in 0..row_size {
         values[at + k] = change_of(surprises[k], dithers[at + k], dithers[at + k + 1])
       }
+
+      if i >= 2 {
+        accumulate(edit values.chunk(i - 2, row_size), edit last_code)
+      }
     })
 
-    for i in 0..row_count {
-      sums = running_sums(row_at(values, i * row_size))
-      for k in 0..row_size { values[i * row_size + k] = sums[k] +% carried[k] }
-      for k in 0..row_size { carried[k] +%= sums[row_size - 1] }
+    for i in max(row_count - 2, 0)..row_count {
+      accumulate(edit values.chunk(i, row_size), edit last_code)
     }
 
-    // The last row's padding isn't codes.
-    last_code = values[size - 1]
-    values[size..row_count * row_size].fill(last_code)
-    for i in 0..row_count {
-      at = i * row_size
+    // The last row's padding needn't be a code of the table.
+    if size < batch_size { values[size..row_count * row_size].fill(values[size - 1]) }
+    for at in 0..size by row_size {
       if not rounding.restore_row(
         edit values[at..at + row_size],
         dithers[at + 1..at + 1 + row_size],

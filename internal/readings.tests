@@ -11,8 +11,8 @@ fn packed(readings: [u16], rounding: Table, offsets: Dither) -> List<u8> {
 }
 
 fn unpacked(edit input: cursor.Cursor, rounding: Table, offsets: Dither, count: Size) -> List<u16> {
-  var readings = List<u16>()
-  read(edit input, rounding, offsets, count, batch => readings.extend(batch))
+  var readings = List<u16>(), index = Index()
+  read(edit input, edit index, rounding, offsets, count, batch => readings.extend(batch))
   readings
 }
 

@@ -40,7 +40,7 @@ const batch_blocks = rows.batch_rows
 
 // Every block's first few planes are handled whether it has them or not, since its split is too
 // hard to predict.
-pub const usual_planes = 4
+const usual_planes = 4
 
 pub simd fn write(numbers: [u16], edit out: List<u8>) {
   var writer = Writer(out)

@@ -1,6 +1,14 @@
 import cursor
 import ./plain/rice as plain
-import ./rice_reader { read }
+import ./rice_reader { Index, Reader }
+
+fn read(edit input: cursor.Cursor, count: Size) -> List<u16> {
+  var reader = Reader(input.rest, count), index = Index(), numbers = List<u16>()
+  reader.read(edit index, count.ceil_div(block_size), (_, block) => numbers.extend(block))
+  reader.finish(edit input)
+  numbers.truncate(count)
+  numbers
+}
 
 fn written(numbers: [u16]) -> List<u8> {
   var out = List<u8>()

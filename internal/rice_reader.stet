@@ -5,61 +5,70 @@
 import arrays
 import cursor
 import hint
+import masks
 import cursor/low_bits
-import ./rice { Block, Malformed, Split, block_size, usual_planes }
+import ./rice { Block, Malformed, Split, block_size }
 
-// No writer makes a number this long, but it's accepted.
+// No writer makes a unary number this long, but it's accepted.
 const max_unary = 111
 
-// A stretch ends once it has this many 1s, or this many words, which the longest block fits in.
-const max_ones = 1024
-const max_words = 64
+// This many planes are read whether a block has them or not, since its split is hard to predict.
+const usual_planes = 3
 
-// The positions of each byte's 1s.
-const ones_of_byte: [[u16; 8]; 256] = arrays.filled_by(byte => {
-  var positions = [u16(0); 8], count = 0
-  for bit in 0..8 {
-    if (byte >> bit) & 1 == 1 {
-      positions[count] = u16(bit)
-      count += 1
-    }
+const stretch_words = 64
+
+// The unary numbers of any block that a writer makes end within this many words.
+const unary_words = 3
+
+// The positions of each byte's 1s, one in each byte.
+const ones_of_byte: [u64; 256] = arrays.filled_by(byte => {
+  var positions = u64(0)
+  for bit in reverse 0..8 {
+    if (byte >> bit) & 1 == 1 { positions = (positions << 8) | u64(bit) }
   }
 
   positions
 })
 
-// The index of a stretch. It's kept from one call to the next only to save clearing it.
+// The bytes that a block's planes may be read from, past its unary numbers.
+const plane_room = 72
+
+type WordCount = Int where 0 <= it <= stretch_words
+const max_limit = 64 * (stretch_words - unary_words + 1)
+type Limit = Int where 0 <= it <= max_limit
+type OneCount = u16 where it <= 64 * stretch_words
+
+// The index of a stretch. It's kept from one reader to the next only to save clearing it.
 pub type Index {
-  ones: [u16; max_ones + 64] = [0; max_ones + 64],
-  words: [u64; max_words] = [0; max_words],
-  ones_before: [u16; max_words] = [0; max_words],  // Of each word.
+  ones: [u8; 64 * stretch_words + 128] = [0; 64 * stretch_words + 128],  // Positions, modulo 256.
+  bytes: [u8; 8 * stretch_words + plane_room] = [0; 8 * stretch_words + plane_room],
+  ones_before: [OneCount; stretch_words + 1] = [0; stretch_words + 1],  // Of each word.
 }
 
 pub inline fn Index.new() -> Index { Index {} }
 
-// Returns how many words and 1s it listed.
-inline fn Index.build(edit self, bytes: [u8], start: Size, wanted_ones: Size) -> (Size, Size) {
-  require wanted_ones <= max_ones
+simd fn Index.build(edit self, bytes: [u8], start: Size, word_count: WordCount) {
+  hint.no_inline()
 
-  var words = 0, count = 0, offsets = [u16(0); 8]
-  while count < wanted_ones and words < max_words {
-    at = start + 8 * words
-    word = if at + 8 <= bytes.size { bytes.load_le64(at) } else { low_bits.peek_at(bytes, 8 * at) }
-    @words[words] = word
-    @ones_before[words] = u16(count)
-    for i in 0..8 {
-      byte = u8.wrap(word >> (8 * i))
-      var positions = [u16(0); 8]
-      for k in 0..8 { positions[k] = ones_of_byte[byte][k] +% offsets[k] }
-      for k in 0..8 { @ones[count + k] = positions[k] }
-      for k in 0..8 { offsets[k] +%= 8 }
+  size = 8 * word_count + plane_room
+  present = bytes[min(start, bytes.size)..].first_items(size)
+  @bytes[..present.size].copy_from(present)
+  @bytes[present.size..size].fill(0)
+
+  var count = 0
+  for i in 0..word_count {
+    invariant 0 <= count <= 64 * i
+
+    var offsets = u64(i & 3) * 0x4040_4040_4040_4040
+    for k in 0..8 {
+      byte = @bytes[8 * i + k]
+      @ones.store_le64(count, ones_of_byte[byte] +% offsets)
+      offsets +%= 0x0808_0808_0808_0808
       count += byte.count_ones()
     }
 
-    words += 1
+    @ones_before[i + 1] = u16(count)
   }
-
-  (words, count)
 }
 
 pub type Reader {
@@ -67,8 +76,7 @@ pub type Reader {
   blocks_left: Size,
   start: Size = 0,     // The byte where the indexed stretch starts.
   position: Size = 0,  // In bits, from there.
-  word_count: Size = 0,
-  one_count: Size = 0,
+  limit: Limit = 0,    // A block that starts below this is in the index.
 }
 
 // Starts to read this many numbers.
@@ -78,95 +86,122 @@ pub inline fn Reader.new(bytes: [u8], count: Size) -> Reader fails Malformed {
   Reader { bytes, blocks_left: count.ceil_div(block_size) }
 }
 
-// Reads some blocks, and passes each to `visit`. They may be wrong if this then fails.
-pub inline fn Reader.read(edit self, edit index: Index, blocks: Size, visit: fn(Size, Block))
-    fails Malformed {
-  var position = @position, done = 0, longest = [u16(0); block_size]
+// Reads some blocks, and passes each to `visit`.
+pub inline fn Reader.read<E>(
+  edit self,
+  edit index: Index,
+  blocks: Size,
+  visit: fn(Size, Block) fails E,
+) {
+  var done = 0
   while done < blocks {
-    word = position >> 6
-    if word >= @word_count {
-      position = @move_on(edit index, position, done)
-      continue
+    if @position >= @limit { @move_on(edit index, @blocks_left - done) }
+
+    // This loop makes no calls, so its constants stay in registers.
+    var position = @position
+    limit = @limit
+    while done < blocks and position < limit {
+      (block, next) = index.block_at(position) else break
+      visit(done, block)
+      (position, done) = (next, done + 1)
     }
 
-    first = Int(index.ones_before[word])
-      + (index.words[word] & ((u64(1) << (position & 63)) - 1)).count_ones()
-    if first + block_size >= @one_count {
-      position = @move_on(edit index, position, done)
-      continue
+    if done < blocks and position < limit {
+      hint.cold_path()
+      (block, end) = read_slowly(@bytes, 8 * @start + position)
+      visit(done, block)
+      (position, done) = (end - 8 * @start, done + 1)
     }
 
-    split = Split.of(Int(index.ones[first]) - position) else fail Malformed {}
-    planes_start = Int(index.ones[first + block_size]) + 1
-    position = planes_start + block_size * split
-
-    var block = [u16(0); block_size]
-    for k in 0..block_size {
-      block[k] = index.ones[first + k + 1] +% ~index.ones[first + k]
-    }
-
-    for k in 0..block_size { longest[k] = max(longest[k], block[k]) }
-
-    at = @start + (planes_start >> 3)
-    var low = [u16(0); block_size]
-    if split <= usual_planes and at + 4 * usual_planes + 4 <= @bytes.size {
-      for bit in 0..usual_planes {
-        add_plane(edit low, u32.wrap(@bytes.load_le64(at + 4 * bit) >> (planes_start & 7)), bit)
-      }
-    } else {
-      if block.any(high => high > u16.max_value() >> split) { fail Malformed {} }
-      for bit in 0..split {
-        plane = low_bits.peek_at(@bytes, 8 * @start + planes_start + block_size * bit)
-        add_plane(edit low, u32.wrap(plane), bit)
-      }
-    }
-
-    for k in 0..block_size {
-      block[k] = (block[k] <<% split) | (low[k] & ~(u16.max_value() <<% split))
-    }
-
-    visit(done, block)
-    done += 1
+    @position = position
   }
 
-  @position = position
   @blocks_left -= blocks
-  var highest = u16(0)
-  for k in 0..block_size { highest = max(highest, longest[k]) }
-  if highest > max_unary { fail Malformed {} }
 }
 
-inline fn add_plane(edit block: Block, plane: u32, bit: Split) {
-  mask = u16(1) << bit
+// Indexes a stretch that starts with the next block.
+inline fn Reader.move_on(edit self, edit index: Index, blocks_left: Size) {
+  @start += @position >> 3
+  @position &= 7
+  words_left = min(2 * blocks_left - 2, max(@bytes.size - @start, 0) / 8)
+  word_count = min(words_left + unary_words, stretch_words)
+  index.build(@bytes, @start, word_count)
+  @limit = 64 * (word_count - unary_words + 1)
+}
+
+// Returns the block that starts here and the position after it, unless no writer would make it.
+inline fn Index.block_at(self, position: Size) -> (Block, Size)? {
+  require position < max_limit
+
+  word = position >> 6
+  earlier_bits = @bytes.load_le64(8 * word) & ((u64(1) << (position & 63)) - 1)
+  first = Int(@ones_before[word]) + earlier_bits.count_ones()
+  if first + block_size >= @ones_before[word + unary_words] { return none }
+
+  split = Int(@ones[first] -% u8.wrap(position))
+  last_one = Int(@ones[first + block_size] -% u8.wrap(position))
+  if last_one > max_unary + block_size { return none }
+
+  var block = [u16(0); block_size], low = [u16(0); block_size]
+  for k in 0..block_size { block[k] = @ones[first + k + 1] +% ~@ones[first + k] }
+  planes = position + last_one + 1
+  for bit in 0..usual_planes {
+    add_plane(edit low, @bytes.load_le64((planes >> 3) + 4 * bit) >> (planes & 7), bit)
+  }
+
+  if split > usual_planes {
+    if split > 15 { return none }
+    if masks.bitmask_x32(k => block[k] > u16.max_value() >> split) != 0 { return none }
+    for bit in usual_planes..split {
+      add_plane(edit low, @bytes.load_le64((planes >> 3) + 4 * bit) >> (planes & 7), bit)
+    }
+  }
+
   for k in 0..block_size {
-    block[k] = if (plane >> k) & 1 != 0 { block[k] | mask } else { block[k] }
+    block[k] = (block[k] *% powers[split][k]) | (low[k] & low_masks[split][k])
+  }
+
+  (block, planes + block_size * split)
+}
+
+// Loading these rows is faster than making them.
+const powers: [Block; 16] = arrays.filled_by(split => [u16(1) << split; block_size])
+const low_masks: [Block; 16] = arrays.filled_by(split => [(u16(1) << split) - 1; block_size])
+
+inline fn add_plane(edit block: Block, bits: u64, bit: Split) {
+  (plane, mask) = (u32.wrap(bits), u16(1) << bit)
+  for k in 0..block_size {
+    block[k] = if (plane >> k) & 1 != 0 { block[k] +% mask } else { block[k] }
   }
 }
 
-// Indexes the stretch that starts with the next block, and returns that block's position in it.
-simd fn Reader.move_on(edit self, edit index: Index, position: Size, blocks_done: Size) -> Size
-    fails Malformed {
+// Reads any block, and returns the position after it.
+fn read_slowly(bytes: [u8], start: Size) -> (Block, Size) fails Malformed {
   hint.no_inline()
 
-  @start += position >> 3
-  (@word_count, @one_count) =
-    index.build(@bytes, @start, min(48 * (@blocks_left - blocks_done), max_ones))
-  skipped = (index.words[0] & ((u64(1) << (position & 7)) - 1)).count_ones()
-  if skipped + block_size >= @one_count { fail Malformed {} }
-  position & 7
+  var position = start, high = [u16(0); block_size]
+  split = Split.of(read_unary(bytes, edit position)) else fail Malformed {}
+  for edit number in high { number = read_unary(bytes, edit position) }
+  if high.any(number => number > u16.max_value() >> split) { fail Malformed {} }
+
+  var block = arrays.map(high, number => number << split)
+  for bit in 0..split {
+    add_plane(edit block, low_bits.peek_at(bytes, position + block_size * bit), bit)
+  }
+
+  (block, position + block_size * split)
+}
+
+fn read_unary(bytes: [u8], edit position: Size) -> u16 fails Malformed {
+  for zeros in 0..=max_unary {
+    position += 1
+    if low_bits.peek_at(bytes, position - 1) & 1 == 1 { return u16(zeros) }
+  }
+
+  fail Malformed {}
 }
 
 // Moves the cursor past the blocks. Reading past its end gives zeros, so that's only noticed here.
 pub inline fn Reader.finish(self, edit input: cursor.Cursor) {
   _ = input.bytes(@start + @position.ceil_div(8))
-}
-
-// Reads this many numbers, and moves the cursor past them.
-pub simd fn read(edit input: cursor.Cursor, count: Size) -> List<u16> {
-  var reader = Reader(input.rest, count), index = Index(), numbers = List<u16>()
-  numbers.reserve_exact(count.round_up(block_size))
-  reader.read(edit index, count.ceil_div(block_size), (_, block) => numbers.extend(block))
-  reader.finish(edit input)
-  numbers.truncate(count)
-  numbers
 }

@@ -29,9 +29,15 @@ pub inline fn padded_at(numbers: [u16], start: Size) -> Row {
 // Multiplies by a fraction of 65,536, and rounds down.
 pub inline fn times(number: u16, fraction: u16) -> u16 { u16((u32(number) * fraction) >> 16) }
 
-// Returns each number plus all of those before it, wrapped to 16 bits.
-pub inline fn running_sums(row: Row) -> Row {
-  plus_earlier(plus_earlier(plus_earlier(plus_earlier(plus_earlier(row, 1), 2), 4), 8), 16)
+// Turns a row of wrapped differences into the numbers that they lead to. Each lane of `last` holds
+// the number before the row, and is left holding its last.
+pub inline fn accumulate(edit row: [u16], edit last: Row) {
+  require row.size == row_size
+
+  in_fours = plus_earlier(plus_earlier(row_at(row, 0), 1), 2)
+  sums = plus_earlier(plus_earlier(plus_earlier(in_fours, 4), 8), 16)
+  for k in 0..row_size { row[k] = sums[k] +% last[k] }
+  for k in 0..row_size { last[k] +%= sums[row_size - 1] }
 }
 
 inline fn plus_earlier(row: Row, distance: Size) -> Row {

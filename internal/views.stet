@@ -6,7 +6,8 @@ import cursor
 import leb128
 import ./readings { unzigzag, zigzag }
 import ./rice
-import ./rice_reader
+import ./rice_reader { Index, Reader }
+import ./rows { accumulate, row_size }
 
 pub fn write(views: [List<u16>], edit out: List<u8>) {
   leb128.put(edit out, u64(views.size))
@@ -17,22 +18,28 @@ pub fn write(views: [List<u16>], edit out: List<u8>) {
   }
 }
 
-pub fn read(edit input: cursor.Cursor) -> List<List<u16>> {
+pub simd fn read(edit input: cursor.Cursor, edit index: Index) -> List<List<u16>> {
   var views = List<List<u16>>()
-  for _ in 0..input.varint_size() { views.push(read_view(edit input)) }
+  for _ in 0..input.varint_size() { views.push(read_view(edit input, edit index)) }
   views
 }
 
-fn read_view(edit input: cursor.Cursor) -> List<u16> {
+inline fn read_view(edit input: cursor.Cursor, edit index: Index) -> List<u16> {
   size = input.varint_size()
   if size == 0 { return [] }
 
-  var sample = input.le16()
-  var view: List<u16> = [sample]
-  for difference in rice_reader.read(edit input, size - 1) {
-    sample +%= unzigzag(difference)
-    view.push(sample)
-  }
+  var last = [input.le16(); row_size], reader = Reader(input.rest, size - 1), view = List<u16>()
+  row_count = (size - 1).ceil_div(row_size)
+  view.reserve_exact(1 + row_count * row_size)
+  view.push(last[0])
+  reader.read(edit index, row_count, (_, numbers) => {
+    var row = [u16(0); row_size]
+    for k in 0..row_size { row[k] = unzigzag(numbers[k]) }
+    accumulate(edit row, edit last)
+    view.extend(row)
+  })
 
+  reader.finish(edit input)
+  view.truncate(size)
   view
 }

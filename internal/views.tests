@@ -1,6 +1,6 @@
 fn read_all(bytes: [u8]) -> List<List<u16>> {
-  var input = cursor.new(bytes)
-  views = read(edit input)
+  var input = cursor.new(bytes), index = Index()
+  views = read(edit input, edit index)
   expect input.is_at_end()
   views
 }
