@@ -158,6 +158,7 @@ fn Codec.pack_within(self, line: Line, tolerance: Tolerance, max_bytes: Size) ->
   rounding = @table_for(line.detector, tolerance) else fail :unknown_tolerance(tolerance)
   if line.scene.size > @settings.max_width { fail :too_wide(line.scene.size) }
 
+  rounding.rounder.prefetch()
   var scene = markers.Separator(line.scene, @settings.max_count), packet = List<u8>()
   packet.reserve(200)
   packet.put_le32(@settings.fingerprint(line.detector, tolerance))

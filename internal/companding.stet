@@ -108,8 +108,8 @@ pub inline fn Table.restore_row(self, edit values: [u16], dithers: [u8]) -> Bool
   var places = [u16(0); row_size], starts = [u16(0); row_size], ends = [u16(0); row_size]
   for k in 0..row_size { places[k] = values[k] -% u16(lowest) }
   if masks.bitmask_x32(k => places[k] >= limit) == 0 {
-    starts = rows.look_up(@starts[lowest..lowest + nearby], places)
-    ends = rows.look_up(@starts[lowest + 1..lowest + 1 + nearby], places)
+    starts = rows.look_up<nearby>(@starts[lowest..lowest + nearby], places)
+    ends = rows.look_up<nearby>(@starts[lowest + 1..lowest + 1 + nearby], places)
   } else {
     if masks.bitmask_x32(k => values[k] >= u16(@cell_count)) != 0 { return false }
     for k in 0..row_size { starts[k] = @starts[values[k]] }

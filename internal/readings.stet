@@ -33,7 +33,7 @@ pub simd fn pack(
     count = scene.next(batch_size, edit readings)
     if count == 0 { break }
     size = count.round_up(strip_size)
-    readings[count..size].fill(0)
+    if count < size { readings[count..size].fill(readings[0]) }
     offsets.fill(done + dither_step, edit dithers[dither_step..dither_step + size])
     rounder.round_rows(
       readings[..size],

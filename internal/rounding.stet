@@ -6,7 +6,7 @@
 import hint
 import masks
 import ./rows { Row, batch_rows, batch_size, look_up, row_at, row_size, times }
-import ./windows { last_reading, middle_of, roughness, slots_per_cell }
+import ./windows { count_at, last_reading, middle_of, roughness, slots_per_cell }
 
 // Rows are rounded a few at a time.
 const strip_rows = 4
@@ -16,30 +16,27 @@ type Strip = [Row; strip_rows]
 // Some cells of one width in a row.
 pub data Run { start: u16, width: u16, cells: Size }
 
-// A column of this many numbers fits in two vectors, so one instruction looks up a row in it.
-const group_size = 64
-type Column = [u16; group_size]
+// What's stored for each run. A run's readings are those above its first cell's middle, and up to
+// that of the next run's.
+type Column =
+  | width
+  | reciprocal  // 65,535 over the width.
+  | last_code
+  | last_middle
+  | next_width  // In fractions of a count.
+  | margin      // The most that the estimated threshold can be off, in those fractions.
+  | first_reading
 
-// A run's readings are those above its first cell's middle, and up to that of the next run's.
-data Group {
-  first_reading: u16 = 0,
-
-  // The other runs' first readings, as a binary tree: n has the children 2n and 2n + 1, from 1.
-  tree: Column = [u16.max_value(); group_size],
-  widths: Column = [0; group_size],
-  reciprocals: Column = [0; group_size],  // 65,535 over the width.
-  last_codes: Column = [0; group_size],
-  last_middles: Column = [0; group_size],
-
-  // These two are in fractions of a count.
-  next_widths: Column = [0; group_size],
-  margins: Column = [0; group_size],  // The most that the estimated threshold can be off.
-}
+// This many numbers of a column fit in two vectors, so one instruction looks up a row in them.
+const max_runs_at_once = 64
 
 type FractionBits = Int where 0 <= it <= 8
 
 pub type Rounder {
-  groups: List<Group>,
+  run_count: Size,
+
+  // One column after another. The last is followed by numbers that no reading reaches.
+  columns: List<u16>,
   fraction_bits: FractionBits,  // As many as leave room for the widest cell in 16 bits.
 }
 
@@ -48,51 +45,74 @@ pub fn Rounder.new(runs: [Run]) -> Rounder {
   fraction_bits = min(widest.leading_zeros(), 8)
 
   // No reading is above the middle of the last run, which has no width.
-  var groups = List.filled((runs.size - 1).ceil_div(group_size), Group {}), codes = 0
-  for i in 0..runs.size - 1 {
+  run_count = runs.size - 1
+  var columns = List.filled(Column.all.size * run_count + max_runs_at_once, u16.max_value())
+  var codes = 0
+  for i in 0..run_count {
     (run, next_width) = (runs[i], runs[i + 1].width)
-    edit group = groups[i / group_size]
-    at = i % group_size
     middle = run.start + middle_of(run.width)
-    if at > 0 {
-      group.tree[(group_size + at) >> (at.trailing_zeros() + 1)] = u16(middle + 1)
-    } else if i > 0 {
-      group.first_reading = u16(middle + 1)
-    }
-
     codes += run.cells
-    group.widths[at] = run.width
-    group.reciprocals[at] = u16.max_value() / max(run.width, 1)
-    group.last_codes[at] = u16(codes - 1)
-    group.last_middles[at] = u16(middle + (run.cells - 1) * run.width)
-    group.next_widths[at] = next_width << fraction_bits
 
     // The estimate also loses up to 3 to rounding.
-    group.margins[at] = u16((roughness(run.width, next_width) << fraction_bits).ceil_div(512) + 3)
+    margin = (roughness(run.width, next_width) << fraction_bits).ceil_div(512) + 3
+    columns[place(:width, i, run_count)] = run.width
+    columns[place(:reciprocal, i, run_count)] = u16.max_value() / max(run.width, 1)
+    columns[place(:last_code, i, run_count)] = u16(codes - 1)
+    columns[place(:last_middle, i, run_count)] = u16(middle + (run.cells - 1) * run.width)
+    columns[place(:next_width, i, run_count)] = next_width << fraction_bits
+    columns[place(:margin, i, run_count)] = u16(margin)
+    columns[place(:first_reading, i, run_count)] = if i == 0 { 0 } else { u16(middle + 1) }
   }
 
-  Rounder { groups, fraction_bits }
+  Rounder { run_count, columns, fraction_bits }
+}
+
+inline fn place(column: Column, run: Size, run_count: Size) -> Size {
+  Int(column) * run_count + run
+}
+
+inline fn Rounder.get(self, column: Column, run: Size) -> u16 {
+  @columns[place(column, run, @run_count)]
+}
+
+// Returns n runs' part of a column. Past the last run, it has numbers that are never looked up.
+inline fn Rounder.part<n>(self, column: Column, first_run: Size) -> [u16; n] {
+  start = place(column, first_run, @run_count)
+  numbers = @columns[start..start + n]
+  var part = [u16(0); n]
+  for i in 0..n { part[i] = numbers[i] }
+  part
+}
+
+inline fn Rounder.run_of(self, reading: u16) -> Size {
+  var count = 0
+  for first_run in 0..@run_count by row_size {
+    first_readings = @part<row_size>(:first_reading, first_run)
+    count += masks.bitmask_x32(k => first_readings[k] <= reading).count_ones()
+  }
+
+  count - 1
+}
+
+// Starts to fetch the table from memory, since a line will soon need most of it.
+pub fn Rounder.prefetch(self) {
+  for at in 0..@columns.size by row_size { @columns.prefetch(at) }
 }
 
 // The reading has to be in the table's range.
-pub fn Rounder.round(self, reading: u16, dither: u8) -> u16 {
+pub simd fn Rounder.round(self, reading: u16, dither: u8) -> u16 {
   hint.no_inline()
 
-  group = @groups.last_where(each => each.first_reading <= reading) else panic("one starts at 0")
-  var node = 1
-  while node < group_size { node = 2 * node + Int(reading >= group.tree[node]) }
-  run = node - group_size
-
-  width = group.widths[run]
+  run = @run_of(reading)
+  (width, last_code) = (@get(:width, run), @get(:last_code, run))
   slot = slots_per_cell - 1 - dither
-  above = Int(reading) - group.last_middles[run]
+  above = Int(reading) - @get(:last_middle, run)
   if above > 0 {
-    threshold =
-      last_reading(width, group.next_widths[run] >> @fraction_bits, slot) - middle_of(width)
-    return group.last_codes[run] + u16(above > threshold)
+    next_width = @get(:next_width, run) >> @fraction_bits
+    return last_code + u16(above > last_reading(width, next_width, slot) - middle_of(width))
   }
 
-  u16(group.last_codes[run] - (windows.count_at(width, slot) - above) / max(width, 1))
+  u16(last_code - (count_at(width, slot) - above) / max(width, 1))
 }
 
 // Rounds each reading as `round` does.
@@ -100,119 +120,160 @@ pub inline fn Rounder.round_rows(self, readings: [u16], dithers: [u8], edit code
   require readings.size % strip_size == 0, readings.size <= batch_size
   require dithers.size == readings.size, codes.size == readings.size
 
-  var highest = u16(0)
-  if @groups.size > 1 {
-    for reading in readings { highest = max(highest, reading) }
-  }
+  // Fewer runs are quicker to search, and a batch's readings are often close together.
+  (lowest, highest) = rows.range_of(readings)
+  first_run = @run_of(lowest)
+  if highest < @get(:first_reading, first_run + 8) {
+    @round_in<8>(first_run, readings, dithers, edit codes)
+  } else if highest < @get(:first_reading, first_run + 32) {
+    @round_in<32>(first_run, readings, dithers, edit codes)
+  } else {
+    @round_in<max_runs_at_once>(first_run, readings, dithers, edit codes)
+    for later_run in first_run + max_runs_at_once..@run_count by max_runs_at_once {
+      first_reading = @get(:first_reading, later_run)
+      if highest < first_reading { break }
 
-  // A group gets wrong codes for the readings above its own, and the next group mends them.
-  var runs = [[u16(0); row_size]; batch_rows], doubts = [u32(0); batch_rows], any_doubt = u32(0)
-  row_count = readings.size / row_size
-  for group in @groups {
-    if group.first_reading > highest { break }
-
-    for first in 0..row_count by strip_rows {
-      var strip = [[u16(0); row_size]; strip_rows]
-      for i in 0..strip_rows { strip[i] = row_at(readings, (first + i) * row_size) }
-      found = group.find_runs(strip)
-      for i in 0..strip_rows { runs[first + i] = found[i] }
-    }
-
-    for i in 0..row_count {
-      row = row_at(readings, i * row_size)
-      var slots = [u16(0); row_size]
-      for k in 0..row_size { slots[k] = u16(~dithers[i * row_size + k]) << 8 }
-      (found, doubt) = group.round_row(row, slots, runs[i], @fraction_bits)
-      old_codes = row_at(codes, i * row_size)
-      for k in 0..row_size {
-        codes[i * row_size + k] = if row[k] >= group.first_reading {
-          found[k]
-        } else {
-          old_codes[k]
-        }
-      }
-
-      doubts[i] |= doubt
-      any_doubt |= doubt
-    }
-  }
-
-  if any_doubt != 0 {
-    for i in 0..row_count {
-      while doubts[i] != 0 {
-        decreases doubts[i].count_ones()
-
-        at = i * row_size + doubts[i].trailing_zeros()
-        codes[at] = @round(readings[at], dithers[at])
-        doubts[i] &= doubts[i] - 1
+      var later_codes = [u16(0); batch_size]
+      @round_in<max_runs_at_once>(later_run, readings, dithers, edit later_codes[..readings.size])
+      for i in 0..readings.size {
+        codes[i] = if readings[i] >= first_reading { later_codes[i] } else { codes[i] }
       }
     }
   }
 }
 
-// Returns the position of each reading's run. Each step of a search waits for the one before, so
-// several rows take their steps in turn.
-inline fn Group.find_runs(self, readings: Strip) -> Strip {
-  var runs = [[u16(0); row_size]; strip_rows]
-  for i in 0..strip_rows {
-    for k in 0..row_size { runs[i][k] = u16(readings[i][k] >= @tree[1]) }
+// Rounds the readings that are in these n runs. Any others get wrong codes.
+simd fn Rounder.round_in<n>(
+  self,
+  first_run: Size,
+  readings: [u16],
+  dithers: [u8],
+  edit codes: [u16],
+) {
+  require readings.size % strip_size == 0, readings.size <= batch_size
+  require dithers.size == readings.size, codes.size == readings.size
+
+  hint.no_inline()
+
+  // The codes hold each reading's run at first.
+  first_readings = @part<n>(:first_reading, first_run)
+  for at in 0..readings.size by strip_size {
+    find_runs<n>(first_readings, readings[at..at + strip_size], edit codes[at..at + strip_size])
   }
 
-  @descend<2>(readings, edit runs)
-  @descend<4>(readings, edit runs)
-  @descend<8>(readings, edit runs)
-  @descend<16>(readings, edit runs)
-  @descend<32>(readings, edit runs)
-  runs
+  (widths, reciprocals) = (@part<n>(:width, first_run), @part<n>(:reciprocal, first_run))
+  (last_codes, middles) = (@part<n>(:last_code, first_run), @part<n>(:last_middle, first_run))
+  (next_widths, margins) = (@part<n>(:next_width, first_run), @part<n>(:margin, first_run))
+  var doubts = [u32(0); batch_rows]
+  for i in 0..readings.size / row_size {
+    at = i * row_size
+    runs = row_at(codes, at)
+    cells = Cells {
+      widths: look_up<n>(widths, runs),
+      reciprocals: look_up<n>(reciprocals, runs),
+      last_codes: look_up<n>(last_codes, runs),
+      middles: look_up<n>(middles, runs),
+      next_widths: look_up<n>(next_widths, runs),
+      margins: look_up<n>(margins, runs),
+    }
+
+    doubts[i] = cells.round(
+      row_at(readings, at),
+      dithers[at..at + row_size],
+      @fraction_bits,
+      edit codes[at..at + row_size],
+    )
+  }
+
+  var rows_in_doubt = u64(masks.bitmask_x16(i => doubts[i] != 0))
+  while rows_in_doubt != 0 {
+    i = masks.first_set_bit(rows_in_doubt)
+    at = i * row_size + doubts[i].trailing_zeros()
+    codes[at] = @round(readings[at], dithers[at])
+    doubts[i] &= doubts[i] - 1
+    if doubts[i] == 0 { rows_in_doubt = masks.clear_first_set_bit(rows_in_doubt) }
+  }
 }
 
-// Goes down from the level of the tree that has n nodes. Each position is below n.
-inline fn Group.descend<n>(self, readings: Strip, edit positions: Strip) {
-  var level = [u16(0); n]
-  for node in 0..n { level[node] = @tree[n + node] }
+// Finds each reading's run by binary search. Each step waits for the one before, so the rows of a
+// strip take their steps in turn.
+inline fn find_runs<n>(first_readings: [u16; n], readings: [u16], edit runs: [u16]) {
+  require readings.size == strip_size, runs.size == strip_size
+
+  var strip = [[u16(0); row_size]; strip_rows], found = [[u16(0); row_size]; strip_rows]
   for i in 0..strip_rows {
+    strip[i] = row_at(readings, i * row_size)
+    for k in 0..row_size { found[i][k] = u16(strip[i][k] >= first_readings[n / 2]) }
+  }
+
+  halve<n, 2>(first_readings, strip, edit found)
+  halve<n, 4>(first_readings, strip, edit found)
+  if n > 8 { halve<n, 8>(first_readings, strip, edit found) }
+  if n > 16 { halve<n, 16>(first_readings, strip, edit found) }
+  if n > 32 { halve<n, 32>(first_readings, strip, edit found) }
+  for i in 0..strip_rows {
+    for k in 0..row_size { runs[i * row_size + k] = found[i][k] }
+  }
+}
+
+// Goes from which of this many parts of the runs each reading is in, to which of twice as many.
+inline fn halve<n, parts>(first_readings: [u16; n], readings: Strip, edit found: Strip) {
+  var middles = [u16(0); parts]
+  for part in 0..parts {
+    middles[part] = first_readings[(2 * part + 1) * n / (2 * parts)]
+  }
+
+  for i in 0..strip_rows {
+    limits = look_up<parts>(middles, found[i])
     for k in 0..row_size {
-      left = positions[i][k] +% positions[i][k]
-      is_right = readings[i][k] >= level[Int(positions[i][k]) & (n - 1)]
-      positions[i][k] = if is_right { left +% 1 } else { left }
+      lower = found[i][k] +% found[i][k]
+      found[i][k] = if readings[i][k] >= limits[k] { lower +% 1 } else { lower }
     }
   }
 }
 
-// Each slot is times 256. Returns the codes, and a mask of those that may be one off.
-inline fn Group.round_row(
+// The columns of each reading's run.
+data Cells {
+  widths: Row,
+  reciprocals: Row,
+  last_codes: Row,
+  middles: Row,
+  next_widths: Row,
+  margins: Row,
+}
+
+// Returns a mask of the codes that may be one off. The arithmetic wraps only for the distances,
+// which can be negative, for a width of 0, and for readings that aren't in their runs.
+inline fn Cells.round(
   self,
   readings: Row,
-  slots: Row,
-  runs: Row,
+  dithers: [u8],
   fraction_bits: FractionBits,
-) -> (Row, u32) {
-  widths = look_up(@widths, runs)
-  reciprocals = look_up(@reciprocals, runs)
-  last_codes = look_up(@last_codes, runs)
-  middles = look_up(@last_middles, runs)
-  next_widths = look_up(@next_widths, runs)
-  margins = look_up(@margins, runs)
+  edit codes: [u16],
+) -> u32 {
+  require dithers.size == row_size, codes.size == row_size
 
-  var codes = [u16(0); row_size], distances = [u16(0); row_size]
+  // Count the thresholds from the reading up to the run's last middle. Multiplying by the
+  // reciprocal may give one too few.
+  var slots = [u16(0); row_size], found = [u16(0); row_size]
+  for k in 0..row_size { slots[k] = u16(~dithers[k]) << 8 }
   for k in 0..row_size {
-    below = middles[k].saturating_sub(readings[k]) +% times(widths[k], slots[k])
-    cells = times(below, reciprocals[k])
-    code = last_codes[k] -% cells
-    codes[k] = if below -% cells *% widths[k] > widths[k] -% 1 { code -% 1 } else { code }
+    below = @middles[k].saturating_sub(readings[k]) +% times(@widths[k], slots[k])
+    count = times(below, @reciprocals[k])
+    code = @last_codes[k] -% count
+    found[k] = if below -% count *% @widths[k] > @widths[k] -% 1 { code -% 1 } else { code }
   }
 
+  // Estimate the threshold past that middle, by the formula at windows.roughness.
+  var distances = [u16(0); row_size]
   for k in 0..row_size {
     curve = times(slots[k], slots[k] >> 1)
     threshold =
-      times(widths[k] <<% fraction_bits, slots[k] -% curve) +% times(next_widths[k], curve)
-    above = readings[k].saturating_sub(middles[k]) <<% fraction_bits
-    codes[k] = if above > threshold { codes[k] +% 1 } else { codes[k] }
-    distances[k] = above -% threshold +% margins[k]
+      times(@widths[k] <<% fraction_bits, slots[k] -% curve) +% times(@next_widths[k], curve)
+    above = readings[k].saturating_sub(@middles[k]) <<% fraction_bits
+    codes[k] = if above > threshold { found[k] +% 1 } else { found[k] }
+    distances[k] = above -% threshold +% @margins[k]
   }
 
-  (
-    codes,
-    masks.bitmask_x32(k => (readings[k] > middles[k]) & (distances[k] <= margins[k] +% margins[k])),
-  )
+  masks.bitmask_x32(k => (readings[k] > @middles[k]) & (distances[k] <= @margins[k] +% @margins[k]))
 }

@@ -50,12 +50,29 @@ inline fn plus_earlier(row: Row, distance: Size) -> Row {
   sums
 }
 
-// Looks up each position, modulo 64. With AVX-512 that's one instruction.
-pub inline fn look_up(numbers: [u16], positions: Row) -> Row {
-  require numbers.size == 64
+// Looks up each position, modulo n, which is a power of two. With AVX-512, that's one instruction
+// for up to 64 numbers.
+pub inline fn look_up<n>(numbers: [u16], positions: Row) -> Row {
+  require numbers.size == n
 
-  var items = [u16(0); 64], found = [u16(0); row_size]
-  for i in 0..64 { items[i] = numbers[i] }
-  for k in 0..row_size { found[k] = items[Int(positions[k]) & 63] }
+  var items = [u16(0); n], found = [u16(0); row_size]
+  for i in 0..n { items[i] = numbers[i] }
+  for k in 0..row_size { found[k] = items[Int(positions[k]) & (n - 1)] }
   found
+}
+
+// Returns the lowest and highest of some whole rows of numbers.
+pub inline fn range_of(numbers: [u16]) -> (u16, u16) {
+  require numbers.size % row_size == 0
+
+  var lows = [u16.max_value(); row_size], highs = [u16(0); row_size]
+  for at in 0..numbers.size by row_size {
+    for k in 0..row_size { lows[k] = min(lows[k], numbers[at + k]) }
+    for k in 0..row_size { highs[k] = max(highs[k], numbers[at + k]) }
+  }
+
+  var lowest = u16.max_value(), highest = u16(0)
+  for k in 0..row_size { lowest = min(lowest, lows[k]) }
+  for k in 0..row_size { highest = max(highest, highs[k]) }
+  (lowest, highest)
 }
