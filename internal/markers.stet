@@ -26,11 +26,11 @@ pub type Separator {
 } where last_run_end <= column <= scene.size
 
 pub fn Separator.new(scene: [u16], max_count: Count) -> Separator {
-  for at in 0..min(scene.size, fetch_ahead) by 256 { scene.prefetch(at) }
+  for at in 0..min(scene.size, fetch_ahead) by row_size { scene.prefetch(at) }
   Separator { scene, max_count: u16(max_count) }
 }
 
-const fetch_ahead = 1024
+const fetch_ahead = 2 * rows.batch_size
 
 pub fn Separator.width(self) -> Size { @scene.size }
 
@@ -44,6 +44,21 @@ pub inline fn Separator.next(edit self, wanted: Size, edit readings: [u16]) -> S
   while count < wanted and column < @scene.size {
     decreases @scene.size - column
 
+    // Most stretches have no markers.
+    while count + 4 * row_size <= wanted and column + 4 * row_size <= @scene.size {
+      var highest = [u16(0); row_size]
+      for i in 0..4 {
+        @scene.prefetch(column + i * row_size + fetch_ahead)
+        row = rows.row_at(@scene, column + i * row_size)
+        for k in 0..row_size { readings[count + i * row_size + k] = row[k] }
+        for k in 0..row_size { highest[k] = max(highest[k], row[k]) }
+      }
+
+      if masks.bitmask_x32(k => highest[k] > @max_count) != 0 { break }
+      (count, column) = (count + 4 * row_size, column + 4 * row_size)
+    }
+
+    if count == wanted or column == @scene.size { break }
     @scene.prefetch(column + fetch_ahead)
     row = rows.padded_at(@scene, column)
     for k in 0..row_size { readings[count + k] = row[k] }

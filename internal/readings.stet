@@ -7,6 +7,7 @@ import ./dither { Dither, dither_step }
 import ./markers { OutOfRange, Separator }
 import ./rice { Malformed }
 import ./rice_reader { Index, Reader }
+import ./rice_writer { Writer }
 import ./rounding { Rounder, strip_size }
 import ./rows { accumulate, batch_size, row_size }
 
@@ -28,7 +29,7 @@ pub simd fn pack(
   out.reserve(scene.width() / 2 + 1300)
   out.put_le16(codes[row_size - 1])
 
-  var writer = rice.Writer(out)
+  var writer = Writer(out)
   for done in 0..scene.width() by batch_size {
     count = scene.next(batch_size, edit readings)
     if count == 0 { break }
@@ -41,7 +42,7 @@ pub simd fn pack(
       edit codes[row_size..row_size + size],
     )
 
-    writer.put_batch(count.ceil_div(row_size), edit out, i => {
+    writer.put(count, edit out, i => {
       at = i * row_size
       var surprises = [u16(0); row_size]
       for k in 0..row_size {
@@ -49,17 +50,10 @@ pub simd fn pack(
         surprises[k] = surprise_of(change, dithers[at + k], dithers[at + k + 1])
       }
 
-      if count - at < row_size {
-        left = u16(count - at)
-        for k in 0..row_size {
-          surprises[k] = if u16(k) < left { surprises[k] } else { 0 }
-        }
-      }
-
       surprises
     })
 
-    if writer.at > max_bytes { return none }
+    if writer.size() > max_bytes { return none }
     codes[row_size - 1] = codes[row_size - 1 + batch_size]
     for k in 0..dither_step { dithers[k] = dithers[batch_size + k] }
   }

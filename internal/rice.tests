@@ -1,6 +1,7 @@
 import cursor
 import ./plain/rice as plain
 import ./rice_reader { Index, Reader }
+import ./rice_writer { Writer }
 
 fn read(edit input: cursor.Cursor, count: Size) -> List<u16> {
   var reader = Reader(input.rest, count), index = Index(), numbers = List<u16>()
@@ -10,9 +11,22 @@ fn read(edit input: cursor.Cursor, count: Size) -> List<u16> {
   numbers
 }
 
+// Both writers have to add the same bytes.
+fn write_both_ways(numbers: [u16], edit out: List<u8>) {
+  var batched = copy out, writer = Writer(out)
+  for first in 0..numbers.size by rows.batch_size {
+    count = min(numbers.size - first, rows.batch_size)
+    writer.put(count, edit batched, i => rows.padded_at(numbers, first + i * block_size))
+  }
+
+  writer.finish(edit batched)
+  write(numbers.size, edit out, first => rows.padded_at(numbers, first))
+  expect batched == out
+}
+
 fn written(numbers: [u16]) -> List<u8> {
   var out = List<u8>()
-  write(numbers, edit out)
+  write_both_ways(numbers, edit out)
   out
 }
 
@@ -78,7 +92,7 @@ test "the largest numbers come back" { expect_round_trip(List.filled(3000, u16(6
 
 test "writing keeps what came before, and reading leaves what comes after" {
   var out: List<u8> = [7]
-  write([9, 9], edit out)
+  write_both_ways([9, 9], edit out)
   out.push(0xff)
 
   var input = cursor.new(out)

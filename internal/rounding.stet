@@ -5,13 +5,17 @@
 // is estimated, and the few readings that are too near it to tell are worked out exactly.
 import hint
 import masks
-import ./rows { Row, batch_rows, batch_size, look_up, row_at, row_size, times }
+import ./rows { Row, look_up, row_at, row_size, times }
 import ./windows { count_at, last_reading, middle_of, roughness, slots_per_cell }
 
 // Rows are rounded a few at a time.
 const strip_rows = 4
 pub const strip_size = strip_rows * row_size
 type Strip = [Row; strip_rows]
+
+// The runs to search are chosen for this many rows at a time.
+const span_rows = 16
+const span_size = span_rows * row_size
 
 // Some cells of one width in a row.
 pub data Run { start: u16, width: u16, cells: Size }
@@ -117,10 +121,20 @@ pub simd fn Rounder.round(self, reading: u16, dither: u8) -> u16 {
 
 // Rounds each reading as `round` does.
 pub inline fn Rounder.round_rows(self, readings: [u16], dithers: [u8], edit codes: [u16]) {
-  require readings.size % strip_size == 0, readings.size <= batch_size
+  require readings.size % strip_size == 0
   require dithers.size == readings.size, codes.size == readings.size
 
-  // Fewer runs are quicker to search, and a batch's readings are often close together.
+  for start in 0..readings.size by span_size {
+    end = min(start + span_size, readings.size)
+    @round_span(readings[start..end], dithers[start..end], edit codes[start..end])
+  }
+}
+
+inline fn Rounder.round_span(self, readings: [u16], dithers: [u8], edit codes: [u16]) {
+  require readings.size % strip_size == 0, readings.size <= span_size
+  require dithers.size == readings.size, codes.size == readings.size
+
+  // Fewer runs are quicker to search, and a span's readings are often close together.
   (lowest, highest) = rows.range_of(readings)
   first_run = @run_of(lowest)
   if highest < @get(:first_reading, first_run + 8) {
@@ -133,7 +147,7 @@ pub inline fn Rounder.round_rows(self, readings: [u16], dithers: [u8], edit code
       first_reading = @get(:first_reading, later_run)
       if highest < first_reading { break }
 
-      var later_codes = [u16(0); batch_size]
+      var later_codes = [u16(0); span_size]
       @round_in<max_runs_at_once>(later_run, readings, dithers, edit later_codes[..readings.size])
       for i in 0..readings.size {
         codes[i] = if readings[i] >= first_reading { later_codes[i] } else { codes[i] }
@@ -150,7 +164,7 @@ simd fn Rounder.round_in<n>(
   dithers: [u8],
   edit codes: [u16],
 ) {
-  require readings.size % strip_size == 0, readings.size <= batch_size
+  require readings.size % strip_size == 0, readings.size <= span_size
   require dithers.size == readings.size, codes.size == readings.size
 
   hint.no_inline()
@@ -164,7 +178,7 @@ simd fn Rounder.round_in<n>(
   (widths, reciprocals) = (@part<n>(:width, first_run), @part<n>(:reciprocal, first_run))
   (last_codes, middles) = (@part<n>(:last_code, first_run), @part<n>(:last_middle, first_run))
   (next_widths, margins) = (@part<n>(:next_width, first_run), @part<n>(:margin, first_run))
-  var doubts = [u32(0); batch_rows]
+  var doubts = [u32(0); span_rows]
   for i in 0..readings.size / row_size {
     at = i * row_size
     runs = row_at(codes, at)

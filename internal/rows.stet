@@ -5,7 +5,7 @@ pub type Row = [u16; row_size]
 
 // Lines are worked on in batches of this many rows, a step at a time. A batch stays in the fastest
 // cache, and each step is a short loop whose passes the processor can overlap.
-pub const batch_rows = 16
+pub const batch_rows = 32
 pub const batch_size = batch_rows * row_size
 
 pub inline fn row_at(numbers: [u16], start: Size) -> Row {
@@ -75,4 +75,15 @@ pub inline fn range_of(numbers: [u16]) -> (u16, u16) {
   for k in 0..row_size { lowest = min(lowest, lows[k]) }
   for k in 0..row_size { highest = max(highest, highs[k]) }
   (lowest, highest)
+}
+
+// Returns a row's first numbers, and zeros for the rest.
+pub inline fn first_of(row: Row, count: Size) -> Row {
+  kept = u16(min(count, row_size))
+  var first = [u16(0); row_size]
+  for k in 0..row_size {
+    first[k] = if u16(k) < kept { row[k] } else { 0 }
+  }
+
+  first
 }

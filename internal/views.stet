@@ -7,14 +7,25 @@ import leb128
 import ./readings { unzigzag, zigzag }
 import ./rice
 import ./rice_reader { Index, Reader }
-import ./rows { accumulate, row_size }
+import ./rows { accumulate, padded_at, row_size }
 
-pub fn write(views: [List<u16>], edit out: List<u8>) {
+pub simd fn write(views: [List<u16>], edit out: List<u8>) {
   leb128.put(edit out, u64(views.size))
   for view in views {
     leb128.put(edit out, u64(view.size))
     out.put_le16(view.first() else continue)
-    rice.write(List.filled_by(view.size - 1, i => zigzag(view[i + 1] -% view[i])), edit out)
+    rice.write(view.size - 1, edit out, first => {
+      before = padded_at(view, first)
+      var differences = [u16(0); row_size]
+      var after = [u16(0); row_size]
+      last = view.get(first + row_size) else 0
+      for k in 0..row_size {
+        after[k] = if k + 1 < row_size { before[k + 1] } else { last }
+      }
+
+      for k in 0..row_size { differences[k] = zigzag(after[k] -% before[k]) }
+      rows.first_of(differences, view.size - 1 - first)
+    })
   }
 }
 
