@@ -158,7 +158,11 @@ fn Codec.pack_within(self, line: Line, tolerance: Tolerance, max_bytes: Size) ->
   rounding = @table_for(line.detector, tolerance) else fail :unknown_tolerance(tolerance)
   if line.scene.size > @settings.max_width { fail :too_wide(line.scene.size) }
 
-  rounding.rounder.prefetch()
+  for view in line.calibration {
+    view.prefetch(0)
+    view.prefetch(31)
+  }
+
   var scene = markers.Separator(line.scene, @settings.max_count), packet = List<u8>()
   packet.reserve(200)
   packet.put_le32(@settings.fingerprint(line.detector, tolerance))
@@ -166,6 +170,7 @@ fn Codec.pack_within(self, line: Line, tolerance: Tolerance, max_bytes: Size) ->
     leb128.put(edit packet, field)
   }
 
+  rounding.rounder.prefetch()
   views.write(line.calibration, edit packet)
   offsets = dither.for_line(@settings.seed, line.detector, line.number)
   room = max(max_bytes - packet.size, 0)
@@ -185,6 +190,8 @@ pub fn Codec.unpack(self, packet: [u8]) -> Received fails UnpackError {
   claim never panics
   claim terminates
 
+  // Its parts would otherwise be fetched from memory one after another.
+  for at in 0..min(packet.size, 4096) by 64 { packet.prefetch(at) }
   checksum = packet.le32(packet.size - 4) else fail :damaged
   body = packet[..packet.size - 4]
   if crc.crc32c(0, body) != checksum { fail :damaged }
@@ -209,6 +216,7 @@ simd fn Codec.read_body(self, body: [u8]) -> Received {
   if fingerprint != @settings.fingerprint(detector, tolerance) { fail UnpackError.other_settings }
   if width > @settings.max_width { fail UnpackError.too_wide(width) }
 
+  rounding.prefetch_cells()
   var index = rice_reader.Index()
   calibration = views.read(edit input, edit index)
   (runs, reading_count) = markers.read(edit input, width)
@@ -250,8 +258,9 @@ fn Settings.fingerprint(self, detector: Size, tolerance: Tolerance) -> u32 {
   require detector < @detectors.size
 
   fit = @detectors[detector]
-  var sum = crc.crc32(0, @seed.le_bytes())
-  for field in [
+  var bytes = [u8(0); 56]
+  bytes.store_le64(0, @seed)
+  for i, field in [
     format_version,
     @max_count,
     tolerance.units,
@@ -259,8 +268,8 @@ fn Settings.fingerprint(self, detector: Size, tolerance: Tolerance) -> u32 {
     fit.dark_variance.units,
     fit.gain.units,
   ] {
-    sum = crc.crc32(sum, u64(field).le_bytes())
+    bytes.store_le64(8 + 8 * i, u64(field))
   }
 
-  sum
+  crc.crc32(0, bytes)
 }

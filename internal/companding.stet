@@ -24,6 +24,7 @@ import ./rounding { Rounder, Run }
 import ./rows { row_at, row_size, times }
 import ./windows { count_at, slots_per_cell }
 
+// One instruction looks up a row in this many cells.
 const nearby = 64
 
 pub type Table {
@@ -31,8 +32,11 @@ pub type Table {
   pub readonly tolerance: Tolerance,
   pub readonly max_count: Count,
   pub readonly rounder: Rounder,
-  cell_count: Size,
-  starts: List<u16>,  // Where each code's cell starts, and then where the last one ends.
+  cell_count: u16,
+
+  // Where each code's cell starts, and then where the last one ends, for at least `nearby` cells.
+  // It's empty if the table is lossless, when a code is just one more than its reading.
+  starts: List<u16>,
 }
 
 pub fn Table.new(noise: Noise, tolerance: Tolerance, max_count: Count) -> Table {
@@ -44,7 +48,7 @@ pub fn Table.new(noise: Noise, tolerance: Tolerance, max_count: Count) -> Table 
     tolerance,
     max_count,
     rounder: Rounder(runs),
-    cell_count: runs.sum(run => run.cells),
+    cell_count: u16(runs.sum(run => run.cells)),
     starts: starts_of(runs),
   }
 }
@@ -80,6 +84,8 @@ fn cut_cells(noise: Noise, tolerance: Tolerance, max_count: Count) -> List<Run> 
 
 fn starts_of(runs: [Run]) -> List<u16> {
   var starts = List<u16>()
+  if runs.all(run => run.width <= 1) { return starts }
+
   starts.reserve_exact(max(runs.sum(run => run.cells), nearby) + 1)
   for run in runs {
     for cell in 0..run.cells { starts.push(u16(run.start + cell * run.width)) }
@@ -91,9 +97,15 @@ fn starts_of(runs: [Run]) -> List<u16> {
 
 pub fn Table.code_count(self) -> Size { @cell_count }
 
+// Starts to fetch the cells from memory, unless there are too many for a line to need most of them.
+pub fn Table.prefetch_cells(self) {
+  if @starts.size <= 2048 { rows.prefetch_all(@starts) }
+}
+
 pub inline fn Table.restore(self, code: u16, dither: u8) -> u16 {
   require code < @code_count()
 
+  if @starts.is_empty() { return code.saturating_sub(1) }
   start = @starts[code]
   u16(start + count_at(@starts[Int(code) + 1] - start, slots_per_cell - 1 - dither))
 }
@@ -102,16 +114,22 @@ pub inline fn Table.restore(self, code: u16, dither: u8) -> u16 {
 pub inline fn Table.restore_row(self, edit values: [u16], dithers: [u8]) -> Bool {
   require values.size == row_size, dithers.size == row_size
 
+  if @starts.is_empty() {
+    if @lacks_any(values) { return false }
+    for k in 0..row_size { values[k] = values[k].saturating_sub(1) }
+    return true
+  }
+
   // Most rows' codes are near their middle one, and those cells fit in vectors.
-  lowest = max(min(Int(values[row_size / 2]) - nearby / 2, @cell_count - nearby), 0)
-  limit = u16(min(@cell_count, nearby))
+  lowest = max(min(Int(values[row_size / 2]) - nearby / 2, @code_count() - nearby), 0)
+  limit = min(@cell_count, nearby)
   var places = [u16(0); row_size], starts = [u16(0); row_size], ends = [u16(0); row_size]
   for k in 0..row_size { places[k] = values[k] -% u16(lowest) }
   if masks.bitmask_x32(k => places[k] >= limit) == 0 {
     starts = rows.look_up<nearby>(@starts[lowest..lowest + nearby], places)
     ends = rows.look_up<nearby>(@starts[lowest + 1..lowest + 1 + nearby], places)
   } else {
-    if masks.bitmask_x32(k => values[k] >= u16(@cell_count)) != 0 { return false }
+    if @lacks_any(values) { return false }
     for k in 0..row_size { starts[k] = @starts[values[k]] }
     for k in 0..row_size { ends[k] = @starts[Int(values[k]) + 1] }
   }
@@ -121,4 +139,10 @@ pub inline fn Table.restore_row(self, edit values: [u16], dithers: [u8]) -> Bool
   }
 
   true
+}
+
+inline fn Table.lacks_any(self, codes: [u16]) -> Bool {
+  require codes.size == row_size
+
+  masks.bitmask_x32(k => codes[k] >= @cell_count) != 0
 }

@@ -26,7 +26,7 @@ pub type Separator {
 } where last_run_end <= column <= scene.size
 
 pub fn Separator.new(scene: [u16], max_count: Count) -> Separator {
-  for at in 0..min(scene.size, fetch_ahead) by row_size { scene.prefetch(at) }
+  rows.prefetch_all(scene.first_items(fetch_ahead))
   Separator { scene, max_count: u16(max_count) }
 }
 

@@ -99,9 +99,7 @@ inline fn Rounder.run_of(self, reading: u16) -> Size {
 }
 
 // Starts to fetch the table from memory, since a line will soon need most of it.
-pub fn Rounder.prefetch(self) {
-  for at in 0..@columns.size by row_size { @columns.prefetch(at) }
-}
+pub fn Rounder.prefetch(self) { rows.prefetch_all(@columns) }
 
 // The reading has to be in the table's range.
 pub simd fn Rounder.round(self, reading: u16, dither: u8) -> u16 {

@@ -87,3 +87,8 @@ pub inline fn first_of(row: Row, count: Size) -> Row {
 
   first
 }
+
+// Starts to fetch these from memory, all at once. A row is one line of the cache.
+pub inline fn prefetch_all(numbers: [u16]) {
+  for at in 0..numbers.size by row_size { numbers.prefetch(at) }
+}
