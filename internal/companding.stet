@@ -20,9 +20,9 @@
 import masks
 import ./counts { Count }
 import ./noise { Noise, Tolerance }
+import ./rice { Malformed }
 import ./rounding { Rounder, Run }
 import ./rows { row_at, row_size, times }
-import ./windows { count_at, slots_per_cell }
 
 // One instruction looks up a row in this many cells.
 const nearby = 64
@@ -37,7 +37,7 @@ pub type Table {
   // Where each code's cell starts, and then where the last one ends, for at least `nearby` cells.
   // It's empty if the table is lossless, when a code is just one more than its reading.
   starts: List<u16>,
-}
+} where starts.is_empty() or starts.size > max(cell_count, nearby)
 
 pub fn Table.new(noise: Noise, tolerance: Tolerance, max_count: Count) -> Table {
   claim result.noise == noise and result.tolerance == tolerance and result.max_count == max_count
@@ -62,6 +62,8 @@ fn cut_cells(noise: Noise, tolerance: Tolerance, max_count: Count) -> List<Run> 
   var runs: List<Run> = [Run { start: 0, width: 0, cells: 1 }]
   var start = 0, error = noise.allowed_error(0, tolerance), done = -1
   while start + 2 * error + 1 <= max_count {
+    decreases max_count - error
+
     // The readings after `done` and up to `last` are allowed just this error. There may be none.
     last = noise.last_reading_allowed(error, tolerance)
     if last > done and last + error >= start {
@@ -102,22 +104,14 @@ pub fn Table.prefetch_cells(self) {
   if @starts.size <= 2048 { rows.prefetch_all(@starts) }
 }
 
-pub inline fn Table.restore(self, code: u16, dither: u8) -> u16 {
-  require code < @code_count()
-
-  if @starts.is_empty() { return code.saturating_sub(1) }
-  start = @starts[code]
-  u16(start + count_at(@starts[Int(code) + 1] - start, slots_per_cell - 1 - dither))
-}
-
-// Replaces a row's codes with their readings. Returns false if one isn't a code of this table.
-pub inline fn Table.restore_row(self, edit values: [u16], dithers: [u8]) -> Bool {
+// Replaces a row's codes with their readings. It fails if one isn't a code of this table.
+pub inline fn Table.restore(self, edit values: [u16], dithers: [u8]) fails Malformed {
   require values.size == row_size, dithers.size == row_size
 
   if @starts.is_empty() {
-    if @lacks_any(values) { return false }
+    @check(values)
     for k in 0..row_size { values[k] = values[k].saturating_sub(1) }
-    return true
+    return
   }
 
   // Most rows' codes are near their middle one, and those cells fit in vectors.
@@ -129,7 +123,7 @@ pub inline fn Table.restore_row(self, edit values: [u16], dithers: [u8]) -> Bool
     starts = rows.look_up<nearby>(@starts[lowest..lowest + nearby], places)
     ends = rows.look_up<nearby>(@starts[lowest + 1..lowest + 1 + nearby], places)
   } else {
-    if @lacks_any(values) { return false }
+    @check(values)
     for k in 0..row_size { starts[k] = @starts[values[k]] }
     for k in 0..row_size { ends[k] = @starts[Int(values[k]) + 1] }
   }
@@ -137,12 +131,13 @@ pub inline fn Table.restore_row(self, edit values: [u16], dithers: [u8]) -> Bool
   for k in 0..row_size {
     values[k] = starts[k] +% times(ends[k] -% starts[k], u16(~dithers[k]) << 8)
   }
-
-  true
 }
 
-inline fn Table.lacks_any(self, codes: [u16]) -> Bool {
+inline fn Table.check(self, codes: [u16]) fails Malformed {
   require codes.size == row_size
+  claim if succeeds {
+    every k in 0..row_size { codes[k] < @cell_count }
+  }
 
-  masks.bitmask_x32(k => codes[k] >= @cell_count) != 0
+  if masks.bitmask_x32(k => codes[k] >= @cell_count) != 0 { fail Malformed {} }
 }

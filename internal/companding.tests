@@ -18,6 +18,17 @@ fn round_all(rounder: Rounder, take readings: List<u16>, take dithers: List<u8>)
   codes
 }
 
+fn restore_all(rounding: Table, take codes: List<u16>, take dithers: List<u8>) -> List<u16> {
+  size = codes.size.round_up(row_size)
+  codes.grow_to(size, 0)
+  dithers.grow_to(size, 0)
+  for i in 0..size / row_size {
+    rounding.restore(edit codes.chunk(i, row_size), dithers.chunk(i, row_size))
+  }
+
+  codes
+}
+
 // Tries every reading with every dither. The limit is worked out in floats, from the spec's words.
 fn expect_faithful(noise: Noise, tolerance: Tolerance, max_count: Count) {
   rounding = Table.new(noise, tolerance, max_count)
@@ -25,11 +36,10 @@ fn expect_faithful(noise: Noise, tolerance: Tolerance, max_count: Count) {
   expect rounding.code_count() == proved.code_count()
 
   size = max_count + 1
-  codes = round_all(
-    rounding.rounder,
-    List.filled_by(size, reading => u16(reading)).repeat(256),
-    List.filled_by(256 * size, i => u8(i / size)),
-  )
+  dithers = List.filled_by(256 * size, i => u8(i / size))
+  readings = List.filled_by(size, reading => u16(reading)).repeat(256)
+  codes = round_all(rounding.rounder, readings, dithers)
+  all_restored = restore_all(rounding, codes, dithers)
 
   for reading in 0..=max_count {
     probe = u8(reading * 7 % 256)
@@ -42,7 +52,7 @@ fn expect_faithful(noise: Noise, tolerance: Tolerance, max_count: Count) {
     var lowest = reading, highest = reading, total_error = 0
     for dither in 0..256 {
       code = codes[dither * size + reading]
-      restored = Int(rounding.restore(code, u8(dither)))
+      restored = Int(all_restored[dither * size + reading])
       expect code == proved.round(u16(reading), u8(dither))
       expect restored == proved.restore(code, u8(dither))
       (lowest, highest) = (min(lowest, restored), max(highest, restored))
@@ -62,7 +72,7 @@ test "a table worked by hand" {
   rounding = Table.new(Noise { dark_level: 0, dark_variance: 1, gain: 0 }, 1, 10)
   expect rounding.starts[..rounding.code_count()] == [0, 0, 3, 6, 9, 10]
   expect [u8(0), 100, 200].map(dither => rounding.rounder.round(6, dither)) == [2, 3, 3]
-  expect [rounding.restore(2, 0), rounding.restore(3, 100), rounding.restore(3, 200)] == [5, 7, 6]
+  expect restore_all(rounding, [2, 3, 3], [0, 100, 200])[..3] == [5, 7, 6]
 }
 
 test "every reading stays within its limit, and keeps its average" {

@@ -113,10 +113,14 @@ pub fn Separator.write(self, edit out: List<u8>) {
 }
 
 // Builds a scene by putting the markers back among its readings, as they come.
-pub type Merger { runs: [Run], scene: List<u16> = [], gap_filled: Size = 0 }
+pub type Merger {
+  runs: [Run],  // Those that haven't been put back.
+  gap: Size,    // How many more readings come before the first of those.
+  scene: List<u16> = [],
+}
 
 pub fn Merger.new(runs: [Run], width: Size) -> Merger {
-  var merger = Merger { runs }
+  var merger = Merger { runs, gap: runs.first()?.gap else 0 }
   merger.scene.reserve_exact(width)
   merger.add([])
   merger
@@ -124,16 +128,18 @@ pub fn Merger.new(runs: [Run], width: Size) -> Merger {
 
 pub fn Merger.add(edit self, readings: [u16]) {
   var rest = readings
-  while @runs.first() is some(run) and run.gap - @gap_filled <= rest.size {
-    @scene.extend(rest[..run.gap - @gap_filled])
+  while @runs.first() is some(run) and @gap <= rest.size {
+    decreases @runs.size
+
+    @scene.extend(rest[..@gap])
     @scene.grow_by(run.size, if run.is_saturated { saturated } else { dead })
-    rest = rest[run.gap - @gap_filled..]
+    rest = rest[@gap..]
     @runs = @runs[1..]
-    @gap_filled = 0
+    @gap = @runs.first()?.gap else 0
   }
 
   @scene.extend(rest)
-  @gap_filled += rest.size
+  if not @runs.is_empty() { @gap -= rest.size }
 }
 
 pub fn Merger.finish(take self) -> List<u16> { take @scene }

@@ -76,12 +76,13 @@ pub inline fn read(
   // This starts with the dither before the batch.
   var dithers = [u8(0); batch_size + dither_step]
   offsets.fill(0, edit dithers[..dither_step])
-  first_code = input.le16()
-  if first_code >= rounding.code_count() { fail Malformed {} }
-  deliver([rounding.restore(first_code, dithers[0])])
+  var last_code = [input.le16(); row_size]
+  var first = copy last_code
+  rounding.restore(edit first, dithers[..row_size])
+  deliver(first[..1])
 
   // A batch's values are changes of code at first, then codes, and then readings.
-  var values = [u16(0); batch_size], last_code = [first_code; row_size]
+  var values = [u16(0); batch_size]
   var reader = Reader(input.rest, count - 1)
   for done in 0..count - 1 by batch_size {
     size = min(count - 1 - done, batch_size)
@@ -92,7 +93,7 @@ pub inline fn read(
     )
 
     // Each block waits for the end of the one before, which leaves time to add up an earlier row.
-    reader.read(edit index, row_count, (i, surprises) => {
+    reader.read(edit index, row_count, (count - 1 - done).ceil_div(row_size), (i, surprises) => {
       at = i * row_size
       for k in 0..row_size {
         values[at + k] = change_of(surprises[k], dithers[at + k], dithers[at + k + 1])
@@ -110,12 +111,7 @@ pub inline fn read(
     // The last row's padding needn't be a code of the table.
     if size < batch_size { values[size..row_count * row_size].fill(values[size - 1]) }
     for at in 0..size by row_size {
-      if not rounding.restore_row(
-        edit values[at..at + row_size],
-        dithers[at + 1..at + 1 + row_size],
-      ) {
-        fail Malformed {}
-      }
+      rounding.restore(edit values[at..at + row_size], dithers[at + 1..at + 1 + row_size])
     }
 
     deliver(values[..size])

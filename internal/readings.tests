@@ -1,4 +1,5 @@
 import ./noise { Noise }
+import ./plain/companding as plain_table
 import ./plain/dither as plain_dither
 
 type Reading = u16 where it <= 1023
@@ -23,8 +24,9 @@ test "packing adds nothing to the table's own rounding" (readings: List<Reading>
   out = packed(readings.map(reading => u16(reading)), rounding, offsets)
 
   var input = cursor.new(out)
+  proved = plain_table.Table.new(typical, 1, 1023)
   expected = List.filled_by(readings.size, i => {
-    rounding.restore(rounding.rounder.round(readings[i], dithers[i]), dithers[i])
+    proved.restore(proved.round(readings[i], dithers[i]), dithers[i])
   })
 
   expect unpacked(edit input, rounding, offsets, readings.size) == expected and input.is_at_end()

@@ -5,7 +5,8 @@ import ./rice_writer { Writer }
 
 fn read(edit input: cursor.Cursor, count: Size) -> List<u16> {
   var reader = Reader(input.rest, count), index = Index(), numbers = List<u16>()
-  reader.read(edit index, count.ceil_div(block_size), (_, block) => numbers.extend(block))
+  blocks = count.ceil_div(block_size)
+  reader.read(edit index, blocks, blocks, (_, block) => numbers.extend(block))
   reader.finish(edit input)
   numbers.truncate(count)
   numbers

@@ -34,9 +34,11 @@ const ones_of_byte: [u64; 256] = arrays.filled_by(byte => {
 const plane_room = 72
 
 type WordCount = Int where 0 <= it <= stretch_words
+type OneCount = u16 where it <= 64 * stretch_words
+
+// The index covers the blocks that start below a limit, in bits.
 const max_limit = 64 * (stretch_words - unary_words + 1)
 type Limit = Int where 0 <= it <= max_limit
-type OneCount = u16 where it <= 64 * stretch_words
 
 // The index of a stretch. It's kept from one reader to the next only to save clearing it.
 pub type Index {
@@ -47,11 +49,11 @@ pub type Index {
 
 pub inline fn Index.new() -> Index { Index {} }
 
-simd fn Index.build(edit self, bytes: [u8], start: Size, word_count: WordCount) {
+simd fn Index.build(edit self, bytes: [u8], word_count: WordCount) {
   hint.no_inline()
 
   size = 8 * word_count + plane_room
-  present = bytes[min(start, bytes.size)..].first_items(size)
+  present = bytes.first_items(size)
   @bytes[..present.size].copy_from(present)
   @bytes[present.size..size].fill(0)
 
@@ -62,7 +64,7 @@ simd fn Index.build(edit self, bytes: [u8], start: Size, word_count: WordCount) 
     var offsets = u64(i & 3) * 0x4040_4040_4040_4040
     for k in 0..8 {
       byte = @bytes[8 * i + k]
-      @ones.store_le64(count, ones_of_byte[byte] +% offsets)
+      @ones.store_le64(count, ones_of_byte[byte] | offsets)
       offsets +%= 0x0808_0808_0808_0808
       count += byte.count_ones()
     }
@@ -71,36 +73,47 @@ simd fn Index.build(edit self, bytes: [u8], start: Size, word_count: WordCount) 
   }
 }
 
+// In bits, from the start of a stretch. The last block that starts in it may end well past it.
+type Position = Int where 0 <= it <= max_limit + max_block_bits
+const max_block_bits = (block_size + 1) * (max_unary + 1) + 15 * block_size
+
 pub type Reader {
-  bytes: [u8],
-  blocks_left: Size,
-  start: Size = 0,     // The byte where the indexed stretch starts.
-  position: Size = 0,  // In bits, from there.
-  limit: Limit = 0,    // A block that starts below this is in the index.
-}
+  bytes: [u8],       // From the start of the stretch.
+  skipped: Int = 0,  // How many bytes came before it.
+  position: Position = 0,
+  limit: Limit = 0,
+} where 0 <= skipped <= (1 << 56) - bytes.size
 
 // Starts to read this many numbers.
 pub inline fn Reader.new(bytes: [u8], count: Size) -> Reader fails Malformed {
   // A number takes at least a bit, so a false count can't claim much memory.
   if count > bytes.size * 8 { fail Malformed {} }
-  Reader { bytes, blocks_left: count.ceil_div(block_size) }
+  Reader { bytes }
 }
 
-// Reads some blocks, and passes each to `visit`.
+// Reads some of the blocks that are left, and passes each to `visit`.
 pub inline fn Reader.read<E>(
   edit self,
   edit index: Index,
   blocks: Size,
+  blocks_left: Size,
   visit: fn(Size, Block) fails E,
 ) {
+  require blocks <= blocks_left
+
   var done = 0
   while done < blocks {
-    if @position >= @limit { @move_on(edit index, @blocks_left - done) }
+    decreases blocks - done
+
+    if @position >= @limit { @move_on(edit index, blocks_left - done) }
 
     // This loop makes no calls, so its constants stay in registers.
-    var position = @position
+    var position: Position = @position
     limit = @limit
+    spec (done_before, position_before) = (done, position)
     while done < blocks and position < limit {
+      invariant done > done_before or (done == done_before and position == position_before)
+
       (block, next) = index.block_at(position) else break
       visit(done, block)
       (position, done) = (next, done + 1)
@@ -108,29 +121,37 @@ pub inline fn Reader.read<E>(
 
     if done < blocks and position < limit {
       hint.cold_path()
-      (block, end) = read_slowly(@bytes, 8 * @start + position)
+      (block, size) = read_slowly(@bytes, position)
       visit(done, block)
-      (position, done) = (end - 8 * @start, done + 1)
+      (position, done) = (position + size, done + 1)
     }
 
     @position = position
   }
-
-  @blocks_left -= blocks
 }
 
 // Indexes a stretch that starts with the next block.
-inline fn Reader.move_on(edit self, edit index: Index, blocks_left: Size) {
-  @start += @position >> 3
-  @position &= 7
-  words_left = min(2 * blocks_left - 2, max(@bytes.size - @start, 0) / 8)
+inline fn Reader.move_on(edit self, edit index: Index, blocks_left: Size) fails Malformed {
+  require blocks_left > 0
+  claim if succeeds { @position < @limit }
+
+  passed = @position >> 3
+  if passed > @bytes.size { fail Malformed {} }
+  words_left = min(2 * blocks_left - 2, (@bytes.size - passed) / 8)
   word_count = min(words_left + unary_words, stretch_words)
-  index.build(@bytes, @start, word_count)
-  @limit = 64 * (word_count - unary_words + 1)
+  self = Reader {
+    bytes: @bytes[passed..],
+    skipped: @skipped + passed,
+    position: @position & 7,
+    limit: 64 * (word_count - unary_words + 1),
+  }
+
+  index.build(@bytes, word_count)
 }
 
-// Returns the block that starts here and the position after it, unless no writer would make it.
-inline fn Index.block_at(self, position: Size) -> (Block, Size)? {
+// Returns the block that starts here and the position after it. It may give up on a block that no
+// writer would make. Positions are modulo 256, so it checks first that the block's 1s are near.
+inline fn Index.block_at(self, position: Size) -> (Block, Position)? {
   require position < max_limit
 
   word = position >> 6
@@ -175,27 +196,34 @@ inline fn add_plane(edit block: Block, bits: u64, bit: Split) {
   }
 }
 
-// Reads any block, and returns the position after it.
-fn read_slowly(bytes: [u8], start: Size) -> (Block, Size) fails Malformed {
+// Reads any block, and returns its size in bits.
+fn read_slowly(bytes: [u8], start: Limit) -> (Block, Size) fails Malformed {
+  claim if succeeds { result.1 <= max_block_bits }
+
   hint.no_inline()
 
-  var position = start, high = [u16(0); block_size]
-  split = Split.of(read_unary(bytes, edit position)) else fail Malformed {}
-  for edit number in high { number = read_unary(bytes, edit position) }
-  if high.any(number => number > u16.max_value() >> split) { fail Malformed {} }
+  split = Split.of(unary_at(bytes, start)) else fail Malformed {}
+  var position = start + split + 1, block = [u16(0); block_size]
+  for k in 0..block_size {
+    invariant start <= position <= start + (k + 1) * (max_unary + 1)
 
-  var block = arrays.map(high, number => number << split)
+    high = unary_at(bytes, position)
+    block[k] = u16.of(high << split) else fail Malformed {}
+    position += high + 1
+  }
+
   for bit in 0..split {
     add_plane(edit block, low_bits.peek_at(bytes, position + block_size * bit), bit)
   }
 
-  (block, position + block_size * split)
+  (block, position + block_size * split - start)
 }
 
-fn read_unary(bytes: [u8], edit position: Size) -> u16 fails Malformed {
+type Unary = Int where 0 <= it <= max_unary
+
+fn unary_at(bytes: [u8], position: Position) -> Unary fails Malformed {
   for zeros in 0..=max_unary {
-    position += 1
-    if low_bits.peek_at(bytes, position - 1) & 1 == 1 { return u16(zeros) }
+    if low_bits.peek_at(bytes, position + zeros) & 1 == 1 { return zeros }
   }
 
   fail Malformed {}
@@ -203,5 +231,5 @@ fn read_unary(bytes: [u8], edit position: Size) -> u16 fails Malformed {
 
 // Moves the cursor past the blocks. Reading past its end gives zeros, so that's only noticed here.
 pub inline fn Reader.finish(self, edit input: cursor.Cursor) {
-  _ = input.bytes(@start + @position.ceil_div(8))
+  _ = input.bytes(@skipped + @position.ceil_div(8))
 }

@@ -7,26 +7,30 @@ import leb128
 import ./readings { unzigzag, zigzag }
 import ./rice
 import ./rice_reader { Index, Reader }
-import ./rows { accumulate, padded_at, row_size }
+import ./rows { Row, accumulate, padded_at, row_size }
 
 pub simd fn write(views: [List<u16>], edit out: List<u8>) {
   leb128.put(edit out, u64(views.size))
   for view in views {
     leb128.put(edit out, u64(view.size))
     out.put_le16(view.first() else continue)
-    rice.write(view.size - 1, edit out, first => {
-      before = padded_at(view, first)
-      var differences = [u16(0); row_size]
-      var after = [u16(0); row_size]
-      last = view.get(first + row_size) else 0
-      for k in 0..row_size {
-        after[k] = if k + 1 < row_size { before[k + 1] } else { last }
-      }
-
-      for k in 0..row_size { differences[k] = zigzag(after[k] -% before[k]) }
-      rows.first_of(differences, view.size - 1 - first)
-    })
+    rice.write(view.size - 1, edit out, first => differences_from(view, first))
   }
+}
+
+// Returns a row of differences, from the one after this sample.
+inline fn differences_from(view: [u16], first: Size) -> Row {
+  require first < view.size
+
+  samples = padded_at(view, first)
+  last = view.get(first + row_size) else 0
+  var next = [u16(0); row_size], differences = [u16(0); row_size]
+  for k in 0..row_size {
+    next[k] = if k + 1 < row_size { samples[k + 1] } else { last }
+  }
+
+  for k in 0..row_size { differences[k] = zigzag(next[k] -% samples[k]) }
+  rows.first_of(differences, view.size - 1 - first)
 }
 
 pub simd fn read(edit input: cursor.Cursor, edit index: Index) -> List<List<u16>> {
@@ -43,7 +47,7 @@ inline fn read_view(edit input: cursor.Cursor, edit index: Index) -> List<u16> {
   row_count = (size - 1).ceil_div(row_size)
   view.reserve_exact(1 + row_count * row_size)
   view.push(last[0])
-  reader.read(edit index, row_count, (_, numbers) => {
+  reader.read(edit index, row_count, row_count, (_, numbers) => {
     var row = [u16(0); row_size]
     for k in 0..row_size { row[k] = unzigzag(numbers[k]) }
     accumulate(edit row, edit last)
