@@ -52,7 +52,7 @@ pub simd fn put_block(block: Block, edit out: [u8], position: Size) -> Size {
   var total = u32(0), highs = [u8(0); block_size]
   for k in 0..block_size { total += block[k] }
   split = Split(split_for(total))
-  for k in 0..block_size { highs[k] = u8.wrap(block[k] >> split) }
+  for k in 0..block_size { highs[k] = u8(block[k] >> split) }
 
   var ones = [u64(0); 4], unary = [u64(0); 4]
   for i in 0..4 { ones[i] = ones_of(highs.load_le64(8 * i), 0) }
@@ -91,7 +91,7 @@ inline fn Bits.put(edit self, edit out: [u8], bits: u64, size: Size) {
 
 // Takes the total of a block's numbers, which is under 2^21.
 pub inline fn split_for(total: u32) -> u32 {
-  u32(32 - ((total +% block_size / 2) / unary_budget).leading_zeros())
+  u32(32 - ((total + block_size / 2) / unary_budget).leading_zeros())
 }
 
 inline fn plane_of(block: Block, bit: Split) -> u32 {

@@ -179,7 +179,7 @@ inline fn Index.block_at(self, position: Size) -> (Block, Position)? {
   }
 
   for k in 0..block_size {
-    block[k] = (block[k] *% powers[split][k]) | (low[k] & low_masks[split][k])
+    block[k] = (block[k] * powers[split][k]) | (low[k] & low_masks[split][k])
   }
 
   (block, planes + block_size * split)
@@ -192,7 +192,7 @@ const low_masks: [Block; 16] = arrays.filled_by(split => [(u16(1) << split) - 1;
 inline fn add_plane(edit block: Block, bits: u64, bit: Split) {
   (plane, mask) = (u32.wrap(bits), u16(1) << bit)
   for k in 0..block_size {
-    block[k] = if (plane >> k) & 1 != 0 { block[k] +% mask } else { block[k] }
+    block[k] = if (plane >> k) & 1 != 0 { block[k] | mask } else { block[k] }
   }
 }
 

@@ -14,6 +14,7 @@ const usual_planes = 4
 const lane_count = 8
 type Lanes = [u64; lane_count]
 
+type SplitByte = u8 where it <= 15
 type BlockIndex = Int where 0 <= it < batch_rows
 
 // Adds blocks to the end of a list, which may have spare bytes at its end until `finish`.
@@ -22,7 +23,7 @@ pub type Writer {
 
   // The rest is room to work on a batch.
   numbers: [u16; batch_size] = [0; batch_size],
-  splits: [u8; batch_rows] = [0; batch_rows],
+  splits: [SplitByte; batch_rows] = [0; batch_rows],
   planes: [[u8; 4 * batch_rows]; usual_planes] = [[0; 4 * batch_rows]; usual_planes],
   highs: [u8; batch_size] = [0; batch_size],
   group_bits: [u64; 2 * batch_rows] = [0; 2 * batch_rows],
@@ -118,13 +119,13 @@ inline fn Writer.split_pair(edit self, first: BlockIndex) {
     }
   }
 
-  for k in 0..2 * block_size { @highs[at + k] = u8.wrap(highs[k]) }
+  for k in 0..2 * block_size { @highs[at + k] = u8(highs[k]) }
 }
 
 // No total reaches 2^21.
 inline fn pair_sums<n>(numbers: [u32; 2 * n]) -> [u32; n] {
   var sums = [u32(0); n]
-  for k in 0..n { sums[k] = numbers[2 * k] +% numbers[2 * k + 1] }
+  for k in 0..n { sums[k] = numbers[2 * k] + numbers[2 * k + 1] }
   sums
 }
 
@@ -137,7 +138,7 @@ inline fn Writer.plan(edit self, first: BlockIndex, edit position: u64) -> u16 {
   (early_sizes, late_sizes) = unzip(@group_sizes, first)
 
   var splits: Lanes = [0; lane_count], sizes: Lanes = [0; lane_count]
-  for k in 0..lane_count { splits[k] = @splits[first + k] & 15 }
+  for k in 0..lane_count { splits[k] = @splits[first + k] }
   for k in 0..lane_count {
     sizes[k] = 33 * splits[k] + 1 + early_sizes[k] + late_sizes[k]
   }
@@ -146,10 +147,10 @@ inline fn Writer.plan(edit self, first: BlockIndex, edit position: u64) -> u16 {
 
   var overs: Lanes = [0; lane_count]
   for k in 0..lane_count {
-    end = position +% ends[k]
-    start = end -% sizes[k]
-    plane_start = end -% block_size * splits[k]
-    late_start = plane_start -% late_sizes[k]
+    end = position + ends[k]
+    start = end - sizes[k]
+    plane_start = end - block_size * splits[k]
+    late_start = plane_start - late_sizes[k]
     early = (((early_bits[k] <<% 1) | 1) <<% Int(splits[k])) <<% Int(start & 7)
     late = tail_of(early, start, late_start) | (late_bits[k] <<% Int(late_start & 7))
     late_tail = tail_of(late, late_start, plane_start)
@@ -163,7 +164,7 @@ inline fn Writer.plan(edit self, first: BlockIndex, edit position: u64) -> u16 {
     last_byte = (last_two <<% Int(32 * (splits[k] & 1))) >> 56
 
     is_usual = (splits[k] <= usual_planes)
-      & (late_start -% start <= word_bits)
+      & (late_start - start <= word_bits)
       & (late_sizes[k] <= word_bits)
     tail = if splits[k] == 0 { late_tail } else { last_byte >> (8 - shift) }
     overs[k] = if is_usual { 0 } else { 1 }
@@ -177,7 +178,7 @@ inline fn Writer.plan(edit self, first: BlockIndex, edit position: u64) -> u16 {
     @stores.ends[first + k] = end
   }
 
-  position +%= ends[lane_count - 1]
+  position += ends[lane_count - 1]
   var unusual = u16(0)
   for k in 0..lane_count {
     unusual |= if overs[k] != 0 { u16(1) << k } else { 0 }
@@ -217,13 +218,13 @@ inline fn plus_earlier(numbers: Lanes, distance: Size) -> Lanes {
     earlier[k] = if k >= distance { numbers[k - distance] } else { 0 }
   }
 
-  for k in 0..lane_count { sums[k] = numbers[k] +% earlier[k] }
+  for k in 0..lane_count { sums[k] = numbers[k] + earlier[k] }
   sums
 }
 
 // Returns the bits of the byte that a word's bits end in. The word is stored where they start.
 inline fn tail_of(word: u64, start: u64, end: u64) -> u64 {
-  word >> Int(((end & ~7) -% (start & ~7)) & 63)
+  word >> Int(((end & ~7) - (start & ~7)) & 63)
 }
 
 inline fn Stores.store(self, block_count: Size, edit out: [u8]) {

@@ -238,8 +238,8 @@ inline fn halve<n, parts>(first_readings: [u16; n], readings: Strip, edit found:
   for i in 0..strip_rows {
     limits = look_up<parts>(middles, found[i])
     for k in 0..row_size {
-      lower = found[i][k] +% found[i][k]
-      found[i][k] = if readings[i][k] >= limits[k] { lower +% 1 } else { lower }
+      lower = 2 * found[i][k]
+      found[i][k] = if readings[i][k] >= limits[k] { lower + 1 } else { lower }
     }
   }
 }
