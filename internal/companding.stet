@@ -129,7 +129,7 @@ pub inline fn Table.restore(self, edit values: [u16], dithers: [u8]) fails Malfo
   }
 
   for k in 0..row_size {
-    values[k] = starts[k] +% times(ends[k] -% starts[k], u16(~dithers[k]) << 8)
+    values[k] = starts[k] + times(ends[k] - starts[k], u16(~dithers[k]) << 8)
   }
 }
 

@@ -163,9 +163,8 @@ inline fn Writer.plan(edit self, first: BlockIndex, edit position: u64) -> u16 {
     last_two = if splits[k] > 2 { high } else { low }
     last_byte = (last_two <<% Int(32 * (splits[k] & 1))) >> 56
 
-    is_usual = (splits[k] <= usual_planes)
-      & (late_start - start <= word_bits)
-      & (late_sizes[k] <= word_bits)
+    is_usual =
+      (splits[k] <= usual_planes) & (late_start - start <= word_bits) & (late_sizes[k] <= word_bits)
     tail = if splits[k] == 0 { late_tail } else { last_byte >> (8 - shift) }
     overs[k] = if is_usual { 0 } else { 1 }
     @stores.early[first + k] = early

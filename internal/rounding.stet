@@ -27,7 +27,7 @@ type Column =
   | reciprocal  // 65,535 over the width.
   | last_code
   | last_middle
-  | next_width  // In fractions of a count.
+  | fine_width  // In fractions of a count.
   | margin      // The most that the estimated threshold can be off, in those fractions.
   | first_reading
 
@@ -48,12 +48,12 @@ pub fn Rounder.new(runs: [Run]) -> Rounder {
   widest = runs.max_by(run => run.width)?.width else 0
   fraction_bits = min(widest.leading_zeros(), 8)
 
-  // No reading is above the middle of the last run, which has no width.
-  run_count = runs.size - 1
+  // The last run has no width and no readings. It's only there to follow the one before.
+  run_count = runs.size
   var columns = List.filled(Column.all.size * run_count + max_runs_at_once, u16.max_value())
   var codes = 0
   for i in 0..run_count {
-    (run, next_width) = (runs[i], runs[i + 1].width)
+    (run, next_width) = (runs[i], runs.get(i + 1)?.width else 0)
     middle = run.start + middle_of(run.width)
     codes += run.cells
 
@@ -63,7 +63,7 @@ pub fn Rounder.new(runs: [Run]) -> Rounder {
     columns[place(:reciprocal, i, run_count)] = u16.max_value() / max(run.width, 1)
     columns[place(:last_code, i, run_count)] = u16(codes - 1)
     columns[place(:last_middle, i, run_count)] = u16(middle + (run.cells - 1) * run.width)
-    columns[place(:next_width, i, run_count)] = next_width << fraction_bits
+    columns[place(:fine_width, i, run_count)] = run.width << fraction_bits
     columns[place(:margin, i, run_count)] = u16(margin)
     columns[place(:first_reading, i, run_count)] = if i == 0 { 0 } else { u16(middle + 1) }
   }
@@ -110,7 +110,7 @@ pub simd fn Rounder.round(self, reading: u16, dither: u8) -> u16 {
   slot = slots_per_cell - 1 - dither
   above = Int(reading) - @get(:last_middle, run)
   if above > 0 {
-    next_width = @get(:next_width, run) >> @fraction_bits
+    next_width = @get(:width, run + 1)
     return last_code + u16(above > last_reading(width, next_width, slot) - middle_of(width))
   }
 
@@ -175,7 +175,8 @@ simd fn Rounder.round_in<n>(
 
   (widths, reciprocals) = (@part<n>(:width, first_run), @part<n>(:reciprocal, first_run))
   (last_codes, middles) = (@part<n>(:last_code, first_run), @part<n>(:last_middle, first_run))
-  (next_widths, margins) = (@part<n>(:next_width, first_run), @part<n>(:margin, first_run))
+  fine_widths = @part<n>(:fine_width, first_run)
+  (next_widths, margins) = (@part<n>(:fine_width, first_run + 1), @part<n>(:margin, first_run))
   var doubts = [u32(0); span_rows]
   for i in 0..readings.size / row_size {
     at = i * row_size
@@ -185,6 +186,7 @@ simd fn Rounder.round_in<n>(
       reciprocals: look_up<n>(reciprocals, runs),
       last_codes: look_up<n>(last_codes, runs),
       middles: look_up<n>(middles, runs),
+      fine_widths: look_up<n>(fine_widths, runs),
       next_widths: look_up<n>(next_widths, runs),
       margins: look_up<n>(margins, runs),
     }
@@ -197,13 +199,14 @@ simd fn Rounder.round_in<n>(
     )
   }
 
-  var rows_in_doubt = u64(masks.bitmask_x16(i => doubts[i] != 0))
-  while rows_in_doubt != 0 {
-    i = masks.first_set_bit(rows_in_doubt)
-    at = i * row_size + doubts[i].trailing_zeros()
-    codes[at] = @round(readings[at], dithers[at])
-    doubts[i] &= doubts[i] - 1
-    if doubts[i] == 0 { rows_in_doubt = masks.clear_first_set_bit(rows_in_doubt) }
+  if masks.bitmask_x16(i => doubts[i] != 0) == 0 { return }
+  for i, row_doubts in doubts {
+    var left = row_doubts
+    for _ in 0..row_doubts.count_ones() {
+      at = i * row_size + left.trailing_zeros()
+      codes[at] = @round(readings[at], dithers[at])
+      left &= left - 1
+    }
   }
 }
 
@@ -250,12 +253,13 @@ data Cells {
   reciprocals: Row,
   last_codes: Row,
   middles: Row,
-  next_widths: Row,
+  fine_widths: Row,
+  next_widths: Row,  // In fractions of a count too.
   margins: Row,
 }
 
-// Returns a mask of the codes that may be one off. The arithmetic wraps only for the distances,
-// which can be negative, for a width of 0, and for readings that aren't in their runs.
+// Returns a mask of the codes that may be one off. The arithmetic wraps for a width of 0, and for
+// a reading that's outside the runs that were searched, whose code isn't used.
 inline fn Cells.round(
   self,
   readings: Row,
@@ -273,19 +277,18 @@ inline fn Cells.round(
     below = @middles[k].saturating_sub(readings[k]) +% times(@widths[k], slots[k])
     count = times(below, @reciprocals[k])
     code = @last_codes[k] -% count
-    found[k] = if below -% count *% @widths[k] > @widths[k] -% 1 { code -% 1 } else { code }
+    found[k] = if below - count * @widths[k] > @widths[k] -% 1 { code -% 1 } else { code }
   }
 
   // Estimate the threshold past that middle, by the formula at windows.roughness.
   var distances = [u16(0); row_size]
   for k in 0..row_size {
     curve = times(slots[k], slots[k] >> 1)
-    threshold =
-      times(@widths[k] <<% fraction_bits, slots[k] -% curve) +% times(@next_widths[k], curve)
+    threshold = times(@fine_widths[k], slots[k] - curve) + times(@next_widths[k], curve)
     above = readings[k].saturating_sub(@middles[k]) <<% fraction_bits
     codes[k] = if above > threshold { found[k] +% 1 } else { found[k] }
-    distances[k] = above -% threshold +% @margins[k]
+    distances[k] = max(above, threshold) - min(above, threshold)
   }
 
-  masks.bitmask_x32(k => (readings[k] > @middles[k]) & (distances[k] <= @margins[k] +% @margins[k]))
+  masks.bitmask_x32(k => (readings[k] > @middles[k]) & (distances[k] <= @margins[k]))
 }
