@@ -158,6 +158,7 @@ fn Codec.pack_within(self, line: Line, tolerance: Tolerance, max_bytes: Size) ->
   rounding = @table_for(line.detector, tolerance) else fail :unknown_tolerance(tolerance)
   if line.scene.size > @settings.max_width { fail :too_wide(line.scene.size) }
 
+  // Fetch the views from memory together. The second is for one that straddles two cache lines.
   for view in line.calibration {
     view.prefetch(0)
     view.prefetch(31)

@@ -30,6 +30,7 @@ pub fn Separator.new(scene: [u16], max_count: Count) -> Separator {
   Separator { scene, max_count: u16(max_count) }
 }
 
+// In samples. The next batch is on its way while this one is being packed.
 const fetch_ahead = 2 * rows.batch_size
 
 pub fn Separator.width(self) -> Size { @scene.size }

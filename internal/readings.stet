@@ -26,7 +26,7 @@ pub simd fn pack(
   var dithers = [u8(0); batch_size + dither_step], codes = [u16(0); row_size + batch_size]
   offsets.fill(0, edit dithers[..dither_step])
   codes[row_size - 1] = rounder.round(readings[0], dithers[0])
-  out.reserve(scene.width() / 2 + 1300)
+  out.reserve(scene.width() / 2 + rice.block_room)  // Few lines take over 4 bits a sample.
   out.put_le16(codes[row_size - 1])
 
   var writer = Writer(out)

@@ -9,6 +9,9 @@
 //
 // Unary is that many 0 bits and then a 1. Bytes fill from their lowest bit, and the last is filled
 // with zeros. Keeping the low bits apart lets vector instructions move 32 of them at once.
+//
+// This module writes a block at a time. rice_writer.stet is faster for many blocks, and
+// rice_reader.stet reads them.
 import hint
 import masks
 import ./rows
@@ -23,7 +26,7 @@ pub type Split = Int where 0 <= it <= 15
 // one more plain bit starts to pay, for numbers that come from noise.
 const unary_budget = 67
 
-pub const max_block_bytes = (16 + block_size + unary_budget + 15 * block_size) / 8 + 1
+const max_block_bytes = (16 + block_size + unary_budget + 15 * block_size) / 8 + 1
 
 // Writing a block may store this many bytes, since it stores whole words.
 pub const block_room = max_block_bytes + 16

@@ -107,7 +107,7 @@ pub inline fn Reader.read<E>(
 
     if @position >= @limit { @move_on(edit index, blocks_left - done) }
 
-    // This loop makes no calls, so its constants stay in registers.
+    // Rare cases are left out of this loop, so that its constants stay in registers.
     var position: Position = @position
     limit = @limit
     spec (done_before, position_before) = (done, position)
