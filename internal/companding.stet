@@ -37,7 +37,11 @@ pub type Table {
   // Where each code's cell starts, and then where the last one ends, for at least `nearby` cells.
   // It's empty if the table is lossless, when a code is just one more than its reading.
   starts: List<u16>,
-} where starts.is_empty() or starts.size > max(cell_count, nearby)
+} where starts.is_empty() or starts.size > max(cell_count, nearby), never_falls(starts)
+
+inline fn never_falls(starts: [u16]) -> Bool {
+  every i in 1..starts.size { starts[i - 1] <= starts[i] }
+}
 
 pub fn Table.new(noise: Noise, tolerance: Tolerance, max_count: Count) -> Table {
   claim result.noise == noise and result.tolerance == tolerance and result.max_count == max_count
@@ -128,6 +132,7 @@ pub inline fn Table.restore(self, edit values: [u16], dithers: [u8]) fails Malfo
     for k in 0..row_size { ends[k] = @starts[Int(values[k]) + 1] }
   }
 
+  prove every k in 0..row_size { starts[k] <= ends[k] }
   for k in 0..row_size {
     values[k] = starts[k] + times(ends[k] - starts[k], u16(~dithers[k]) << 8)
   }

@@ -172,17 +172,29 @@ inline fn Index.block_at(self, position: Size) -> (Block, Position)? {
 
   if split > usual_planes {
     if split > 15 { return none }
-    if masks.bitmask_x32(k => block[k] > u16.max_value() >> split) != 0 { return none }
+    highest = u16.max_value() >> split
+    if masks.bitmask_x32(k => block[k] > highest) != 0 { return none }
     for bit in usual_planes..split {
       add_plane(edit low, @bytes.load_le64((planes >> 3) + 4 * bit) >> (planes & 7), bit)
     }
   }
 
+  prove every k in 0..block_size { block[k] <= u16.max_value() >> split }
   for k in 0..block_size {
+    prove powers[split][k] == u16(1) << split
+    prove Int(block[k]) * Int(u16(1) << split) <= u16.max_value() by {
+      fits_when_shifted(block[k], split)
+    }
+
     block[k] = (block[k] * powers[split][k]) | (low[k] & low_masks[split][k])
   }
 
   (block, planes + block_size * split)
+}
+
+proof fn fits_when_shifted(high: u16, split: Split) {
+  require high <= u16.max_value() >> split
+  claim Int(high) * Int(u16(1) << split) <= u16.max_value() by bits
 }
 
 // Loading these rows is faster than making them.

@@ -27,7 +27,11 @@ pub inline fn padded_at(numbers: [u16], start: Size) -> Row {
 }
 
 // Multiplies by a fraction of 65,536, and rounds down.
-pub inline fn times(number: u16, fraction: u16) -> u16 { u16((u32(number) * fraction) >> 16) }
+pub inline fn times(number: u16, fraction: u16) -> u16 {
+  claim result <= number by bits
+
+  u16((u32(number) * fraction) >> 16)
+}
 
 // Turns a row of wrapped differences into the numbers that they lead to. Each lane of `last` holds
 // the number before the row, and is left holding its last.
@@ -54,6 +58,7 @@ inline fn plus_earlier(row: Row, distance: Size) -> Row {
 // for up to 64 numbers.
 pub inline fn look_up<n>(numbers: [u16], positions: Row) -> Row {
   require numbers.size == n
+  claim every k in 0..row_size { result[k] == numbers[Int(positions[k]) & (n - 1)] }
 
   var items = [u16(0); n], found = [u16(0); row_size]
   for i in 0..n { items[i] = numbers[i] }
