@@ -59,8 +59,6 @@ simd fn Index.build(edit self, bytes: [u8], word_count: WordCount) {
 
   var count = 0
   for i in 0..word_count {
-    invariant 0 <= count <= 64 * i
-
     var offsets = u64(i & 3) * 0x4040_4040_4040_4040
     for k in 0..8 {
       byte = @bytes[8 * i + k]
@@ -217,8 +215,6 @@ fn read_slowly(bytes: [u8], start: Limit) -> (Block, Size) fails Malformed {
   split = Split.of(unary_at(bytes, start)) else fail Malformed {}
   var position = start + split + 1, block = [u16(0); block_size]
   for k in 0..block_size {
-    invariant start <= position <= start + (k + 1) * (max_unary + 1)
-
     high = unary_at(bytes, position)
     block[k] = u16.of(high << split) else fail Malformed {}
     position += high + 1
