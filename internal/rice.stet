@@ -12,7 +12,6 @@
 //
 // This module writes a block at a time. rice_writer.stet is faster for many blocks, and
 // rice_reader.stet reads them.
-import hint
 import masks
 import ./rows
 
@@ -50,8 +49,6 @@ pub inline fn write(count: Size, edit out: List<u8>, block_from: fn(Size) -> Blo
 // Writes any block at a position in bits, and returns the position after it. It keeps the bits
 // before the block, and clears up to 64 after it.
 pub simd fn put_block(block: Block, edit out: [u8], position: Size) -> Size {
-  hint.no_inline()
-
   var total = u32(0), highs = [u8(0); block_size]
   for k in 0..block_size { total += block[k] }
   split = Split(split_for(total))

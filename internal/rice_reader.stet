@@ -2,9 +2,7 @@
 //
 // Counting zeros one number at a time would be slow. So the reader first lists where all of the 1
 // bits are in a stretch of its input. A block's unary numbers are then the gaps between 33 of them.
-import arrays
 import cursor
-import hint
 import masks
 import cursor/low_bits
 import ./rice { Block, Malformed, Split, block_size }
@@ -21,14 +19,18 @@ const stretch_words = 64
 const unary_words = 3
 
 // The positions of each byte's 1s, one in each byte.
-const ones_of_byte: [u64; 256] = arrays.filled_by(byte => {
-  var positions = u64(0)
-  for bit in reverse 0..8 {
-    if (byte >> bit) & 1 == 1 { positions = (positions << 8) | u64(bit) }
+const ones_of_byte = list_ones()
+
+fn list_ones() -> [u64; 256] {
+  var positions = [u64(0); 256]
+  for byte in 0..256 {
+    for bit in reverse 0..8 {
+      if (byte >> bit) & 1 == 1 { positions[byte] = (positions[byte] << 8) | u64(bit) }
+    }
   }
 
   positions
-})
+}
 
 // The bytes that a block's planes may be read from, past its unary numbers.
 const plane_room = 72
@@ -50,8 +52,6 @@ pub type Index {
 pub inline fn Index.new() -> Index { Index {} }
 
 simd fn Index.build(edit self, bytes: [u8], word_count: WordCount) {
-  hint.no_inline()
-
   size = 8 * word_count + plane_room
   present = bytes.first_items(size)
   @bytes[..present.size].copy_from(present)
@@ -118,7 +118,6 @@ pub inline fn Reader.read<E>(
     }
 
     if done < blocks and position < limit {
-      hint.cold_path()
       (block, size) = read_slowly(@bytes, position)
       visit(done, block)
       (position, done) = (position + size, done + 1)
@@ -196,8 +195,14 @@ proof fn fits_when_shifted(high: u16, split: Split) {
 }
 
 // Loading these rows is faster than making them.
-const powers: [Block; 16] = arrays.filled_by(split => [u16(1) << split; block_size])
-const low_masks: [Block; 16] = arrays.filled_by(split => [(u16(1) << split) - 1; block_size])
+const powers = rows_by_split(split => u16(1) << split)
+const low_masks = rows_by_split(split => (u16(1) << split) - 1)
+
+fn rows_by_split(number_for: fn(Split) -> u16) -> [Block; 16] {
+  var blocks = [[u16(0); block_size]; 16]
+  for split in 0..16 { blocks[split] = [number_for(split); block_size] }
+  blocks
+}
 
 inline fn add_plane(edit block: Block, bits: u64, bit: Split) {
   (plane, mask) = (u32.wrap(bits), u16(1) << bit)
@@ -209,8 +214,6 @@ inline fn add_plane(edit block: Block, bits: u64, bit: Split) {
 // Reads any block, and returns its size in bits.
 fn read_slowly(bytes: [u8], start: Limit) -> (Block, Size) fails Malformed {
   claim if succeeds { result.1 <= max_block_bits }
-
-  hint.no_inline()
 
   split = Split.of(unary_at(bytes, start)) else fail Malformed {}
   var position = start + split + 1, block = [u16(0); block_size]

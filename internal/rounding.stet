@@ -3,7 +3,6 @@
 // For one dither, the code goes up by one at a threshold between each cell's middle and the next's.
 // Within a run, thresholds are a width apart, so a division counts them. The one between two runs
 // is estimated, and the few readings that are too near it to tell are worked out exactly.
-import hint
 import masks
 import ./rows { Row, look_up, row_at, row_size, times }
 import ./windows { count_at, last_reading, middle_of, roughness, slots_per_cell }
@@ -103,8 +102,6 @@ pub fn Rounder.prefetch(self) { rows.prefetch_all(@columns) }
 
 // The reading has to be in the table's range.
 pub simd fn Rounder.round(self, reading: u16, dither: u8) -> u16 {
-  hint.no_inline()
-
   run = @run_of(reading)
   (width, last_code) = (@get(:width, run), @get(:last_code, run))
   slot = slots_per_cell - 1 - dither
@@ -164,8 +161,6 @@ simd fn Rounder.round_in<n>(
 ) {
   require readings.size % strip_size == 0, readings.size <= span_size
   require dithers.size == readings.size, codes.size == readings.size
-
-  hint.no_inline()
 
   // The codes hold each reading's run at first.
   first_readings = @part<n>(:first_reading, first_run)

@@ -3,7 +3,6 @@
 // A reading takes the window whose mean is nearest to it. That window never has a count beyond the
 // allowed error, which slow/every_window.stet checks for all widths. So the choice depends on
 // nothing but the two cells' widths.
-import arrays
 
 pub const slots_per_cell = 256
 
@@ -32,7 +31,13 @@ inline fn total_before(width: u16, slot: Slot) -> Int {
 }
 
 // Reading these from memory lets that loop use vectors.
-const all_slots: [u8; slots_per_cell] = arrays.filled_by(slot => u8(slot))
+const all_slots = list_slots()
+
+fn list_slots() -> [u8; slots_per_cell] {
+  var slots = [u8(0); slots_per_cell]
+  for slot in 0..slots_per_cell { slots[slot] = u8(slot) }
+  slots
+}
 
 // Twice the total of a cell's counts.
 fn twice_total(width: u16) -> Int {
