@@ -1,8 +1,10 @@
 // Which readings take which windows, from the middle of one cell to the middle of the next.
 //
 // A reading takes the window whose mean is nearest to it. That window never has a count beyond the
-// allowed error, which slow/every_window.stet checks for all widths. So the choice depends on
-// nothing but the two cells' widths.
+// allowed error (`nearest_window_fits`). So the choice depends on nothing but the two cells'
+// widths.
+
+part proofs/windows
 
 pub const slots_per_cell = 256
 
@@ -14,6 +16,11 @@ pub inline fn count_at(width: u16, slot: Int) -> Int { Int(width) * slot / slots
 // The last reading whose window starts no later than this slot of a cell, counted from the cell's
 // start. That's halfway between the means of the windows that start at this slot and at the next.
 pub simd fn last_reading(width: u16, next_width: u16, slot: Slot) -> Int {
+  claim result == threshold(width, next_width, slot)
+  claim never panics
+
+  proof twice_total_is_right(width)
+
   // Each slot that a window leaves behind is replaced by the same slot of the next cell.
   gained = Int(width) * slot + total_before(next_width, slot) - total_before(width, slot)
   next_gain = Int(width) + count_at(next_width, slot) - count_at(width, slot)
@@ -22,8 +29,13 @@ pub simd fn last_reading(width: u16, next_width: u16, slot: Slot) -> Int {
 
 // The total of a cell's counts before this slot.
 inline fn total_before(width: u16, slot: Slot) -> Int {
+  claim result == total_of(width, slot)
+
   var total = u32(0)
-  for earlier in all_slots {
+  for done, earlier in all_slots {
+    invariant total == total_of(width, min(done, slot)) and total <= 65_535 * done
+
+    prove earlier == done
     total += (u32(width) * if earlier < u8(slot) { earlier } else { 0 }) >> 8
   }
 

@@ -1,11 +1,13 @@
 // Checks the fact that rounding rests on, for every pair of widths that a table can
 // have: the window whose mean is nearest to a reading has no count beyond the allowed error. It
-// also checks that the estimate of each threshold is within its `roughness`.
+// also checks that the estimate of each threshold is within its `roughness`, and that
+// `last_reading` gives one threshold of each pair. All three are proved too, so this is a second
+// opinion that doesn't rest on the prover.
 //
 // It takes a few minutes: stet build slow/every_window.stet -o tmp/every_window && tmp/every_window
 import parallel
 import ../internal/counts { dead }
-import ../internal/windows { count_at, middle_of, roughness, slots_per_cell }
+import ../internal/windows { count_at, last_reading, middle_of, roughness, slots_per_cell }
 
 simd fn check(width: u16, next_width: u16) {
   // Each reading between the cells' middles can reach both cells, so it's allowed at least this
@@ -28,7 +30,9 @@ simd fn check(width: u16, next_width: u16) {
     total = next_total
   }
 
+  probe = (Int(width) / 2 + next_width) % slots_per_cell
   var is_sound = last_readings[0] == middle_of(width)
+    and last_readings[probe] == last_reading(width, next_width, probe)
     and last_readings[0] + 1 + width / 2 >= width
     and worst_miss <= 256 * roughness(width, next_width)
   for slot in 0..slots_per_cell {
