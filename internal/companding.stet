@@ -17,11 +17,15 @@
 // A window for every reading would be 64 KB a table, and an imager's tables would never be in the
 // processor's cache. So a table only lists its runs of cells that have one width, and a code is
 // worked out from those (rounding.stet).
+
+part proofs/companding
+
 import masks
 import ./counts { Count }
-import ./noise { Noise, Tolerance }
+import ./layout { Run, are_joined, are_narrow, is_in_place }
+import ./noise { Noise, Tolerance, is_within, within_widens }
 import ./rice { Malformed }
-import ./rounding { Rounder, Run }
+import ./rounding { Rounder }
 import ./rows { row_at, row_size, times }
 
 // One instruction looks up a row in this many cells.
@@ -52,7 +56,7 @@ pub fn Table.new(noise: Noise, tolerance: Tolerance, max_count: Count) -> Table 
     tolerance,
     max_count,
     rounder: Rounder(runs),
-    cell_count: u16(runs.sum(run => run.cells)),
+    cell_count: u16(runs[runs.size - 1].first_code + 1),
     starts: starts_of(runs),
   }
 }
@@ -63,42 +67,134 @@ pub fn Table.new(noise: Noise, tolerance: Tolerance, max_count: Count) -> Table 
 // There's a cell of no width at each end. It lets a window shrink as it nears the end of the range,
 // where it would otherwise be lopsided, and shift the average.
 fn cut_cells(noise: Noise, tolerance: Tolerance, max_count: Count) -> List<Run> {
-  var runs: List<Run> = [Run { start: 0, width: 0, cells: 1 }]
+  claim are_joined(result, max_count) and are_narrow(result, noise, tolerance)
+  claim never panics
+
+  var runs: List<Run> = [Run { start: 0, width: 0, cells: 1, first_code: 0 }]
   var start = 0, error = noise.allowed_error(0, tolerance), done = -1
+  spec first_error = error
+  spec var reach = 0
   while start + 2 * error + 1 <= max_count {
     decreases max_count - error
+    invariant 0 <= start <= max_count and are_begun(runs, start, max_count)
+    invariant are_narrow(runs, noise, tolerance)
+    invariant reach == runs[runs.size - 1].width / 2 and reach <= error
+    invariant first_error <= error <= 1 << 32
+
+    // The lowest reading that can come back from the next cell is allowed half of its width.
+    invariant is_within(noise, tolerance, start - reach, min(error, (max_count - start) / 2))
+    invariant done < start - reach or start + 2 * error + 1 > max_count
 
     // The readings after `done` and up to `last` are allowed just this error. There may be none.
     last = noise.last_reading_allowed(error, tolerance)
+    spec lowest = start - reach
     if last > done and last + error >= start {
       width = 2 * error + 1
       cells = (min(last + error, max_count - width) - start) / width + 1
-      runs.push(Run { start: u16(start), width: u16(width), cells })
+      prove cells >= 1 and min(last + error, max_count - width) < start + cells * width <= max_count
+      add_run(edit runs, start, width, cells, proof_only(max_count))
       start += cells * width
+      spec reach = error
+    }
+
+    spec next_error = min(error + 1, (max_count - start) / 2)
+    prove is_within(noise, tolerance, start - reach, next_error) by {
+      if last < start - reach {
+        within_widens(noise, tolerance, last + 1, error + 1, start - reach, next_error)
+      } else {
+        within_widens(noise, tolerance, lowest, error, start - reach, next_error)
+      }
     }
 
     (error, done) = (error + 1, last)
   }
 
   if start < max_count {
-    runs.push(Run { start: u16(start), width: u16(max_count - start), cells: 1 })
+    add_run(edit runs, start, max_count - start, 1, proof_only(max_count))
   }
 
-  runs.push(Run { start: u16(max_count), width: 0, cells: 1 })
+  add_run(edit runs, max_count, 0, 1, proof_only(max_count))
   runs
 }
 
-fn starts_of(runs: [Run]) -> List<u16> {
-  var starts = List<u16>()
-  if runs.all(run => run.width <= 1) { return starts }
+inline fn add_run(
+  edit runs: List<Run>,
+  start: Size,
+  width: Size,
+  cells: Size,
+  max_count: ProofOnly<Count>,
+) {
+  proved require are_begun(runs, start, max_count) and start + cells * width <= max_count
+  proved require cells == 1 or (cells > 1 and width > 0)
+  claim runs.size == old runs.size + 1 and runs[..runs.size - 1] == old runs
+  claim runs[runs.size - 1].start == start and runs[runs.size - 1].width == width
+  claim every i in 0..runs.size { is_in_place(runs, i, max_count) }
+  claim width == 0 or are_begun(runs, start + cells * width, max_count)
 
-  starts.reserve_exact(max(runs.sum(run => run.cells), nearby) + 1)
-  for run in runs {
-    for cell in 0..run.cells { starts.push(u16(run.start + cell * run.width)) }
+  last = runs[runs.size - 1]
+  prove is_in_place(runs, runs.size - 1, max_count)
+  prove width <= cells * width and (width == 0 or cells <= cells * width)
+  runs.push(Run {
+    start: u16(start),
+    width: u16(width),
+    cells,
+    first_code: last.first_code + last.cells,
+  })
+}
+
+fn starts_of(runs: [Run]) -> List<u16> {
+  proved require runs.size > 0 and are_joined(runs, runs[runs.size - 1].start)
+  spec last = runs[runs.size - 1]
+  claim are_starts_of(result, runs) and never_falls(result)
+  claim result.is_empty()
+    or (result.size > max(last.first_code + 1, nearby)
+      and result[last.first_code + 1] == last.start)
+  claim never panics
+
+  var starts = List<u16>()
+  if runs.all(run => run.width <= 1) {
+    prove every i in 0..runs.size {
+      is_lossless(runs[i]) and (i == runs.size - 1 or runs[i].end() == runs[i].last_code())
+    } by {
+      prove is_in_place(runs, i, last.start)
+    }
+
+    return starts
   }
 
+  prove is_in_place(runs, runs.size - 1, last.start)
+  starts.reserve_exact(max(runs[runs.size - 1].first_code + 1, nearby) + 1)
+  for i, run in runs {
+    invariant starts.size == if i == 0 { 0 } else { runs[i - 1].last_code() + 1 }
+    invariant never_falls(starts)
+      and (i == 0 or (starts.size > 0 and starts[starts.size - 1] <= runs[i - 1].end()))
+    invariant every done in 0..i { has_starts_of(starts, runs[done], runs[done].cells) }
+
+    prove is_in_place(runs, i, last.start)
+    add_starts(edit starts, run)
+  }
+
+  prove has_starts_of(starts, last, last.cells)
+  prove starts[last.first_code] == last.start
   starts.grow_to(max(starts.size, nearby) + 1, starts[starts.size - 1])
   starts
+}
+
+inline fn add_starts(edit starts: List<u16>, run: Run) {
+  proved require starts.size == run.first_code and run.end() < 65_536 and run.cells > 0
+  proved require never_falls(starts) and (starts.is_empty() or starts[starts.size - 1] <= run.start)
+  claim starts.size == run.last_code() + 1 and starts[..run.first_code] == old starts
+  claim has_starts_of(starts, run, run.cells)
+  claim never_falls(starts) and starts[starts.size - 1] <= run.end()
+  claim never panics
+
+  for cell in 0..run.cells {
+    invariant starts.size == run.first_code + cell and starts[..run.first_code] == old starts
+    invariant has_starts_of(starts, run, cell) and never_falls(starts)
+    invariant starts.is_empty() or starts[starts.size - 1] <= run.start + cell * run.width
+
+    starts.push(u16(run.start + cell * run.width))
+  }
 }
 
 pub fn Table.code_count(self) -> Size { @cell_count }

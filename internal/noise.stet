@@ -39,6 +39,10 @@ pub fn Noise.allowed_error(self, reading: Count, tolerance: Tolerance) -> Size {
 // be above any real reading.
 pub fn Noise.last_reading_allowed(self, error: Size, tolerance: Tolerance) -> Size {
   require error < 1 << 15
+  proved require not is_within(self, tolerance, 0, error + 1)
+  claim result >= dead or is_within(self, tolerance, result + 1, error + 1)
+  claim result <= 2 * dead
+  claim never panics
 
   // Growth that doesn't fit in a u64 would use up any room in less than a count.
   scale = u64(tolerance.units * tolerance.units)
@@ -74,4 +78,21 @@ pub proof fn smaller_error_is_within(
     <= error
     <= noise.allowed_error(reading, tolerance)
   claim is_within(noise, tolerance, reading, error)
+}
+
+// A brighter reading is allowed any error that's no larger.
+pub proof fn within_widens(
+  noise: Noise,
+  tolerance: Tolerance,
+  dim: Int,
+  allowed: Int,
+  reading: Int,
+  error: Int,
+) {
+  require is_within(noise, tolerance, dim, allowed), dim <= reading, error.abs() <= allowed
+  claim is_within(noise, tolerance, reading, error)
+
+  spec (low, high) = (max(dim - noise.dark_level, 0), max(reading - noise.dark_level, 0))
+  prove error * error <= allowed * allowed
+  mul_monotonic(low, high, tolerance.units * tolerance.units * noise.gain.units)
 }

@@ -4,6 +4,7 @@
 // Within a run, thresholds are a width apart, so a division counts them. The one between two runs
 // is estimated, and the few readings that are too near it to tell are worked out exactly.
 import masks
+import ./layout { Run }
 import ./rows { Row, look_up, row_at, row_size, times }
 import ./windows { count_at, last_reading, middle_of, roughness, slots_per_cell }
 
@@ -15,9 +16,6 @@ type Strip = [Row; strip_rows]
 // The runs to search are chosen for this many rows at a time.
 const span_rows = 16
 const span_size = span_rows * row_size
-
-// Some cells of one width in a row.
-pub data Run { start: u16, width: u16, cells: Size }
 
 // What's stored for each run. A run's readings are those above its first cell's middle, and up to
 // that of the next run's.
@@ -50,17 +48,15 @@ pub fn Rounder.new(runs: [Run]) -> Rounder {
   // The last run has no width and no readings. It's only there to follow the one before.
   run_count = runs.size
   var columns = List.filled(Column.all.size * run_count + max_runs_at_once, u16.max_value())
-  var codes = 0
   for i in 0..run_count {
     (run, next_width) = (runs[i], runs.get(i + 1)?.width else 0)
     middle = run.start + middle_of(run.width)
-    codes += run.cells
 
     // The estimate also loses up to 3 to rounding.
     margin = (roughness(run.width, next_width) << fraction_bits).ceil_div(512) + 3
     columns[place(:width, i, run_count)] = run.width
     columns[place(:reciprocal, i, run_count)] = u16.max_value() / max(run.width, 1)
-    columns[place(:last_code, i, run_count)] = u16(codes - 1)
+    columns[place(:last_code, i, run_count)] = u16(run.first_code + run.cells - 1)
     columns[place(:last_middle, i, run_count)] = u16(middle + (run.cells - 1) * run.width)
     columns[place(:fine_width, i, run_count)] = run.width << fraction_bits
     columns[place(:margin, i, run_count)] = u16(margin)

@@ -1,0 +1,113 @@
+part of layout
+
+// A reading's code is one of its own run's or the next's, and stands for a faithful count.
+pub proof fn code_is_faithful(
+  runs: [Run],
+  noise: Noise,
+  tolerance: Tolerance,
+  max_count: Int,
+  i: Int,
+  reading: u16,
+  dither: u8,
+) {
+  require are_joined(runs, max_count), are_narrow(runs, noise, tolerance)
+  require 0 <= i < runs.size - 1, is_in_run(runs, i, reading)
+
+  spec (run, next) = (runs[i], runs[i + 1])
+  spec code = run.code_for(next.width, reading, dither)
+  spec owner = if code <= run.last_code() { run } else { next }
+  claim owner.has_code(code)
+  claim is_faithful(noise, tolerance, max_count, reading, owner.count_for(code, dither))
+
+  prove is_in_place(runs, i, max_count) and is_in_place(runs, i + 1, max_count)
+  middle_is_half(run.width)
+  middle_is_half(next.width)
+  spec error = owner.count_for(code, dither) - reading
+  if reading <= run.last_middle() {
+    code_within_run_fits(run, next.width, reading, dither)
+  } else {
+    code_between_runs_fits(run, next, reading, dither)
+  }
+
+  if error.abs() > run.width / 2 {
+    within_widens(noise, tolerance, next.start - run.width / 2, next.width / 2, reading, error)
+  } else if i > 0 {
+    within_widens(
+      noise,
+      tolerance,
+      run.start - runs[i - 1].width / 2,
+      run.width / 2,
+      reading,
+      error,
+    )
+  } else {
+    prove error == 0
+  }
+}
+
+proof fn code_within_run_fits(run: Run, next_width: u16, reading: u16, dither: u8) {
+  require run.cells >= 1, reading <= run.last_middle()
+  require if run.width == 0 {
+    reading == run.start
+  } else {
+    reading > run.start + middle_of(run.width)
+  }
+
+  spec code = run.code_for(next_width, reading, dither)
+  claim run.has_code(code) and run.count_for(code, dither) <= run.end()
+  claim (run.count_for(code, dither) - reading).abs() <= run.width / 2
+
+  middle_is_half(run.width)
+  if run.width > 0 {
+    spec offset = run.width * (255 - dither) / 256
+    spec distance = run.last_middle() - reading + offset
+    spec steps = distance / run.width
+    prove 0 <= offset < run.width
+    prove code == run.last_code() - steps
+    prove 0 <= steps * run.width <= distance < steps * run.width + run.width
+    prove steps < run.cells
+    prove run.count_for(code, dither) == run.end() - run.width - steps * run.width + offset
+  }
+}
+
+proof fn code_between_runs_fits(run: Run, next: Run, reading: u16, dither: u8) {
+  require next.start == run.end(), next.first_code == run.last_code() + 1
+  require run.last_middle() < reading <= next.start + middle_of(next.width)
+
+  spec code = run.code_for(next.width, reading, dither)
+  spec count = if code <= run.last_code() {
+    run.count_for(code, dither)
+  } else {
+    next.count_for(code, dither)
+  }
+
+  claim run.last_code() <= code <= next.first_code and count <= next.start + next.width
+  claim (count - reading).abs() <= max(run.width, next.width) / 2
+
+  middle_is_half(run.width)
+  middle_is_half(next.width)
+  nearest_window_fits(run.width, next.width, 255 - dither)
+  prove 0 <= run.width * (255 - dither) / 256 <= run.width
+  prove 0 <= next.width * (255 - dither) / 256 <= next.width
+  if code == run.last_code() {
+    prove count == run.end() - run.width + run.width * (255 - dither) / 256
+  } else {
+    prove code == next.first_code
+    prove count == next.start + next.width * (255 - dither) / 256
+  }
+}
+
+pub proof fn first_readings_rise(runs: [Run], max_count: Int, low: Int, high: Int) {
+  require are_joined(runs, max_count), 0 <= low <= high
+  decreases high
+  claim first_reading_of(runs, low) <= first_reading_of(runs, high)
+
+  if low < high {
+    first_readings_rise(runs, max_count, low, high - 1)
+    if high <= runs.size {
+      prove is_in_place(runs, high - 1, max_count)
+      prove high == runs.size or is_in_place(runs, high, max_count)
+      middle_is_half(runs[high - 1].width)
+    }
+  }
+}
