@@ -77,15 +77,6 @@ pub spec fn Run.code_for(self, next_width: u16, reading: Int, dither: u8) -> Int
   if is_past { @last_code() + 1 } else { @last_code() }
 }
 
-// Whether this is the code that the reading's run gives it.
-pub spec fn rounds_to(runs: [Run], reading: u16, dither: u8, code: u16) -> Bool {
-  opaque
-
-  any i in 0..runs.size - 1 {
-    is_in_run(runs, i, reading) and code == runs[i].code_for(runs[i + 1].width, reading, dither)
-  }
-}
-
 // The count that one of this run's codes stands for.
 pub spec fn Run.count_for(self, code: Int, dither: u8) -> Int {
   @start + (code - @first_code) * @width + @width * (255 - dither) / 256

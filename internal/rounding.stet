@@ -3,8 +3,11 @@
 // For one dither, the code goes up by one at a threshold between each cell's middle and the next's.
 // Within a run, thresholds are a width apart, so a division counts them. The one between two runs
 // is estimated, and the few readings that are too near it to tell are worked out exactly.
+
+part proofs/rounding
+
 import masks
-import ./layout { Run }
+import ./layout { Run, are_joined, first_reading_of, first_readings_rise, is_in_place, is_in_run }
 import ./rows { Row, look_up, row_at, row_size, times }
 import ./windows { count_at, last_reading, middle_of, roughness, slots_per_cell }
 
@@ -39,9 +42,22 @@ pub type Rounder {
   // One column after another. The last is followed by numbers that no reading reaches.
   columns: List<u16>,
   fraction_bits: FractionBits,  // As many as leave room for the widest cell in 16 bits.
+  pub readonly runs: ProofOnly<List<Run>>,
+  pub readonly max_count: ProofOnly<Int>,
 }
+  claim @run_count == @runs.size and are_joined(@runs, @max_count)
+  claim @columns.size == 7 * @run_count + max_runs_at_once
+  claim every i in 0..@run_count { has_entry(@columns, @runs, i, @fraction_bits) }
+  claim every i in 0..@run_count + max_runs_at_once {
+    @columns[6 * @run_count + i] == first_reading_of(@runs, i)
+  }
 
 pub fn Rounder.new(runs: [Run]) -> Rounder {
+  proved require runs.size > 0 and are_joined(runs, runs[runs.size - 1].start)
+  spec max_count = runs[runs.size - 1].start
+  claim result.runs == runs and result.max_count == max_count
+  claim never panics
+
   widest = runs.max_by(run => run.width)?.width else 0
   fraction_bits = min(widest.leading_zeros(), 8)
 
@@ -49,7 +65,19 @@ pub fn Rounder.new(runs: [Run]) -> Rounder {
   run_count = runs.size
   var columns = List.filled(Column.all.size * run_count + max_runs_at_once, u16.max_value())
   for i in 0..run_count {
+    invariant columns.size == 7 * run_count + max_runs_at_once
+    invariant every done in 0..i { has_entry(columns, runs, done, fraction_bits) }
+    invariant every done in 0..i {
+      columns[6 * run_count + done] == first_reading_of(runs, done)
+    }
+
+    invariant every at in 7 * run_count..columns.size { columns[at] == 65_535 }
+
     (run, next_width) = (runs[i], runs.get(i + 1)?.width else 0)
+    prove is_in_place(runs, i, max_count) and run.width <= widest and next_width <= widest
+    proof fine_width_fits(run.width, widest)
+    proof fine_width_fits(next_width, widest)
+    proof windows.middle_is_half(run.width)
     middle = run.start + middle_of(run.width)
 
     // The estimate also loses up to 3 to rounding.
@@ -63,7 +91,13 @@ pub fn Rounder.new(runs: [Run]) -> Rounder {
     columns[place(:first_reading, i, run_count)] = if i == 0 { 0 } else { u16(middle + 1) }
   }
 
-  Rounder { run_count, columns, fraction_bits }
+  Rounder {
+    run_count,
+    columns,
+    fraction_bits,
+    runs: proof_only(runs),
+    max_count: proof_only(max_count),
+  }
 }
 
 inline fn place(column: Column, run: Size, run_count: Size) -> Size {
@@ -76,6 +110,11 @@ inline fn Rounder.get(self, column: Column, run: Size) -> u16 {
 
 // Returns n runs' part of a column. Past the last run, it has numbers that are never looked up.
 inline fn Rounder.part<n>(self, column: Column, first_run: Size) -> [u16; n] {
+  proved require first_run <= @run_count
+  claim every i in 0..n {
+    result[i] == @columns[Int(column) * @run_count + first_run + i]
+  }
+
   start = place(column, first_run, @run_count)
   numbers = @columns[start..start + n]
   var part = [u16(0); n]
@@ -84,10 +123,20 @@ inline fn Rounder.part<n>(self, column: Column, first_run: Size) -> [u16; n] {
 }
 
 inline fn Rounder.run_of(self, reading: u16) -> Size {
+  proved require reading <= @max_count
+  claim result == @run_with(reading)
+
+  spec run = @run_with(reading)
+  proof run_splits_first_readings(self, reading)
   var count = 0
   for first_run in 0..@run_count by row_size {
+    invariant count == min(first_run, run + 1)
+
     first_readings = @part<row_size>(:first_reading, first_run)
-    count += masks.bitmask_x32(k => first_readings[k] <= reading).count_ones()
+    reached = masks.bitmask_x32(k => first_readings[k] <= reading)
+    prove every k in 0..32 { first_readings[k] == first_reading_of(@runs, first_run + k) }
+    proof count_of_low_bits(reached, min(max(run + 1 - first_run, 0), 32))
+    count += reached.count_ones()
   }
 
   count - 1
@@ -96,12 +145,18 @@ inline fn Rounder.run_of(self, reading: u16) -> Size {
 // Starts to fetch the table from memory, since a line will soon need most of it.
 pub fn Rounder.prefetch(self) { rows.prefetch_all(@columns) }
 
-// The reading has to be in the table's range.
 pub simd fn Rounder.round(self, reading: u16, dither: u8) -> u16 {
+  proved require reading <= @max_count
+  claim result == @code_of(reading, dither)
+  claim never panics
+
   run = @run_of(reading)
+  proof entry_is_right(self, run)
+  proof code_is_in_range(self, reading, dither)
   (width, last_code) = (@get(:width, run), @get(:last_code, run))
   slot = slots_per_cell - 1 - dither
   above = Int(reading) - @get(:last_middle, run)
+  prove @code_of(reading, dither) == @runs[run].code_for(@runs[run + 1].width, reading, dither)
   if above > 0 {
     next_width = @get(:width, run + 1)
     return last_code + u16(above > last_reading(width, next_width, slot) - middle_of(width))
@@ -114,8 +169,13 @@ pub simd fn Rounder.round(self, reading: u16, dither: u8) -> u16 {
 pub inline fn Rounder.round_rows(self, readings: [u16], dithers: [u8], edit codes: [u16]) {
   require readings.size % strip_size == 0
   require dithers.size == readings.size, codes.size == readings.size
+  proved require every i in 0..readings.size { readings[i] <= @max_count }
+  claim every i in 0..readings.size { codes[i] == @code_of(readings[i], dithers[i]) }
+  claim never panics
 
   for start in 0..readings.size by span_size {
+    invariant every i in 0..start { codes[i] == @code_of(readings[i], dithers[i]) }
+
     end = min(start + span_size, readings.size)
     @round_span(readings[start..end], dithers[start..end], edit codes[start..end])
   }
@@ -124,10 +184,24 @@ pub inline fn Rounder.round_rows(self, readings: [u16], dithers: [u8], edit code
 inline fn Rounder.round_span(self, readings: [u16], dithers: [u8], edit codes: [u16]) {
   require readings.size % strip_size == 0, readings.size <= span_size
   require dithers.size == readings.size, codes.size == readings.size
+  proved require readings.size > 0 and every i in 0..readings.size { readings[i] <= @max_count }
+  claim every i in 0..readings.size { codes[i] == @code_of(readings[i], dithers[i]) }
+  claim never panics
 
   // Fewer runs are quicker to search, and a span's readings are often close together.
   (lowest, highest) = rows.range_of(readings)
+  prove lowest <= readings[0]
   first_run = @run_of(lowest)
+  prove every i in 0..readings.size {
+    first_run <= @run_with(readings[i])
+      and every later in first_run..@run_count + max_runs_at_once {
+        if highest < first_reading_of(@runs, later) { @run_with(readings[i]) < later }
+      }
+  } by {
+    run_splits_first_readings(self, lowest)
+    run_splits_first_readings(self, readings[i])
+  }
+
   if highest < @get(:first_reading, first_run + 8) {
     @round_in<8>(first_run, readings, dithers, edit codes)
   } else if highest < @get(:first_reading, first_run + 32) {
@@ -135,12 +209,32 @@ inline fn Rounder.round_span(self, readings: [u16], dithers: [u8], edit codes: [
   } else {
     @round_in<max_runs_at_once>(first_run, readings, dithers, edit codes)
     for later_run in first_run + max_runs_at_once..@run_count by max_runs_at_once {
+      invariant every i in 0..readings.size {
+        if @run_with(readings[i]) < later_run { codes[i] == @code_of(readings[i], dithers[i]) }
+      }
+
       first_reading = @get(:first_reading, later_run)
+      prove every i in 0..readings.size {
+        (readings[i] >= first_reading) == (@run_with(readings[i]) >= later_run)
+      } by {
+        run_splits_first_readings(self, readings[i])
+      }
+
       if highest < first_reading { break }
 
       var later_codes = [u16(0); span_size]
       @round_in<max_runs_at_once>(later_run, readings, dithers, edit later_codes[..readings.size])
+      spec earlier_codes = codes
       for i in 0..readings.size {
+        invariant every j in 0..readings.size {
+          codes[j]
+            == if j < i and readings[j] >= first_reading {
+              later_codes[j]
+            } else {
+              earlier_codes[j]
+            }
+        }
+
         codes[i] = if readings[i] >= first_reading { later_codes[i] } else { codes[i] }
       }
     }
@@ -157,11 +251,26 @@ simd fn Rounder.round_in<n>(
 ) {
   require readings.size % strip_size == 0, readings.size <= span_size
   require dithers.size == readings.size, codes.size == readings.size
+  proved require first_run < @run_count
+  proved require every i in 0..readings.size { readings[i] <= @max_count }
+  claim every i in 0..readings.size {
+    @is_right_in(first_run, n, readings[i], dithers[i], codes[i])
+  }
+
+  claim never panics
 
   // The codes hold each reading's run at first.
   first_readings = @part<n>(:first_reading, first_run)
+  prove every i in 0..n { first_readings[i] == first_reading_of(@runs, first_run + i) }
   for at in 0..readings.size by strip_size {
+    invariant every j in 0..at { is_found(first_readings, 1, readings[j], codes[j]) }
+
     find_runs<n>(first_readings, readings[at..at + strip_size], edit codes[at..at + strip_size])
+  }
+
+  prove every j in 0..readings.size { codes[j] == @place_in(first_run, n, readings[j]) } by {
+    prove is_found(first_readings, 1, readings[j], codes[j])
+    run_splits_first_readings(self, readings[j])
   }
 
   (widths, reciprocals) = (@part<n>(:width, first_run), @part<n>(:reciprocal, first_run))
@@ -170,6 +279,16 @@ simd fn Rounder.round_in<n>(
   (next_widths, margins) = (@part<n>(:fine_width, first_run + 1), @part<n>(:margin, first_run))
   var doubts = [u32(0); span_rows]
   for i in 0..readings.size / row_size {
+    invariant every j in i * row_size..readings.size {
+      codes[j] == @place_in(first_run, n, readings[j])
+    }
+
+    invariant every row in i..span_rows { doubts[row] == 0 }
+    invariant every j in 0..i * row_size {
+      has_bit(doubts[j / row_size], j % row_size)
+        or @is_right_in(first_run, n, readings[j], dithers[j], codes[j])
+    }
+
     at = i * row_size
     runs = row_at(codes, at)
     cells = Cells {
@@ -182,32 +301,101 @@ simd fn Rounder.round_in<n>(
       margins: look_up<n>(margins, runs),
     }
 
+    prove every k in 0..row_size {
+      runs[k] < n and cells.entry(k) == @entry(first_run + runs[k])
+    } by {
+      prove runs[k] == @place_in(first_run, n, readings[at + k])
+      prove Int(runs[k]) & (n - 1) == runs[k]
+    }
+
+    prove every k in 0..row_size { cells.entry(k).can_divide() } by {
+      prove runs[k] == @place_in(first_run, n, readings[at + k])
+      entry_is_right(self, first_run + runs[k])
+    }
+
     doubts[i] = cells.round(
       row_at(readings, at),
       dithers[at..at + row_size],
       @fraction_bits,
       edit codes[at..at + row_size],
     )
+
+    prove every j in at..at + row_size {
+      has_bit(doubts[i], j - at) or @is_right_in(first_run, n, readings[j], dithers[j], codes[j])
+    } by {
+      prove runs[j - at] == @place_in(first_run, n, readings[j])
+      prove codes[j] == cells.entry(j - at).guess(readings[j], dithers[j], @fraction_bits)
+      sure_guess_is_right(self, readings[j], dithers[j])
+    }
   }
 
   if masks.bitmask_x16(i => doubts[i] != 0) == 0 { return }
   for i, row_doubts in doubts {
-    var left = row_doubts
-    for _ in 0..row_doubts.count_ones() {
-      at = i * row_size + left.trailing_zeros()
-      codes[at] = @round(readings[at], dithers[at])
-      left &= left - 1
+    invariant every j in 0..readings.size {
+      (j >= i * row_size and has_bit(doubts[j / row_size], j % row_size))
+        or @is_right_in(first_run, n, readings[j], dithers[j], codes[j])
     }
+
+    @settle(row_doubts, i * row_size, readings, dithers, edit codes)
   }
+}
+
+// Works out the doubtful codes of the row at `start` exactly.
+inline fn Rounder.settle(
+  self,
+  doubts: u32,
+  start: Size,
+  readings: [u16],
+  dithers: [u8],
+  edit codes: [u16],
+) {
+  proved require dithers.size == readings.size and codes.size == readings.size
+  proved require doubts == 0 or start + row_size <= readings.size
+  proved require every i in 0..readings.size { readings[i] <= @max_count }
+  claim every j in 0..readings.size {
+    codes[j]
+      == if has_bit(doubts, j - start) { @code_of(readings[j], dithers[j]) } else { (old codes)[j] }
+  }
+
+  claim never panics
+
+  var left = doubts
+  for done in 0..doubts.count_ones() {
+    invariant left.count_ones() == doubts.count_ones() - done
+    invariant every k in 0..64 {
+      if has_bit(left, k) { has_bit(doubts, k) }
+    }
+
+    invariant every j in 0..readings.size {
+      is_settled = has_bit(doubts, j - start) and not has_bit(left, j - start)
+      codes[j] == if is_settled { @code_of(readings[j], dithers[j]) } else { (old codes)[j] }
+    }
+
+    proof lowest_bit_is_cleared(left)
+    at = start + left.trailing_zeros()
+    codes[at] = @round(readings[at], dithers[at])
+    left &= left - 1
+  }
+
+  prove left == 0
 }
 
 // Finds each reading's run by binary search. Each step waits for the one before, so the rows of a
 // strip take their steps in turn.
 inline fn find_runs<n>(first_readings: [u16; n], readings: [u16], edit runs: [u16]) {
   require readings.size == strip_size, runs.size == strip_size
+  claim every j in 0..strip_size { is_found(first_readings, 1, readings[j], runs[j]) }
+  claim never panics
 
   var strip = [[u16(0); row_size]; strip_rows], found = [[u16(0); row_size]; strip_rows]
   for i in 0..strip_rows {
+    invariant every row in 0..i {
+      every k in 0..row_size {
+        strip[row][k] == readings[row * row_size + k]
+          and is_found(first_readings, n / 2, strip[row][k], found[row][k])
+      }
+    }
+
     strip[i] = row_at(readings, i * row_size)
     for k in 0..row_size { found[i][k] = u16(strip[i][k] >= first_readings[n / 2]) }
   }
@@ -218,20 +406,48 @@ inline fn find_runs<n>(first_readings: [u16; n], readings: [u16], edit runs: [u1
   if n > 16 { halve<n, 16>(first_readings, strip, edit found) }
   if n > 32 { halve<n, 32>(first_readings, strip, edit found) }
   for i in 0..strip_rows {
+    invariant every j in 0..i * row_size { runs[j] == found[j / row_size][j % row_size] }
+
     for k in 0..row_size { runs[i * row_size + k] = found[i][k] }
   }
 }
 
 // Goes from which of this many parts of the runs each reading is in, to which of twice as many.
 inline fn halve<n, parts>(first_readings: [u16; n], readings: Strip, edit found: Strip) {
+  proved require parts < n and are_found(first_readings, n / parts, readings, found)
+  claim are_found(first_readings, n / (2 * parts), readings, found)
+  claim never panics
+
   var middles = [u16(0); parts]
   for part in 0..parts {
     middles[part] = first_readings[(2 * part + 1) * n / (2 * parts)]
   }
 
   for i in 0..strip_rows {
+    invariant every row in 0..strip_rows {
+      every k in 0..row_size {
+        if row < i {
+          is_found(first_readings, n / (2 * parts), readings[row][k], found[row][k])
+        } else {
+          found[row][k] == (old found)[row][k]
+        }
+      }
+    }
+
     limits = look_up<parts>(middles, found[i])
     for k in 0..row_size {
+      invariant every row in 0..strip_rows {
+        every lane in 0..row_size {
+          if row < i or (row == i and lane < k) {
+            is_found(first_readings, n / (2 * parts), readings[row][lane], found[row][lane])
+          } else {
+            found[row][lane] == (old found)[row][lane]
+          }
+        }
+      }
+
+      prove is_found(first_readings, n / parts, readings[i][k], found[i][k])
+      prove Int(found[i][k]) & (parts - 1) == found[i][k]
       lower = 2 * found[i][k]
       found[i][k] = if readings[i][k] >= limits[k] { lower + 1 } else { lower }
     }
@@ -259,14 +475,29 @@ inline fn Cells.round(
   edit codes: [u16],
 ) -> u32 {
   require dithers.size == row_size, codes.size == row_size
+  proved require every k in 0..row_size { @entry(k).can_divide() }
+  claim every k in 0..row_size {
+    codes[k] == @entry(k).guess(readings[k], dithers[k], fraction_bits)
+  }
+
+  claim every k in 0..row_size {
+    has_bit(result, k) == @entry(k).is_doubtful(readings[k], dithers[k], fraction_bits)
+  }
+
+  claim never panics
 
   // Count the thresholds from the reading up to the run's last middle. Multiplying by the
   // reciprocal may give one too few.
   var slots = [u16(0); row_size], found = [u16(0); row_size]
   for k in 0..row_size { slots[k] = u16(~dithers[k]) << 8 }
+  prove every k in 0..row_size { slots[k] == 256 * (255 - dithers[k]) }
   for k in 0..row_size {
+    invariant every j in 0..k { found[j] == @entry(j).code_below(readings[j], dithers[j]) }
+
     below = @middles[k].saturating_sub(readings[k]) +% times(@widths[k], slots[k])
     count = times(below, @reciprocals[k])
+    prove @entry(k).can_divide()
+    proof quotient_is_not_high(below, @widths[k], @reciprocals[k])
     code = @last_codes[k] -% count
     found[k] = if below - count * @widths[k] > @widths[k] -% 1 { code -% 1 } else { code }
   }
@@ -274,7 +505,14 @@ inline fn Cells.round(
   // Estimate the threshold past that middle, by the formula at windows.roughness.
   var distances = [u16(0); row_size]
   for k in 0..row_size {
+    invariant every j in 0..k {
+      codes[j] == @entry(j).guess(readings[j], dithers[j], fraction_bits)
+        and distances[j] == @entry(j).lead(readings[j], dithers[j], fraction_bits).abs()
+    }
+
     curve = times(slots[k], slots[k] >> 1)
+    prove @fine_widths[k] * (slots[k] - curve) <= 65_535 * (slots[k] - curve)
+    prove @next_widths[k] * curve <= 65_535 * curve
     threshold = times(@fine_widths[k], slots[k] - curve) + times(@next_widths[k], curve)
     above = readings[k].saturating_sub(@middles[k]) <<% fraction_bits
     codes[k] = if above > threshold { found[k] +% 1 } else { found[k] }

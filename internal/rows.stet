@@ -10,6 +10,7 @@ pub const batch_size = batch_rows * row_size
 
 pub inline fn row_at(numbers: [u16], start: Size) -> Row {
   require start + row_size <= numbers.size
+  claim every k in 0..row_size { result[k] == numbers[start + k] }
 
   var row = [u16(0); row_size]
   for k in 0..row_size { row[k] = numbers[start + k] }
@@ -29,6 +30,7 @@ pub inline fn padded_at(numbers: [u16], start: Size) -> Row {
 // Multiplies by a fraction of 65,536, and rounds down.
 pub inline fn times(number: u16, fraction: u16) -> u16 {
   claim result <= number by bits
+  claim result == number * fraction / 65_536
 
   u16((u32(number) * fraction) >> 16)
 }
@@ -69,9 +71,12 @@ pub inline fn look_up<n>(numbers: [u16], positions: Row) -> Row {
 // Returns the lowest and highest of some whole rows of numbers.
 pub inline fn range_of(numbers: [u16]) -> (u16, u16) {
   require numbers.size % row_size == 0
+  claim every i in 0..numbers.size { result.0 <= numbers[i] <= result.1 }
 
   var lows = [u16.max_value(); row_size], highs = [u16(0); row_size]
   for at in 0..numbers.size by row_size {
+    invariant every i in 0..at { lows[i % row_size] <= numbers[i] <= highs[i % row_size] }
+
     for k in 0..row_size { lows[k] = min(lows[k], numbers[at + k]) }
     for k in 0..row_size { highs[k] = max(highs[k], numbers[at + k]) }
   }

@@ -45,7 +45,7 @@ pub proof fn code_is_faithful(
   }
 }
 
-proof fn code_within_run_fits(run: Run, next_width: u16, reading: u16, dither: u8) {
+pub proof fn code_within_run_fits(run: Run, next_width: u16, reading: u16, dither: u8) {
   require run.cells >= 1, reading <= run.last_middle()
   require if run.width == 0 {
     reading == run.start
