@@ -123,6 +123,10 @@ spec fn are_for(tables: [Table], fit: Noise, settings: Settings) -> Bool {
 }
 
 pub fn Codec.new(take settings: Settings) -> Codec {
+  claim result.settings == settings
+  claim never panics
+  claim terminates
+
   tables = settings.detectors.map(fit => {
     settings.tolerances.map(tolerance => Table.new(fit, tolerance, settings.max_count))
   })

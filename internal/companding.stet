@@ -22,7 +22,7 @@ part proofs/companding
 
 import masks
 import ./counts { Count }
-import ./layout { Run, are_joined, are_narrow, is_in_place }
+import ./layout { Run, are_joined, are_narrow, is_faithful, is_in_place }
 import ./noise { Noise, Tolerance, is_within, within_widens }
 import ./rice { Malformed }
 import ./rounding { Rounder }
@@ -42,6 +42,36 @@ pub type Table {
   // It's empty if the table is lossless, when a code is just one more than its reading.
   starts: List<u16>,
 } where starts.is_empty() or starts.size > max(cell_count, nearby), never_falls(starts)
+  claim @rounder.max_count == @max_count and are_narrow(@rounder.runs, @noise, @tolerance)
+  claim @cell_count == @rounder.runs[@rounder.runs.size - 1].first_code + 1
+  claim are_starts_of(@starts, @rounder.runs)
+  claim @starts.is_empty() or @starts[@cell_count] == @max_count
+
+// Whatever the dither, a reading comes back within the tolerance, and never as a marker. The
+// rounder claims to give `code_of`, and `restore` to give `count_of`.
+pub proof fn round_trip_is_within(rounding: Table, reading: u16, dither: u8) {
+  require reading <= rounding.max_count
+
+  spec code = rounding.rounder.code_of(reading, dither)
+  spec restored = rounding.count_of(code, dither)
+  claim 0 <= code < rounding.code_count()
+  claim is_faithful(rounding.noise, rounding.tolerance, rounding.max_count, reading, restored)
+
+  spec (runs, i) = (rounding.rounder.runs, rounding.rounder.run_with(reading))
+  prove code == runs[i].code_for(runs[i + 1].width, reading, dither)
+  layout.code_is_faithful(
+    runs, rounding.noise, rounding.tolerance, rounding.max_count, i, reading, dither,
+  )
+  count_is_of_run(rounding, if code <= runs[i].last_code() { i } else { i + 1 }, code, dither)
+}
+
+// The count that a code stands for.
+pub spec fn Table.count_of(self, code: Int, dither: u8) -> Int {
+  opaque
+
+  if not (0 <= code < @starts.size - 1) { return max(code - 1, 0) }
+  @starts[code] + (@starts[code + 1] - @starts[code]) * (255 - dither) / 256
+}
 
 inline fn never_falls(starts: [u16]) -> Bool {
   every i in 1..starts.size { starts[i - 1] <= starts[i] }
@@ -49,8 +79,10 @@ inline fn never_falls(starts: [u16]) -> Bool {
 
 pub fn Table.new(noise: Noise, tolerance: Tolerance, max_count: Count) -> Table {
   claim result.noise == noise and result.tolerance == tolerance and result.max_count == max_count
+  claim never panics
 
   runs = cut_cells(noise, tolerance, max_count)
+  prove is_in_place(runs, runs.size - 1, max_count)
   Table {
     noise,
     tolerance,
@@ -207,6 +239,12 @@ pub fn Table.prefetch_cells(self) {
 // Replaces a row's codes with their readings. It fails if one isn't a code of this table.
 pub inline fn Table.restore(self, edit values: [u16], dithers: [u8]) fails Malformed {
   require values.size == row_size, dithers.size == row_size
+  claim succeeds == every k in 0..row_size { (old values)[k] < @code_count() }
+  claim if succeeds {
+    every k in 0..row_size { values[k] == @count_of((old values)[k], dithers[k]) }
+  }
+
+  claim never panics
 
   if @starts.is_empty() {
     @check(values)
@@ -229,16 +267,23 @@ pub inline fn Table.restore(self, edit values: [u16], dithers: [u8]) fails Malfo
   }
 
   prove every k in 0..row_size { starts[k] <= ends[k] }
+  prove every k in 0..row_size {
+    values[k] < @cell_count
+      and starts[k] == @starts[values[k]]
+      and ends[k] == @starts[values[k] + 1]
+  }
+
   for k in 0..row_size {
+    invariant every j in 0..k { values[j] == @count_of((old values)[j], dithers[j]) }
+
+    prove u16(~dithers[k]) << 8 == 256 * (255 - dithers[k])
     values[k] = starts[k] + times(ends[k] - starts[k], u16(~dithers[k]) << 8)
   }
 }
 
 inline fn Table.check(self, codes: [u16]) fails Malformed {
   require codes.size == row_size
-  claim if succeeds {
-    every k in 0..row_size { codes[k] < @cell_count }
-  }
+  claim succeeds == every k in 0..row_size { codes[k] < @cell_count }
 
   if masks.bitmask_x32(k => codes[k] >= @cell_count) != 0 { fail Malformed {} }
 }

@@ -28,3 +28,46 @@ spec fn has_starts_of(starts: [u16], run: Run, cells: Int) -> Bool {
     starts[code] == run.start + (code - run.first_code) * run.width
   }
 }
+
+proof fn count_is_of_run(rounding: Table, i: Int, code: Int, dither: u8) {
+  require 0 <= i < rounding.rounder.runs.size, rounding.rounder.runs[i].has_code(code)
+
+  spec (runs, starts) = (rounding.rounder.runs, rounding.starts)
+  claim code < rounding.code_count()
+  claim rounding.count_of(code, dither) == runs[i].count_for(code, dither)
+
+  spec run = runs[i]
+  prove every later in i..runs.size { run.last_code() <= runs[later].last_code() } by {
+    prove is_in_place(runs, later, rounding.max_count)
+  }
+
+  prove is_in_place(runs, runs.size - 1, rounding.max_count)
+    and is_in_place(runs, i, rounding.max_count)
+  prove code < rounding.cell_count
+  if starts.is_empty() {
+    prove is_lossless(run)
+  } else {
+    prove has_starts_of(starts, run, run.cells)
+    if i + 1 < runs.size {
+      prove is_in_place(runs, i + 1, rounding.max_count)
+      prove has_starts_of(starts, runs[i + 1], runs[i + 1].cells)
+      prove starts[run.last_code() + 1] == run.end()
+    }
+
+    prove starts[code + 1] == starts[code] + run.width
+  }
+}
+
+// Even a forged code can't stand for a marker.
+pub proof fn count_is_in_range(rounding: Table, code: Int, dither: u8) {
+  require 0 <= code < rounding.code_count()
+  claim 0 <= rounding.count_of(code, dither) <= rounding.max_count
+
+  spec (runs, starts) = (rounding.rounder.runs, rounding.starts)
+  prove is_in_place(runs, runs.size - 1, rounding.max_count)
+  if not starts.is_empty() {
+    prove every later in code + 1..=rounding.code_count() { starts[code + 1] <= starts[later] }
+    spec width = starts[code + 1] - starts[code]
+    prove 0 <= width * (255 - dither) / 256 <= width
+  }
+}
