@@ -2,6 +2,9 @@
 //
 // They're stored as varints: the number of runs, and then for each run, how many readings come
 // before it, and twice its length, plus 1 if it's saturated.
+
+part proofs/markers
+
 import cursor
 import leb128
 import masks
@@ -12,20 +15,43 @@ import ./rows { row_size }
 // Some of the same marker in a row. The gap is the number of readings since the last run.
 pub data Run { gap: Size, size: Size, is_saturated: Bool }
 
+pub spec fn readings_of(scene: [u16]) -> [u16] { scene.filter(sample => sample < dead) }
+
+pub spec fn runs_of(scene: [u16]) -> [Run] { runs_from(scene, 0, 0) }
+
+pub spec fn bytes_of(runs: [Run]) -> [u8] { leb128.encoding(runs.size) + runs.flat_map(run_bytes) }
+
+spec fn run_bytes(run: Run) -> [u8] {
+  leb128.encoding(run.gap) + leb128.encoding(2 * run.size + Int(run.is_saturated))
+}
+
 pub data OutOfRange { column: Size }
 
 // Hands out a scene's readings a few at a time, and notes the markers that it passes. That way the
 // scene is fetched from memory while its earlier readings are being packed.
 pub type Separator {
-  scene: [u16],
-  max_count: u16,
+  pub readonly scene: [u16],
+  pub readonly max_count: u16,
   column: Size = 0,
   last_run_end: Size = 0,
   run_count: Size = 0,
   runs: List<u8> = [],  // As they're stored.
+  passed: ProofOnly<List<Run>> = proof_only([]),
 } where last_run_end <= column <= scene.size
+  claim @max_count < dead and @run_count <= @last_run_end
+  claim @run_count == @passed.size and @runs == @passed.flat_map(run_bytes)
+  claim @passed + runs_from(@scene, @last_run_end, @last_run_end) == runs_of(@scene)
+  claim every at in @last_run_end..@column { @scene[at] <= @max_count }
+
+// The readings that haven't been handed out.
+pub spec fn Separator.left(self) -> [u16] { readings_of(@scene[@column..]) }
+
+pub spec fn Separator.is_at_end(self) -> Bool { @column == @scene.size }
 
 pub fn Separator.new(scene: [u16], max_count: Count) -> Separator {
+  claim result.scene == scene and result.max_count == max_count
+  claim result.left() == readings_of(scene)
+
   rows.prefetch_all(scene.first_items(fetch_ahead))
   Separator { scene, max_count: u16(max_count) }
 }
@@ -40,15 +66,41 @@ pub fn Separator.width(self) -> Size { @scene.size }
 pub inline fn Separator.next(edit self, wanted: Size, edit readings: [u16]) -> Size
     fails OutOfRange {
   require wanted + row_size <= readings.size
+  claim @scene == old @scene and @max_count == old @max_count
+  claim if succeeds { result == wanted or (result < wanted and @is_at_end()) }
+  claim if succeeds { (old self).left() == readings[..result] + @left() }
+  claim if succeeds {
+    every i in 0..result { readings[i] <= @max_count }
+  }
 
+  claim if fails OutOfRange { column: at } { at < @scene.size and @max_count < @scene[at] < dead }
+  claim never panics
+
+  spec all = @left()
   var count = 0, column = @column
   while count < wanted and column < @scene.size {
     decreases @scene.size - column
+    invariant @scene == old @scene and @max_count == old @max_count
+    invariant 0 <= count <= wanted and @last_run_end <= column <= @scene.size
+    invariant all == readings[..count] + readings_of(@scene[column..])
+    invariant every i in 0..count { readings[i] <= @max_count }
+    invariant every at in @last_run_end..column { @scene[at] <= @max_count }
+
+    spec (earlier, from) = (readings[..count], column)
 
     // Most stretches have no markers.
     while count + 4 * row_size <= wanted and column + 4 * row_size <= @scene.size {
+      invariant count <= wanted and count == earlier.size + column - from
+      invariant is_copied(readings, earlier, @scene, from, column)
+      invariant every at in from..column { @scene[at] <= @max_count }
+
       var highest = [u16(0); row_size]
       for i in 0..4 {
+        invariant is_copied(readings, earlier, @scene, from, column + i * row_size)
+        invariant every at in column..column + i * row_size {
+          @scene[at] <= highest[(at - column) % row_size]
+        }
+
         @scene.prefetch(column + i * row_size + fetch_ahead)
         row = rows.row_at(@scene, column + i * row_size)
         for k in 0..row_size { readings[count + i * row_size + k] = row[k] }
@@ -59,13 +111,22 @@ pub inline fn Separator.next(edit self, wanted: Size, edit readings: [u16]) -> S
       (count, column) = (count + 4 * row_size, column + 4 * row_size)
     }
 
+    proof copied_readings(readings, earlier, @scene, from, column)
     if count == wanted or column == @scene.size { break }
     @scene.prefetch(column + fetch_ahead)
     row = rows.padded_at(@scene, column)
     for k in 0..row_size { readings[count + k] = row[k] }
 
     others = masks.bitmask_x32(k => row[k] > @max_count)
+    proof lowest_bit(others)
+    spec plain_end = min(column + others.trailing_zeros(), @scene.size)
+    prove every at in column..plain_end { @scene[at] <= @max_count } by {
+      prove not has_bit(others, at - column)
+    }
+
+    prove is_copied(readings, earlier, @scene, from, plain_end)
     room = min(wanted - count, @scene.size - column)
+    proof copied_readings(readings, earlier, @scene, from, min(plain_end, column + room))
     if others == 0 and room >= row_size {
       (count, column) = (count + row_size, column + row_size)
     } else {
@@ -81,16 +142,35 @@ pub inline fn Separator.next(edit self, wanted: Size, edit readings: [u16]) -> S
 
 // Notes the run of markers that starts here, and returns its end.
 inline fn Separator.pass_run(edit self, start: Size) -> Size fails OutOfRange {
+  proved require @last_run_end <= start < @scene.size
+  proved require every at in @last_run_end..start { @scene[at] <= @max_count }
   claim if succeeds { start < result <= @scene.size }
+  claim @scene == old @scene and @max_count == old @max_count
+  claim if succeeds {
+    @last_run_end == result and readings_of(@scene[start..]) == readings_of(@scene[result..])
+  }
+
+  claim if fails OutOfRange { column } { column == start and @scene[start] < dead }
+  claim never panics
 
   marker = @scene[start]
   if not is_marker(marker) { fail OutOfRange { column: start } }
 
   var end = start
   loop {
+    decreases @scene.size - end
+    invariant start <= end <= @scene.size and every at in start..end { @scene[at] == marker }
+
     @scene.prefetch(end + fetch_ahead)
     row = rows.padded_at(@scene, end)
     others = masks.bitmask_x32(k => row[k] != marker)
+    proof lowest_bit(others)
+    prove every at in end..end + others.trailing_zeros() {
+      at < @scene.size and @scene[at] == marker
+    } by {
+      prove not has_bit(others, at - end)
+    }
+
     if others != 0 {
       end += others.trailing_zeros()
       break
@@ -99,6 +179,11 @@ inline fn Separator.pass_run(edit self, start: Size) -> Size fails OutOfRange {
     end += row_size
   }
 
+  proof next_run(@scene, @last_run_end, start, end)
+  @passed = proof_only(
+    @passed
+      + [Run { gap: start - @last_run_end, size: end - start, is_saturated: marker == saturated }]
+  )
   leb128.put(edit @runs, u64(start - @last_run_end))
   leb128.put(edit @runs, u64(2 * (end - start) + Int(marker == saturated)))
   @run_count += 1
@@ -107,8 +192,12 @@ inline fn Separator.pass_run(edit self, start: Size) -> Size fails OutOfRange {
   end
 }
 
-// Writes the markers that have been passed.
+// Writes the scene's markers.
 pub fn Separator.write(self, edit out: List<u8>) {
+  proved require @is_at_end()
+  claim out == old out + bytes_of(runs_of(@scene))
+
+  proof readings_start_no_run(@scene, @last_run_end, @column)
   leb128.put(edit out, u64(@run_count))
   out.extend(@runs)
 }

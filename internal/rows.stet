@@ -20,6 +20,7 @@ pub inline fn row_at(numbers: [u16], start: Size) -> Row {
 // Like row_at, with zeros for what's past the end.
 pub inline fn padded_at(numbers: [u16], start: Size) -> Row {
   require start <= numbers.size
+  claim every k in 0..row_size { result[k] == (numbers.get(start + k) else 0) }
 
   if start + row_size <= numbers.size { return row_at(numbers, start) }
   var row = [u16(0); row_size]
