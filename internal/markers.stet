@@ -207,19 +207,40 @@ pub type Merger {
   runs: [Run],  // Those that haven't been put back.
   gap: Size,    // How many more readings come before the first of those.
   scene: List<u16> = [],
+  pub readonly all_runs: ProofOnly<List<Run>>,
+  pub readonly given: ProofOnly<List<u16>> = proof_only([]),  // The readings so far.
+}
+
+// Whether every run has been put back that the readings so far reach.
+pub spec fn Merger.is_up_to_date(self) -> Bool { @state() == start_of(@all_runs).after(@given) }
+
+// The scene that has these runs of markers among these readings.
+pub spec fn merged(runs: [Run], readings: [u16]) -> [u16] {
+  run = runs.first() else return readings
+  if run.gap > readings.size { return readings }
+  readings[..run.gap] + run.samples() + merged(runs[1..], readings[run.gap..])
 }
 
 pub fn Merger.new(runs: [Run], width: Size) -> Merger {
-  var merger = Merger { runs, gap: runs.first()?.gap else 0 }
+  claim result.all_runs == runs and result.given == [] and result.is_up_to_date()
+
+  var merger = Merger { runs, gap: runs.first()?.gap else 0, all_runs: proof_only(runs) }
   merger.scene.reserve_exact(width)
   merger.add([])
   merger
 }
 
 pub fn Merger.add(edit self, readings: [u16]) {
+  claim @all_runs == old @all_runs and @given == old @given + readings
+  claim @state() == (old self).state().after(readings)
+  claim if (old self).is_up_to_date() { @is_up_to_date() }
+
+  proof readings_can_come_in_parts(start_of(@all_runs), @given, readings)
+  @given = proof_only(@given + readings)
   var rest = readings
   while @runs.first() is some(run) and @gap <= rest.size {
     decreases @runs.size
+    invariant @state().after(rest) == (old self).state().after(readings)
 
     @scene.extend(rest[..@gap])
     @scene.grow_by(run.size, if run.is_saturated { saturated } else { dead })
@@ -232,24 +253,74 @@ pub fn Merger.add(edit self, readings: [u16]) {
   if not @runs.is_empty() { @gap -= rest.size }
 }
 
-pub fn Merger.finish(take self) -> List<u16> { take @scene }
+pub fn Merger.finish(take self) -> List<u16> {
+  proved require @is_up_to_date() and @all_runs.sum(run => run.gap) <= @given.size
+  claim result == merged(@all_runs, @given)
+
+  // Every run was put back.
+  claim result.size == @given.size + @all_runs.sum(run => run.size)
+
+  proof state_has_merged(start_of(@all_runs), @given)
+  proof merged_has_every_run(@all_runs, @given)
+  take @scene
+}
 
 // Returns the runs of a scene of this width, and how many readings it has.
 pub fn read(edit input: cursor.Cursor, width: Size) -> (List<Run>, Size) {
   claim if succeeds { result.0.sum(run => run.gap) <= result.1 <= width }
+  claim if succeeds { result.1 + result.0.sum(run => run.size) == width }
+  claim every sent: List<Run> {
+    if comes_next(old input.rest, sent, width) {
+      succeeds and result.0 == sent and old input.rest == bytes_of(sent) + input.rest
+    }
+  }
 
   var runs = List<Run>(), columns_left = width, reading_count = width
-  for _ in 0..input.varint_size() {
+  count = input.varint_size()
+  for i in 0..count {
+    invariant reading_count + runs.sum(run => run.size) == width
+    invariant every sent: List<Run> {
+      if comes_next(old input.rest, sent, width) {
+        count == sent.size
+          and runs == sent[..i]
+          and old input.rest == leb128.encoding(count) + sent[..i].flat_map(run_bytes) + input.rest
+      }
+    }
+
     invariant runs.sum(run => run.gap) + columns_left == reading_count <= width
 
-    gap = input.varint_size()
-    size_and_kind = input.varint_size()
-    size = size_and_kind / 2
-    if gap + size > columns_left { fail Malformed {} }
-    runs.push(Run { gap, size, is_saturated: size_and_kind % 2 == 1 })
-    columns_left -= gap + size
-    reading_count -= size
+    prove every sent: List<Run> {
+      if comes_next(old input.rest, sent, width) {
+        input.rest.starts_with(run_bytes(sent[i])) and sent[i].gap + sent[i].size <= columns_left
+      }
+    } by {
+      prove sent == sent[..i] + [sent[i]] + sent[i + 1..]
+    }
+
+    run = read_run(edit input)
+    if run.gap + run.size > columns_left { fail Malformed {} }
+    runs.push(run)
+    columns_left -= run.gap + run.size
+    reading_count -= run.size
   }
 
   (runs, reading_count)
+}
+
+// Whether the bytes start with these runs, and they fit in a scene of this width.
+pub spec fn comes_next(bytes: [u8], runs: [Run], width: Int) -> Bool {
+  bytes.starts_with(bytes_of(runs))
+    and runs.sum(run => run.gap) + runs.sum(run => run.size) <= width < 1 << 55
+}
+
+inline fn read_run(edit input: cursor.Cursor) -> Run {
+  claim every sent: Run {
+    if (old input.rest).starts_with(run_bytes(sent)) and sent.size < 1 << 55 {
+      succeeds and result == sent and old input.rest == run_bytes(sent) + input.rest
+    }
+  }
+
+  gap = input.varint_size()
+  size_and_kind = input.varint_size()
+  Run { gap, size: size_and_kind / 2, is_saturated: size_and_kind % 2 == 1 }
 }

@@ -88,3 +88,165 @@ proof fn lowest_bit(mask: u32) {
     has_bit(mask, mask.trailing_zeros())
   } by bits
 }
+
+// ## Putting them back
+
+pub proof fn runs_and_readings_fill_the_scene(scene: [u16]) {
+  require scene.size <= 1 << 56
+
+  spec runs = runs_of(scene)
+  claim runs.sum(run => run.gap) <= readings_of(scene).size
+  claim runs.sum(run => run.size) + readings_of(scene).size == scene.size
+  claim runs.size <= scene.size
+
+  runs_fill_the_scene(scene, 0, 0)
+}
+
+// Merging a scene's runs with other readings puts each marker in its own column, and each reading
+// in the column of the one that it stands for.
+pub proof fn merging_keeps_columns(scene: [u16], readings: [u16], column: Int) {
+  require 0 <= column < scene.size <= 1 << 56, readings.size == readings_of(scene).size
+
+  spec (back, place) = (merged(runs_of(scene), readings), readings_of(scene[..column]).size)
+  claim if scene[column] >= dead {
+    back.get(column) == scene[column]
+  } else {
+    readings_of(scene).get(place) == scene[column] and back.get(column) == readings.get(place)
+  }
+
+  merged_is_replaced(scene, 0, 0, readings)
+  replaced_at(scene, readings, column)
+  prove scene == scene[..column] + [scene[column]] + scene[column + 1..]
+}
+
+// The scene, with these in place of its readings.
+spec fn replaced(scene: [u16], readings: [u16]) -> [u16] {
+  sample = scene.first() else return readings
+  if sample >= dead or readings.is_empty() { return [sample] + replaced(scene[1..], readings) }
+  [readings[0]] + replaced(scene[1..], readings[1..])
+}
+
+proof fn replaced_at(scene: [u16], readings: [u16], column: Int) {
+  require 0 <= column < scene.size, readings.size == readings_of(scene).size
+  claim replaced(scene, readings).get(column)
+    == if scene[column] >= dead {
+      some(scene[column])
+    } else {
+      readings.get(readings_of(scene[..column]).size)
+    }
+
+  prove scene == [scene[0]] + scene[1..]
+
+  if column > 0 {
+    prove scene[..column] == [scene[0]] + scene[1..][..column - 1]
+    replaced_at(scene[1..], if scene[0] >= dead { readings } else { readings[1..] }, column - 1)
+  }
+}
+
+proof fn markers_are_not_replaced(scene: [u16], readings: [u16], start: Int, end: Int) {
+  require 0 <= start <= end <= scene.size, every at in start..end { scene[at] >= dead }
+  decreases end - start
+  claim replaced(scene[start..], readings) == scene[start..end] + replaced(scene[end..], readings)
+
+  if start < end { markers_are_not_replaced(scene, readings, start + 1, end) }
+}
+
+proof fn merged_is_replaced(scene: [u16], last_end: Int, column: Int, readings: [u16]) {
+  require 0 <= last_end <= column <= scene.size <= 1 << 56
+  require readings.size == column - last_end + readings_of(scene[column..]).size
+  decreases scene.size - column
+
+  spec gap = column - last_end
+  claim merged(runs_from(scene, last_end, column), readings)
+    == readings[..gap] + replaced(scene[column..], readings[gap..])
+
+  if column < scene.size and scene[column] < dead {
+    prove scene[column..] == [scene[column]] + scene[column + 1..]
+    merged_is_replaced(scene, last_end, column + 1, readings)
+  } else if column < scene.size {
+    spec end = end_of(scene, scene[column], column)
+    markers_hold_no_readings(scene, column, end)
+    markers_are_not_replaced(scene, readings[gap..], column, end)
+    merged_is_replaced(scene, end, end, readings[gap..])
+    prove runs_from(scene, last_end, column)[0].samples() == scene[column..end]
+  }
+}
+
+proof fn runs_fill_the_scene(scene: [u16], last_end: Int, column: Int) {
+  require 0 <= last_end <= column <= scene.size <= 1 << 56
+  decreases scene.size - column
+
+  spec (runs, count) = (runs_from(scene, last_end, column), readings_of(scene[column..]).size)
+  claim runs.sum(run => run.gap) <= column - last_end + count
+  claim runs.sum(run => run.size) + count == scene.size - column
+
+  if column < scene.size and scene[column] < dead {
+    prove scene[column..] == [scene[column]] + scene[column + 1..]
+    runs_fill_the_scene(scene, last_end, column + 1)
+  } else if column < scene.size {
+    spec end = end_of(scene, scene[column], column)
+    markers_hold_no_readings(scene, column, end)
+    runs_fill_the_scene(scene, end, end)
+  }
+}
+
+spec fn Run.samples(self) -> [u16] {
+  range_list(0, @size).map(_ => if @is_saturated { saturated } else { dead })
+}
+
+// What a Merger holds.
+spec data MergeState { scene: List<u16>, runs: List<Run>, gap: Int }
+
+spec fn Merger.state(self) -> MergeState { MergeState { scene: @scene, runs: @runs, gap: @gap } }
+
+spec fn start_of(runs: [Run]) -> MergeState {
+  MergeState { scene: [], runs, gap: runs.first()?.gap else 0 }
+}
+
+spec fn MergeState.after(self, readings: [u16]) -> MergeState {
+  decreases @runs.size
+
+  if @runs.is_empty() { return MergeState { ..self, scene: @scene + readings } }
+  if @gap > readings.size {
+    return MergeState { ..self, scene: @scene + readings, gap: @gap - readings.size }
+  }
+
+  @past_run(readings[..max(@gap, 0)]).after(readings[max(@gap, 0)..])
+}
+
+spec fn MergeState.past_run(self, readings: [u16]) -> MergeState {
+  run = @runs.first() else return self
+  MergeState { ..start_of(@runs[1..]), scene: @scene + readings + run.samples() }
+}
+
+proof fn readings_can_come_in_parts(state: MergeState, first: [u16], second: [u16]) {
+  require state.gap >= 0
+  decreases state.runs.size
+  claim state.after(first).after(second) == state.after(first + second)
+
+  if not state.runs.is_empty() and state.gap <= first.size {
+    prove (first + second)[..state.gap] == first[..state.gap]
+    prove (first + second)[state.gap..] == first[state.gap..] + second
+    readings_can_come_in_parts(state.past_run(first[..state.gap]), first[state.gap..], second)
+  } else if not state.runs.is_empty() and state.gap <= first.size + second.size {
+    prove (first + second)[..state.gap] == first + second[..state.gap - first.size]
+    prove (first + second)[state.gap..] == second[state.gap - first.size..]
+  }
+}
+
+proof fn state_has_merged(state: MergeState, readings: [u16]) {
+  require state.gap == start_of(state.runs).gap
+  decreases state.runs.size
+  claim state.after(readings).scene == state.scene + merged(state.runs, readings)
+
+  if not state.runs.is_empty() and state.gap <= readings.size {
+    state_has_merged(state.past_run(readings[..state.gap]), readings[state.gap..])
+  }
+}
+
+proof fn merged_has_every_run(runs: [Run], readings: [u16]) {
+  require runs.sum(run => run.gap) <= readings.size
+  claim merged(runs, readings).size == readings.size + runs.sum(run => run.size)
+
+  if runs.first() is some(first) { merged_has_every_run(runs[1..], readings[first.gap..]) }
+}
