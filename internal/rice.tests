@@ -21,7 +21,7 @@ fn write_both_ways(numbers: [u16], edit out: List<u8>) {
   }
 
   writer.finish(edit batched)
-  write(numbers.size, edit out, first => rows.padded_at(numbers, first))
+  write(numbers.size, proof_only(numbers), edit out, first => rows.padded_at(numbers, first))
   expect batched == out
 }
 

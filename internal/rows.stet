@@ -90,6 +90,10 @@ pub inline fn range_of(numbers: [u16]) -> (u16, u16) {
 
 // Returns a row's first numbers, and zeros for the rest.
 pub inline fn first_of(row: Row, count: Size) -> Row {
+  claim every k in 0..row_size {
+    result[k] == if k < count { row[k] } else { 0 }
+  }
+
   kept = u16(min(count, row_size))
   var first = [u16(0); row_size]
   for k in 0..row_size {

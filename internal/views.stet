@@ -6,21 +6,59 @@ import cursor
 import leb128
 import ./readings { unzigzag, zigzag }
 import ./rice
+import ./rice_format
 import ./rice_reader { Index, Reader }
 import ./rows { Row, accumulate, padded_at, row_size }
 
+pub spec fn bytes_of(views: [List<u16>]) -> [u8] {
+  leb128.encoding(views.size) + views.flat_map(view => view_bytes(view))
+}
+
+spec fn view_bytes(view: [u16]) -> [u8] {
+  first = view.first() else return leb128.encoding(0)
+  leb128.encoding(view.size) + first.le_bytes() + rice_format.bytes_of(differences_of(view))
+}
+
+spec fn differences_of(view: [u16]) -> [u16] {
+  opaque
+
+  claim result.size == max(view.size - 1, 0)
+  claim every i in 0..result.size { result[i] == zigzag(view[i + 1] -% view[i]) }
+
+  range_list(0, view.size - 1).map(i => zigzag((view.get(i + 1) else 0) -% (view.get(i) else 0)))
+}
+
 pub simd fn write(views: [List<u16>], edit out: List<u8>) {
+  claim out == old out + bytes_of(views)
+  claim never panics
+
   leb128.put(edit out, u64(views.size))
-  for view in views {
-    leb128.put(edit out, u64(view.size))
-    out.put_le16(view.first() else continue)
-    rice.write(view.size - 1, edit out, first => differences_from(view, first))
+  for i, view in views {
+    invariant out
+      == old out + leb128.encoding(views.size) + views[..i].flat_map(done => view_bytes(done))
+
+    write_view(view, edit out)
   }
+}
+
+inline fn write_view(view: [u16], edit out: List<u8>) {
+  claim out == old out + view_bytes(view)
+
+  leb128.put(edit out, u64(view.size))
+  out.put_le16(view.first() else return)
+  rice.write(
+    view.size - 1,
+    proof_only(differences_of(view)),
+    edit out,
+    first => differences_from(view, first),
+  )
 }
 
 // Returns a row of differences, from the one after this sample.
 inline fn differences_from(view: [u16], first: Size) -> Row {
   require first < view.size
+  claim every k in 0..row_size { result[k] == (differences_of(view).get(first + k) else 0) }
+  claim never panics
 
   samples = padded_at(view, first)
   last = view.get(first + row_size) else 0
