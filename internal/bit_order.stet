@@ -42,6 +42,16 @@ pub proof fn loaded_bits(bytes: [u8], at: Int) {
   }
 }
 
+pub proof fn loaded_half_bits(bytes: [u8], at: Int) {
+  require 0 <= at <= bytes.size - 4
+
+  spec word = u64(bytes.load_le32(at))
+  claim every j in 0..32 { has_bit(word, j) == bit_at(bytes, 8 * at + j) } by {
+    prove every i in 0..4 { byte_of(word, i) == bytes[at + i] }
+    bit_of_byte(word, bytes[at + j / 8], j)
+  }
+}
+
 proof fn bit_of_byte(word: u64, byte: u8, j: Int) {
   require 0 <= j < 64, byte_of(word, j / 8) == byte
   claim has_bit(word, j) == has_bit(byte, j % 8) by bits
@@ -145,4 +155,10 @@ pub proof fn part_has_same_bits(whole: [u8], part: [u8], at: Int) {
   claim every position in 8 * at..8 * (at + part.size) {
     bit_at(whole, position) == bit_at(part, position - 8 * at)
   }
+}
+
+pub proof fn zeros_add_no_bits(longer: [u8], bytes: [u8]) {
+  require bytes.size <= longer.size,
+    every at in 0..longer.size { longer[at] == (bytes.get(at) else 0) }
+  claim every position in 0..8 * longer.size { bit_at(longer, position) == bit_at(bytes, position) }
 }

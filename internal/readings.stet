@@ -3,13 +3,47 @@
 // The first code takes two bytes, and the rest are Rice coded. No readings take no bytes.
 import cursor
 import ./companding { Table }
+import ./counts { dead }
 import ./dither { Dither, dither_step }
 import ./markers { OutOfRange, Separator }
 import ./rice { Malformed }
+import ./rice_format
 import ./rice_reader { Index, Reader }
 import ./rice_writer { Writer }
 import ./rounding { Rounder, strip_size }
 import ./rows { accumulate, batch_size, row_size }
+
+pub spec fn bytes_of(readings: [u16], rounder: Rounder, offsets: Dither) -> [u8] {
+  if readings.is_empty() { return [] }
+  codes = codes_of(readings, rounder, offsets)
+  codes[0].le_bytes() + rice_format.bytes_of(surprises_of(codes, offsets))
+}
+
+pub spec fn codes_of(readings: [u16], rounder: Rounder, offsets: Dither) -> [u16] {
+  opaque
+
+  claim result.size == readings.size
+  claim every i in 0..result.size {
+    result[i] == (u16.of(rounder.code_of(readings[i], offsets.offset_at(i))) else 0)
+  }
+
+  range_list(0, readings.size)
+    .map(i => u16.of(rounder.code_of(readings.get(i) else 0, offsets.offset_at(i))) else 0)
+}
+
+spec fn surprises_of(codes: [u16], offsets: Dither) -> [u16] {
+  opaque
+
+  claim result.size == max(codes.size - 1, 0)
+  claim every i in 0..result.size { result[i] == surprise_after(codes, offsets, i) }
+
+  range_list(0, codes.size - 1).map(i => surprise_after(codes, offsets, i))
+}
+
+spec fn surprise_after(codes: [u16], offsets: Dither, i: Int) -> u16 {
+  change = (codes.get(i + 1) else 0) -% (codes.get(i) else 0)
+  surprise_of(change, offsets.offset_at(i), offsets.offset_at(i + 1))
+}
 
 // Returns the packed readings of the separator's scene. It gives up, and returns none, if they're
 // clearly over `max_bytes`.
@@ -19,6 +53,25 @@ pub simd fn pack(
   offsets: Dither,
   max_bytes: Size,
 ) -> List<u8>? fails OutOfRange {
+  proved require scene.max_count == rounder.max_count
+  spec all = (old scene).left()
+  claim scene.scene == old scene.scene
+  claim if succeeds and result is some(packed) {
+    packed == bytes_of(all, rounder, offsets)
+      and scene.is_at_end()
+      and every i in 0..all.size { all[i] <= rounder.max_count }
+  }
+
+  claim if succeeds and result is none { bytes_of(all, rounder, offsets).size > max_bytes }
+  claim if fails OutOfRange { column } {
+    column < scene.scene.size and rounder.max_count < scene.scene[column] < dead
+  }
+
+  claim never panics
+
+  spec all_codes = codes_of(all, rounder, offsets)
+  spec all_surprises = surprises_of(all_codes, offsets)
+  prove all.size <= scene.width()
   var readings = [u16(0); batch_size + row_size], out = List<u8>()
   if scene.next(1, edit readings) == 0 { return out }
 
@@ -29,9 +82,22 @@ pub simd fn pack(
   out.reserve(scene.width() / 2 + rice.block_room)  // Few lines take over 4 bits a sample.
   out.put_le16(codes[row_size - 1])
 
-  var writer = Writer(out)
+  var writer = Writer(out, proof_only(all_surprises))
   for done in 0..scene.width() by batch_size {
+    spec taken = min(done + 1, all.size)
+
+    invariant scene.scene == old scene.scene and scene.max_count == rounder.max_count
+    invariant scene.left() == all[taken..] and (done < all.size or scene.is_at_end())
+    invariant every i in 0..taken { all[i] <= rounder.max_count }
+    invariant writer.earlier == all_codes[0].le_bytes() and writer.all_numbers == all_surprises
+    invariant writer.has_written(out, (taken + 30) / 32)
+    invariant done >= all.size or codes[row_size - 1] == all_codes[done]
+    invariant done >= all.size
+      or every k in 0..dither_step { dithers[k] == offsets.offset_at(done + k) }
+
     count = scene.next(batch_size, edit readings)
+    prove count == min(all.size - taken, batch_size) and scene.left() == all[taken + count..]
+    prove every i in taken..taken + count { all[i] == readings[i - taken] }
     if count == 0 { break }
     size = count.round_up(strip_size)
     if count < size { readings[count..size].fill(readings[0]) }
@@ -42,17 +108,35 @@ pub simd fn pack(
       edit codes[row_size..row_size + size],
     )
 
-    writer.put(count, edit out, i => {
+    prove every j in 0..dither_step + size { dithers[j] == offsets.offset_at(done + j) }
+    prove every j in row_size - 1..row_size + count {
+      codes[j] == all_codes[done + j + 1 - row_size]
+    }
+
+    for i in 0..count.ceil_div(row_size) {
+      invariant every j in 0..min(i * row_size, count) {
+        writer.numbers[j] == all_surprises[done + j]
+      }
+
       at = i * row_size
       var surprises = [u16(0); row_size]
       for k in 0..row_size {
+        invariant every j in 0..min(k, count - at) { surprises[j] == all_surprises[done + at + j] }
+
         change = codes[row_size + at + k] -% codes[row_size + at + k - 1]
         surprises[k] = surprise_of(change, dithers[at + k], dithers[at + k + 1])
       }
 
-      surprises
-    })
+      writer.stage(i, surprises)
+    }
 
+    writer.put(count, edit out, proof_only(done / row_size))
+
+    proof rice_format.more_blocks_are_longer(
+      all_surprises,
+      (done + count + 31) / 32,
+      (all.size + 30) / 32,
+    )
     if writer.size() > max_bytes { return none }
     codes[row_size - 1] = codes[row_size - 1 + batch_size]
     for k in 0..dither_step { dithers[k] = dithers[batch_size + k] }

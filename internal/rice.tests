@@ -14,10 +14,14 @@ fn read(edit input: cursor.Cursor, count: Size) -> List<u16> {
 
 // Both writers have to add the same bytes.
 fn write_both_ways(numbers: [u16], edit out: List<u8>) {
-  var batched = copy out, writer = Writer(out)
+  var batched = copy out, writer = Writer(out, proof_only(numbers))
   for first in 0..numbers.size by rows.batch_size {
     count = min(numbers.size - first, rows.batch_size)
-    writer.put(count, edit batched, i => rows.padded_at(numbers, first + i * block_size))
+    for i in 0..count.ceil_div(block_size) {
+      writer.stage(i, rows.padded_at(numbers, first + i * block_size))
+    }
+
+    writer.put(count, edit batched, proof_only(first / block_size))
   }
 
   writer.finish(edit batched)

@@ -71,3 +71,10 @@ pub proof fn pieces_join(low: u64, high: u64, block: [u16], from: Int, middle: I
   bit_order.shifted_up(high, middle - from)
   bit_order.joined(low, high <<% (middle - from))
 }
+
+pub proof fn more_blocks_are_longer(numbers: [u16], fewer: Int, more: Int) {
+  require 0 <= fewer <= more
+  claim bits_of(numbers, fewer).is_prefix_of(bits_of(numbers, more))
+
+  if fewer < more { more_blocks_are_longer(numbers, fewer, more - 1) }
+}
