@@ -95,3 +95,12 @@ pub spec fn has_block(bytes: [u8], start: Int, block: [u16]) -> Bool {
     bit_at(bytes, position) == block_bit(block, position - start)
   }
 }
+
+// The numbers whose bytes these start with, if there are any (`numbers_read_back`).
+pub spec fn numbers_in(bytes: [u8], count: Int) -> [u16] {
+  opaque
+
+  claim result.size == max(count, 0)
+
+  range_list(0, count).map(i => number_at(bytes, block_start(bytes, i / 32), i % 32))
+}
