@@ -136,7 +136,7 @@ pub inline fn Reader.read<E>(
   edit index: Index,
   blocks: Size,
   blocks_left: Size,
-  visit: fn(Size, Block) fails E,
+  visit: fn(Int, Block) fails E,
 ) {
   require blocks <= blocks_left
   spec first = (old @numbers.size + 31) / 32 - blocks_left

@@ -40,14 +40,40 @@ pub inline fn times(number: u16, fraction: u16) -> u16 {
 // the number before the row, and is left holding its last.
 pub inline fn accumulate(edit row: [u16], edit last: Row) {
   require row.size == row_size
+  proved require every k in 0..row_size { last[k] == last[0] }
+  claim row[0] == (old last)[0] +% (old row)[0]
+  claim every k in 1..row_size { row[k] == row[k - 1] +% (old row)[k] }
+  claim every k in 0..row_size { last[k] == row[row_size - 1] }
 
-  in_fours = plus_earlier(plus_earlier(row_at(row, 0), 1), 2)
-  sums = plus_earlier(plus_earlier(plus_earlier(in_fours, 4), 8), 16)
+  in_twos = plus_earlier(row_at(row, 0), 1, proof_only(row))
+  in_fours = plus_earlier(in_twos, 2, proof_only(row))
+  in_eights = plus_earlier(in_fours, 4, proof_only(row))
+  in_halves = plus_earlier(in_eights, 8, proof_only(row))
+  sums = plus_earlier(in_halves, 16, proof_only(row))
   for k in 0..row_size { row[k] = sums[k] +% last[k] }
   for k in 0..row_size { last[k] +%= sums[row_size - 1] }
 }
 
-inline fn plus_earlier(row: Row, distance: Size) -> Row {
+spec fn total_before(numbers: [u16], end: Int) -> Int {
+  if end <= 0 {
+    0
+  } else {
+    total_before(numbers, end - 1) + (numbers.get(end - 1) else 0)
+  }
+}
+
+// Whether each lane has the wrapped total of this many numbers, up to its own.
+spec fn are_sums(row: Row, numbers: [u16], count: Int) -> Bool {
+  every k in 0..row_size {
+    row[k]
+      == (total_before(numbers, k + 1) - total_before(numbers, k + 1 - count)).floor_mod(65_536)
+  }
+}
+
+inline fn plus_earlier(row: Row, distance: Size, numbers: ProofOnly<List<u16>>) -> Row {
+  proved require are_sums(row, numbers, distance)
+  claim are_sums(result, numbers, 2 * distance)
+
   var earlier = [u16(0); row_size], sums = [u16(0); row_size]
   for k in 0..row_size {
     earlier[k] = if k >= distance { row[k - distance] } else { 0 }

@@ -7,7 +7,7 @@ import leb128
 import ./readings { unzigzag, zigzag }
 import ./rice
 import ./rice_format
-import ./rice_reader { Index, Reader }
+import ./rice_reader { Index, Reader, is_sound }
 import ./rows { Row, accumulate, padded_at, row_size }
 
 pub spec fn bytes_of(views: [List<u16>]) -> [u8] {
@@ -72,23 +72,119 @@ inline fn differences_from(view: [u16], first: Size) -> Row {
 }
 
 pub simd fn read(edit input: cursor.Cursor, edit index: Index) -> List<List<u16>> {
+  claim every sent: List<List<u16>> {
+    if (old input.rest).starts_with(bytes_of(sent)) {
+      succeeds and result == sent and old input.rest == bytes_of(sent) + input.rest
+    }
+  }
+
   var views = List<List<u16>>()
-  for _ in 0..input.varint_size() { views.push(read_view(edit input, edit index)) }
+  count = input.varint_size()
+  for i in 0..count {
+    invariant every sent: List<List<u16>> {
+      if (old input.rest).starts_with(bytes_of(sent)) {
+        count == sent.size
+          and views == sent[..i]
+          and old input.rest
+            == leb128.encoding(count) + sent[..i].flat_map(view => view_bytes(view)) + input.rest
+      }
+    }
+
+    prove every sent: List<List<u16>> {
+      if (old input.rest).starts_with(bytes_of(sent)) {
+        input.rest.starts_with(view_bytes(sent[i]))
+      }
+    } by {
+      prove sent == sent[..i] + [sent[i]] + sent[i + 1..]
+    }
+
+    views.push(read_view(edit input, edit index))
+  }
+
   views
 }
 
 inline fn read_view(edit input: cursor.Cursor, edit index: Index) -> List<u16> {
+  claim every sent: List<u16> {
+    if (old input.rest).starts_with(view_bytes(sent)) {
+      succeeds and result == sent and old input.rest == view_bytes(sent) + input.rest
+    }
+  }
+
   size = input.varint_size()
   if size == 0 { return [] }
+  first = input.le16()
 
-  var last = [input.le16(); row_size], reader = Reader(input.rest, size - 1), view = List<u16>()
+  spec differences = rice_format.numbers_in(input.rest, size - 1)
+  prove every sent: List<u16> {
+    if (old input.rest).starts_with(view_bytes(sent)) {
+      sent.size == size
+        and sent[0] == first
+        and differences == differences_of(sent)
+        and old input.rest == leb128.encoding(size) + first.le_bytes() + input.rest
+        and is_sound(input.rest, differences)
+        and every i in 0..size { sent[i] == sample_at(first, differences, i) }
+    }
+  } by {
+    prove sent.size == size and sent[0] == first
+    prove old input.rest == leb128.encoding(size) + first.le_bytes() + input.rest
+    rice_format.numbers_read_back(input.rest, differences_of(sent))
+    differences_add_up(sent)
+  }
+
+  read_samples(edit input, edit index, first, size)
+}
+
+spec fn sample_at(first: u16, differences: [u16], i: Int) -> u16 {
+  if i <= 0 { return first }
+  sample_at(first, differences, i - 1) +% unzigzag(differences.get(i - 1) else 0)
+}
+
+proof fn differences_add_up(view: [u16]) {
+  claim every i in 0..view.size { view[i] == sample_at(view[0], differences_of(view), i) }
+
+  prove every i in 0..view.size { view[i] == sample_at(view[0], differences_of(view), i) } by {
+    if i > 0 {
+      prove unzigzag(differences_of(view)[i - 1]) == view[i] -% view[i - 1]
+    }
+  }
+}
+
+inline fn read_samples(
+  edit input: cursor.Cursor,
+  edit index: Index,
+  first: u16,
+  size: Size,
+) -> List<u16> {
+  require size > 0
+  spec differences = rice_format.numbers_in(old input.rest, size - 1)
+  claim if succeeds { result.size == size }
+  claim if is_sound(old input.rest, differences) {
+    succeeds
+      and old input.rest == rice_format.bytes_of(differences) + input.rest
+      and every i in 0..size { result[i] == sample_at(first, differences, i) }
+  }
+
+  var last = [first; row_size], reader = Reader(input.rest, size - 1), view = List<u16>()
   row_count = (size - 1).ceil_div(row_size)
   view.reserve_exact(1 + row_count * row_size)
-  view.push(last[0])
-  reader.read(edit index, row_count, row_count, (_, numbers) => {
+  view.push(first)
+  reader.read(edit index, row_count, row_count, (i, numbers) => {
+    invariant view.size == 1 + i * row_size
+    invariant every k in 0..row_size { last[k] == view[view.size - 1] }
+    invariant if is_sound(input.rest, differences) {
+      every j in 0..view.size { view[j] == sample_at(first, differences, j) }
+    }
+
     var row = [u16(0); row_size]
     for k in 0..row_size { row[k] = unzigzag(numbers[k]) }
     accumulate(edit row, edit last)
+    prove every k in 0..row_size {
+      if is_sound(input.rest, differences) {
+        row[k] == sample_at(first, differences, view.size + k)
+      }
+    }
+
     view.extend(row)
   })
 
