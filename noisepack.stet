@@ -227,14 +227,7 @@ simd fn Codec.read_body(self, body: [u8]) -> Received {
   (runs, reading_count) = markers.read(edit input, width)
   var merger = markers.Merger(runs, width)
   offsets = dither.for_line(@settings.seed, detector, number)
-  readings.read(
-    edit input,
-    edit index,
-    rounding,
-    offsets,
-    reading_count,
-    batch => merger.add(batch),
-  )
+  readings.read(edit input, edit index, rounding, offsets, reading_count, edit merger)
   scene = merger.finish()
   if not input.is_at_end() { fail rice.Malformed {} }
   Received { line: Line { detector, number, calibration, scene }, tolerance }

@@ -12,9 +12,9 @@ fn packed(readings: [u16], rounding: Table, offsets: Dither) -> List<u8> {
 }
 
 fn unpacked(edit input: cursor.Cursor, rounding: Table, offsets: Dither, count: Size) -> List<u16> {
-  var readings = List<u16>(), index = Index()
-  read(edit input, edit index, rounding, offsets, count, batch => readings.extend(batch))
-  readings
+  var scene = Merger([], count), index = Index()
+  read(edit input, edit index, rounding, offsets, count, edit scene)
+  scene.finish()
 }
 
 test "packing adds nothing to the table's own rounding" (readings: List<Reading>, seed: u64) {

@@ -131,18 +131,19 @@ pub inline fn Reader.new(bytes: [u8], count: Size) -> Reader fails Malformed {
 }
 
 // Reads some of the blocks that are left, and passes each to `visit`.
-pub inline fn Reader.read<E>(
+pub inline fn Reader.read(
   edit self,
   edit index: Index,
   blocks: Size,
   blocks_left: Size,
-  visit: fn(Int, Block) fails E,
+  visit: fn(Int, Block),
 ) {
   require blocks <= blocks_left
   spec first = (old @numbers.size + 31) / 32 - blocks_left
   proved require first >= 0 and @is_at(index, first)
   claim @input == old @input and @numbers == old @numbers
   claim if succeeds { @is_at(index, first + blocks) }
+  claim if is_sound(@input, @numbers) { succeeds }
 
   var done = 0
   while done < blocks {
