@@ -12,14 +12,17 @@
 
 pub module
 
+part proofs/noisepack
+
 import crc
 import cursor
 import json { Json }
 import leb128
 import ./internal/companding { Table }
 import ./internal/counts
-import ./internal/dither
+import ./internal/dither { Dither }
 import ./internal/fitting
+import ./internal/layout
 import ./internal/markers
 import ./internal/noise
 import ./internal/readings
@@ -134,8 +137,53 @@ pub fn Codec.new(take settings: Settings) -> Codec {
   Codec { settings, tables }
 }
 
+// Whatever `pack` makes of a line, `unpack` accepts it and gives the line back, as `is_faithful_to`
+// says.
+pub proof fn line_comes_back(codec: Codec, line: Line, tolerance: Tolerance) {
+  claim if codec.pack(line, tolerance) returns packet {
+    codec.unpack(packet).tolerance == tolerance
+      and codec.unpack(packet).is_faithful_to(line, codec.settings)
+  }
+}
+
+// So does a line that was packed to fit, within the tolerance that comes with it.
+pub proof fn fitted_line_comes_back(codec: Codec, line: Line, max_bytes: Size) {
+  claim if codec.pack_to_fit(line, max_bytes) returns packet {
+    codec.unpack(packet).is_faithful_to(line, codec.settings)
+  }
+}
+
+// Views and markers are exact. Each reading is within the tolerance, and isn't a marker.
+pub spec fn Received.is_faithful_to(self, sent: Line, settings: Settings) -> Bool {
+  fit = settings.detectors.get(sent.detector) else return false
+  @line.detector == sent.detector
+    and @line.number == sent.number
+    and @line.calibration == sent.calibration
+    and @line.scene.size == sent.scene.size
+    and every column in 0..sent.scene.size {
+      (sample, back) = (sent.scene[column], @line.scene[column])
+      if sample == dead or sample == saturated {
+        back == sample
+      } else {
+        back <= settings.max_count and noise.is_within(fit, @tolerance, sample, back - sample)
+      }
+    }
+}
+
+// Whether a line can be packed with these settings.
+pub spec fn Settings.allow(self, line: Line) -> Bool {
+  line.detector < @detectors.size and line.scene.size <= @max_width and every sample in line.scene {
+    sample <= @max_count or sample == dead or sample == saturated
+  }
+}
+
 // Packs a line so that each reading comes back within `tolerance` times its noise.
 pub fn Codec.pack(self, line: Line, tolerance: Tolerance) -> List<u8> fails PackError {
+  claim succeeds == (@settings.allow(line) and @settings.tolerances.has(tolerance))
+  claim if succeeds { result == @packet_of(line, tolerance) }
+  claim never panics
+  claim terminates
+
   @pack_within(line, tolerance, 1 << 56) else panic("no list is that long")
 }
 
@@ -143,9 +191,25 @@ pub fn Codec.pack(self, line: Line, tolerance: Tolerance) -> List<u8> fails Pack
 // says which that was.
 pub fn Codec.pack_to_fit(self, line: Line, max_bytes: Size) -> List<u8> fails PackError {
   claim if succeeds { result.size <= max_bytes }
+  claim succeeds
+    == (@settings.allow(line)
+      and any tolerance in @settings.tolerances { @packet_of(line, tolerance).size <= max_bytes })
+  claim if succeeds {
+    any used in @settings.tolerances {
+      result == @packet_of(line, used) and every finer in @settings.tolerances {
+        finer >= used or @packet_of(line, finer).size > max_bytes
+      }
+    }
+  }
+
+  claim never panics
+  claim terminates
 
   // A coarser table nearly always gives a smaller packet, but not always, so none is skipped.
-  for tolerance in @settings.tolerances.sorted() {
+  finest_first = @settings.tolerances.sorted()
+  for i, tolerance in finest_first {
+    invariant every tried in finest_first[..i] { @packet_of(line, tried).size > max_bytes }
+
     if @pack_within(line, tolerance, max_bytes) is some(packet) { return packet }
   }
 
@@ -157,6 +221,16 @@ pub fn Codec.pack_to_fit(self, line: Line, max_bytes: Size) -> List<u8> fails Pa
 fn Codec.pack_within(self, line: Line, tolerance: Tolerance, max_bytes: Size) -> List<u8>?
     fails PackError {
   claim if succeeds and result is some(packet) { packet.size <= max_bytes }
+  claim if succeeds and result is some(packet) {
+    @can_pack(line, tolerance) and packet == @packet_of(line, tolerance)
+  }
+
+  claim if succeeds and result is none {
+    max_bytes < min(@packet_of(line, tolerance).size, 1 << 56)
+  }
+
+  claim if fails { not @can_pack(line, tolerance) }
+  claim never panics
 
   if line.detector >= @settings.detectors.size { fail :unknown_detector(line.detector) }
   rounding = @table_for(line.detector, tolerance) else fail :unknown_tolerance(tolerance)
@@ -170,11 +244,7 @@ fn Codec.pack_within(self, line: Line, tolerance: Tolerance, max_bytes: Size) ->
 
   var scene = markers.Separator(line.scene, @settings.max_count), packet = List<u8>()
   packet.reserve(200)
-  packet.put_le32(@settings.fingerprint(line.detector, tolerance))
-  for field in [u64(line.detector), u64(tolerance.units), line.number, u64(line.scene.size)] {
-    leb128.put(edit packet, field)
-  }
-
+  @settings.header_for(line, tolerance).write(edit packet)
   rounding.rounder.prefetch()
   views.write(line.calibration, edit packet)
   offsets = dither.for_line(@settings.seed, line.detector, line.number)
@@ -183,15 +253,30 @@ fn Codec.pack_within(self, line: Line, tolerance: Tolerance, max_bytes: Size) ->
     fail :out_of_range(refusal.column)
   })
 
+  proof readings_are_all_samples(line.scene, @settings.max_count)
   scene.write(edit packet)
   packet.reserve_exact(packed.size + 4)
   packet.extend(packed)
+  prove packet == @body_of(line, tolerance)
   packet.put_le32(crc.crc32c(0, packet))
   if packet.size <= max_bytes { packet } else { none }
 }
 
 // Unpacks one whole packet. Packets may come in any order, and any of them may be missing.
 pub fn Codec.unpack(self, packet: [u8]) -> Received fails UnpackError {
+  claim every sent: Line {
+    every tolerance: Tolerance {
+      if @can_pack(sent, tolerance) and packet == @packet_of(sent, tolerance) {
+        succeeds and result.tolerance == tolerance and result.is_faithful_to(sent, @settings)
+      }
+    }
+  }
+
+  // Even a forged packet needs a good checksum and fingerprint, and gives a scene of its own width.
+  claim if succeeds {
+    has_good_checksum(packet) and @agrees_with_header(result, packet[..packet.size - 4])
+  }
+
   claim never panics
   claim terminates
 
@@ -210,27 +295,128 @@ pub fn Codec.unpack(self, packet: [u8]) -> Received fails UnpackError {
 }
 
 simd fn Codec.read_body(self, body: [u8]) -> Received {
+  claim every sent: Line {
+    every tolerance: Tolerance {
+      if @can_pack(sent, tolerance) and body == @body_of(sent, tolerance) {
+        succeeds and result.tolerance == tolerance and result.is_faithful_to(sent, @settings)
+      }
+    }
+  }
+
+  claim if succeeds { @agrees_with_header(result, body) }
+
   var input = cursor.new(body)
-  fingerprint = input.le32()
-  detector = input.varint_size()
-  tolerance = Tolerance.of(noise.Hundredths.units(input.varint_size())) else fail rice.Malformed {}
-  number = input.varint()
-  width = input.varint_size()
+  header = Header.read(edit input)
+  Header { fingerprint, detector, tolerance, number, width } = header
+  prove every sent: Line {
+    every used: Tolerance {
+      if @can_pack(sent, used) and body == @body_of(sent, used) {
+        header == @settings.header_for(sent, used) and input.rest == @contents_of(sent, used)
+      }
+    }
+  }
 
   rounding = @table_for(detector, tolerance) else fail UnpackError.other_settings
   if fingerprint != @settings.fingerprint(detector, tolerance) { fail UnpackError.other_settings }
   if width > @settings.max_width { fail UnpackError.too_wide(width) }
 
   rounding.prefetch_cells()
+  offsets = dither.for_line(@settings.seed, detector, number)
+  (calibration, scene) = read_contents(edit input, rounding, offsets, width)
+  Received { line: Line { detector, number, calibration, scene }, tolerance }
+}
+
+// Reads the views and the scene, which have to be the last of the input.
+inline fn read_contents(
+  edit input: cursor.Cursor,
+  rounding: Table,
+  offsets: Dither,
+  width: Size,
+) -> (List<List<u16>>, List<u16>) {
+  claim if succeeds { result.1.size == width }
+  claim every sent: Line {
+    if suits(sent.scene, rounding, width)
+        and old input.rest
+          == views.bytes_of(sent.calibration) + scene_bytes(sent.scene, rounding, offsets) {
+      succeeds
+        and result.0 == sent.calibration
+        and is_faithful_scene(result.1, sent.scene, rounding)
+    }
+  }
+
   var index = rice_reader.Index()
   calibration = views.read(edit input, edit index)
+  scene = read_scene(edit input, edit index, rounding, offsets, width)
+  if not input.is_at_end() { fail rice.Malformed {} }
+  (calibration, scene)
+}
+
+inline fn read_scene(
+  edit input: cursor.Cursor,
+  edit index: rice_reader.Index,
+  rounding: Table,
+  offsets: Dither,
+  width: Size,
+) -> List<u16> {
+  claim if succeeds { result.size == width }
+  claim every sent: List<u16> {
+    if suits(sent, rounding, width) and old input.rest == scene_bytes(sent, rounding, offsets) {
+      succeeds and input.rest.is_empty() and is_faithful_scene(result, sent, rounding)
+    }
+  }
+
+  prove every sent: List<u16> {
+    if suits(sent, rounding, width) and input.rest == scene_bytes(sent, rounding, offsets) {
+      reads_back(sent, rounding, offsets)
+    }
+  } by {
+    scene_reads_back(sent, rounding, offsets)
+  }
+
   (runs, reading_count) = markers.read(edit input, width)
   var merger = markers.Merger(runs, width)
-  offsets = dither.for_line(@settings.seed, detector, number)
   readings.read(edit input, edit index, rounding, offsets, reading_count, edit merger)
-  scene = merger.finish()
-  if not input.is_at_end() { fail rice.Malformed {} }
-  Received { line: Line { detector, number, calibration, scene }, tolerance }
+  merger.finish()
+}
+
+data Header { fingerprint: u32, detector: Size, tolerance: Tolerance, number: u64, width: Size }
+
+inline fn Settings.header_for(self, line: Line, tolerance: Tolerance) -> Header {
+  require line.detector < @detectors.size
+
+  fingerprint = @fingerprint(line.detector, tolerance)
+  Header {
+    fingerprint,
+    detector: line.detector,
+    tolerance,
+    number: line.number,
+    width: line.scene.size,
+  }
+}
+
+inline fn Header.write(self, edit out: List<u8>) {
+  claim out == old out + @bytes()
+
+  out.put_le32(@fingerprint)
+  for field in [u64(@detector), u64(@tolerance.units), @number, u64(@width)] {
+    leb128.put(edit out, field)
+  }
+}
+
+inline fn Header.read(edit input: cursor.Cursor) -> Header {
+  claim every sent: Header {
+    if (old input.rest).starts_with(sent.bytes()) {
+      succeeds and result == sent and old input.rest == sent.bytes() + input.rest
+    }
+  }
+
+  claim if succeeds { result.is_at_start_of(old input.rest) }
+
+  fingerprint = input.le32()
+  detector = input.varint_size()
+  tolerance = Tolerance.of(noise.Hundredths.units(input.varint_size())) else fail rice.Malformed {}
+  number = input.varint()
+  Header { fingerprint, detector, tolerance, number, width: input.varint_size() }
 }
 
 fn Codec.table_for(self, detector: Size, tolerance: Tolerance) -> read Table? {
@@ -254,6 +440,7 @@ const format_version = 1
 // covers just one table, so that refitting a detector doesn't disturb the packets of the others.
 fn Settings.fingerprint(self, detector: Size, tolerance: Tolerance) -> u32 {
   require detector < @detectors.size
+  claim never panics
 
   fit = @detectors[detector]
   var bytes = [u8(0); 56]

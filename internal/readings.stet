@@ -265,7 +265,10 @@ pub inline fn read(
         if is_there { values[j] == codes[done + 1 + min(j, size - 1)] }
       }
 
-      prove every k in 0..row_size { if is_there { values[at + k] < rounding.code_count() } }
+      prove every k in 0..row_size {
+        if is_there { values[at + k] < rounding.code_count() }
+      }
+
       rounding.restore(edit values[at..at + row_size], dithers[at + 1..at + 1 + row_size])
     }
 

@@ -244,7 +244,7 @@ proof fn state_has_merged(state: MergeState, readings: [u16]) {
   }
 }
 
-proof fn merged_has_every_run(runs: [Run], readings: [u16]) {
+pub proof fn merged_has_every_run(runs: [Run], readings: [u16]) {
   require runs.sum(run => run.gap) <= readings.size
   claim merged(runs, readings).size == readings.size + runs.sum(run => run.size)
 
