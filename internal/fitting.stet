@@ -3,7 +3,7 @@
 // Too much noise in a fit would round real signal away, while too little only costs bits. So each
 // choice here errs low.
 import ./counts { Count, dead }
-import ./noise { Millionths, Noise, max_gain }
+import ./noise { Gain, Millionths, Noise, Variance, max_gain }
 
 pub type FitError = no_dark_readings | no_brighter_view
 
@@ -33,17 +33,27 @@ pub data Summary { mean: F64, variance: F64, size: Size }
 // The dark view is of no signal, such as deep space. Each lit view is of a steady source, such as a
 // blackbody or a lamp. Markers and spikes are left out, and so is a view that they leave empty.
 pub fn fit(dark_view: [u16], lit_views: [List<u16>]) -> Noise fails FitError {
+  (level, variance, gain) = estimate(dark_view, lit_views)
+
+  // No proof follows these floats, though tests find them always in range. If one weren't, the
+  // satellite should spend more bits, and not stop. So it gets the value that gives the least
+  // noise.
+  Noise {
+    dark_level: level.ceil().to_int(0, dead - 1) else (dead - 1),
+    dark_variance: Variance.of(Millionths.from_float(variance, :down) else 0) else 0,
+    gain: Gain.of(Millionths.from_float(gain, :down) else 0) else 0,
+  }
+}
+
+// Returns the dark level, the dark variance and the gain.
+fn estimate(dark_view: [u16], lit_views: [List<u16>]) -> (F64, F64, F64) fails FitError {
   dark = summarize(dark_view) else fail :no_dark_readings
   lit = lit_views.filter_map(view => summarize(view)).filter(view => view.mean >= dark.mean + 1.0)
   if lit.is_empty() { fail :no_brighter_view }
 
   variance = lowered(dark.variance, dark.relative_error())
   gain = min(cautious_gain(dark, lit), F64(max_gain))
-  Noise {
-    dark_level: dark.mean.ceil().to_int() else panic("a mean of readings is finite"),
-    dark_variance: Millionths.from_float(variance, :down) else panic("readings are 16 bits"),
-    gain: Millionths.from_float(gain, :down) else panic("the gain was limited"),
-  }
+  (dark.mean, variance, gain)
 }
 
 // Fits a line through the dark view by weighted least squares, and returns a low estimate of its
@@ -79,11 +89,19 @@ fn Summary.relative_error(self) -> F64 { (2.0 / F64(@size - 1)).sqrt() }
 fn Summary.standard_error(self) -> F64 { max(@variance, rounding_variance) * @relative_error() }
 
 simd fn summarize(view: [u16]) -> Summary? {
+  claim if result is some(summary) { summary.size >= 2 }
+  claim never panics
+
   (low, high) = try range_without_spikes(view)
-  var size = 0, total = 0
+  var size = 0, total = u64(0)
   for part in view.chunks(max_part) {
+    invariant 0 <= size and size + _rest.remaining().sum(left => left.size) <= view.size
+    invariant 0 <= total <= 65_533 * size
+
     var part_total = u32(0)
-    for sample in part {
+    for i, sample in part {
+      invariant part_total <= 65_533 * part[..i].count(earlier => low <= earlier <= high)
+
       part_total += if (low <= sample) & (sample <= high) { sample } else { 0 }
     }
 
@@ -114,8 +132,13 @@ simd fn summarize(view: [u16]) -> Summary? {
 //
 // Each median is found by halving a range and counting what's in it, which is faster than a sort.
 inline fn range_without_spikes(view: [u16]) -> (u16, u16)? {
+  claim if result is some((_, high)) { high < dead }
+  claim never panics
+
   var lowest = dead, highest = u16(0)
   for sample in view {
+    invariant highest < dead and (lowest == dead or lowest <= highest)
+
     lowest = min(lowest, sample)
     highest = max(highest, if sample < dead { sample } else { 0 })
   }
@@ -134,9 +157,13 @@ inline fn range_without_spikes(view: [u16]) -> (u16, u16)? {
 
 // Returns the first number that passes a test which `last` passes, as do all after one that does.
 inline fn first_true(first: Int, last: Int, passes: fn(Int) -> Bool) -> Int {
+  require 0 <= first <= last
+  claim first <= result <= last
+
   var low = first, high = last
   while low < high {
     decreases high - low
+    invariant first <= low <= high <= last
 
     middle = low + (high - low) / 2
     if passes(middle) { high = middle } else { low = middle + 1 }
@@ -149,10 +176,18 @@ inline fn first_true(first: Int, last: Int, passes: fn(Int) -> Bool) -> Int {
 const max_part = 1 << 15
 
 inline fn count_between(view: [u16], low: u16, high: u16) -> Int {
+  claim result == view.count(sample => low <= sample <= high)
+  claim never panics
+
   var count = 0
   for part in view.chunks(max_part) {
     var part_count = u16(0)
-    for sample in part { part_count += u16((low <= sample) & (sample <= high)) }
+    for i, sample in part {
+      invariant part_count == part[..i].count(earlier => low <= earlier <= high)
+
+      part_count += u16((low <= sample) & (sample <= high))
+    }
+
     count += part_count
   }
 

@@ -76,6 +76,25 @@ test "no views cause a panic" (dark: List<u16>, lit: List<List<u16>>) {
   expect dark.any(sample => sample >= noise.dark_level)
 }
 
+// `fit` has a fallback for an estimate that's out of range, which no views should need.
+fn expect_in_range(dark: [u16], lit: [List<u16>]) {
+  (level, variance, gain) = estimate(dark, lit) catch _ { return }
+  expect 0.0 <= level <= 65_533.0
+  expect 0.0 <= variance <= 4_294_967_296.0
+  expect 0.0 <= gain <= 65_536.0
+}
+
+test "any views give estimates in range" (dark: List<u16>, lit: List<List<u16>>) {
+  expect_in_range(dark, lit)
+}
+
+test "the most extreme views give estimates in range" {
+  ends = [u16(0), 1, 2, 65_531, 65_533]
+  size = each(1, 300)
+  dark = [ends[each(0..5)], ends[each(0..5)]].repeat(size)
+  expect_in_range(dark, [[ends[each(0..5)], ends[each(0..5)]].repeat(size)])
+}
+
 test "any view has the plain summary" (view: List<u16>, shift: u8) {
   expect summarize(view) == plain.summarize(view)
 
