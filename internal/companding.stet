@@ -27,6 +27,7 @@ import ./noise { Noise, Tolerance, is_within, within_widens }
 import ./rice { Malformed }
 import ./rounding { Rounder }
 import ./rows { row_at, row_size, times }
+import ./windows
 
 // One instruction looks up a row in this many cells.
 const nearby = 64
@@ -63,6 +64,37 @@ pub proof fn round_trip_is_within(rounding: Table, reading: u16, dither: u8) {
     runs, rounding.noise, rounding.tolerance, rounding.max_count, i, reading, dither,
   )
   count_is_of_run(rounding, if code <= runs[i].last_code() { i } else { i + 1 }, code, dither)
+}
+
+// A reading's errors over all 256 dithers add up to no more than one allowed error, so its mean is
+// 256 times as near as each result has to be.
+pub proof fn average_is_kept(rounding: Table, reading: u16) {
+  require reading <= rounding.max_count
+  claim is_within(rounding.noise, rounding.tolerance, reading, rounding.total_error(reading, 256))
+
+  spec (runs, i) = (rounding.rounder.runs, rounding.rounder.run_with(reading))
+  spec pair = runs[i].pair_around(runs[i + 1], reading)
+  layout.pair_is_narrow(runs, rounding.noise, rounding.tolerance, rounding.max_count, i, reading)
+  errors_are_those_of_pair(rounding, reading, 256)
+  windows.mean_is_near(pair.width, pair.next_width, reading - pair.start)
+  spec allowed = max(pair.width, pair.next_width) / 2
+  within_widens(
+    rounding.noise,
+    rounding.tolerance,
+    reading,
+    allowed,
+    reading,
+    rounding.total_error(reading, 256),
+  )
+}
+
+// The total of a reading's errors with this many dithers, from the highest down.
+pub spec fn Table.total_error(self, reading: u16, dithers: Int) -> Int {
+  if not (0 < dithers <= 256) { return 0 }
+  dither = u8(256 - dithers)
+  @total_error(reading, dithers - 1)
+    + @count_of(@rounder.code_of(reading, dither), dither)
+    - reading
 }
 
 // The count that a code stands for.
@@ -157,7 +189,7 @@ inline fn add_run(
   max_count: ProofOnly<Count>,
 ) {
   proved require are_begun(runs, start, max_count) and start + cells * width <= max_count
-  proved require cells == 1 or (cells > 1 and width > 0)
+  proved require cells == 1 or (cells > 1 and width % 2 == 1)
   claim runs.size == old runs.size + 1 and runs[..runs.size - 1] == old runs
   claim runs[runs.size - 1].start == start and runs[runs.size - 1].width == width
   claim every i in 0..runs.size { is_in_place(runs, i, max_count) }

@@ -33,7 +33,7 @@ pub spec fn is_in_place(runs: [Run], i: Int, max_count: Int) -> Bool {
 
   follows
     and run.cells >= 1
-    and (run.width > 0 or run.cells == 1)
+    and (run.width % 2 == 1 or run.cells == 1)
     and run.start + run.width <= run.end() <= max_count
     and i <= run.first_code
     and run.first_code + run.cells <= max_count + 2

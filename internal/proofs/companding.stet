@@ -71,3 +71,24 @@ pub proof fn count_is_in_range(rounding: Table, code: Int, dither: u8) {
     prove 0 <= width * (255 - dither) / 256 <= width
   }
 }
+
+proof fn errors_are_those_of_pair(rounding: Table, reading: u16, slots: Int) {
+  require reading <= rounding.max_count, 0 <= slots <= 256
+
+  spec (runs, i) = (rounding.rounder.runs, rounding.rounder.run_with(reading))
+  spec pair = runs[i].pair_around(runs[i + 1], reading)
+  claim rounding.total_error(reading, slots)
+    == windows.total_error(pair.width, pair.next_width, reading - pair.start, slots)
+
+  if slots > 0 {
+    spec dither = u8(256 - slots)
+    spec code = rounding.rounder.code_of(reading, dither)
+    errors_are_those_of_pair(rounding, reading, slots - 1)
+    prove code == runs[i].code_for(runs[i + 1].width, reading, dither)
+    layout.code_is_faithful(
+      runs, rounding.noise, rounding.tolerance, rounding.max_count, i, reading, dither,
+    )
+    layout.count_is_from_pair(runs, rounding.max_count, i, reading, dither)
+    count_is_of_run(rounding, if code <= runs[i].last_code() { i } else { i + 1 }, code, dither)
+  }
+}

@@ -111,3 +111,64 @@ pub proof fn first_readings_rise(runs: [Run], max_count: Int, low: Int, high: In
     }
   }
 }
+
+// Two cells in a row.
+pub spec data Pair { start: Int, width: u16, next_width: u16 }
+
+// The cells whose middles one of this run's readings is between.
+pub spec fn Run.pair_around(self, next: Run, reading: u16) -> Pair {
+  if reading > @last_middle() {
+    return Pair { start: @end() - @width, width: @width, next_width: next.width }
+  }
+
+  cells_back = (@last_middle() - reading) / max(@width, 1) + 2
+  Pair { start: @end() - cells_back * @width, width: @width, next_width: @width }
+}
+
+pub proof fn pair_is_narrow(
+  runs: [Run],
+  noise: Noise,
+  tolerance: Tolerance,
+  max_count: Int,
+  i: Int,
+  reading: u16,
+) {
+  require are_joined(runs, max_count), are_narrow(runs, noise, tolerance)
+  require 0 <= i < runs.size - 1, is_in_run(runs, i, reading)
+
+  spec (run, next) = (runs[i], runs[i + 1])
+  spec pair = run.pair_around(next, reading)
+  spec error = max(pair.width, pair.next_width) / 2
+  claim windows.is_between_middles(pair.width, pair.next_width, reading - pair.start)
+  claim is_within(noise, tolerance, reading, error)
+
+  prove is_in_place(runs, i, max_count) and is_in_place(runs, i + 1, max_count)
+  middle_is_half(run.width)
+  if error > run.width / 2 {
+    within_widens(noise, tolerance, next.start - run.width / 2, error, reading, error)
+  } else if i > 0 {
+    within_widens(noise, tolerance, run.start - runs[i - 1].width / 2, error, reading, error)
+  }
+}
+
+pub proof fn count_is_from_pair(runs: [Run], max_count: Int, i: Int, reading: u16, dither: u8) {
+  require are_joined(runs, max_count), 0 <= i < runs.size - 1, is_in_run(runs, i, reading)
+
+  spec (run, next, slot) = (runs[i], runs[i + 1], 255 - dither)
+  spec pair = run.pair_around(next, reading)
+  spec code = run.code_for(next.width, reading, dither)
+  spec owner = if code <= run.last_code() { run } else { next }
+  claim owner.count_for(code, dither)
+    == pair.start + windows.count_from(pair.width, pair.next_width, reading - pair.start, slot)
+
+  prove is_in_place(runs, i, max_count) and is_in_place(runs, i + 1, max_count)
+  if reading <= run.last_middle() and run.width > 0 {
+    spec (below, offset) = (run.last_middle() - reading, run.width * slot / 256)
+    spec steps = below / run.width + Int(below % run.width + offset >= run.width)
+    windows.equal_cells_have_even_thresholds(run.width, slot)
+    prove 0 <= offset < run.width
+    prove (below + offset) / run.width == steps
+    prove code == run.last_code() - steps
+    prove reading - pair.start == middle_of(run.width) + run.width - below % run.width
+  }
+}

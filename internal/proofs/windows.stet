@@ -72,6 +72,72 @@ pub proof fn threshold_is_near_smooth(width: u16, next_width: u16, slot: Slot) {
   totals_are_near_smooth(next_width, slot)
 }
 
+// The count that a reading between two cells' middles comes back as.
+pub spec fn count_from(width: u16, next_width: u16, reading: Int, slot: Slot) -> Int {
+  if reading <= threshold(width, next_width, slot) { return width * slot / 256 }
+  width + next_width * slot / 256
+}
+
+pub spec fn total_error(width: u16, next_width: u16, reading: Int, slots: Int) -> Int {
+  if not (0 < slots <= 256) { return 0 }
+  total_error(width, next_width, reading, slots - 1)
+    + count_from(width, next_width, reading, slots - 1)
+    - reading
+}
+
+pub spec fn is_between_middles(width: u16, next_width: u16, reading: Int) -> Bool {
+  if width == 0 and next_width == 0 { return reading == 0 }
+  middle_of(width) < reading <= width + middle_of(next_width)
+}
+
+pub proof fn mean_is_near(width: u16, next_width: u16, reading: Int) {
+  require is_between_middles(width, next_width, reading)
+  claim total_error(width, next_width, reading, 256).abs() <= max(width, next_width) / 2
+
+  twice_total_is_right(width)
+  twice_total_is_right(next_width)
+  window_slides_to_nearest(width, next_width, reading, 256)
+}
+
+// The counts so far, and the first cell's for the other slots, are a window. It slides with the
+// slots until it's the nearest one.
+proof fn window_slides_to_nearest(width: u16, next_width: u16, reading: Int, slots: Int) {
+  require is_between_middles(width, next_width, reading), 1 <= slots <= 256
+
+  spec total = total_error(width, next_width, reading, slots)
+    + slots * reading
+    + total_of(width, 256)
+    - total_of(width, slots)
+  claim if reading > threshold(width, next_width, slots - 1) {
+    total == window_total(width, next_width, slots)
+  } else {
+    (total - 256 * reading).abs() <= max(width, next_width) / 2
+  }
+
+  claim 0
+    <= window_total(width, next_width, slots) - window_total(width, next_width, slots - 1)
+    <= max(width, next_width)
+
+  spec slot = slots - 1
+  twice_total_is_right(width)
+  threshold_is_past_middle(width, next_width, slot)
+  totals_part(min(width, next_width), max(width, next_width), slot, slots)
+  prove 0 <= width * slot / 256 <= width
+  if slots > 1 {
+    threshold_is_past_middle(width, next_width, slot - 1)
+    window_slides_to_nearest(width, next_width, reading, slot)
+    prove fine_threshold(width, next_width, slot - 1) <= fine_threshold(width, next_width, slot)
+  }
+}
+
+pub proof fn equal_cells_have_even_thresholds(width: u16, slot: Slot) {
+  require width % 2 == 1
+  claim threshold(width, width, slot) == middle_of(width) + width * slot / 256
+
+  twice_total_is_right(width)
+  prove fine_threshold(width, width, slot) == 512 * middle_of(width) + 1 + 2 * width * slot
+}
+
 // In each slot, a wider cell's count is ahead by at most the difference of the widths.
 proof fn totals_part(narrow: u16, wide: u16, from: Int, to: Int) {
   require narrow <= wide, 0 <= from <= to <= 256
