@@ -256,7 +256,6 @@ fn Codec.pack_within(self, line: Line, tolerance: Tolerance, max_bytes: Size) ->
     fail :out_of_range(refusal.column)
   })
 
-  proof readings_are_all_samples(line.scene, @settings.max_count)
   scene.write(edit packet)
   packet.reserve_exact(packed.size + 4)
   packet.extend(packed)
@@ -311,13 +310,6 @@ simd fn Codec.read_body(self, body: [u8]) -> Received {
   var input = cursor.new(body)
   header = Header.read(edit input)
   Header { fingerprint, detector, tolerance, number, width } = header
-  prove every sent: Line {
-    every used: Tolerance {
-      if @can_pack(sent, used) and body == @body_of(sent, used) {
-        header == @settings.header_for(sent, used) and input.rest == @contents_of(sent, used)
-      }
-    }
-  }
 
   rounding = @table_for(detector, tolerance) else fail UnpackError.other_settings
   if fingerprint != @settings.fingerprint(detector, tolerance) { fail UnpackError.other_settings }

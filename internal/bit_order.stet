@@ -23,7 +23,6 @@ pub inline fn store_word(edit bytes: [u8], at: Size, word: u64) {
   }
 
   bytes.store_le64(at, word)
-  prove bytes.load_le64(at) == word
   proof loaded_bits(bytes, at)
 }
 
@@ -38,7 +37,6 @@ pub proof fn loaded_bits(bytes: [u8], at: Int) {
   spec word = bytes.load_le64(at)
   claim every j in 0..64 { has_bit(word, j) == bit_at(bytes, 8 * at + j) } by {
     loaded_bytes(bytes, at)
-    bit_of_byte(word, bytes[at + j / 8], j)
   }
 }
 
@@ -46,15 +44,7 @@ pub proof fn loaded_half_bits(bytes: [u8], at: Int) {
   require 0 <= at <= bytes.size - 4
 
   spec word = u64(bytes.load_le32(at))
-  claim every j in 0..32 { has_bit(word, j) == bit_at(bytes, 8 * at + j) } by {
-    prove every i in 0..4 { byte_of(word, i) == bytes[at + i] }
-    bit_of_byte(word, bytes[at + j / 8], j)
-  }
-}
-
-proof fn bit_of_byte(word: u64, byte: u8, j: Int) {
-  require 0 <= j < 64, byte_of(word, j / 8) == byte
-  claim has_bit(word, j) == has_bit(byte, j % 8) by bits
+  claim every j in 0..32 { has_bit(word, j) == bit_at(bytes, 8 * at + j) }
 }
 
 pub proof fn shifted_up(word: u64, shift: Int) {
@@ -106,10 +96,6 @@ spec fn byte_at(bits: [Bool], at: Int) -> u8 {
 
 pub proof fn bytes_have_their_bits(bits: [Bool], position: Int) {
   claim bit_at(bytes_of(bits), position) == bit_in(bits, position)
-
-  if 0 <= position < 8 * bytes_of(bits).size {
-    prove bytes_of(bits)[position / 8] == byte_at(bits, 8 * (position / 8))
-  }
 }
 
 // Whether the bytes start with the earlier ones and then these bits, up to the end of a byte.
@@ -134,16 +120,8 @@ pub proof fn written_bytes(bytes: [u8], earlier: [u8], bits: [Bool]) {
   prove every at in 0..whole.size { bytes[at] == whole[at] } by {
     prove every j in 0..8 { has_bit(bytes[at], j) == has_bit(whole[at], j) } by {
       bytes_have_their_bits(bits, 8 * (at - earlier.size) + j)
-      prove has_bit(bytes[at], j) == bit_at(bytes, 8 * at + j)
     }
-
-    same_bits_same_byte(bytes[at], whole[at])
   }
-}
-
-proof fn same_bits_same_byte(one: u8, other: u8) {
-  require every j in 0..8 { has_bit(one, j) == has_bit(other, j) }
-  claim one == other by bits
 }
 
 pub proof fn part_has_same_bits(whole: [u8], part: [u8], at: Int) {

@@ -59,7 +59,6 @@ pub proof fn round_trip_is_within(rounding: Table, reading: u16, dither: u8) {
   claim is_faithful(rounding.noise, rounding.tolerance, rounding.max_count, reading, restored)
 
   spec (runs, i) = (rounding.rounder.runs, rounding.rounder.run_with(reading))
-  prove code == runs[i].code_for(runs[i + 1].width, reading, dither)
   layout.code_is_faithful(
     runs, rounding.noise, rounding.tolerance, rounding.max_count, i, reading, dither,
   )
@@ -114,7 +113,6 @@ pub fn Table.new(noise: Noise, tolerance: Tolerance, max_count: Count) -> Table 
   claim never panics
 
   runs = cut_cells(noise, tolerance, max_count)
-  prove is_in_place(runs, runs.size - 1, max_count)
   Table {
     noise,
     tolerance,
@@ -136,16 +134,15 @@ fn cut_cells(noise: Noise, tolerance: Tolerance, max_count: Count) -> List<Run> 
 
   var runs: List<Run> = [Run { start: 0, width: 0, cells: 1, first_code: 0 }]
   var start = 0, error = noise.allowed_error(0, tolerance), done = -1
-  spec first_error = error
   spec var reach = 0
   while start + 2 * error + 1 <= max_count {
     decreases max_count - error
     invariant 0 <= start <= max_count and are_begun(runs, start, max_count)
-    invariant are_narrow(runs, noise, tolerance)
     invariant reach == runs[runs.size - 1].width / 2 and reach <= error
-    invariant first_error <= error <= 1 << 32
 
-    // The lowest reading that can come back from the next cell is allowed half of its width.
+    // The lowest reading that can come back from a cell, or the next one, is allowed half its
+    // width.
+    invariant are_narrow(runs, noise, tolerance)
     invariant is_within(noise, tolerance, start - reach, min(error, (max_count - start) / 2))
     invariant done < start - reach or start + 2 * error + 1 > max_count
 
@@ -155,7 +152,6 @@ fn cut_cells(noise: Noise, tolerance: Tolerance, max_count: Count) -> List<Run> 
     if last > done and last + error >= start {
       width = 2 * error + 1
       cells = (min(last + error, max_count - width) - start) / width + 1
-      prove cells >= 1 and min(last + error, max_count - width) < start + cells * width <= max_count
       add_run(edit runs, start, width, cells, proof_only(max_count))
       start += cells * width
       spec reach = error
@@ -226,7 +222,6 @@ fn starts_of(runs: [Run]) -> List<u16> {
     return starts
   }
 
-  prove is_in_place(runs, runs.size - 1, last.start)
   starts.reserve_exact(max(runs[runs.size - 1].first_code + 1, nearby) + 1)
   for i, run in runs {
     invariant starts.size == if i == 0 { 0 } else { runs[i - 1].last_code() + 1 }
@@ -252,13 +247,7 @@ inline fn add_starts(edit starts: List<u16>, run: Run) {
   claim never_falls(starts) and starts[starts.size - 1] <= run.end()
   claim never panics
 
-  for cell in 0..run.cells {
-    invariant starts.size == run.first_code + cell and starts[..run.first_code] == old starts
-    invariant has_starts_of(starts, run, cell) and never_falls(starts)
-    invariant starts.is_empty() or starts[starts.size - 1] <= run.start + cell * run.width
-
-    starts.push(u16(run.start + cell * run.width))
-  }
+  for cell in 0..run.cells { starts.push(u16(run.start + cell * run.width)) }
 }
 
 pub fn Table.code_count(self) -> Size { @cell_count }
@@ -298,24 +287,22 @@ pub inline fn Table.restore(self, edit values: [u16], dithers: [u8]) fails Malfo
     for k in 0..row_size { ends[k] = @starts[Int(values[k]) + 1] }
   }
 
+  // This keeps an overflow check out of the loop.
   prove every k in 0..row_size { starts[k] <= ends[k] }
-  prove every k in 0..row_size {
-    values[k] < @cell_count
-      and starts[k] == @starts[values[k]]
-      and ends[k] == @starts[values[k] + 1]
-  }
-
   for k in 0..row_size {
-    invariant every j in 0..k { values[j] == @count_of((old values)[j], dithers[j]) }
-
-    prove u16(~dithers[k]) << 8 == 256 * (255 - dithers[k])
     values[k] = starts[k] + times(ends[k] - starts[k], u16(~dithers[k]) << 8)
   }
 }
 
 inline fn Table.check(self, codes: [u16]) fails Malformed {
   require codes.size == row_size
-  claim succeeds == every k in 0..row_size { codes[k] < @cell_count }
+  claim if succeeds {
+    every k in 0..row_size { codes[k] < @cell_count }
+  }
+
+  claim if fails {
+    any k in 0..row_size { codes[k] >= @cell_count }
+  }
 
   if masks.bitmask_x32(k => codes[k] >= @cell_count) != 0 { fail Malformed {} }
 }

@@ -35,7 +35,6 @@ pub inline fn Dither.fill(self, first: Size, edit offsets: [u8]) {
   for k in 0..8 { states[k] = start +% u64(k + 1) *% splitmix.increment }
   for at in 0..offsets.size by dither_step {
     invariant every k in 0..8 { states[k] == @state_after((first + at) / 8 + k + 1) }
-    invariant every i in 0..at { offsets[i] == @offset_at(first + i) }
 
     for k in 0..8 {
       invariant every i in 0..at + 8 * k { offsets[i] == @offset_at(first + i) }
@@ -46,7 +45,6 @@ pub inline fn Dither.fill(self, first: Size, edit offsets: [u8]) {
       proof bit_order.loaded_bytes(offsets, at + 8 * k)
       prove every i in at + 8 * k..at + 8 * k + 8 { offsets[i] == @offset_at(first + i) } by {
         prove (first + i) / 8 == (first + at) / 8 + k and (first + i) % 8 == i - at - 8 * k
-        prove @offset_at(first + i) == byte_of(number, i - at - 8 * k)
       }
     }
 

@@ -95,7 +95,6 @@ simd fn summarize(view: [u16]) -> Summary? {
   (low, high) = try range_without_spikes(view)
   var size = 0, total = u64(0)
   for part in view.chunks(max_part) {
-    invariant 0 <= size and size + _rest.remaining().sum(left => left.size) <= view.size
     invariant 0 <= total <= 65_533 * size
 
     var part_total = u32(0)

@@ -80,7 +80,6 @@ pub inline fn Separator.next(edit self, wanted: Size, edit readings: [u16]) -> S
   var count = 0, column = @column
   while count < wanted and column < @scene.size {
     decreases @scene.size - column
-    invariant @scene == old @scene and @max_count == old @max_count
     invariant 0 <= count <= wanted and @last_run_end <= column <= @scene.size
     invariant all == readings[..count] + readings_of(@scene[column..])
     invariant every i in 0..count { readings[i] <= @max_count }
@@ -91,7 +90,6 @@ pub inline fn Separator.next(edit self, wanted: Size, edit readings: [u16]) -> S
     // Most stretches have no markers.
     while count + 4 * row_size <= wanted and column + 4 * row_size <= @scene.size {
       invariant count <= wanted and count == earlier.size + column - from
-      invariant is_copied(readings, earlier, @scene, from, column)
       invariant every at in from..column { @scene[at] <= @max_count }
 
       var highest = [u16(0); row_size]
@@ -120,9 +118,7 @@ pub inline fn Separator.next(edit self, wanted: Size, edit readings: [u16]) -> S
     others = masks.bitmask_x32(k => row[k] > @max_count)
     proof lowest_bit(others)
     spec plain_end = min(column + others.trailing_zeros(), @scene.size)
-    prove every at in column..plain_end { @scene[at] <= @max_count } by {
-      prove not has_bit(others, at - column)
-    }
+    prove every at in column..plain_end { @scene[at] <= @max_count }
 
     prove is_copied(readings, earlier, @scene, from, plain_end)
     room = min(wanted - count, @scene.size - column)

@@ -92,7 +92,5 @@ pub proof fn within_widens(
   require is_within(noise, tolerance, dim, allowed), dim <= reading, error.abs() <= allowed
   claim is_within(noise, tolerance, reading, error)
 
-  spec (low, high) = (max(dim - noise.dark_level, 0), max(reading - noise.dark_level, 0))
   prove error * error <= allowed * allowed
-  mul_monotonic(low, high, tolerance.units * tolerance.units * noise.gain.units)
 }

@@ -85,7 +85,6 @@ pub simd fn pack(
   claim never panics
 
   spec all_surprises = surprises_of(all_codes, offsets)
-  prove all.size <= scene.width()
   var readings = [u16(0); batch_size + row_size], out = List<u8>()
   if scene.next(1, edit readings) == 0 { return out }
 
@@ -100,10 +99,8 @@ pub simd fn pack(
   for done in 0..scene.width() by batch_size {
     spec taken = min(done + 1, all.size)
 
-    invariant scene.scene == old scene.scene and scene.max_count == rounder.max_count
     invariant scene.left() == all[taken..] and (done < all.size or scene.is_at_end())
     invariant every i in 0..taken { all[i] <= rounder.max_count }
-    invariant writer.earlier == all_codes[0].le_bytes() and writer.all_numbers == all_surprises
     invariant writer.has_written(out, (taken + 30) / 32)
     invariant done >= all.size or codes[row_size - 1] == all_codes[done]
     invariant done >= all.size

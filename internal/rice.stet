@@ -160,10 +160,6 @@ inline fn Bits.put(edit self, edit out: [u8], bits: u64, size: Size) {
 
   word = @word | (bits <<% @used)
   total = @used + size
-  proof bit_order.shifted_up(bits, @used)
-  proof bit_order.joined(@word, bits <<% @used)
-  prove total & 56 == 8 * (total / 8)
-  proof bit_order.shifted_down(word, total & 56)
   store_word(edit out, @at, word)
   self = Bits { at: @at + (total >> 3), used: total & 7, word: word >> (total & 56), job: @job }
 }
@@ -177,9 +173,7 @@ pub inline fn split_for(total: u32) -> u32 {
 }
 
 inline fn plane_of(block: Block, bit: Split) -> u32 {
-  claim every k in 0..block_size { has_bit(result, k) == has_bit(block[k], bit) } by {
-    mask_tests_bit(block[k], bit)
-  }
+  claim every k in 0..block_size { has_bit(result, k) == has_bit(block[k], bit) }
 
   mask = u16(1) << bit
   masks.bitmask_x32(k => block[k] & mask != 0)

@@ -67,12 +67,8 @@ simd fn Index.build(edit self, bytes: [u8], word_count: WordCount) {
   @bytes[..present.size].copy_from(present)
   @bytes[present.size..size].fill(0)
 
-  prove every at in 0..size { @bytes[at] == (bytes.get(at) else 0) }
   var count = 0
   for i in 0..word_count {
-    invariant count == ones_until(bytes, 64 * i) and are_listed(@ones, bytes, 64 * i)
-    invariant every word in 0..=i { @ones_before[word] == ones_until(bytes, 64 * word) }
-
     var offsets = u64(i & 3) * 0x4040_4040_4040_4040
     for k in 0..8 {
       invariant count == ones_until(bytes, 64 * i + 8 * k)
@@ -241,7 +237,6 @@ inline fn Index.block_at(
   if first + block_size >= @ones_before[word + unary_words] { return none }
 
   proof ones_are_counted(self, input, word_count, position)
-  prove first == ones_until(input, position)
   prove if is_there {
     every k in 0..=32 {
       @ones[first + k] == (position + unary_start(sent, k) - 1) % 256
@@ -265,34 +260,21 @@ inline fn Index.block_at(
     if is_there { block[k] == high_of(sent, k) }
   } by {
     rice_format.high_is_unary(sent, k)
-    gap_is_difference(@ones[first + k], @ones[first + k + 1], high_of(sent, k))
   }
 
-  for bit in 0..usual_planes {
-    invariant has_planes(low, input, planes, bit)
-
-    @add_plane(edit low, planes, bit, input, word_count)
-  }
+  for bit in 0..usual_planes { @add_plane(edit low, planes, bit, input, word_count) }
 
   if split > usual_planes {
     if split > 15 { return none }
     highest = u16.max_value() >> split
     if masks.bitmask_x32(k => block[k] > highest) != 0 { return none }
-    for bit in usual_planes..split {
-      invariant has_planes(low, input, planes, bit)
-
-      @add_plane(edit low, planes, bit, input, word_count)
-    }
+    for bit in usual_planes..split { @add_plane(edit low, planes, bit, input, word_count) }
   }
 
   prove every k in 0..block_size { block[k] <= u16.max_value() >> split }
-  prove has_planes(low, input, planes, max(split, usual_planes))
   spec highs = block
   for k in 0..block_size {
     invariant every j in k..block_size { block[j] == highs[j] }
-    invariant every j in 0..k {
-      if is_there { block[j] == sent[j] }
-    }
 
     prove low_masks[split][k] == (u16(1) << split) - 1
     prove powers[split][k] == u16(1) << split
@@ -356,8 +338,6 @@ inline fn add_plane(edit block: Block, bits: u64, bit: Split) {
     every j in 0..16 {
       has_bit(block[k], j) == (has_bit((old block)[k], j) or (j == bit and has_bit(bits, k)))
     }
-  } by {
-    plane_sets_bit((old block)[k], bits, k, bit)
   }
 
   (plane, mask) = (u32.wrap(bits), u16(1) << bit)
@@ -436,10 +416,7 @@ fn unary_at(bytes: [u8], position: Position) -> Unary fails Malformed {
   }
 
   for zeros in 0..max_unary + 1 {
-    invariant every at in position..position + zeros { not bit_at(bytes, at) }
-
     bits = bits_from(bytes, position + zeros)
-    prove has_bit(bits, 0) == bit_at(bytes, position + zeros)
     if bits & 1 == 1 { return zeros }
   }
 

@@ -162,14 +162,11 @@ inline fn Writer.prepare(edit self, block_count: Size, start: Size) -> u64 {
   for first in 0..block_count by lane_count {
     invariant end <= 8 + 1024 * first
       and (first > block_count or end == start + offset_of(@numbers, first))
-    invariant every i in 0..min(first, block_count) { @is_planned(i, start) }
     invariant every i in 0..block_count {
       has_bit(unusual, i) == (i < first and not is_usual(block_of(@numbers, i)))
     }
 
     more = u64(@plan(first, edit end, proof_only(block_count), proof_only(start)))
-    proof bit_order.shifted_up(more, first)
-    proof bit_order.joined(unusual, more <<% first)
     unusual |= more << first
   }
 
@@ -197,10 +194,6 @@ inline fn Writer.emit(self, block_count: Size, start: Size, unusual: u64, edit o
       (other >= i and has_bit(unusual, other)) or @is_in(out, other, start)
     }
 
-    invariant is_framed(out, old out, start, end)
-
-    prove unusual >> i != 0
-      or every other in 0..32 { other < i or not has_bit(unusual, other) } by bits
     if unusual >> i == 0 { break }
     proof offsets_rise(@numbers, i)
     proof offsets_rise(@numbers, i + 1)
@@ -227,17 +220,9 @@ inline fn Writer.choose_splits(edit self, first: BlockIndex) {
   fours = pair_sums<128>(sums)
   prove every k in 0..128 { fours[k] == tree_total(@numbers, at + 4 * k, 2) }
   eights = pair_sums<64>(fours)
-  prove every k in 0..64 { eights[k] == tree_total(@numbers, at + 8 * k, 3) }
   halves = pair_sums<32>(eights)
-  prove every k in 0..32 { halves[k] == tree_total(@numbers, at + 16 * k, 4) }
   totals = pair_sums<16>(halves)
-  prove every i in 0..16 { totals[i] == total_of(block_of(@numbers, first + i), 32, 0) } by {
-    tree_total_is_total(@numbers, first + i, 0, 5)
-  }
-
-  prove every i in 0..16 {
-    rice.split_for(totals[i]) == split_of(block_of(@numbers, first + i))
-  }
+  prove every i in 0..16 { totals[i] == total_of(block_of(@numbers, first + i), 32, 0) }
 
   for i in 0..16 { @splits[first + i] = u8(rice.split_for(totals[i])) }
 }
@@ -262,9 +247,6 @@ inline fn Writer.split_pair(edit self, first: BlockIndex) {
 
     mask = u8(1) << bit
     both = masks.bitmask_x64(k => low_bytes[k] & mask != 0)
-    prove every k in 0..64 { has_bit(both, k) == has_bit(@numbers[at + k], bit) } by {
-      low_byte_has_bit(@numbers[at + k], bit)
-    }
 
     store_word(edit @planes[bit], 4 * first, both)
   }
@@ -275,8 +257,6 @@ inline fn Writer.split_pair(edit self, first: BlockIndex) {
 
     split = Split(@splits[first + i])
     for k in 0..block_size {
-      invariant every j in 0..i * block_size + k { highs[j] == high_at(@numbers, at + j) }
-
       highs[i * block_size + k] = @numbers[at + i * block_size + k] >> split
     }
   }
@@ -349,7 +329,6 @@ inline fn Writer.plan(
 
   var overs: Lanes = [0; lane_count]
   for k in 0..lane_count {
-    invariant every i in 0..first { @stores.plan(i) == (old @stores).plan(i) }
     invariant every i in first..min(first + k, last) { @is_planned(i, start) }
     invariant every i in first..min(first + k, last) {
       (overs[i - first] == 0) == is_usual(block_of(@numbers, i))
@@ -453,11 +432,8 @@ inline fn Parts.plan(self, start: u64, end: u64, block: ProofOnly<List<u16>>) ->
     end,
   }
 
-  prove start & 7 == start % 8 and late_start & 7 == late_start % 8 and shift == plane_start % 8
-  proof bit_order.shifted_up(((@early <<% 1) | 1) <<% Int(@split), Int(start & 7))
   prove if @are_of(block) and fits { plan.has_words_of(block, start) } by {
     spec (middle, planes) = (unary_start(block, 16), unary_start(block, 32))
-    early_word_is_piece(@early, block, start % 8)
     tail_is_piece(early, block, start, start, late_start)
     rice_format.pieces_join(early_tail, @late, block, middle - late_start % 8, middle, planes)
     tail_is_piece(late, block, start, late_start, plane_start)
@@ -572,8 +548,6 @@ inline fn Writer.store(self, block_count: Size, start: ProofOnly<Size>, edit out
   claim never panics
 
   var at = 0, tail = u64(out[0])
-  prove every j in 0..8 { has_bit(tail, j) == bit_at(out, j) }
-  proof byte_has_eight_bits(tail)
   for i in 0..block_count {
     spec next = start + offset_of(@numbers, i)
 
@@ -588,7 +562,6 @@ inline fn Writer.store(self, block_count: Size, start: ProofOnly<Size>, edit out
 
     proof offsets_rise(@numbers, i)
     proof offsets_rise(@numbers, i + 1)
-    prove @is_planned(i, start)
     @stores.store(i, at, tail, edit out, proof_only(block_of(@numbers, i)), proof_only(next))
     (at, tail) = (Int(@stores.ends[i] / 8), @stores.tails[i])
   }
@@ -619,11 +592,9 @@ inline fn Stores.store(
   }
 
   claim is_pending(out, end / 8, @tails[i], block, start)
-  claim @ends[i] == end and every j in end % 8..64 { not has_bit(@tails[i], j) }
   claim never panics
 
   proof rice_format.starts_rise(block, 16, 32)
-  proof bit_order.joined(tail, @early[i])
   store_word(edit out, at, tail | @early[i])
   store_word(edit out, Int(@late_starts[i]), @late[i])
   planes_at = Int(@plane_starts[i])
@@ -659,7 +630,5 @@ inline fn Writer.rewrite(self, i: BlockIndex, batch_start: Size, edit out: [u8])
   _ = rice.put_block(block, edit out, if i == 0 { batch_start } else { Int(@stores.ends[i - 1]) })
   last_byte = u64(out[end / 8])
   prove every j in 0..8 { has_bit(last_byte, j) == bit_at(out, 8 * (end / 8) + j) }
-  proof byte_has_eight_bits(last_byte)
-  proof bit_order.joined(after, last_byte)
   store_word(edit out, end / 8, after | last_byte)
 }

@@ -65,7 +65,6 @@ pub fn Rounder.new(runs: [Run]) -> Rounder {
   run_count = runs.size
   var columns = List.filled(Column.all.size * run_count + max_runs_at_once, u16.max_value())
   for i in 0..run_count {
-    invariant columns.size == 7 * run_count + max_runs_at_once
     invariant every done in 0..i { has_entry(columns, runs, done, fraction_bits) }
     invariant every done in 0..i {
       columns[6 * run_count + done] == first_reading_of(runs, done)
@@ -76,7 +75,6 @@ pub fn Rounder.new(runs: [Run]) -> Rounder {
     (run, next_width) = (runs[i], runs.get(i + 1)?.width else 0)
     prove is_in_place(runs, i, max_count) and run.width <= widest and next_width <= widest
     proof fine_width_fits(run.width, widest)
-    proof fine_width_fits(next_width, widest)
     proof windows.middle_is_half(run.width)
     middle = run.start + middle_of(run.width)
 
@@ -134,7 +132,6 @@ inline fn Rounder.run_of(self, reading: u16) -> Size {
 
     first_readings = @part<row_size>(:first_reading, first_run)
     reached = masks.bitmask_x32(k => first_readings[k] <= reading)
-    prove every k in 0..32 { first_readings[k] == first_reading_of(@runs, first_run + k) }
     proof count_of_low_bits(reached, min(max(run + 1 - first_run, 0), 32))
     count += reached.count_ones()
   }
@@ -174,8 +171,6 @@ pub inline fn Rounder.round_rows(self, readings: [u16], dithers: [u8], edit code
   claim never panics
 
   for start in 0..readings.size by span_size {
-    invariant every i in 0..start { codes[i] == @code_of(readings[i], dithers[i]) }
-
     end = min(start + span_size, readings.size)
     @round_span(readings[start..end], dithers[start..end], edit codes[start..end])
   }
@@ -198,7 +193,6 @@ inline fn Rounder.round_span(self, readings: [u16], dithers: [u8], edit codes: [
         if highest < first_reading_of(@runs, later) { @run_with(readings[i]) < later }
       }
   } by {
-    run_splits_first_readings(self, lowest)
     run_splits_first_readings(self, readings[i])
   }
 
@@ -224,17 +218,7 @@ inline fn Rounder.round_span(self, readings: [u16], dithers: [u8], edit codes: [
 
       var later_codes = [u16(0); span_size]
       @round_in<max_runs_at_once>(later_run, readings, dithers, edit later_codes[..readings.size])
-      spec earlier_codes = codes
       for i in 0..readings.size {
-        invariant every j in 0..readings.size {
-          codes[j]
-            == if j < i and readings[j] >= first_reading {
-              later_codes[j]
-            } else {
-              earlier_codes[j]
-            }
-        }
-
         codes[i] = if readings[i] >= first_reading { later_codes[i] } else { codes[i] }
       }
     }
@@ -283,7 +267,6 @@ simd fn Rounder.round_in<n>(
       codes[j] == @place_in(first_run, n, readings[j])
     }
 
-    invariant every row in i..span_rows { doubts[row] == 0 }
     invariant every j in 0..i * row_size {
       has_bit(doubts[j / row_size], j % row_size)
         or @is_right_in(first_run, n, readings[j], dithers[j], codes[j])
@@ -303,9 +286,6 @@ simd fn Rounder.round_in<n>(
 
     prove every k in 0..row_size {
       runs[k] < n and cells.entry(k) == @entry(first_run + runs[k])
-    } by {
-      prove runs[k] == @place_in(first_run, n, readings[at + k])
-      prove Int(runs[k]) & (n - 1) == runs[k]
     }
 
     prove every k in 0..row_size { cells.entry(k).can_divide() } by {
@@ -323,8 +303,6 @@ simd fn Rounder.round_in<n>(
     prove every j in at..at + row_size {
       has_bit(doubts[i], j - at) or @is_right_in(first_run, n, readings[j], dithers[j], codes[j])
     } by {
-      prove runs[j - at] == @place_in(first_run, n, readings[j])
-      prove codes[j] == cells.entry(j - at).guess(readings[j], dithers[j], @fraction_bits)
       sure_guess_is_right(self, readings[j], dithers[j])
     }
   }
@@ -406,8 +384,6 @@ inline fn find_runs<n>(first_readings: [u16; n], readings: [u16], edit runs: [u1
   if n > 16 { halve<n, 16>(first_readings, strip, edit found) }
   if n > 32 { halve<n, 32>(first_readings, strip, edit found) }
   for i in 0..strip_rows {
-    invariant every j in 0..i * row_size { runs[j] == found[j / row_size][j % row_size] }
-
     for k in 0..row_size { runs[i * row_size + k] = found[i][k] }
   }
 }
@@ -424,16 +400,6 @@ inline fn halve<n, parts>(first_readings: [u16; n], readings: Strip, edit found:
   }
 
   for i in 0..strip_rows {
-    invariant every row in 0..strip_rows {
-      every k in 0..row_size {
-        if row < i {
-          is_found(first_readings, n / (2 * parts), readings[row][k], found[row][k])
-        } else {
-          found[row][k] == (old found)[row][k]
-        }
-      }
-    }
-
     limits = look_up<parts>(middles, found[i])
     for k in 0..row_size {
       invariant every row in 0..strip_rows {
@@ -446,8 +412,6 @@ inline fn halve<n, parts>(first_readings: [u16; n], readings: Strip, edit found:
         }
       }
 
-      prove is_found(first_readings, n / parts, readings[i][k], found[i][k])
-      prove Int(found[i][k]) & (parts - 1) == found[i][k]
       lower = 2 * found[i][k]
       found[i][k] = if readings[i][k] >= limits[k] { lower + 1 } else { lower }
     }
@@ -496,7 +460,6 @@ inline fn Cells.round(
 
     below = @middles[k].saturating_sub(readings[k]) +% times(@widths[k], slots[k])
     count = times(below, @reciprocals[k])
-    prove @entry(k).can_divide()
     proof quotient_is_not_high(below, @widths[k], @reciprocals[k])
     code = @last_codes[k] -% count
     found[k] = if below - count * @widths[k] > @widths[k] -% 1 { code -% 1 } else { code }
@@ -511,8 +474,6 @@ inline fn Cells.round(
     }
 
     curve = times(slots[k], slots[k] >> 1)
-    prove @fine_widths[k] * (slots[k] - curve) <= 65_535 * (slots[k] - curve)
-    prove @next_widths[k] * curve <= 65_535 * curve
     threshold = times(@fine_widths[k], slots[k] - curve) + times(@next_widths[k], curve)
     above = readings[k].saturating_sub(@middles[k]) <<% fraction_bits
     codes[k] = if above > threshold { found[k] +% 1 } else { found[k] }

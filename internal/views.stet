@@ -90,14 +90,6 @@ pub simd fn read(edit input: cursor.Cursor, edit index: Index) -> List<List<u16>
       }
     }
 
-    prove every sent: List<List<u16>> {
-      if (old input.rest).starts_with(bytes_of(sent)) {
-        input.rest.starts_with(view_bytes(sent[i]))
-      }
-    } by {
-      prove sent == sent[..i] + [sent[i]] + sent[i + 1..]
-    }
-
     views.push(read_view(edit input, edit index))
   }
 
@@ -126,8 +118,6 @@ inline fn read_view(edit input: cursor.Cursor, edit index: Index) -> List<u16> {
         and every i in 0..size { sent[i] == sample_at(first, differences, i) }
     }
   } by {
-    prove sent.size == size and sent[0] == first
-    prove old input.rest == leb128.encoding(size) + first.le_bytes() + input.rest
     rice_format.numbers_read_back(input.rest, differences_of(sent))
     differences_add_up(sent)
   }
@@ -142,12 +132,6 @@ spec fn sample_at(first: u16, differences: [u16], i: Int) -> u16 {
 
 proof fn differences_add_up(view: [u16]) {
   claim every i in 0..view.size { view[i] == sample_at(view[0], differences_of(view), i) }
-
-  prove every i in 0..view.size { view[i] == sample_at(view[0], differences_of(view), i) } by {
-    if i > 0 {
-      prove unzigzag(differences_of(view)[i - 1]) == view[i] -% view[i - 1]
-    }
-  }
 }
 
 inline fn read_samples(

@@ -79,12 +79,6 @@ spec fn is_faithful_sample(back: u16, sample: u16, rounding: Table) -> Bool {
   layout.is_faithful(rounding.noise, rounding.tolerance, rounding.max_count, sample, back)
 }
 
-proof fn readings_are_all_samples(scene: [u16], max_count: Count) {
-  spec all = markers.readings_of(scene)
-  claim (every i in 0..all.size { all[i] <= max_count })
-    == (every sample in scene { sample <= max_count or sample >= dead })
-}
-
 // Whether a scene's bytes are what each reader needs, and what they give is faithful.
 spec fn reads_back(scene: [u16], rounding: Table, offsets: Dither) -> Bool {
   runs = markers.runs_of(scene)
@@ -109,12 +103,10 @@ proof fn scene_reads_back(scene: [u16], rounding: Table, offsets: Dither) {
   spec codes = readings.codes_of(all, rounding.rounder, offsets)
   spec restored = readings.counts_of(codes, rounding, offsets)
   spec back = markers.merged(runs, restored)
-  readings_are_all_samples(scene, rounding.max_count)
   prove every i in 0..all.size {
     codes[i] < rounding.code_count() and is_faithful_sample(restored[i], all[i], rounding)
   } by {
     companding.round_trip_is_within(rounding, all[i], offsets.offset_at(i))
-    companding.count_is_in_range(rounding, codes[i], offsets.offset_at(i))
   }
 
   readings.codes_read_back(readings.bytes_of(codes, offsets), codes, offsets)

@@ -41,17 +41,11 @@ proof fn count_is_of_run(rounding: Table, i: Int, code: Int, dither: u8) {
     prove is_in_place(runs, later, rounding.max_count)
   }
 
-  prove is_in_place(runs, runs.size - 1, rounding.max_count)
-    and is_in_place(runs, i, rounding.max_count)
-  prove code < rounding.cell_count
-  if starts.is_empty() {
-    prove is_lossless(run)
-  } else {
+  if starts.is_empty() {} else {
     prove has_starts_of(starts, run, run.cells)
     if i + 1 < runs.size {
       prove is_in_place(runs, i + 1, rounding.max_count)
       prove has_starts_of(starts, runs[i + 1], runs[i + 1].cells)
-      prove starts[run.last_code() + 1] == run.end()
     }
 
     prove starts[code + 1] == starts[code] + run.width
@@ -64,11 +58,8 @@ pub proof fn count_is_in_range(rounding: Table, code: Int, dither: u8) {
   claim 0 <= rounding.count_of(code, dither) <= rounding.max_count
 
   spec (runs, starts) = (rounding.rounder.runs, rounding.starts)
-  prove is_in_place(runs, runs.size - 1, rounding.max_count)
   if not starts.is_empty() {
     prove every later in code + 1..=rounding.code_count() { starts[code + 1] <= starts[later] }
-    spec width = starts[code + 1] - starts[code]
-    prove 0 <= width * (255 - dither) / 256 <= width
   }
 }
 
@@ -84,7 +75,6 @@ proof fn errors_are_those_of_pair(rounding: Table, reading: u16, slots: Int) {
     spec dither = u8(256 - slots)
     spec code = rounding.rounder.code_of(reading, dither)
     errors_are_those_of_pair(rounding, reading, slots - 1)
-    prove code == runs[i].code_for(runs[i + 1].width, reading, dither)
     layout.code_is_faithful(
       runs, rounding.noise, rounding.tolerance, rounding.max_count, i, reading, dither,
     )

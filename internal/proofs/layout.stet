@@ -20,8 +20,6 @@ pub proof fn code_is_faithful(
   claim is_faithful(noise, tolerance, max_count, reading, owner.count_for(code, dither))
 
   prove is_in_place(runs, i, max_count) and is_in_place(runs, i + 1, max_count)
-  middle_is_half(run.width)
-  middle_is_half(next.width)
   spec error = owner.count_for(code, dither) - reading
   if reading <= run.last_middle() {
     code_within_run_fits(run, next.width, reading, dither)
@@ -40,12 +38,10 @@ pub proof fn code_is_faithful(
       reading,
       error,
     )
-  } else {
-    prove error == 0
   }
 }
 
-pub proof fn code_within_run_fits(run: Run, next_width: u16, reading: u16, dither: u8) {
+proof fn code_within_run_fits(run: Run, next_width: u16, reading: u16, dither: u8) {
   require run.cells >= 1, reading <= run.last_middle()
   require if run.width == 0 {
     reading == run.start
@@ -56,18 +52,6 @@ pub proof fn code_within_run_fits(run: Run, next_width: u16, reading: u16, dithe
   spec code = run.code_for(next_width, reading, dither)
   claim run.has_code(code) and run.count_for(code, dither) <= run.end()
   claim (run.count_for(code, dither) - reading).abs() <= run.width / 2
-
-  middle_is_half(run.width)
-  if run.width > 0 {
-    spec offset = run.width * (255 - dither) / 256
-    spec distance = run.last_middle() - reading + offset
-    spec steps = distance / run.width
-    prove 0 <= offset < run.width
-    prove code == run.last_code() - steps
-    prove 0 <= steps * run.width <= distance < steps * run.width + run.width
-    prove steps < run.cells
-    prove run.count_for(code, dither) == run.end() - run.width - steps * run.width + offset
-  }
 }
 
 proof fn code_between_runs_fits(run: Run, next: Run, reading: u16, dither: u8) {
@@ -84,17 +68,7 @@ proof fn code_between_runs_fits(run: Run, next: Run, reading: u16, dither: u8) {
   claim run.last_code() <= code <= next.first_code and count <= next.start + next.width
   claim (count - reading).abs() <= max(run.width, next.width) / 2
 
-  middle_is_half(run.width)
-  middle_is_half(next.width)
   nearest_window_fits(run.width, next.width, 255 - dither)
-  prove 0 <= run.width * (255 - dither) / 256 <= run.width
-  prove 0 <= next.width * (255 - dither) / 256 <= next.width
-  if code == run.last_code() {
-    prove count == run.end() - run.width + run.width * (255 - dither) / 256
-  } else {
-    prove code == next.first_code
-    prove count == next.start + next.width * (255 - dither) / 256
-  }
 }
 
 pub proof fn first_readings_rise(runs: [Run], max_count: Int, low: Int, high: Int) {
@@ -102,14 +76,7 @@ pub proof fn first_readings_rise(runs: [Run], max_count: Int, low: Int, high: In
   decreases high
   claim first_reading_of(runs, low) <= first_reading_of(runs, high)
 
-  if low < high {
-    first_readings_rise(runs, max_count, low, high - 1)
-    if high <= runs.size {
-      prove is_in_place(runs, high - 1, max_count)
-      prove high == runs.size or is_in_place(runs, high, max_count)
-      middle_is_half(runs[high - 1].width)
-    }
-  }
+  if low < high { first_readings_rise(runs, max_count, low, high - 1) }
 }
 
 // Two cells in a row.
@@ -142,8 +109,6 @@ pub proof fn pair_is_narrow(
   claim windows.is_between_middles(pair.width, pair.next_width, reading - pair.start)
   claim is_within(noise, tolerance, reading, error)
 
-  prove is_in_place(runs, i, max_count) and is_in_place(runs, i + 1, max_count)
-  middle_is_half(run.width)
   if error > run.width / 2 {
     within_widens(noise, tolerance, next.start - run.width / 2, error, reading, error)
   } else if i > 0 {
@@ -161,14 +126,10 @@ pub proof fn count_is_from_pair(runs: [Run], max_count: Int, i: Int, reading: u1
   claim owner.count_for(code, dither)
     == pair.start + windows.count_from(pair.width, pair.next_width, reading - pair.start, slot)
 
-  prove is_in_place(runs, i, max_count) and is_in_place(runs, i + 1, max_count)
   if reading <= run.last_middle() and run.width > 0 {
     spec (below, offset) = (run.last_middle() - reading, run.width * slot / 256)
     spec steps = below / run.width + Int(below % run.width + offset >= run.width)
     windows.equal_cells_have_even_thresholds(run.width, slot)
-    prove 0 <= offset < run.width
     prove (below + offset) / run.width == steps
-    prove code == run.last_code() - steps
-    prove reading - pair.start == middle_of(run.width) + run.width - below % run.width
   }
 }

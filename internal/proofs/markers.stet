@@ -47,16 +47,6 @@ proof fn next_run(scene: [u16], last_end: Int, start: Int, end: Int) {
   claim readings_of(scene[start..]) == readings_of(scene[end..])
 
   readings_start_no_run(scene, last_end, start)
-  prove end_of(scene, scene[start], start) == end
-  markers_hold_no_readings(scene, start, end)
-}
-
-proof fn markers_hold_no_readings(scene: [u16], start: Int, end: Int) {
-  require 0 <= start <= end <= scene.size, every at in start..end { scene[at] >= dead }
-  claim readings_of(scene[start..]) == readings_of(scene[end..])
-
-  prove scene[start..] == scene[start..end] + scene[end..]
-  prove readings_of(scene[start..end]) == []
 }
 
 // Whether the readings start with the earlier ones, and then this stretch of the scene.
@@ -74,10 +64,6 @@ proof fn copied_readings(readings: [u16], earlier: [u16], scene: [u16], from: In
 
   spec copied = readings[..earlier.size + to - from]
   claim earlier + readings_of(scene[from..]) == copied + readings_of(scene[to..])
-
-  prove copied == earlier + scene[from..to]
-  prove scene[from..] == scene[from..to] + scene[to..]
-  prove readings_of(scene[from..to]) == scene[from..to]
 }
 
 proof fn lowest_bit(mask: u32) {
@@ -116,7 +102,6 @@ pub proof fn merging_keeps_columns(scene: [u16], readings: [u16], column: Int) {
 
   merged_is_replaced(scene, 0, 0, readings)
   replaced_at(scene, readings, column)
-  prove scene == scene[..column] + [scene[column]] + scene[column + 1..]
 }
 
 // The scene, with these in place of its readings.
@@ -135,10 +120,7 @@ proof fn replaced_at(scene: [u16], readings: [u16], column: Int) {
       readings.get(readings_of(scene[..column]).size)
     }
 
-  prove scene == [scene[0]] + scene[1..]
-
   if column > 0 {
-    prove scene[..column] == [scene[0]] + scene[1..][..column - 1]
     replaced_at(scene[1..], if scene[0] >= dead { readings } else { readings[1..] }, column - 1)
   }
 }
@@ -161,14 +143,11 @@ proof fn merged_is_replaced(scene: [u16], last_end: Int, column: Int, readings: 
     == readings[..gap] + replaced(scene[column..], readings[gap..])
 
   if column < scene.size and scene[column] < dead {
-    prove scene[column..] == [scene[column]] + scene[column + 1..]
     merged_is_replaced(scene, last_end, column + 1, readings)
   } else if column < scene.size {
     spec end = end_of(scene, scene[column], column)
-    markers_hold_no_readings(scene, column, end)
     markers_are_not_replaced(scene, readings[gap..], column, end)
     merged_is_replaced(scene, end, end, readings[gap..])
-    prove runs_from(scene, last_end, column)[0].samples() == scene[column..end]
   }
 }
 
@@ -181,11 +160,9 @@ proof fn runs_fill_the_scene(scene: [u16], last_end: Int, column: Int) {
   claim runs.sum(run => run.size) + count == scene.size - column
 
   if column < scene.size and scene[column] < dead {
-    prove scene[column..] == [scene[column]] + scene[column + 1..]
     runs_fill_the_scene(scene, last_end, column + 1)
   } else if column < scene.size {
     spec end = end_of(scene, scene[column], column)
-    markers_hold_no_readings(scene, column, end)
     runs_fill_the_scene(scene, end, end)
   }
 }
@@ -225,11 +202,8 @@ proof fn readings_can_come_in_parts(state: MergeState, first: [u16], second: [u1
   claim state.after(first).after(second) == state.after(first + second)
 
   if not state.runs.is_empty() and state.gap <= first.size {
-    prove (first + second)[..state.gap] == first[..state.gap]
-    prove (first + second)[state.gap..] == first[state.gap..] + second
     readings_can_come_in_parts(state.past_run(first[..state.gap]), first[state.gap..], second)
   } else if not state.runs.is_empty() and state.gap <= first.size + second.size {
-    prove (first + second)[..state.gap] == first + second[..state.gap - first.size]
     prove (first + second)[state.gap..] == second[state.gap - first.size..]
   }
 }

@@ -60,8 +60,6 @@ pub proof fn codes_read_back(bytes: [u8], codes: [u16], offsets: Dither) {
   if not codes.is_empty() {
     spec walk = walk_in(bytes, codes.size, offsets)
     rice_format.numbers_read_back(bytes[2..], surprises_of(codes, offsets))
-    prove walk.first == codes[0] and walk.surprises == surprises_of(codes, offsets)
-    prove every i in 0..codes.size - 1 { walk.change_at(i) == codes[i + 1] -% codes[i] }
     prove every i in 0..codes.size { walk.code_at(i) == codes[i] }
   }
 }

@@ -85,8 +85,6 @@ pub proof fn ones_are_placed(highs: u64, start: u64, block: [u16], first: Int) {
 
   prove every i in 0..8 {
     byte_of(highs, i) == unary_start(block, first + i + 1) - unary_start(block, first + i) - 1
-  } by {
-    high_is_unary(block, first + i)
   }
 
   prove byte_total(highs) == unary_start(block, first + 8) - unary_start(block, first) - 8
@@ -94,8 +92,6 @@ pub proof fn ones_are_placed(highs: u64, start: u64, block: [u16], first: Int) {
   prove every i in 0..8 {
     byte_of(ones, i) == unary_start(block, first + i + 1) - 1 - from
   }
-
-  prove size_of(ones) == byte_of(ones, 7) + 1
 }
 
 // Setting the bits that `ones` names adds their numbers to a piece of the block.
@@ -113,12 +109,8 @@ pub proof fn ones_extend_piece(
   claim is_piece(piece | named_bits(ones, count), block, from, unary_start(block, first + count))
 
   if count > 0 {
-    spec (earlier, last) = (named_bits(ones, count - 1), byte_of(ones, count - 1))
     high_is_unary(block, first + count - 1)
     ones_extend_piece(piece, ones, block, first, from, count - 1)
-    prove piece | named_bits(ones, count) == (piece | earlier) | (u64(1) <<% last)
-    bit_order.only_bit(last)
-    bit_order.joined(piece | earlier, u64(1) <<% last)
   }
 }
 

@@ -3,38 +3,22 @@ part of rice_format
 proof fn highs_are_few(block: [u16], count: Int) {
   claim if count <= 32 { total_of(block, count, split_of(block)) <= 66 }
 
-  if count <= 32 {
-    highs_are_under_total(block, 32, split_of(block))
-    totals_rise(block, count, 32, split_of(block))
-    prove total_of(block, 32, split_of(block)) <= 66 by { cases split_of(block) }
-  }
+  if count <= 32 { highs_are_under_total(block, 32, split_of(block)) }
 }
 
 proof fn highs_are_under_total(block: [u16], count: Int, split: Split) {
-  claim total_of(block, count, split) << split <= total_of(block, count, 0) by { cases split }
+  claim total_of(block, count, split) << split <= total_of(block, count, 0)
 
   if count > 0 { highs_are_under_total(block, count - 1, split) }
-}
-
-proof fn totals_rise(block: [u16], low: Int, high: Int, split: Split) {
-  require low <= high
-  decreases high - low
-  claim total_of(block, low, split) <= total_of(block, high, split)
-
-  if low < high { totals_rise(block, low, high - 1, split) }
 }
 
 pub proof fn starts_rise(block: [u16], low: Int, high: Int) {
   require low <= high
   claim unary_start(block, low) + high - low <= unary_start(block, high)
-
-  totals_rise(block, low, high, split_of(block))
 }
 
 pub proof fn split_is_unary(block: [u16]) {
   claim every at in 0..=split_of(block) { block_bit(block, at) == (at == split_of(block)) }
-
-  prove unary_start(block, 0) - 1 == split_of(block)
 }
 
 pub proof fn high_is_unary(block: [u16], k: Int) {
@@ -44,7 +28,6 @@ pub proof fn high_is_unary(block: [u16], k: Int) {
   claim end == start + high_of(block, k) + 1 and high_of(block, k) <= 66
   claim every at in start..end { block_bit(block, at) == (at == end - 1) }
 
-  starts_rise(block, k + 1, 32)
   prove every other in 0..=32 {
     unary_start(block, other) <= start or unary_start(block, other) >= end
   } by {
@@ -58,18 +41,12 @@ pub proof fn plane_is_piece(plane: u32, block: [u16], bit: Int) {
 
   spec start = unary_start(block, 32) + 32 * bit
   claim is_piece(plane, block, start, start + 32)
-
-  prove every k in 0..32 { block_bit(block, start + k) == has_bit(block[k], bit) }
-  prove every j in 32..64 { not has_bit(plane, j) } by bits
 }
 
 pub proof fn pieces_join(low: u64, high: u64, block: [u16], from: Int, middle: Int, to: Int) {
   require is_piece(low, block, from, middle), is_piece(high, block, middle, to)
   require from <= middle <= to, middle - from < 64
   claim is_piece(low | (high <<% (middle - from)), block, from, to)
-
-  bit_order.shifted_up(high, middle - from)
-  bit_order.joined(low, high <<% (middle - from))
 }
 
 pub proof fn more_blocks_are_longer(numbers: [u16], fewer: Int, more: Int) {
@@ -90,12 +67,10 @@ pub proof fn blocks_are_in_bytes(bytes: [u8], numbers: [u16], i: Int) {
 
   spec (bits, block) = (bits_of(numbers, (numbers.size + 31) / 32), block_of(numbers, i))
   more_blocks_are_longer(numbers, i + 1, (numbers.size + 31) / 32)
-  bit_order.part_has_same_bits(bytes, bytes_of(numbers), 0)
   prove every position in start..start + length_of(block) {
     bit_at(bytes, position) == block_bit(block, position - start)
   } by {
     bit_order.bytes_have_their_bits(bits, position)
-    prove bits[position] == bits_of(numbers, i + 1)[position]
   }
 }
 
@@ -141,8 +116,6 @@ proof fn next_one_is_found(bytes: [u8], from: Int, to: Int) {
   decreases to - from
   claim past_one(bytes, from) == to
 
-  prove bit_at(bytes, to - 1) and to <= 8 * bytes.size
-
   if from < to - 1 { next_one_is_found(bytes, from + 1, to) }
 }
 
@@ -167,8 +140,6 @@ pub proof fn unary_is_in_bytes(bytes: [u8], start: Int, block: [u16], k: Int) {
 pub proof fn low_bit_is_in_bytes(bytes: [u8], start: Int, block: [u16], k: Int, bit: Int) {
   require has_block(bytes, start, block), block.size == 32, 0 <= k < 32, 0 <= bit < split_of(block)
   claim bit_at(bytes, start + unary_start(block, 32) + 32 * bit + k) == has_bit(block[k], bit)
-
-  prove block_bit(block, unary_start(block, 32) + 32 * bit + k) == has_bit(block[k], bit)
 }
 
 proof fn unary_is_found(bytes: [u8], start: Int, block: [u16], k: Int) {
@@ -192,7 +163,6 @@ proof fn low_bits_are_found(bytes: [u8], start: Int, block: [u16], k: Int, count
 
   if count > 0 {
     spec number = block[k]
-    low_bit_is_in_bytes(bytes, start, block, k, count - 1)
     prove number >> (count - 1) == 2 * (number >> count) + Int(has_bit(number, count - 1)) by bits
     low_bits_are_found(bytes, start, block, k, count - 1)
   }
@@ -206,7 +176,6 @@ proof fn block_is_found(bytes: [u8], numbers: [u16], i: Int) {
     block_is_found(bytes, numbers, i - 1)
     blocks_are_in_bytes(bytes, numbers, i - 1)
     unary_is_found(bytes, block_start(bytes, i - 1), block_of(numbers, i - 1), 0)
-    unary_is_found(bytes, block_start(bytes, i - 1), block_of(numbers, i - 1), 32)
   }
 }
 

@@ -28,7 +28,6 @@ proof fn block_is_next(reader: Reader, position: Int, i: Int) {
 
   if is_sound(reader.input, reader.numbers) {
     rice_format.blocks_are_in_bytes(reader.input, reader.numbers, i)
-    bit_order.part_has_same_bits(reader.input, reader.bytes, reader.skipped)
   }
 }
 
@@ -113,8 +112,6 @@ proof fn byte_is_listed(ones: [u8], earlier: [u8], bytes: [u8], at: Int, offsets
   claim ones_until(bytes, 8 * at + 8) == count + byte.count_ones()
 
   prove every j in 0..8 { has_bit(byte, j) == bit_at(bytes, 8 * at + j) }
-  word_counts_ones(bytes, 8 * at, byte, 8)
-  prove ones_below(byte, 8) == byte.count_ones() by bits
   bit_order.loaded_bytes(ones, count)
   prove every position in 0..8 * at + 8 {
     if bit_at(bytes, position) {
@@ -139,8 +136,6 @@ proof fn word_has_input_bits(index: Index, input: [u8], word_count: Int, at: Int
   spec word = index.bytes.load_le64(at)
   claim every j in 0..64 { has_bit(word, j) == bit_at(input, 8 * at + j) } by {
     bit_order.loaded_bits(index.bytes, at)
-    prove index.bytes[(8 * at + j) / 8] == (input.get((8 * at + j) / 8) else 0)
-    prove bit_at(index.bytes, 8 * at + j) == bit_at(input, 8 * at + j)
   }
 }
 
@@ -158,8 +153,6 @@ proof fn ones_are_counted(index: Index, input: [u8], word_count: Int, position: 
 proof fn unary_has_one_one(bytes: [u8], from: Int, to: Int) {
   require from >= 0, is_unary(bytes, from, to)
   claim bit_at(bytes, to - 1) and ones_until(bytes, to - 1) == ones_until(bytes, from)
-
-  prove every position in from..to { ones_until(bytes, position) == ones_until(bytes, from) }
 }
 
 proof fn ones_of_block_are_in_order(bytes: [u8], start: Size, block: [u16], k: Int) {
@@ -182,13 +175,7 @@ proof fn ones_are_indexed(index: Index, input: [u8], word_count: Int, start: Siz
     index.ones[first + k] == (start + unary_start(block, k) - 1) % 256
   } by {
     ones_of_block_are_in_order(input, start, block, k)
-    prove are_listed(index.ones, input, 64 * word_count)
   }
-}
-
-proof fn gap_is_difference(one: u8, next: u8, gap: Int) {
-  require 0 <= gap < 255, next == (one + gap + 1) % 256
-  claim next +% ~one == gap
 }
 
 // ## Planes
@@ -200,13 +187,6 @@ spec fn has_planes(low: Block, bytes: [u8], planes: Int, count: Int) -> Bool {
       has_bit(low[k], bit) == (bit < count and bit_at(bytes, planes + 32 * bit + k))
     }
   }
-}
-
-proof fn plane_sets_bit(number: u16, bits: u64, k: masks.Lane32, bit: Split) {
-  spec after = if (u32.wrap(bits) >> k) & 1 != 0 { number | (u16(1) <<% bit) } else { number }
-  claim every j in 0..16 {
-    has_bit(after, j) == (has_bit(number, j) or (j == bit and has_bit(bits, k)))
-  } by bits
 }
 
 proof fn parts_make_number(number: u16, low: u16, split: Split) {

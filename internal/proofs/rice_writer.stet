@@ -19,8 +19,6 @@ proof fn offsets_rise(numbers: [u16], i: Int) {
     offset_of(numbers, earlier) + length_of(block_of(numbers, earlier)) <= offset_of(numbers, i)
   }
 
-  prove every later in i..=batch_rows { offset_of(numbers, i) <= offset_of(numbers, later) }
-
   if i > 0 { offsets_rise(numbers, i - 1) }
 }
 
@@ -41,20 +39,6 @@ spec fn tree_total(numbers: [u16], from: Int, depth: Int) -> Int {
   tree_total(numbers, from, depth - 1) + tree_total(numbers, from + (1 << (depth - 1)), depth - 1)
 }
 
-proof fn tree_total_is_total(numbers: [u16], i: Int, from: Int, depth: Int) {
-  require 0 <= depth <= 5, 0 <= from, from + (1 << depth) <= 32
-  decreases depth
-
-  spec block = block_of(numbers, i)
-  claim tree_total(numbers, 32 * i + from, depth)
-    == total_of(block, from + (1 << depth), 0) - total_of(block, from, 0)
-
-  if depth > 0 {
-    tree_total_is_total(numbers, i, from, depth - 1)
-    tree_total_is_total(numbers, i, from + (1 << (depth - 1)), depth - 1)
-  }
-}
-
 spec fn high_at(numbers: [u16], j: Int) -> Int { high_of(block_of(numbers, j / 32), j % 32) }
 
 // Whether a number's high part and low bits are in their places.
@@ -62,11 +46,6 @@ spec fn Writer.is_split(self, j: Int) -> Bool {
   0 <= j < batch_size
     and @highs[j] == high_at(@numbers, j)
     and every bit in 0..usual_planes { bit_at(@planes[bit], j) == has_bit(@numbers[j], bit) }
-}
-
-proof fn low_byte_has_bit(number: u16, bit: Int) {
-  require 0 <= bit < 8
-  claim (u8.wrap(number) & (u8(1) <<% bit) != 0) == has_bit(number, bit) by bits
 }
 
 // ## Groups
@@ -101,10 +80,8 @@ proof fn group_is_made(writer: Writer, group: Int, ones: u64, more_ones: u64) {
 
   prove every k in 0..16 { writer.highs[16 * group + k] == high_of(block, first + k) } by {
     prove writer.is_split(16 * group + k)
-    prove (16 * group + k) / 32 == group / 2 and (16 * group + k) % 32 == first + k
   }
 
-  bit_order.loaded_bytes(writer.highs, 16 * group)
   bit_order.loaded_bytes(writer.highs, 16 * group + 8)
   rice.ones_are_placed(writer.highs.load_le64(16 * group), 0, block, first)
   rice.ones_are_placed(writer.highs.load_le64(16 * group + 8), size_of(ones), block, first + 8)
@@ -166,12 +143,6 @@ proof fn pair_has_planes(writer: Writer, i: BlockIndex, bit: Int) {
   bit_order.loaded_half_bits(lower, 4 * i)
   bit_order.loaded_half_bits(upper, 4 * i)
   halves_join(lower.load_le32(4 * i), upper.load_le32(4 * i))
-  prove every j in 0..64 { has_bit(word, j) == has_bit(block[j % 32], bit + j / 32) } by {
-    prove writer.is_split(32 * i + j % 32)
-    prove has_bit(word, j) == bit_at(writer.planes[bit + j / 32], 32 * i + j % 32) by {
-      cases j < 32
-    }
-  }
 }
 
 proof fn halves_join(low: u32, high: u32) {
@@ -232,29 +203,10 @@ spec fn Writer.is_planned(self, i: Int, start: Int) -> Bool {
     and @stores.plan(i).is_for(block_of(@numbers, i), start + offset_of(@numbers, i))
 }
 
-proof fn early_word_is_piece(bits: u64, block: [u16], shift: Int) {
-  require 0 <= shift < 8, is_piece(bits, block, unary_start(block, 0), unary_start(block, 16))
-
-  spec with_one = (bits <<% 1) | 1
-  claim is_piece((with_one <<% split_of(block)) <<% shift, block, -shift, unary_start(block, 16))
-
-  rice_format.split_is_unary(block)
-  prove every j in 0..64 { has_bit(with_one, j) == (j == 0 or has_bit(bits, j - 1)) } by bits
-  prove is_piece(with_one, block, split_of(block), unary_start(block, 16))
-  bit_order.shifted_up(with_one, split_of(block))
-  prove is_piece(with_one <<% split_of(block), block, 0, unary_start(block, 16))
-  bit_order.shifted_up(with_one <<% split_of(block), shift)
-}
-
 proof fn tail_is_piece(word: u64, block: [u16], block_start: Int, start: u64, end: u64) {
   require start <= end <= start + word_bits
   require is_piece(word, block, start - start % 8 - block_start, end - block_start)
   claim is_piece(tail_of(word, start, end), block, end - end % 8 - block_start, end - block_start)
-
-  spec shift = (end - end % 8) - (start - start % 8)
-  prove end & ~7 == end - end % 8 and start & ~7 == start - start % 8
-  prove tail_of(word, start, end) == word >> shift
-  bit_order.shifted_down(word, shift)
 }
 
 proof fn planes_are_pieces(parts: Parts, late_tail: u64, block: [u16], shift: Int) {
@@ -275,13 +227,6 @@ proof fn planes_are_pieces(parts: Parts, late_tail: u64, block: [u16], shift: In
     block_bit(block, at)
       == if at < planes + 64 { has_bit(low, at - planes) } else { has_bit(high, at - planes - 64) }
   }
-
-  bit_order.shifted_up(low, shift)
-  bit_order.joined(late_tail, low <<% shift)
-  prove every j in 0..64 {
-    has_bit(later, j)
-      == if j < shift { has_bit(low, 64 - shift + j) } else { has_bit(high, j - shift) }
-  } by bits
 
   prove every j in 0..64 {
     has_bit(tail, j) == (j < shift and has_bit(last_two, 64 - 32 * (split % 2) - shift + j))
@@ -344,8 +289,5 @@ proof fn blocks_extend_bits(
     bits[at] == if at < earlier.size { earlier[at] } else { bit_at(out, start + at - earlier.size) }
   }
 
-  if count > 0 {
-    blocks_extend_bits(out, start, batch, all, done, count - 1)
-    prove has_block(out, start + offset_of(batch, count - 1), block_of(batch, count - 1))
-  }
+  if count > 0 { blocks_extend_bits(out, start, batch, all, done, count - 1) }
 }

@@ -47,9 +47,6 @@ proof fn code_is_in_range(rounder: Rounder, reading: u16, dither: u8) {
   spec (run, next) = (rounder.runs[i], rounder.runs[i + 1])
   prove is_in_place(rounder.runs, i, rounder.max_count)
   prove rounder.code_of(reading, dither) == run.code_for(next.width, reading, dither)
-  if reading <= run.last_middle() {
-    layout.code_within_run_fits(run, next.width, reading, dither)
-  }
 }
 
 // ## The search
@@ -151,8 +148,6 @@ proof fn entry_is_right(rounder: Rounder, i: Int) {
     has_entry(rounder.columns, rounder.runs, i + 1, rounder.fraction_bits)
       and is_in_place(rounder.runs, i + 1, rounder.max_count)
   }
-
-  prove has_entry(rounder.columns, rounder.runs, i, rounder.fraction_bits)
 }
 
 proof fn fine_width_fits(width: u16, widest: u16) {
@@ -204,9 +199,6 @@ proof fn sure_guess_is_right(rounder: Rounder, reading: u16, dither: u8) {
   spec scale = 1 << bits
   entry_is_right(rounder, i)
   code_is_in_range(rounder, reading, dither)
-  windows.middle_is_half(run.width)
-  windows.middle_is_half(next.width)
-  prove entry.fine_width == run.width * scale and entry.next_width == next.width * scale
   prove rounder.code_of(reading, dither) == run.code_for(next.width, reading, dither)
   estimate_is_near(run.width, next.width, slot, scale)
   division_is_exact(entry, reading, dither)
@@ -215,25 +207,16 @@ proof fn sure_guess_is_right(rounder: Rounder, reading: u16, dither: u8) {
     prove run.width * slot / 256 / max(run.width, 1) == 0
     prove entry.code_below(reading, dither) == run.last_code()
     mul_monotonic(above, max(run.width, next.width), scale)
-    prove above << bits == above * scale
     prove entry.lead(reading, dither, bits)
       == above * scale - estimate(run.width * scale, next.width * scale, slot)
     spec fine = windows.fine_threshold(run.width, next.width, slot) - 512 * middle_of(run.width)
-    windows.threshold_is_past_middle(run.width, next.width, slot)
     prove rounder.code_of(reading, dither) == run.last_code() + Int(512 * above > fine)
-    mul_monotonic(min(512 * above, fine), max(512 * above, fine), scale)
-  } else {
-    prove entry.lead(reading, dither, bits) <= 0
-    prove entry.code_below(reading, dither) == rounder.code_of(reading, dither)
   }
 }
 
 proof fn quotient_is_not_high(number: Int, width: Int, reciprocal: Int) {
   require number >= 0, width >= 0, reciprocal >= 0, width * reciprocal <= 65_535
   claim number * reciprocal / 65_536 * width <= number
-
-  mul_monotonic(65_536 * (number * reciprocal / 65_536), number * reciprocal, width)
-  mul_monotonic(width * reciprocal, 65_535, number)
 }
 
 // Multiplying by the reciprocal, and adding one if a whole width is left over, is a division.
@@ -251,8 +234,9 @@ proof fn division_is_exact(entry: Entry, reading: u16, dither: u8) {
   if width > 0 {
     quotient_is_not_high(below, width, entry.reciprocal)
     mul_monotonic(below * entry.reciprocal, 65_536 * count + 65_535, width)
-    mul_monotonic(65_536 - width, width * entry.reciprocal, below)
     mul_monotonic(below, 65_535, width)
+
+    // The reciprocal is low by less than one, so the count is at most one short.
     prove below - count * width < 2 * width
     prove below / width == count + Int(below - count * width >= width)
   }
@@ -267,31 +251,17 @@ proof fn estimate_is_near(width: u16, next_width: u16, slot: windows.Slot, scale
   spec rough = roughness(width, next_width)
   claim estimated >= 0 and (512 * estimated - fine * scale).abs() <= rough * scale + 512 * 3
 
-  spec smooth = 512 * width * slot + (next_width - width) * slot * slot
   windows.threshold_is_near_smooth(width, next_width, slot)
-  mul_monotonic(256 * fine - smooth, 256 * rough, scale)
-  mul_monotonic(smooth - 256 * fine, 256 * rough, scale)
   estimate_loses_little(width * scale, next_width * scale, slot)
-  prove (131_072 * estimated - smooth * scale).abs() <= 3 * 131_072
 }
 
+// Each of its two products loses less than 1, and rounding the curve moves it by less than 1/2.
 proof fn estimate_loses_little(width: Int, next_width: Int, slot: windows.Slot) {
   require 0 <= width <= 65_535, 0 <= next_width <= 65_535
 
   spec smooth = 512 * width * slot + (next_width - width) * slot * slot
   claim estimate(width, next_width, slot) >= 0
   claim (131_072 * estimate(width, next_width, slot) - smooth).abs() <= 3 * 131_072
-
-  spec curve = (256 * slot) * (128 * slot) / 65_536
-  prove curve == slot * slot / 2 and 0 <= curve <= 256 * slot
-  spec (early, late) = (width * (256 * slot - curve), next_width * curve)
-  prove early >= 0 and late >= 0
-  if slot * slot == 2 * curve {
-    prove 2 * (early + late) == smooth
-  } else {
-    prove slot * slot == 2 * curve + 1
-    prove 2 * (early + late) == smooth + width - next_width
-  }
 }
 
 // ## Masks

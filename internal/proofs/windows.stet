@@ -40,26 +40,21 @@ pub proof fn nearest_window_fits(width: u16, next_width: u16, slot: Slot) {
   totals_part(narrow, wide, 1, slot + 1)
   totals_part(narrow, wide, slot, 256)
   totals_part(narrow, wide, slot + 1, 256)
-  prove total_of(width, 1) == 0 and total_of(next_width, 1) == 0
-  prove fine <= 512 * error + 1 + 2 * width * slot by { cases width <= next_width }
-  prove fine >= 512 * (width - error - 1) + 2 * next_width * slot by { cases width <= next_width }
+
+  // Each bound is what two cells of the wider width would give.
+  prove fine <= 512 * error + 1 + 2 * width * slot
+  prove fine >= 512 * (width - error - 1) + 2 * next_width * slot
 }
 
 pub proof fn threshold_is_past_middle(width: u16, next_width: u16, slot: Slot) {
   claim fine_threshold(width, next_width, slot) >= 512 * middle_of(width)
 
   twice_total_is_right(width)
-  totals_part(0, width, 0, slot)
   totals_part(0, width, 1, slot + 1)
   prove every slots in 0..=256 { total_of(0, slots) == 0 }
-  prove total_of(width, 1) == 0
 }
 
-pub proof fn middle_is_half(width: u16) {
-  claim width - 2 <= 2 * middle_of(width) <= width
-
-  twice_total_is_right(width)
-}
+pub proof fn middle_is_half(width: u16) { claim width - 2 <= 2 * middle_of(width) <= width }
 
 // The formula at `roughness`, in 131,072ths of a count.
 pub proof fn threshold_is_near_smooth(width: u16, next_width: u16, slot: Slot) {
@@ -94,7 +89,6 @@ pub proof fn mean_is_near(width: u16, next_width: u16, reading: Int) {
   require is_between_middles(width, next_width, reading)
   claim total_error(width, next_width, reading, 256).abs() <= max(width, next_width) / 2
 
-  twice_total_is_right(width)
   twice_total_is_right(next_width)
   window_slides_to_nearest(width, next_width, reading, 256)
 }
@@ -120,13 +114,10 @@ proof fn window_slides_to_nearest(width: u16, next_width: u16, reading: Int, slo
 
   spec slot = slots - 1
   twice_total_is_right(width)
-  threshold_is_past_middle(width, next_width, slot)
   totals_part(min(width, next_width), max(width, next_width), slot, slots)
-  prove 0 <= width * slot / 256 <= width
   if slots > 1 {
     threshold_is_past_middle(width, next_width, slot - 1)
     window_slides_to_nearest(width, next_width, reading, slot)
-    prove fine_threshold(width, next_width, slot - 1) <= fine_threshold(width, next_width, slot)
   }
 }
 
@@ -135,7 +126,6 @@ pub proof fn equal_cells_have_even_thresholds(width: u16, slot: Slot) {
   claim threshold(width, width, slot) == middle_of(width) + width * slot / 256
 
   twice_total_is_right(width)
-  prove fine_threshold(width, width, slot) == 512 * middle_of(width) + 1 + 2 * width * slot
 }
 
 // In each slot, a wider cell's count is ahead by at most the difference of the widths.
@@ -147,11 +137,7 @@ proof fn totals_part(narrow: u16, wide: u16, from: Int, to: Int) {
     total_of(wide, to) - total_of(narrow, to) - total_of(wide, from) + total_of(narrow, from)
   claim 0 <= lead <= (to - from) * (wide - narrow)
 
-  if from < to {
-    totals_part(narrow, wide, from, to - 1)
-    prove 0 <= (wide - narrow) * (to - 1) <= (wide - narrow) * 256
-    prove 0 <= wide * (to - 1) / 256 - narrow * (to - 1) / 256 <= wide - narrow
-  }
+  if from < to { totals_part(narrow, wide, from, to - 1) }
 }
 
 proof fn twice_total_is_right(width: u16) {
@@ -161,7 +147,6 @@ proof fn twice_total_is_right(width: u16) {
   total_is_exact_less_lost(width, 256)
   losses_are_known(width % 256, 0)
   prove min(width.trailing_zeros(), 8) == min((width % 256).trailing_zeros(), 8) by bits
-  prove width % 2 == 0 or width.trailing_zeros() == 0 by bits
 }
 
 proof fn totals_are_near_smooth(width: u16, slot: Slot) {
@@ -169,7 +154,6 @@ proof fn totals_are_near_smooth(width: u16, slot: Slot) {
   claim (256 * both - width * slot * slot + 255 * slot).abs() <= 256 * rounding_drifts[width % 256]
 
   total_is_exact_less_lost(width, slot)
-  total_is_exact_less_lost(width, slot + 1)
   losses_are_known(width % 256, slot)
 }
 
@@ -186,8 +170,6 @@ proof fn total_is_exact_less_lost(width: u16, slots: Int) {
   if slots > 0 {
     spec last = slots - 1
     total_is_exact_less_lost(width, last)
-    prove width * last == 256 * (width / 256 * last) + width % 256 * last
-    prove width * last % 256 == width % 256 * last % 256
   }
 }
 
@@ -206,7 +188,6 @@ proof fn losses_are_known(width: u16, slot: Slot) {
   claim is_drift_listed(width, slot) and is_total_right(width)
 
   prove loss_check.has_passed
-  prove do_losses_match(width)
 }
 
 spec fn is_drift_listed(width: Int, slot: Int) -> Bool {
