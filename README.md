@@ -64,30 +64,48 @@ Rounding adds noise of its own: a tolerance of 0.5 raises the total by about 4%,
 A dithered reading takes at least about 1.35 bits, so tolerances above 4 gain little.
 
 ## What's proved
-- The table that's looked up for a detector and tolerance was built for just those.
-- No packet can make `unpack` panic or loop forever, short of running out of memory.
-- A packet from `pack_to_fit` is never over `max_bytes`.
-- For any noise, tolerance and dither, the plain table in internal/plain/ rounds and restores each
-  reading to within the tolerance times its stated noise. The result is never above `max_count`, so
-  it's never a marker. Only the tests use that table. The package uses a tuned one.
+These are proved of the code that callers run, for all settings, lines and packets. A reading's
+noise means the noise that the settings state.
+
+- **A line comes back.** A codec's `unpack` accepts any packet from its `pack` or `pack_to_fit`,
+  and needs no other packet. The detector, number, width, calibration views and markers are exact.
+  Each reading is within the tolerance times its noise, and isn't above `max_count`, so it's never a
+  marker. See `line_comes_back` and `fitted_line_comes_back` in noisepack.stet.
+- **Rounding keeps averages.** A reading's mean over all 256 dithers is off by at most 1/256 of its
+  allowed error (`average_is_kept` in internal/companding.stet).
+- **No good line is refused.** `pack` fails just when the detector or tolerance is unknown, the scene
+  is too wide, or a reading is above `max_count`.
+- **`pack_to_fit` uses the finest tolerance that fits,** and is never over `max_bytes`. It refuses a
+  good line only if none fits.
+- **A packet that `unpack` accepts,** even a forged one, has a good checksum and these settings'
+  fingerprint. Its scene is as wide as its header says, and no wider than `max_width`.
+- **`fit_noise`, `Codec(settings)`, `pack`, `pack_to_fit` and `unpack` can't panic or loop forever,**
+  short of running out of memory. For `fit_noise`, part of that rests on a check at run time: an
+  estimate that's out of range would be replaced by the value that gives the least noise.
+
+The proofs take the claims of Stet's libraries as given. Two facts about all 256 low bytes of a
+step's width are worked out by the compiler at each build (internal/proofs/windows.stet).
 
 ## What's only tested
-- That the tuned table keeps that bound, and never gives a marker. For each table that's tried,
-  every reading is rounded and restored with every dither, and has to match the plain table.
-  slow/every_window.stet checks the fact that the tuned rounding rests on, for every pair of steps.
-- That a packet carries its codes unchanged, and that both ends use the same dither, so that the
-  bound holds from `pack` to `unpack`.
-- That packets and refusals are just those of the plain version, on simulated weather, generated
-  lines and forged packets, and that a fit sums up each view as the plain version does.
-- That calibration views and markers come back exactly.
-- That lines decode the same whichever others are lost. `unpack` sees just one packet, and can't
-  change the codec.
-- That a reading's mean over all dithers is within 1/256 of a step of the original.
+- That the ground's codec is the satellite's. The proof is about one codec, so sending `Settings` as
+  JSON and building a second codec from them is tested.
+- That the dither is spread evenly, so that a real scene's averages hold and it forms no bands.
 - That the fit is near the true noise, and errs low. It's an estimate, so it can be high by chance.
-- That damaged packets and other settings are refused. A 32-bit checksum and fingerprint catch
-  accidents, and not forgery.
-- That `Codec(settings)`, `pack` and `fit_noise` don't panic. Their remaining bounds and overflow
-  checks are made at run time.
+  Also that its estimates are always in range, and which views it refuses.
+- That damage changes the checksum, and that other settings change the fingerprint. Each has 32
+  bits, so they catch accidents, and not forgery.
+- That a refusal gives the right reason.
+- That packets are small, and that steps use nearly all that the noise allows. A codec that never
+  rounded would pass the proofs.
+- That the format doesn't drift. Packets and refusals are compared with those of the plain version
+  in internal/plain/, on simulated weather, generated lines and forged packets.
 
+slow/every_window.stet checks the rounding's main fact again, without the prover, for every pair of
+steps. It takes some minutes, so the gate doesn't run it.
+
+## Where things are
 The packet format is at the top of noisepack.stet. In internal/, companding.stet explains the
 tables, and rounding.stet and windows.stet explain how a code is worked out from one.
+
+layout.stet and rice_format.stet state what the tuned code is proved against, and the lemmas are in
+proofs/ and internal/proofs/. `stet doc FILE --code` prints a file without its proofs.
