@@ -1,5 +1,6 @@
 import codec as bytes_codec
 import random
+import ./simulator
 
 const settings = Settings {
   detectors: [
@@ -58,6 +59,38 @@ test "readings come back within the tolerance" (
     expect received.tolerance == tolerance
     expect_faithful(line, received)
   }
+}
+
+fn simulated(dark_level: F64, read_noise: F64, gain: F64) -> simulator.Detector {
+  simulator.Detector { dark_level, read_noise, gain, max_count: 16_383 }
+}
+
+// Calibrates a detector, and sends readings from all over its range. The limit is its true noise.
+fn expect_within_true_noise(
+  detector: simulator.Detector,
+  dark_size: Size,
+  signals: [F64],
+  seed: Int,
+) {
+  var rng = random.new(seed)
+  dark = detector.view(0.0, dark_size, edit rng)
+  fit = fit_noise(dark, signals.map(signal => detector.view(signal, 2000, edit rng)))
+
+  codec = Codec(Settings { detectors: [fit], max_count: 16_383, seed: 7, tolerances: [4] })
+  scene = List.filled_by(16_384, reading => u16(reading))
+  back = codec.unpack(codec.pack(Line { detector: 0, number: 0, scene }, 4)).line.scene
+  var worst = 0.0
+  for reading, restored in back {
+    sigma = detector.sigma(max(F64(reading) - detector.dark_level, 0.0))
+    worst = max(worst, F64((restored - reading).abs()) / sigma)
+  }
+
+  expect worst <= 4.0
+}
+
+test "a quiet detector's readings stay within its true noise" {
+  // One view's level is on a count, and the other's is halfway between two.
+  expect_within_true_noise(simulated(each(400.0, 400.5), 0.2, 0.0), 2000, [100.5], 1)
 }
 
 type Sample = reading(Reading) | dead | saturated
