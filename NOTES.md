@@ -33,5 +33,7 @@ SPEC.md is a brief, so these were decided here. Each is the owner's to overturn.
   count brighter than the dark view. Slow drift isn't counted as noise.
 - A fit's variance and gain are each lowered by three standard errors. Its gain is 0 unless some lit
   view is clearly noisier than the dark one.
+- The converter's rounding isn't counted as noise. A fit allows a variance of 1/4 for it, so a
+  detector with well under half a count of noise is sent exactly.
 - A fit never panics. If an estimate were out of range, it would get the value with the least noise.
 - Below the dark view's level, noise is taken to be the dark view's.

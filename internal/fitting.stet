@@ -22,8 +22,9 @@ const caution = 3.0
 // A difference of this many standard errors isn't chance.
 const significance = 5.0
 
-// The variance that rounding to whole counts adds. No view is known better than this.
-const rounding_variance = 1.0 / 12.0
+// The most variance that the converter's rounding adds. A detector with next to no noise shows this
+// much when its level is halfway between two counts, and none when it's on one.
+const max_rounding_variance = 0.25
 
 // A sample is a spike if it's this many median deviations from the median, which is about 6 sigma.
 const spike_deviations = 9
@@ -51,9 +52,15 @@ fn estimate(dark_view: [u16], lit_views: [List<u16>]) -> (F64, F64, F64) fails F
   lit = lit_views.filter_map(view => summarize(view)).filter(view => view.mean >= dark.mean + 1.0)
   if lit.is_empty() { fail :no_brighter_view }
 
-  variance = lowered(dark.variance, dark.relative_error())
-  gain = min(cautious_gain(dark, lit), F64(max_gain))
+  variance = max(lowered(dark.variance, dark.relative_error()) - max_rounding_variance, 0.0)
+
+  // A slope errs low if it starts from the noisiest and dimmest that the dark view could have been.
+  gain = min(cautious_gain(dark.before_rounding(), lit), F64(max_gain))
   (dark.mean, variance, gain)
+}
+
+fn Summary.before_rounding(self) -> Summary {
+  Summary { mean: @mean - 0.5, variance: @variance + max_rounding_variance, size: @size }
 }
 
 // Fits a line through the dark view by weighted least squares, and returns a low estimate of its
@@ -79,14 +86,14 @@ fn lowered(estimate: F64, relative_error: F64) -> F64 {
 }
 
 fn Summary.is_clearly_noisier_than(self, other: Summary) -> Bool {
-  ratio = @variance / max(other.variance, rounding_variance)
+  ratio = @variance / other.variance
   ratio > (significance * @relative_error().hypot(other.relative_error())).exp()
 }
 
 // The standard error of the variance, as a share of it.
 fn Summary.relative_error(self) -> F64 { (2.0 / F64(@size - 1)).sqrt() }
 
-fn Summary.standard_error(self) -> F64 { max(@variance, rounding_variance) * @relative_error() }
+fn Summary.standard_error(self) -> F64 { @variance * @relative_error() }
 
 simd fn summarize(view: [u16]) -> Summary? {
   claim if result is some(summary) { summary.size >= 2 }
