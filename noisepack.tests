@@ -93,6 +93,10 @@ test "a quiet detector's readings stay within its true noise" {
   expect_within_true_noise(simulated(each(400.0, 400.5), 0.2, 0.0), 2000, [100.5], 1)
 }
 
+test "readings stay within the true noise when the dark view is clipped at 0" {
+  expect_within_true_noise(simulated(each(0.0, 6.0, 12.0), 12.0, 0.25), 2000, [200.0], 1)
+}
+
 type Sample = reading(Reading) | dead | saturated
 
 test "markers come back exactly, among any readings" (detector: Detector, samples: List<Sample>) {
