@@ -35,5 +35,7 @@ SPEC.md is a brief, so these were decided here. Each is the owner's to overturn.
   view is clearly noisier than the dark one.
 - The converter's rounding isn't counted as noise. A fit allows a variance of 1/4 for it, so a
   detector with well under half a count of noise is sent exactly.
+- A dark view that's clipped at 0 lowers the gain by as much as the clipping could have raised it. If
+  it has fewer than two readings above 0, the gain is 0.
 - A fit never panics. If an estimate were out of range, it would get the value with the least noise.
 - Below the dark view's level, noise is taken to be the dark view's.

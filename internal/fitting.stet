@@ -48,6 +48,7 @@ pub fn fit(dark_view: [u16], lit_views: [List<u16>]) -> Noise fails FitError {
 
 // Returns the dark level, the dark variance and the gain.
 fn estimate(dark_view: [u16], lit_views: [List<u16>]) -> (F64, F64, F64) fails FitError {
+  (lowest, _) = range_without_spikes(dark_view) else fail :no_dark_readings
   dark = summarize(dark_view) else fail :no_dark_readings
   lit = lit_views.filter_map(view => summarize(view)).filter(view => view.mean >= dark.mean + 1.0)
   if lit.is_empty() { fail :no_brighter_view }
@@ -55,8 +56,26 @@ fn estimate(dark_view: [u16], lit_views: [List<u16>]) -> (F64, F64, F64) fails F
   variance = max(lowered(dark.variance, dark.relative_error()) - max_rounding_variance, 0.0)
 
   // A slope errs low if it starts from the noisiest and dimmest that the dark view could have been.
-  gain = min(cautious_gain(dark.before_rounding(), lit), F64(max_gain))
+  var unclipped = dark
+  if lowest == 0 {
+    unclipped = before_clipping(dark_view, dark.mean) else return (dark.mean, variance, 0.0)
+  }
+
+  gain = min(cautious_gain(unclipped.before_rounding(), lit), F64(max_gain))
   (dark.mean, variance, gain)
+}
+
+// A converter reads 0 for anything below its range, which hides some of a view's noise. This gives
+// such a view the most variance that it could have had, or returns none if there's no telling.
+fn before_clipping(view: [u16], mean: F64) -> Summary? {
+  claim if result is some(summary) { summary.size >= 2 }
+
+  // If a share q of normal noise isn't clipped, at least q^2 of its variance is left. The zeros are
+  // set apart to work that out, since many of them would make the other readings look like spikes.
+  rest = try summarize(view.filter(sample => sample > 0))
+  odds = F64(view.count(sample => sample == 0)) / F64(rest.size)
+  variance = rest.variance + odds * (rest.variance + rest.mean * rest.mean)
+  Summary { mean, variance, size: rest.size }
 }
 
 fn Summary.before_rounding(self) -> Summary {

@@ -55,6 +55,17 @@ test "short views still find that noise grows" {
   expect is_between(fit(all[0], all[1..]), 0.3, 1.1)
 }
 
+test "a clipped dark view still finds that noise grows" {
+  var rng = random.new(each(0..5))
+  clipped = Detector { ..detector, dark_level: each(0.0, 2.0, 8.0) }
+  noise = fit(clipped.view(0.0, 2000, edit rng), [clipped.view(9000.0, 2000, edit rng)])
+  expect 0.9 < noise.sigma(15_000) / clipped.sigma(15_000.0) <= 1.0
+}
+
+test "a dark view of only zeros could hide any noise, so it gives no slope" {
+  expect fit(List.filled(200, u16(0)), [[u16(1090), 1110].repeat(100)]) == Noise.zero()
+}
+
 test "the order of lit views doesn't matter, and useless ones are left out" {
   all = views(2, 500, [2000.0, 9000.0, 30_000.0])
   expect all[3].all(sample => sample == saturated)
