@@ -97,6 +97,10 @@ test "readings stay within the true noise when the dark view is clipped at 0" {
   expect_within_true_noise(simulated(each(0.0, 6.0, 12.0), 12.0, 0.25), 2000, [200.0], 1)
 }
 
+test "readings stay within the true noise when a short dark view is quiet by chance" {
+  expect_within_true_noise(simulated(400.0, 12.0, 0.0), 4, [100.0], each(29, 81))
+}
+
 type Sample = reading(Reading) | dead | saturated
 
 test "markers come back exactly, among any readings" (detector: Detector, samples: List<Sample>) {
