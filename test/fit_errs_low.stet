@@ -33,8 +33,8 @@ fn any_setup(edit rng: random.Rng) -> Setup {
   brightest = any_between(2.0, 40_000.0, edit rng)
   Setup {
     detector: Detector { dark_level, read_noise, gain, max_count },
-    dark_size: any_size(200, 4000, edit rng),
-    lit_size: any_size(200, 4000, edit rng),
+    dark_size: any_size(2, 4000, edit rng),
+    lit_size: any_size(2, 4000, edit rng),
     signals: [brightest],
   }
 }
