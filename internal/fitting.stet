@@ -104,9 +104,15 @@ fn lowered(estimate: F64, relative_error: F64) -> F64 {
   estimate / (1.0 + caution * relative_error)
 }
 
+// This is the likelihood ratio test. Unlike a count of standard errors, it allows for how often a
+// few readings are close together by chance.
 fn Summary.is_clearly_noisier_than(self, other: Summary) -> Bool {
-  ratio = @variance / other.variance
-  ratio > (significance * @relative_error().hypot(other.relative_error())).exp()
+  if @variance <= other.variance { return false }
+
+  (freedom, other_freedom) = (F64(@size - 1), F64(other.size - 1))
+  pooled = (freedom * @variance + other_freedom * other.variance) / (freedom + other_freedom)
+  evidence = freedom * (pooled / @variance).ln() + other_freedom * (pooled / other.variance).ln()
+  evidence > significance * significance
 }
 
 // The standard error of the variance, as a share of it.
