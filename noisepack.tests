@@ -101,6 +101,10 @@ test "readings stay within the true noise when a short dark view is quiet by cha
   expect_within_true_noise(simulated(400.0, 12.0, 0.0), 4, [100.0], each(29, 81))
 }
 
+test "readings stay within the true noise when many lit views share a dark view" {
+  expect_within_true_noise(simulated(400.0, 12.0, 0.02), 300, List.filled(64, 4000.0), each(1, 2))
+}
+
 type Sample = reading(Reading) | dead | saturated
 
 test "markers come back exactly, among any readings" (detector: Detector, samples: List<Sample>) {
