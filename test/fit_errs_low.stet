@@ -31,11 +31,12 @@ fn any_setup(edit rng: random.Rng) -> Setup {
   is_near_zero = rng.below(3) == 0
   dark_level = if is_near_zero { 3.0 * read_noise * rng.float() } else { 1000.0 + rng.float() }
   brightest = any_between(2.0, 40_000.0, edit rng)
+  view_count = if rng.below(4) == 0 { any_size(2, 64, edit rng) } else { 1 }
   Setup {
     detector: Detector { dark_level, read_noise, gain, max_count },
     dark_size: any_size(2, 4000, edit rng),
     lit_size: any_size(2, 4000, edit rng),
-    signals: [brightest],
+    signals: List.filled_by(view_count, _ => brightest * any_between(0.5, 1.0, edit rng)),
   }
 }
 
