@@ -88,16 +88,19 @@ fn cautious_gain(dark: Summary, lit: [Summary]) -> F64 {
   // A chance difference between two dim views would be a wild slope at the top of the range.
   if not lit.any(view => view.is_clearly_noisier_than(dark)) { return 0.0 }
 
-  var rise = 0.0, precision = 0.0
-  for view in lit {
-    signal = view.mean - dark.mean
-    weight = 1.0 / (view.standard_error().powi(2) + dark.standard_error().powi(2))
-    rise += weight * signal * (view.variance - dark.variance)
-    precision += weight * signal * signal
-  }
-
+  rise = lit.sum(view => view.pull_from(dark) * (view.variance - dark.variance))
   if rise <= 0.0 { return 0.0 }
-  lowered(rise / precision, precision.sqrt() / rise)
+  slope = rise / lit.sum(view => view.pull_from(dark) * (view.mean - dark.mean))
+
+  // The lit views' errors partly cancel. The dark view's is in every term, so it doesn't.
+  lit_error = lit.sum(view => (view.pull_from(dark) * view.standard_error()).powi(2)).sqrt()
+  dark_error = lit.sum(view => view.pull_from(dark)) * dark.standard_error()
+  lowered(slope, lit_error.hypot(dark_error) / rise)
+}
+
+// How much a lit view's variance counts toward the slope, which is its weight times its signal.
+fn Summary.pull_from(self, dark: Summary) -> F64 {
+  (@mean - dark.mean) / (@standard_error().powi(2) + dark.standard_error().powi(2))
 }
 
 fn lowered(estimate: F64, relative_error: F64) -> F64 {
