@@ -71,21 +71,22 @@ fn expect_within_true_noise(
   dark_size: Size,
   signals: [F64],
   seed: Int,
+  tolerance: Tolerance = 4,
 ) {
   var rng = random.new(seed)
   dark = detector.view(0.0, dark_size, edit rng)
   fit = fit_noise(dark, signals.map(signal => detector.view(signal, 2000, edit rng)))
 
-  codec = Codec(Settings { detectors: [fit], max_count: 16_383, seed: 7, tolerances: [4] })
+  codec = Codec(Settings { detectors: [fit], max_count: 16_383, seed: 7, tolerances: [tolerance] })
   scene = List.filled_by(16_384, reading => u16(reading))
-  back = codec.unpack(codec.pack(Line { detector: 0, number: 0, scene }, 4)).line.scene
+  back = codec.unpack(codec.pack(Line { detector: 0, number: 0, scene }, tolerance)).line.scene
   var worst = 0.0
   for reading, restored in back {
     sigma = detector.sigma(max(F64(reading) - detector.dark_level, 0.0))
     worst = max(worst, F64((restored - reading).abs()) / sigma)
   }
 
-  expect worst <= 4.0
+  expect worst <= F64(tolerance.units) / 100.0
 }
 
 test "a quiet detector's readings stay within its true noise" {
@@ -103,6 +104,10 @@ test "readings stay within the true noise when a short dark view is quiet by cha
 
 test "readings stay within the true noise when many lit views share a dark view" {
   expect_within_true_noise(simulated(400.0, 12.0, 0.02), 300, List.filled(64, 4000.0), each(1, 2))
+}
+
+test "readings near the dark level stay within the true noise when the gain is high" {
+  expect_within_true_noise(simulated(400.0, 4.0, 30.0), 6, [9000.0], each(890, 1164), tolerance: 1)
 }
 
 type Sample = reading(Reading) | dead | saturated
