@@ -27,7 +27,7 @@ fn any_size(low: Size, high: Size, edit rng: random.Rng) -> Size {
 
 fn any_setup(edit rng: random.Rng) -> Setup {
   read_noise = any_between(0.02, 100.0, edit rng)
-  gain = if rng.below(4) == 0 { 0.0 } else { any_between(0.001, 1.0, edit rng) }
+  gain = if rng.below(4) == 0 { 0.0 } else { any_between(0.001, 300.0, edit rng) }
   is_near_zero = rng.below(3) == 0
   dark_level = if is_near_zero { 3.0 * read_noise * rng.float() } else { 1000.0 + rng.float() }
   brightest = any_between(2.0, 40_000.0, edit rng)
