@@ -31,8 +31,10 @@ SPEC.md is a brief, so these were decided here. Each is the owner's to overturn.
 - Lines with the same detector and number get the same dither, so their errors don't average out.
 - A fit leaves out markers, spikes of over about six standard deviations, and lit views that aren't a
   count brighter than the dark view. Slow drift isn't counted as noise.
-- A fit's variance and gain are each lowered by three standard errors. Its gain is 0 unless some lit
-  view is clearly noisier than the dark one, which views of under about eight samples seldom show.
+- A fit's variance and gain are each divided by 1 plus three relative standard errors. Its dark level
+  is raised by three standard errors, though not past the dark view's readings.
+- A fit's gain is 0 unless some lit view is clearly noisier than the dark one, which views of under
+  about eight samples seldom show.
 - The converter's rounding isn't counted as noise. A fit allows a variance of 1/4 for it, so a
   detector with well under half a count of noise is sent exactly.
 - A dark view that's clipped at 0 lowers the gain by as much as the clipping could have raised it. If

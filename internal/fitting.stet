@@ -48,21 +48,23 @@ pub fn fit(dark_view: [u16], lit_views: [List<u16>]) -> Noise fails FitError {
 
 // Returns the dark level, the dark variance and the gain.
 fn estimate(dark_view: [u16], lit_views: [List<u16>]) -> (F64, F64, F64) fails FitError {
-  (lowest, _) = range_without_spikes(dark_view) else fail :no_dark_readings
+  (lowest, highest) = range_without_spikes(dark_view) else fail :no_dark_readings
   dark = summarize(dark_view) else fail :no_dark_readings
   lit = lit_views.filter_map(view => summarize(view)).filter(view => view.mean >= dark.mean + 1.0)
   if lit.is_empty() { fail :no_brighter_view }
 
+  // Noise starts to grow at the dark level, so that errs high, though not past the view's readings.
+  level = min(dark.mean + caution * dark.error_of_mean(), F64(highest))
   variance = max(lowered(dark.variance, dark.relative_error()) - max_rounding_variance, 0.0)
 
   // A slope errs low if it starts from the noisiest and dimmest that the dark view could have been.
   var unclipped = dark
   if lowest == 0 {
-    unclipped = before_clipping(dark_view, dark.mean) else return (dark.mean, variance, 0.0)
+    unclipped = before_clipping(dark_view, dark.mean) else return (level, variance, 0.0)
   }
 
   gain = min(cautious_gain(unclipped.before_rounding(), lit), F64(max_gain))
-  (dark.mean, variance, gain)
+  (level, variance, gain)
 }
 
 // A converter reads 0 for anything below its range, which hides some of a view's noise. This gives
@@ -93,8 +95,8 @@ fn cautious_gain(dark: Summary, lit: [Summary]) -> F64 {
   slope = rise / lit.sum(view => view.pull_from(dark) * (view.mean - dark.mean))
 
   // The lit views' errors partly cancel. The dark view's is in every term, so it doesn't.
-  lit_error = lit.sum(view => (view.pull_from(dark) * view.standard_error()).powi(2)).sqrt()
-  dark_error = lit.sum(view => view.pull_from(dark)) * dark.standard_error()
+  lit_error = lit.sum(view => (view.pull_from(dark) * view.error_about(slope)).powi(2)).sqrt()
+  dark_error = lit.sum(view => view.pull_from(dark)) * dark.error_about(slope)
   lowered(slope, lit_error.hypot(dark_error) / rise)
 }
 
@@ -122,6 +124,13 @@ fn Summary.is_clearly_noisier_than(self, other: Summary) -> Bool {
 fn Summary.relative_error(self) -> F64 { (2.0 / F64(@size - 1)).sqrt() }
 
 fn Summary.standard_error(self) -> F64 { @variance * @relative_error() }
+
+fn Summary.error_of_mean(self) -> F64 { (@variance / F64(@size)).sqrt() }
+
+// The standard error of a view's height above a line of this slope.
+fn Summary.error_about(self, slope: F64) -> F64 {
+  @standard_error().hypot(slope * @error_of_mean())
+}
 
 simd fn summarize(view: [u16]) -> Summary? {
   claim if result is some(summary) { summary.size >= 2 }

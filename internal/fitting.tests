@@ -24,9 +24,10 @@ test "a fit worked by hand" {
   dark = [u16(99), 101].repeat(100) + [100]
   lit = [u16(1090), 1110].repeat(100) + [1100]
 
-  // The variance is 1 / (1 + 3 * 0.1) - 0.25. The slope starts from a variance of 1.25 at 99.5, so
-  // the gain is 98.75 / 1000.5 / (1 + 3 * sqrt(10^2 + 0.125^2) / 98.75).
-  expect fit(dark, [lit]) == Noise { dark_level: 100, dark_variance: 0.51923, gain: 0.075701 }
+  // The level is 100 + 3 / sqrt(201), rounded up. The variance is 1 / (1 + 3 * 0.1) - 0.25.
+  // The slope starts from a variance of 1.25 at 99.5, so it is s = 98.75 / 1000.5. The gain is
+  // s / (1 + 3 * sqrt(10^2 + 0.125^2 + s^2 * 101.25 / 201) / 98.75).
+  expect fit(dark, [lit]) == Noise { dark_level: 101, dark_variance: 0.51923, gain: 0.0757 }
 }
 
 test "the fit is close to the true noise, and errs low" {
