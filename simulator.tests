@@ -13,6 +13,12 @@ test "a dead or overloaded detector gives markers" {
   expect Detector { ..detector, is_dead: true }.view(10.0, 2, edit rng) == [dead, dead]
 }
 
+test "a signal whose variance overflows is still saturated" {
+  var rng = random.new(1)
+  view = Detector { ..detector, gain: 4.0 }.view(F64.max_value(), 8, edit rng)
+  expect view == List.filled(8, saturated)
+}
+
 test "the converter's range includes both ends" {
   var rng = random.new(1)
   quiet = Detector { dark_level: 0.0, read_noise: 0.0, gain: 0.0, max_count: 4095 }
