@@ -19,6 +19,14 @@ test "a signal whose variance overflows is still saturated" {
   expect view == List.filled(8, saturated)
 }
 
+test "any signal far above the range is saturated" (read_noise: u16, gain: u16) {
+  var rng = random.new(1)
+  noisy = Detector { ..detector, read_noise: F64(read_noise), gain: F64(gain) }
+  for power in 8..=308 {
+    expect noisy.observe(10.0.powi(power), edit rng) == saturated
+  }
+}
+
 test "the converter's range includes both ends" {
   var rng = random.new(1)
   quiet = Detector { dark_level: 0.0, read_noise: 0.0, gain: 0.0, max_count: 4095 }
