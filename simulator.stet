@@ -26,7 +26,9 @@ pub fn Detector.observe(self, signal: F64, edit rng: random.Rng) -> u16 {
 
   if @is_dead { return dead }
   level = (@dark_level + signal + @sigma(signal) * rng.normal()).round()
-  if level > F64(@max_count) { return saturated }
+
+  // Only a signal far above any range has noise that overflows.
+  if level > F64(@max_count) or not level.is_finite() { return saturated }
 
   // A converter reads zero for anything below its range.
   u16(level.to_int_clamped(0, @max_count))
