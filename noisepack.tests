@@ -241,6 +241,24 @@ test "a packet from other settings is refused" {
   expect Codec(Settings { ..settings, max_width: 199 }).unpack(packet) fails :too_wide(200)
 }
 
+test "every bit of the seed and the noise is in the fingerprint" {
+  packet = Codec(settings).pack(sample_line(0, 1), 1)
+  fit = settings.detectors[0]
+  fits = List.filled_by(16, bit => Noise { ..fit, dark_level: fit.dark_level ^ (1 << bit) })
+    + List.filled_by(52, bit => Noise {
+      ..fit,
+      dark_variance: Millionths.units(fit.dark_variance.units ^ (1 << bit)),
+    })
+    + List.filled_by(36, bit => Noise {
+      ..fit,
+      gain: Millionths.units(fit.gain.units ^ (1 << bit)),
+    })
+
+  others = fits.map(other_fit => Settings { ..settings, detectors: [other_fit] })
+    + List.filled_by(64, bit => Settings { ..settings, seed: settings.seed ^ (u64(1) << bit) })
+  for other in others { expect Codec(other).unpack(packet) fails :other_settings }
+}
+
 test "changing other detectors or tolerances doesn't disturb a packet" {
   packet = Codec(settings).pack(sample_line(0, 1), 1)
   changed = Settings { ..settings, detectors: [settings.detectors[0]], tolerances: [3, 1] }
