@@ -149,10 +149,20 @@ pub proof fn line_comes_back(codec: Codec, line: Line, tolerance: Tolerance) {
   }
 }
 
-// So does a line that was packed to fit, within the tolerance that comes with it.
+// So does a line that was packed to fit. The tolerance that comes with it is one of the settings'.
 pub proof fn fitted_line_comes_back(codec: Codec, line: Line, max_bytes: Size) {
   claim if codec.pack_to_fit(line, max_bytes) returns packet {
-    codec.unpack(packet).is_faithful_to(line, codec.settings)
+    codec.settings.tolerances.has(codec.unpack(packet).tolerance)
+      and codec.unpack(packet).is_faithful_to(line, codec.settings)
+  }
+}
+
+// The ground can unpack with a codec of its own, if it has the same settings.
+pub proof fn line_reaches_the_ground(settings: Settings, line: Line, tolerance: Tolerance) {
+  spec (satellite, ground) = (Codec(settings), Codec(settings))
+  claim if satellite.pack(line, tolerance) returns packet {
+    ground.unpack(packet).tolerance == tolerance
+      and ground.unpack(packet).is_faithful_to(line, settings)
   }
 }
 
