@@ -10,13 +10,24 @@ SPEC.md is a brief, so these were decided here. Each is the owner's to overturn.
   whole packet.
 - **Do counts rise with the signal?** They're taken to. A channel whose counts fall has to be
   inverted first.
+- **Should a fit refuse views that can't show the gain?** It doesn't. A dark view of only zeros, or a
+  very short one, silently gives a gain of 0, and so nearly lossless packets.
+- **Should a partly saturated lit view be left out?** It's kept, and looks too quiet. That lowers the
+  fitted noise by about a third, and at times to a sixteenth. Leaving it out would save those bits,
+  but a detector with no other lit view would get no fit.
+- **Are small spikes noise?** Those under the limit below are counted as noise. That matters most for
+  a quiet detector: spikes of 10 counts in 2% of a view raise a noise of 1 count to 1.6.
+- **Should a fit hide an estimate that's out of range?** It does, so the satellite carries on. No
+  known views cause one, but a later bug would cost bits silently, where a panic would be noticed.
+- **Are 32 bits enough to catch damage?** They're taken to be. About one in 4 billion badly damaged
+  packets passes the checksum, and as few changes of settings keep the fingerprint.
 
 ## Rules that must always hold
 1. Every reading comes back within the stated multiple of its detector's noise.
 2. Calibration views come back exactly.
 3. Dead and saturated markers come back exactly, and a reading never turns into one.
 4. Losing a scan line never changes how any other line decodes.
-5. Rounding doesn't shift averages, so a smooth scene forms no bands.
+5. Rounding shifts an average by at most 1/256 of the allowed error, so a smooth scene forms no bands.
 6. A damaged packet, or one made with other settings, is refused. It doesn't crash the ground station.
 
 ## Other rules
@@ -29,8 +40,10 @@ SPEC.md is a brief, so these were decided here. Each is the owner's to overturn.
 - A packet is tied to the seed, `max_count`, its tolerance and its own detector's noise. Refitting
   another detector, or adding a tolerance, doesn't disturb it.
 - Lines with the same detector and number get the same dither, so their errors don't average out.
-- A fit leaves out markers, spikes of over about six standard deviations, and lit views that aren't a
-  count brighter than the dark view. Slow drift isn't counted as noise.
+- A fit leaves out markers, spikes, and lit views that aren't a count brighter than the dark view.
+  Slow drift isn't counted as noise.
+- A spike is over 9 median deviations plus 4 counts from its view's median. That's about six standard
+  deviations for a noisy detector, but 13 for one with a count of noise.
 - A fit's variance and gain are each divided by 1 plus three relative standard errors. Its dark level
   is raised by three standard errors, though not past the dark view's readings.
 - A fit's gain is 0 unless some lit view is clearly noisier than the dark one, which views of under

@@ -35,7 +35,11 @@ fn main() {
 | `codec.unpack(packet)` | Returns the line and its tolerance. It refuses a damaged packet, or one from other settings. |
 
 Only `dead` and `saturated` are markers, so replace a converter's full-scale value with `saturated`
-before packing. The module `simulator` has noisy detectors and a cloudy scene to try it on.
+before packing. For the smallest packets, fit a dark view that stays above 0, and lit views that stay
+below saturation. Read hand-written settings with `json.decode_strict`, since `json.decode` skips a
+misspelled `tolerances` and uses the default.
+
+The module `simulator` has noisy detectors and a cloudy scene to try it on.
 
 `stet build demo/main.stet -o tmp/demo && tmp/demo` calibrates a simulated imager, and sends a
 picture over a bad link.
@@ -70,7 +74,8 @@ noise means the noise that the settings state.
 - **A line comes back.** A codec's `unpack` accepts any packet from its `pack` or `pack_to_fit`,
   and needs no other packet. The detector, number, width, calibration views and markers are exact.
   Each reading is within the tolerance times its noise, and isn't above `max_count`, so it's never a
-  marker. See `line_comes_back` and `fitted_line_comes_back` in noisepack.stet.
+  marker. A second codec that's built from the same settings does as well. See `line_comes_back`,
+  `fitted_line_comes_back` and `line_reaches_the_ground` in noisepack.stet.
 - **Rounding keeps averages.** A reading's mean over all 256 dithers is off by at most 1/256 of its
   allowed error (`average_is_kept` in internal/companding.stet).
 - **No good line is refused.** `pack` fails just when the detector or tolerance is unknown, the scene
@@ -87,14 +92,16 @@ The proofs take the claims of Stet's libraries as given. Two facts about all 256
 step's width are worked out by the compiler at each build (internal/proofs/windows.stet).
 
 ## What's only tested
-- That the ground's codec is the satellite's. The proof is about one codec, so sending `Settings` as
-  JSON and building a second codec from them is tested.
+- That `Settings` reach the ground unchanged as JSON.
 - That the dither is spread evenly, so that a real scene's averages hold and it forms no bands.
-- That the fit is near the true noise, and errs low. It's an estimate, so it can be high by chance.
-  Also that its estimates are always in range, and which views it refuses.
+- That the fit is near the true noise, and errs low, so that readings stay within their true noise
+  too. test/fit_errs_low.stet tries 4000 simulated setups. A fit is an estimate, and about 3 in 1000
+  are high by chance. For the worst setups it's about 7 in 100, as when the dark view is very short,
+  or the lit views are only just clearly noisier.
+- That the fit's estimates are always in range, and which views it refuses.
 - That damage changes the checksum, and that other settings change the fingerprint. Each has 32
   bits, so they catch accidents, and not forgery.
-- That a refusal gives the right reason.
+- That a refusal gives the right reason, and that a forged packet gives no reading above `max_count`.
 - That packets are small, and that steps use nearly all that the noise allows. A codec that never
   rounded would pass the proofs.
 - That the format doesn't drift. Packets and refusals are compared with those of the plain version
