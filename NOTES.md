@@ -27,7 +27,7 @@ SPEC.md is a brief, so these were decided here. Each is the owner's to overturn.
 2. Calibration views come back exactly.
 3. Dead and saturated markers come back exactly, and a reading never turns into one.
 4. Losing a scan line never changes how any other line decodes.
-5. Rounding shifts an average by at most 1/256 of the allowed error, so a smooth scene forms no bands.
+5. Rounding shifts an average by at most 1/256 of the allowed error, so smooth scenes form no bands.
 6. A damaged packet, or one made with other settings, is refused. It doesn't crash the ground station.
 
 ## Other rules

@@ -16,7 +16,7 @@ pub FitError is Shown {
   }
 }
 
-// How many standard errors each estimate is lowered by.
+// How many standard errors each estimate is moved by, toward less noise.
 const caution = 3.0
 
 // A difference of this many standard errors isn't chance.
