@@ -110,6 +110,45 @@ test "readings near the dark level stay within the true noise when the gain is h
   expect_within_true_noise(simulated(400.0, 4.0, 30.0), 6, [9000.0], each(890, 1164), tolerance: 1)
 }
 
+const space = [u16(398), 404, 401, 395, 400, 406, 397, 402].repeat(50)
+const dim = [u16(408), 414, 411, 405, 410, 416, 407, 412].repeat(50)
+const blackbody = [u16(9010), 8935, 9062, 8990, 9048, 8951, 9003, 8977].repeat(50)
+const warm = [u16(15_010), 14_915, 15_082, 14_990, 15_068, 14_931, 15_003, 14_967].repeat(50)
+
+const hot =
+  [16_380, saturated, saturated, 16_371, saturated, saturated, saturated, 16_362].repeat(50)
+
+const half = [16_380, saturated, 16_321, saturated, 16_362, saturated, 16_290, saturated].repeat(50)
+
+fn expect_gain(lit_views: [List<u16>], gain: Gain) {
+  expect fit_noise(space, lit_views) == Noise { dark_level: 401, dark_variance: 9.452908, gain }
+}
+
+test "a lit view that saturates doesn't spoil a good fit" {
+  expect_gain([blackbody], 0.160228)
+  expect_gain([blackbody, hot], 0.160228)
+  expect_gain([hot, blackbody], 0.160228)
+
+  expect_gain([blackbody, warm], 0.174989)
+  expect_gain([half, blackbody, hot, warm], 0.174989)
+}
+
+test "a view is clipped if over 1 in 100 of its samples are saturated, not counting dead ones" {
+  var view = copy warm
+  view[..4].fill(saturated)
+  expect_gain([blackbody, view], 0.174775)
+
+  view[4] = each(saturated, dead)
+  expect_gain([blackbody, view], 0.160228)
+}
+
+test "clipped views count if the others give no gain" {
+  expect_gain([half], 0.059068)
+  expect_gain([dim], 0)
+  expect_gain([dim, half], 0.058647)
+  expect fit_noise(space, [List.filled(400, saturated)]) fails :no_brighter_view
+}
+
 type Sample = reading(Reading) | dead | saturated
 
 test "markers come back exactly, among any readings" (detector: Detector, samples: List<Sample>) {
