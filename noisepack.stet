@@ -54,6 +54,19 @@ pub fn fit_noise(dark_view: [u16], lit_views: [List<u16>]) -> Noise fails FitErr
   fitting.fit(dark_view, lit_views)
 }
 
+// If the lit views that aren't clipped give a gain, the others change nothing, wherever they are.
+pub proof fn clipped_views_spoil_no_fit(dark_view: [u16], lit_views: [List<u16>]) {
+  spec unclipped = lit_views.filter(view => not is_clipped(view))
+  claim if fit_noise(dark_view, unclipped) returns fit {
+    if fit.gain > 0 { fit_noise(dark_view, lit_views) == fit }
+  }
+}
+
+// Whether more than 1 in 100 of a lit view's samples are saturated. Dead ones aren't counted.
+pub spec fn is_clipped(lit_view: [u16]) -> Bool {
+  100 * lit_view.count(sample => sample == saturated) > lit_view.count(sample => sample != dead)
+}
+
 // What the satellite and the ground have to agree on.
 pub data Settings {
   detectors: List<Noise>,
