@@ -29,6 +29,9 @@ SPEC.md is a brief, so these were decided here. Each is the owner's to overturn.
 4. Losing a scan line never changes how any other line decodes.
 5. Rounding shifts an average by at most 1/256 of the allowed error, so smooth scenes form no bands.
 6. A damaged packet, or one made with other settings, is refused. It doesn't crash the ground station.
+7. Adding clipped views, wherever they go in the list, never changes a fit that had a gain above 0
+   from views that aren't clipped.
+8. Leaving out clipped views never costs a detector its fit, and a fit never panics.
 
 ## Other rules
 - `pack` refuses a reading above `max_count`. A calibration view may hold any 16-bit values.
@@ -52,5 +55,5 @@ SPEC.md is a brief, so these were decided here. Each is the owner's to overturn.
   detector with well under half a count of noise is sent exactly.
 - A dark view that's clipped at 0 lowers the gain by as much as the clipping could have raised it. If
   it has fewer than two readings above 0, the gain is 0.
-- A fit never panics. If an estimate were out of range, it would get the value with the least noise.
+- If a fit's estimate were out of range, it would get the value with the least noise.
 - Below the dark view's level, noise is taken to be the dark view's.

@@ -39,6 +39,10 @@ before packing. For the smallest packets, fit a dark view that stays above 0, an
 below saturation. Read hand-written settings with `json.decode_strict`, since `json.decode` skips a
 misspelled `tolerances` and uses the default.
 
+A lit view is *clipped* if more than 1 in 100 of its samples are `saturated`, not counting `dead`
+ones. Such a view looks too quiet. So if the lit views that aren't clipped give a gain above 0, their
+fit is the answer. Otherwise all the lit views are fitted.
+
 The module `simulator` has noisy detectors and a cloudy scene to try it on.
 
 `stet build demo/main.stet -o tmp/demo && tmp/demo` calibrates a simulated imager, and sends a
@@ -84,6 +88,10 @@ noise means the noise that the settings state.
   good line only if none fits.
 - **A packet that `unpack` accepts,** even a forged one, has a good checksum and these settings'
   fingerprint. Its scene is as wide as its header says, and no wider than `max_width`.
+- **Clipped views spoil no fit.** If the lit views that aren't clipped give a gain above 0, adding
+  clipped ones anywhere in the list changes nothing (`clipped_views_spoil_no_fit` in noisepack.stet).
+  Otherwise the answer is the fit of all the lit views, and they're refused only if that is (`fit` in
+  internal/fitting.stet). Which views give a gain, and how much, is only tested.
 - **`fit_noise`, `Codec(settings)`, `pack`, `pack_to_fit` and `unpack` can't panic or loop forever,**
   short of running out of memory. For `fit_noise`, part of that rests on a check at run time: an
   estimate that's out of range would be replaced by the value that gives the least noise.

@@ -2,7 +2,7 @@
 //
 // Too much noise in a fit would round real signal away, while too little only costs bits. So each
 // choice here errs low.
-import ./counts { Count, dead }
+import ./counts { Count, dead, saturated }
 import ./noise { Gain, Millionths, Noise, Variance, max_gain }
 
 pub type FitError = no_dark_readings | no_brighter_view
@@ -29,11 +29,44 @@ const max_rounding_variance = 0.25
 // A sample is a spike if it's this many median deviations from the median, which is about 6 sigma.
 const spike_deviations = 9
 
+// Cosmic rays may saturate this much of a lit view. With any more, the view is clipped.
+const max_saturated_percent = 1
+
 pub data Summary { mean: F64, variance: F64, size: Size }
 
 // The dark view is of no signal, such as deep space. Each lit view is of a steady source, such as a
 // blackbody or a lamp. Markers and spikes are left out, and so is a view that they leave empty.
 pub fn fit(dark_view: [u16], lit_views: [List<u16>]) -> Noise fails FitError {
+  // Clipped views count only if the others give no gain.
+  spec preferred = fit_all(dark_view, lit_views.filter(view => not is_clipped(view)))
+  claim if preferred succeeds and preferred.gain > 0 {
+    succeeds and result == preferred
+  } else {
+    fails or result == fit_all(dark_view, lit_views)
+  }
+
+  // Leaving views out never costs a detector its fit, or its gain.
+  claim if fit_all(dark_view, lit_views) returns noise {
+    succeeds and (result.gain > 0 or result == noise)
+  }
+
+  // A clipped view has lost the top of its noise. So it looks quiet, and would outweigh the others.
+  if lit_views.any(view => is_clipped(view)) {
+    unclipped = lit_views.filter(view => not is_clipped(view))
+    noise = fit_all(dark_view, unclipped) catch :no_brighter_view { Noise.zero() }
+    if noise.gain > 0 { return noise }
+  }
+
+  fit_all(dark_view, lit_views)
+}
+
+simd fn is_clipped(lit_view: [u16]) -> Bool {
+  live_count = lit_view.size - count_between(lit_view, dead, dead)
+  100 * count_between(lit_view, saturated, saturated) > max_saturated_percent * live_count
+}
+
+// Fits the lit views whether or not they're clipped.
+fn fit_all(dark_view: [u16], lit_views: [List<u16>]) -> Noise fails FitError {
   (level, variance, gain) = estimate(dark_view, lit_views)
 
   // No proof follows these floats, though tests find them always in range. If one weren't, the
