@@ -105,7 +105,7 @@ step's width are worked out by the compiler at each build (internal/proofs/windo
 - That the fit is near the true noise, and errs low, so that readings stay within their true noise
   too. test/fit_errs_low.stet tries 4000 simulated setups. A fit is an estimate, and about 3 in 1000
   are high by chance. For the worst setups it's about 7 in 100, as when the dark view is very short,
-  or the lit views are only just clearly noisier.
+  or the lit views are only just clearly noisier. It tries 1000 more with a view near full scale.
 - That the fit's estimates are always in range, and which views it refuses.
 - That damage changes the checksum, and that other settings change the fingerprint. Each has 32
   bits, so they catch accidents, and not forgery.

@@ -6,8 +6,12 @@ import random
 import ../simulator { Detector }
 
 const max_count = 65_533
-const setup_count = 4000
+const setup_count = 5000
 const repeats = 400
+
+// From this one on, each setup also has a lit view near full scale, which may be left out as
+// clipped.
+const first_hot_setup = 4000
 
 // A fit is an estimate, so a few are high by chance. Hardly any should have a wild slope, which
 // doubles the noise at the top of the range.
@@ -40,6 +44,12 @@ fn any_setup(edit rng: random.Rng) -> Setup {
   }
 }
 
+// A signal near full scale. Its view may have no saturated samples, or hardly any others.
+fn any_hot_signal(detector: Detector, edit rng: random.Rng) -> F64 {
+  full_scale = F64(max_count) - detector.dark_level
+  full_scale + (6.0 * rng.float() - 3.5) * detector.sigma(full_scale)
+}
+
 // The fitted noise of a reading, as a share of its true noise.
 fn ratio_at(reading: noisepack.Count, fit: Noise, detector: Detector) -> F64 {
   fit.sigma(reading) / detector.sigma(max(F64(reading) - detector.dark_level, 0.0))
@@ -69,7 +79,8 @@ fn complaint_about(setup: Setup, edit rng: random.Rng) -> Text? {
 fn main() {
   outcomes = parallel.map(List.filled_by(setup_count, index => index), index => {
     var rng = random.stream(1, index)
-    setup = any_setup(edit rng)
+    var setup = any_setup(edit rng)
+    if index >= first_hot_setup { setup.signals.push(any_hot_signal(setup.detector, edit rng)) }
     complaint_about(setup, edit rng)
   })
 
