@@ -1,27 +1,5 @@
 # Notes
 
-## Open questions
-SPEC.md is a brief, so these were decided here. Each is the owner's to overturn.
-- **Which noise does the bound use?** The fitted noise at the original reading. The true noise can't
-  be known, so the fit errs toward too little noise, which costs bits and not accuracy.
-- **What is a scan line?** One sweep of one detector, with its calibration views, as in a whisk-broom
-  imager. For a push-broom imager, a line would be a stretch of one detector's track.
-- **Who marks where a line starts?** The link. A line packs to one packet, and `unpack` takes one
-  whole packet.
-- **Do counts rise with the signal?** They're taken to. A channel whose counts fall has to be
-  inverted first.
-- **Should a fit refuse views that can't show the gain?** It doesn't. A dark view of only zeros, or a
-  very short one, silently gives a gain of 0, and so nearly lossless packets.
-- **Should a partly saturated lit view be left out?** It's kept, and looks too quiet. That lowers the
-  fitted noise by about a third, and at times to a sixteenth. Leaving it out would save those bits,
-  but a detector with no other lit view would get no fit.
-- **Are small spikes noise?** Those under the limit below are counted as noise. That matters most for
-  a quiet detector: spikes of 10 counts in 2% of a view raise a noise of 1 count to 1.6.
-- **Should a fit hide an estimate that's out of range?** It does, so the satellite carries on. No
-  known views cause one, but a later bug would cost bits silently, where a panic would be noticed.
-- **Are 32 bits enough to catch damage?** They're taken to be. About one in 4 billion badly damaged
-  packets passes the checksum, and as few changes of settings keep the fingerprint.
-
 ## Rules that must always hold
 1. Every reading comes back within the stated multiple of its detector's noise.
 2. Calibration views come back exactly.
@@ -34,6 +12,9 @@ SPEC.md is a brief, so these were decided here. Each is the owner's to overturn.
 8. Leaving out clipped views never costs a detector its fit, and a fit never panics.
 
 ## Other rules
+- A line is one sweep of one detector, with its calibration views.
+- `unpack` takes one whole packet, so the link has to mark where each starts and ends.
+- Counts rise with the signal. A channel whose counts fall has to be inverted first.
 - `pack` refuses a reading above `max_count`. A calibration view may hold any 16-bit values.
 - A scene has at most `max_width` samples, which is 2^20 unless the settings say otherwise.
 - A tolerance is from 0 to 1000, in hundredths. Errors are whole counts, so a reading whose allowed
@@ -55,5 +36,4 @@ SPEC.md is a brief, so these were decided here. Each is the owner's to overturn.
   detector with well under half a count of noise is sent exactly.
 - A dark view that's clipped at 0 lowers the gain by as much as the clipping could have raised it. If
   it has fewer than two readings above 0, the gain is 0.
-- If a fit's estimate were out of range, it would get the value with the least noise.
 - Below the dark view's level, noise is taken to be the dark view's.

@@ -43,6 +43,16 @@ A lit view is *clipped* if more than 1 in 100 of its samples are `saturated`, no
 ones. Such a view looks too quiet. So if the lit views that aren't clipped give a gain above 0, their
 fit is the answer. Otherwise all the lit views are fitted.
 
+**Look for a `gain` of 0 after a fit.** Views that can't show the gain, such as a dark view of only
+zeros or a very short one, aren't refused, and get 0. That's safe, and right for some detectors. But
+if the noise does grow with the signal, it's costly: after a dark view of only zeros, one scene took
+8.1 bits a sample in place of 2.0.
+
+**A view can't tell noise from other small, fast changes.** Whatever changes from one sample to the
+next, and is too small to be a spike, is fitted as noise, and readings may then move by that much.
+That includes small spikes, and a steady offset between odd and even samples: one of 10 counts made a
+dark noise of 4 fit as about 6. NOTES.md says how large a spike has to be for a fit to leave it out.
+
 The module `simulator` has noisy detectors and a cloudy scene to try it on.
 
 `stet build demo/main.stet -o tmp/demo && tmp/demo` calibrates a simulated imager, and sends a
@@ -73,7 +83,7 @@ A dithered reading takes at least about 1.35 bits, so tolerances above 4 gain li
 
 ## What's proved
 These are proved of the code that callers run, for all settings, lines and packets. A reading's
-noise means the noise that the settings state.
+noise means the noise that the settings state, at the original reading.
 
 - **A line comes back.** A codec's `unpack` accepts any packet from its `pack` or `pack_to_fit`,
   and needs no other packet. The detector, number, width, calibration views and markers are exact.
@@ -108,7 +118,7 @@ step's width are worked out by the compiler at each build (internal/proofs/windo
   or the lit views are only just clearly noisier. It tries 1000 more with a view near full scale.
 - That the fit's estimates are always in range, and which views it refuses.
 - That damage changes the checksum, and that other settings change the fingerprint. Each has 32
-  bits, so they catch accidents, and not forgery.
+  bits, so they miss about one accident in 4 billion, and don't catch forgery.
 - That a refusal gives the right reason, and that a forged packet gives no reading above `max_count`.
 - That packets are small, and that steps use nearly all that the noise allows. A codec that never
   rounded would pass the proofs.
