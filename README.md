@@ -100,7 +100,7 @@ noise means the noise that the settings state, at the original reading.
   fingerprint. Its scene is as wide as its header says, and no wider than `max_width`.
 - **Clipped views spoil no fit.** If the lit views that aren't clipped give a gain above 0, adding
   clipped ones anywhere in the list changes nothing (`clipped_views_spoil_no_fit` in noisepack.stet).
-  Otherwise the answer is the fit of all the lit views, and they're refused only if that is (`fit` in
+  Otherwise the answer is the fit of all the lit views, or a refusal if they give none (`fit` in
   internal/fitting.stet). Which views give a gain, and how much, is only tested.
 - **`fit_noise`, `Codec(settings)`, `pack`, `pack_to_fit` and `unpack` can't panic or loop forever,**
   short of running out of memory. For `fit_noise`, part of that rests on a check at run time: an
