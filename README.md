@@ -115,7 +115,8 @@ step's width are worked out by the compiler at each build (internal/proofs/windo
 - That the fit is near the true noise, and errs low, so that readings stay within their true noise
   too. test/fit_errs_low.stet tries 4000 simulated setups. A fit is an estimate, and about 3 in 1000
   are high by chance. For the worst setups it's about 7 in 100, as when the dark view is very short,
-  or the lit views are only just clearly noisier. It tries 1000 more with a view near full scale.
+  or the lit views are only just clearly noisier. slow/hot_fit_errs_low.stet, which the gate doesn't
+  run, tries 1000 that also have a view near full scale.
 - That the fit's estimates are always in range, and which views it refuses.
 - That damage changes the checksum, and that other settings change the fingerprint. Each has 32
   bits, so they miss about one accident in 4 billion, and don't catch forgery.

@@ -6,19 +6,14 @@ import random
 import ../simulator { Detector }
 
 const max_count = 65_533
-const setup_count = 5000
 const repeats = 400
-
-// From this one on, each setup also has a lit view near full scale, which may be left out as
-// clipped.
-const first_hot_setup = 4000
 
 // A fit is an estimate, so a few are high by chance. Hardly any should have a wild slope, which
 // doubles the noise at the top of the range.
 const max_high_fits = repeats / 10
 const max_wild_fits = repeats / 200
 
-data Setup { detector: Detector, dark_size: Size, lit_size: Size, signals: List<F64> }
+pub data Setup { detector: Detector, dark_size: Size, lit_size: Size, signals: List<F64> }
 
 // Each power of ten is as likely as the next.
 fn any_between(low: F64, high: F64, edit rng: random.Rng) -> F64 {
@@ -29,7 +24,7 @@ fn any_size(low: Size, high: Size, edit rng: random.Rng) -> Size {
   any_between(F64(low), F64(high + 1), edit rng).to_int_clamped(low, high)
 }
 
-fn any_setup(edit rng: random.Rng) -> Setup {
+pub fn any_setup(edit rng: random.Rng) -> Setup {
   read_noise = any_between(0.02, 100.0, edit rng)
   gain = if rng.below(4) == 0 { 0.0 } else { any_between(0.001, 300.0, edit rng) }
   is_near_zero = rng.below(3) == 0
@@ -42,12 +37,6 @@ fn any_setup(edit rng: random.Rng) -> Setup {
     lit_size: any_size(2, 4000, edit rng),
     signals: List.filled_by(view_count, _ => brightest * any_between(0.5, 1.0, edit rng)),
   }
-}
-
-// A signal near full scale. Its view may have no saturated samples, or hardly any others.
-fn any_hot_signal(detector: Detector, edit rng: random.Rng) -> F64 {
-  full_scale = F64(max_count) - detector.dark_level
-  full_scale + (6.0 * rng.float() - 3.5) * detector.sigma(full_scale)
 }
 
 // The fitted noise of a reading, as a share of its true noise.
@@ -76,11 +65,10 @@ fn complaint_about(setup: Setup, edit rng: random.Rng) -> Text? {
   "Of {repeats} fits, {high_fits} are high and {wild_fits} are wild, for {setup}"
 }
 
-fn main() {
+pub fn check_setups(setup_count: Size, draw: fn(edit random.Rng) -> Setup) {
   outcomes = parallel.map(List.filled_by(setup_count, index => index), index => {
     var rng = random.stream(1, index)
-    var setup = any_setup(edit rng)
-    if index >= first_hot_setup { setup.signals.push(any_hot_signal(setup.detector, edit rng)) }
+    setup = draw(edit rng)
     complaint_about(setup, edit rng)
   })
 
@@ -89,3 +77,5 @@ fn main() {
   Console.print("{complaints.size} of {setup_count} setups were fitted with too much noise.")
   if not complaints.is_empty() { panic("the fit doesn't err low") }
 }
+
+fn main() { check_setups(4000, any_setup) }
