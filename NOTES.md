@@ -10,6 +10,13 @@
 7. Adding clipped views, wherever they go in the list, never changes a fit that had a gain above 0
    from views that aren't clipped.
 8. Leaving out clipped views never costs a detector its fit, and a fit never panics.
+9. A scan never costs more than its budget. With the same lines, a larger budget is never refused
+   where a smaller one wasn't, never withholds a scene that the smaller one sent, and never sends
+   that scene coarser.
+10. Every line of a scan gets exactly the packet that packing it alone at its stated tolerance gives,
+    with the scene emptied if withheld. No line passes its limit, and only optional scenes are withheld.
+11. With equal priorities and no limits, if a whole scan would fit at one of the settings' tolerances,
+    no line goes coarser than that, and no scene is withheld.
 
 ## Other rules
 - A line is one sweep of one detector, with its calibration views.
@@ -37,3 +44,6 @@
 - A dark view that's clipped at 0 lowers the gain by as much as the clipping could have raised it. If
   it has fewer than two readings above 0, the gain is 0.
 - Below the dark view's level, noise is taken to be the dark view's.
+- A scan's line may be sent at its limit, if that's one of the settings' tolerances.
+- A packet doesn't say that its scene was withheld, so the ground can't tell that from a scene that
+  was empty to begin with. An empty scene is never reported as withheld, since that saves nothing.
