@@ -12,7 +12,7 @@
 
 pub module
 
-part proofs/noisepack
+part scan, proofs/noisepack
 
 import crc
 import cursor
@@ -25,6 +25,7 @@ import ./internal/fitting
 import ./internal/layout
 import ./internal/markers
 import ./internal/noise
+import ./internal/planning { Ladder, Rung }
 import ./internal/readings
 import ./internal/rice
 import ./internal/rice_reader
