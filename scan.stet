@@ -116,4 +116,7 @@ fn Codec.pack_checked(self, line: Line, tolerance: Tolerance, is_withheld: Bool)
   PackedLine { packet, tolerance, is_withheld }
 }
 
-fn Line.without_scene(self) -> Line { Line { ..self, scene: [] } }
+// The fields are named so that the scene isn't copied.
+fn Line.without_scene(self) -> Line {
+  Line { detector: @detector, number: @number, calibration: @calibration, scene: [] }
+}

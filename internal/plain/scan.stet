@@ -63,7 +63,8 @@ fn best_withholding(
 ) -> Move? {
   var moves = List<Move>()
   for position, entry in lines {
-    to = PackedLine { ..send(codec, Line { ..entry.line, scene: [] }, finest), is_withheld: true }
+    emptied = Line { ..copy entry.line, scene: [] }
+    to = PackedLine { ..send(codec, emptied, finest), is_withheld: true }
     if entry.is_optional and to.packet.size < sent[position].packet.size {
       moves.push(Move { position, to })
     }

@@ -1,0 +1,70 @@
+// Times fitting a full disk into budgets from ample to impossible, against packing each line once
+// at every tolerance. The argument is the width of a line.
+//
+// Simulating an image takes far longer than sending it, so the disk is 16 copies of one image.
+import noisepack { Codec, Line, Noise, ScanLine, Settings, Tolerance }
+import parallel
+import random
+import ../simulator { Detector }
+
+const side = 5424
+const image_count = 16
+const detector_count = 320
+const overhead = 6
+const tolerance_lists: List<List<Tolerance>> = [[0.5, 1, 2, 4], [1]]
+const detector = Detector { dark_level: 400.0, read_noise: 4.0, gain: 0.25, max_count: 16_383 }
+
+fn make_disk(width: Size) -> List<ScanLine> {
+  image = parallel.filled_by(side, row => {
+    var rng = random.stream(1, row)
+    Line {
+      detector: row % detector_count,
+      number: 0,
+      calibration: [detector.view(0.0, 32, edit rng), detector.view(9000.0, 32, edit rng)],
+      scene: List.filled_by(width, column => {
+        detector.observe(18_000.0 * simulator.weather(row, column), edit rng)
+      }),
+    }
+  })
+
+  // With every scene optional, and no limits, there are the most moves.
+  List.filled_by(image_count * side, number => ScanLine {
+    line: Line { ..image[number % side], number: u64(number) },
+    priority: u8(number % 3),
+    is_optional: true,
+  })
+}
+
+fn seconds_for<E>(work: fn() fails E) -> F64 fails E {
+  start = Clock.monotonic()
+  work()
+  (Clock.monotonic() - start).float_seconds()
+}
+
+// Returns the scan's cost, or the budget that it needs.
+fn fit(codec: Codec, disk: [ScanLine], budget: Size) -> Size {
+  codec.pack_scan(disk, budget, overhead).cost catch :no_room(needed) { Size(needed) }
+}
+
+fn main() {
+  disk = make_disk(Env.args().first()?.to_int() else side)
+  noise = Noise { dark_level: 400, dark_variance: 16, gain: 0.25 }
+  for tolerances in tolerance_lists {
+    detectors = List.filled(detector_count, noise)
+    codec = Codec(Settings { detectors, max_count: 16_383, seed: 42, tolerances })
+    once_each = seconds_for(() => {
+      for entry in disk {
+        for tolerance in tolerances { _ = codec.pack(entry.line, tolerance) }
+      }
+    })
+
+    Console.print("Packing each line at {tolerances} takes {once_each.to_fixed(2)} s.")
+    (least, most) = (fit(codec, disk, 0), fit(codec, disk, 1 << 56))
+    for budget in [most, (least + most) / 2, (3 * least + most) / 4, least, 0] {
+      seconds = seconds_for(() => { _ = fit(codec, disk, budget) })
+      Console.print(
+        "  A budget of {budget.with_commas()} takes {(seconds / once_each).to_fixed(2)} times that."
+      )
+    }
+  }
+}
