@@ -32,6 +32,7 @@ fn main() {
 | `Codec(settings)` | Builds a table for each detector and tolerance. `Settings` can be sent as JSON. |
 | `codec.pack(line, tolerance)` | Packs a line. A tolerance is a multiple of the noise's standard deviation, and has to be in the settings, which have 0.5, 1, 2 and 4 by default. |
 | `codec.pack_to_fit(line, max_bytes)` | Uses the finest tolerance that fits, for when the link is tight. |
+| `codec.pack_scan(lines, budget, overhead: 0)` | Fits a whole scan into one budget, as shown below. |
 | `codec.unpack(packet)` | Returns the line and its tolerance. It refuses a damaged packet, or one from other settings. |
 
 Only `dead` and `saturated` are markers, so replace a converter's full-scale value with `saturated`
@@ -58,6 +59,61 @@ The module `simulator` has noisy detectors and a cloudy scene to try it on.
 `stet build demo/main.stet -o tmp/demo && tmp/demo` calibrates a simulated imager, and sends a
 picture over a bad link.
 
+## Fitting a scan into a budget
+```stet
+import weather/noisepack { Codec, Line, Noise, ScanLine, Settings }
+
+fn line_of(number: u64, samples: [u16]) -> Line {
+  Line { detector: 0, number, calibration: [[399, 403]], scene: samples.repeat(100) }
+}
+
+fn main() {
+  noise = Noise { dark_level: 400, dark_variance: 16, gain: 0.25 }
+  codec = Codec(Settings { detectors: [noise], max_count: 16_383, seed: 42 })
+
+  space = ScanLine { line: line_of(1, [398, 404, 401, 395]), is_optional: true }
+  sea = ScanLine { line: line_of(2, [1500, 1512, 1481, 1507]) }
+  storm = ScanLine { line: line_of(3, [9010, 9335, 9762, 9290]), priority: 9, limit: 1.5 }
+
+  scan = codec.pack_scan([space, sea, storm], budget: 400, overhead: 6)
+  Console.print("The scan costs {scan.cost} bytes.")
+  for sent in scan.lines {
+    number = codec.unpack(sent.packet).line.number
+    scene = if sent.is_withheld { "withheld" } else { "within {sent.tolerance} x noise" }
+    Console.print("Line {number} takes {sent.packet.size}, and its scene is {scene}.")
+  }
+}
+```
+```text
+The scan costs 395 bytes.
+Line 1 takes 23, and its scene is withheld.
+Line 2 takes 93, and its scene is within 4.00 x noise.
+Line 3 takes 261, and its scene is within 1.00 x noise.
+```
+
+A line's `priority` is from 0, the default, to 255, which matters most. Its `limit` is the coarsest
+tolerance allowed for it. The cost is the packets' bytes, plus the link's `overhead` for each.
+
+Every line starts at the settings' finest tolerance. Then these moves are made, one at a time, until
+the cost is within the budget. Spare bytes aren't handed back.
+1. **Coarsen.** A line's next move is to the finest coarser tolerance that's within its limit and makes
+   its packet smaller. The lowest priority goes first, then the move to the finest tolerance, then
+   the most bytes saved, then the latest line. So lower priorities give all they can before a higher
+   one gives anything.
+2. **Withhold,** once no line can be coarsened. Of the optional lines where it saves something, the
+   lowest priority goes first, then the latest. The line is sent at the finest tolerance with an
+   empty scene, so the ground still gets its number and calibration views.
+
+If the moves run out, `pack_scan` fails with `:no_room` and the least budget that would do. Whatever
+the budget, the first bad line fails it with `:bad_line`, its position from 0, and the first of these
+that applies:
+
+| Reason | Meaning |
+|-|-|
+| `:cannot_pack(reason)` | `pack` would refuse the line, for that reason. |
+| `:limit_too_fine` | Its limit is finer than all the settings' tolerances. |
+| `:repeat` | An earlier line has the same detector and number. |
+
 ## Speed and size
 These times are for one core of an AMD EPYC with AVX-512. Without AVX-512, a scan takes nearly three
 times as long, and the packets are the same.
@@ -75,6 +131,10 @@ about 0.72 s, of which fitting and the tables are under 0.01 s. Each end's table
 | 1 | 2.29 | 1300 | 1750 |
 | 2 | 1.73 | 1120 | 1950 |
 | 4 | 1.50 | 1300 | 2100 |
+
+bench/budget.stet fits a full disk of 86,784 lines into budgets from ample to impossible. On an Intel
+Xeon, `pack_scan` takes up to 1.3 times as long as packing each line once at every tolerance. With
+lines of only 400 samples it's up to 1.8 times, or about twice if the settings have one tolerance.
 
 bench/unusual.stet times lines that are nothing like an image's, such as tiny or random ones.
 
