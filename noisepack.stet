@@ -12,7 +12,7 @@
 
 pub module
 
-part scan, proofs/noisepack
+part scan, proofs/noisepack, proofs/scan
 
 import crc
 import cursor

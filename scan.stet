@@ -44,42 +44,276 @@ pub ScanError is Shown {
 // priority first, until the scan fits. README.md gives the exact order.
 pub fn Codec.pack_scan(self, lines: [ScanLine], budget: Size, overhead: Size = 0) -> PackedScan
     fails ScanError {
-  finest_first = @settings.tolerances.sorted()
-  var packed = @check_and_pack(lines, finest_first[0])
-  ladders = List.filled_by(lines.size, position => {
-    @ladder_for(lines[position], finest_first, packed[position].packet.size)
-  })
+  claim if succeeds { result.cost <= budget }
+  claim if succeeds {
+    result.cost == result.lines.sum(sent => sent.packet.size + overhead)
+  }
 
+  claim if succeeds {
+    result.lines.size == lines.size and every position, entry in lines {
+      entry.permits(result.lines[position].tolerance, result.lines[position].is_withheld)
+        and @is_packing_of(result.lines[position], entry.line)
+    }
+  }
+
+  claim (fails :bad_line(_, _)) == not @settings.allow_scan(lines)
+  claim if fails :bad_line(position, reason) { @settings.is_first_fault(lines, position, reason) }
+
+  // The lemmas below compare calls by way of their plans.
+  claim if @settings.allow_scan(lines) { @measure(lines) returns _ }
+  claim if @measure(lines) returns measured {
+    planning.plan(measured.ladders, budget, overhead) returns _
+  }
+
+  claim if @measure(lines) returns measured {
+    planned = planning.plan(measured.ladders, budget, overhead)
+    if planned.cost <= budget {
+      succeeds and result.follows(measured.ladders, planned.depths)
+    } else {
+      fails :no_room(needed) and needed == planned.cost
+    }
+  }
+
+  claim never panics
+  claim terminates
+
+  Measured { at_finest, ladders } = @measure(lines)
   plan = planning.plan(ladders, budget, overhead)
   if plan.cost > budget { fail :no_room(plan.cost) }
 
   // Packing a line again costs little, and keeping all its packets would take far more memory.
+  var packed = at_finest
   for position, depth in plan.depths {
+    invariant packed.size == lines.size
+    invariant every i in 0..lines.size {
+      @is_packing_of(packed[i], lines[i].line)
+        and packed[i].is_on(ladders[i].rungs[if i < position { plan.depths[i] } else { 0 }])
+    }
+
     if depth == 0 { continue }
     rung = ladders[position].rungs[depth]
+    prove @is_rung_for(rung, lines[position])
     packed[position] = @pack_checked(lines[position].line, rung.tolerance, rung.is_withheld)
   }
 
+  prove every i in 0..lines.size { @is_rung_for(ladders[i].rungs[plan.depths[i]], lines[i]) }
+  proof cost_is_sum(ladders, plan.depths, overhead, packed, sent => sent.packet.size + overhead)
   PackedScan { lines: packed, cost: Size(plan.cost) }
+}
+
+// Each packet is the one that `pack` gives, so all that's proved of those holds for a scan's too.
+pub proof fn scan_has_ordinary_packets(
+  codec: Codec,
+  lines: [ScanLine],
+  budget: Size,
+  overhead: Size,
+  position: Size,
+) {
+  require position < lines.size
+  claim if codec.pack_scan(lines, budget, overhead) returns scan {
+    (line, sent) = (lines[position].line, scan.lines[position])
+    sent.packet == codec.pack(
+      if sent.is_withheld { Line { ..line, scene: [] } } else { line },
+      sent.tolerance,
+    )
+  }
+}
+
+// A larger budget isn't refused, and sends each scene that the smaller one did, at least as finely.
+pub proof fn larger_budget_is_no_worse(
+  codec: Codec,
+  lines: [ScanLine],
+  smaller: Size,
+  larger: Size,
+  overhead: Size,
+) {
+  require smaller <= larger
+  claim if codec.pack_scan(lines, smaller, overhead) returns tight {
+    ample = codec.pack_scan(lines, larger, overhead)
+    every position, sent in ample.lines {
+      tight.lines[position].is_withheld
+        or not sent.is_withheld and sent.tolerance <= tight.lines[position].tolerance
+    }
+  }
+
+  if codec.measure(lines) returns measured
+      and planning.plan(measured.ladders, smaller, overhead) returns _
+      and planning.plan(measured.ladders, larger, overhead) returns _ {
+    planning.larger_budget_moves_less(measured.ladders, smaller, larger, overhead)
+  }
+}
+
+// A scan with no room is packed within just those budgets that are at least what it asked for.
+pub proof fn refusal_gives_least_budget(
+  codec: Codec,
+  lines: [ScanLine],
+  budget: Size,
+  other: Size,
+  overhead: Size,
+) {
+  claim if codec.pack_scan(lines, budget, overhead) fails :no_room(needed) {
+    (codec.pack_scan(lines, other, overhead) succeeds) == (other >= needed)
+  }
+
+  if codec.measure(lines) returns measured
+      and planning.plan(measured.ladders, budget, overhead) returns _
+      and planning.plan(measured.ladders, other, overhead) returns _ {
+    planning.last_cost_is_least(measured.ladders, budget, other, overhead)
+  }
+}
+
+// With equal priorities and no limits, a scan goes no coarser than a tolerance at which it all
+// fits.
+pub proof fn even_scan_goes_no_coarser(
+  codec: Codec,
+  lines: [ScanLine],
+  tolerance: Tolerance,
+  budget: Size,
+  overhead: Size,
+) {
+  require codec.settings.allow_scan(lines), codec.settings.tolerances.has(tolerance)
+  require every entry in lines { entry.priority == lines[0].priority and entry.limit is none }
+  require lines.sum(entry => codec.packet_of(entry.line, tolerance).size + overhead) <= budget
+  claim every sent in codec.pack_scan(lines, budget, overhead).lines {
+    sent.tolerance <= tolerance and not sent.is_withheld
+  }
+
+  if codec.measure(lines) returns measured
+      and planning.plan(measured.ladders, budget, overhead) returns _ {
+    even_plan_goes_no_coarser(codec, lines, measured.ladders, tolerance, budget, overhead)
+  }
+}
+
+// Whether a line may be sent in this way.
+pub spec fn ScanLine.permits(self, tolerance: Tolerance, is_withheld: Bool) -> Bool {
+  (@is_optional or not is_withheld) and if @limit is some(limit) { tolerance <= limit }
+}
+
+pub spec fn Codec.is_packing_of(self, sent: PackedLine, line: Line) -> Bool {
+  @can_pack(line, sent.tolerance)
+    and sent.packet == @packet_of(line.as_sent(sent.is_withheld), sent.tolerance)
+}
+
+spec fn Line.as_sent(self, is_withheld: Bool) -> Line {
+  if is_withheld { Line { ..self, scene: [] } } else { self }
+}
+
+// Whether a scan has no bad line.
+pub spec fn Settings.allow_scan(self, lines: [ScanLine]) -> Bool {
+  every position in 0..lines.size { @is_good(lines, position) }
+}
+
+pub spec fn Settings.is_first_fault(
+  self,
+  lines: [ScanLine],
+  position: Size,
+  reason: LineError,
+) -> Bool {
+  entry = lines.get(position) else return false
+  (every earlier in 0..position { @is_good(lines, earlier) }) and match reason {
+    :cannot_pack(_) => not @allow(entry.line)
+    :limit_too_fine => @allow(entry.line) and not @can_meet_limit(entry)
+    :repeat => @allow(entry.line) and @can_meet_limit(entry) and is_repeat(lines, position)
+  }
+}
+
+spec fn Settings.is_good(self, lines: [ScanLine], position: Int) -> Bool {
+  entry = lines.get(position) else return false
+  @allow(entry.line) and @can_meet_limit(entry) and not is_repeat(lines, position)
+}
+
+spec fn Settings.can_meet_limit(self, entry: ScanLine) -> Bool {
+  limit = entry.limit else return true
+  any tolerance in @tolerances { tolerance <= limit }
+}
+
+spec fn is_repeat(lines: [ScanLine], position: Int) -> Bool {
+  entry = lines.get(position) else return false
+  any earlier in 0..position {
+    lines[earlier].line.detector == entry.line.detector
+      and lines[earlier].line.number == entry.line.number
+  }
+}
+
+data Measured { at_finest: List<PackedLine>, ladders: List<Ladder> }
+
+// The part of packing a scan that doesn't depend on the budget.
+fn Codec.measure(self, lines: [ScanLine]) -> Measured fails ScanError {
+  claim succeeds == @settings.allow_scan(lines)
+  claim if fails {
+    fails :bad_line(position, reason) and @settings.is_first_fault(lines, position, reason)
+  }
+
+  claim if succeeds {
+    result.at_finest.size == lines.size
+      and result.ladders.size == lines.size
+      and every i in 0..lines.size {
+        @is_ladder_for(result.ladders[i], lines[i])
+          and @is_packing_of(result.at_finest[i], lines[i].line)
+          and result.at_finest[i].is_on(result.ladders[i].rungs[0])
+      }
+  }
+
+  claim never panics
+
+  finest_first = @settings.tolerances.sorted()
+  at_finest = @check_and_pack(lines, finest_first[0])
+  ladders = List.filled_by(lines.size, position => {
+    @ladder_for(lines[position], finest_first, at_finest[position].packet.size)
+  })
+
+  Measured { at_finest, ladders }
 }
 
 // Packs every line at the finest tolerance, or refuses the first bad one.
 fn Codec.check_and_pack(self, lines: [ScanLine], finest: Tolerance) -> List<PackedLine>
     fails ScanError {
+  proved require @settings.tolerances.has(finest)
+    and every other in @settings.tolerances { finest <= other }
+  claim succeeds == @settings.allow_scan(lines)
+  claim if fails {
+    fails :bad_line(position, reason) and @settings.is_first_fault(lines, position, reason)
+  }
+
+  claim if succeeds {
+    result.size == lines.size
+      and every i in 0..lines.size { @is_start_of(result[i], lines[i], finest) }
+  }
+
+  claim never panics
+
   var packed = List<PackedLine>(), seen = Set<(Size, u64)>()
   for position, entry in lines {
+    invariant packed.size == position
+    invariant every i in 0..position { @settings.is_good(lines, i) }
+    invariant every i in 0..position { @is_start_of(packed[i], lines[i], finest) }
+    invariant every i in 0..position { seen.has(lines[i].line.id()) }
+    invariant every id: (Size, u64) {
+      if seen.has(id) {
+        any i in 0..position { lines[i].line.id() == id }
+      }
+    }
+
     packet = @pack(entry.line, finest) catch reason {
+      prove not @settings.is_good(lines, position)
       fail :bad_line(position, :cannot_pack(reason))
     }
 
+    prove entry.allows(finest) == @settings.can_meet_limit(entry)
+    prove seen.has(entry.line.id()) == is_repeat(lines, position)
+    prove @settings.is_good(lines, position)
+      == (entry.allows(finest) and not seen.has(entry.line.id()))
     if not entry.allows(finest) { fail :bad_line(position, :limit_too_fine) }
-    is_new = seen.add((entry.line.detector, entry.line.number))
+    is_new = seen.add(entry.line.id())
     if not is_new { fail :bad_line(position, :repeat) }
     packed.push(PackedLine { packet, tolerance: finest, is_withheld: false })
   }
 
   packed
 }
+
+// What the ground tells lines apart by.
+fn Line.id(self) -> (Size, u64) { (@detector, @number) }
 
 fn ScanLine.allows(self, tolerance: Tolerance) -> Bool {
   limit = @limit else return true
@@ -88,12 +322,30 @@ fn ScanLine.allows(self, tolerance: Tolerance) -> Bool {
 
 // Measures each way that a good line may be sent.
 fn Codec.ladder_for(self, entry: ScanLine, finest_first: [Tolerance], finest_size: Size) -> Ladder {
+  proved require @settings.are_finest_first(finest_first)
+  proved require @is_rung_for(Rung { tolerance: finest_first[0], size: finest_size }, entry)
+  claim @is_ladder_for(result, entry)
+  claim result.rungs[0] == Rung { tolerance: finest_first[0], size: finest_size }
+  claim never panics
+
   finest = finest_first[0]
   var ladder = Ladder(entry.priority, Rung { tolerance: finest, size: finest_size })
-  for tolerance in finest_first[1..] {
+  for i in 1..finest_first.size {
+    invariant ladder.priority == entry.priority
+    invariant ladder.rungs[0] == Rung { tolerance: finest, size: finest_size }
+    invariant every rung in ladder.rungs {
+      @is_rung_for(rung, entry) and rung.is_within(finest_first[i - 1])
+    }
+
+    invariant if entry.limit is none {
+      every tried in 0..i { @does_as_well(ladder, entry.line, finest_first[tried]) }
+    }
+
+    tolerance = finest_first[i]
     if not entry.allows(tolerance) { break }
     size = @pack_checked(entry.line, tolerance, is_withheld: false).packet.size
     ladder.offer(Rung { tolerance, size })
+    prove @does_as_well(ladder, entry.line, tolerance)
   }
 
   if entry.is_optional {
@@ -104,12 +356,16 @@ fn Codec.ladder_for(self, entry: ScanLine, finest_first: [Tolerance], finest_siz
   ladder
 }
 
+// Packs a line that's known to be good.
 fn Codec.pack_checked(self, line: Line, tolerance: Tolerance, is_withheld: Bool) -> PackedLine {
-  packet = (if is_withheld {
-    @pack(line.without_scene(), tolerance)
-  } else {
-    @pack(line, tolerance)
-  }) catch _ {
+  proved require @can_pack(line, tolerance)
+  claim @is_packing_of(result, line)
+  claim result.tolerance == tolerance and result.is_withheld == is_withheld
+  claim never panics
+
+  packet = {
+    if is_withheld { @pack(line.without_scene(), tolerance) } else { @pack(line, tolerance) }
+  } catch _ {
     panic("a line that packs at one of the settings' tolerances packs at all of them")
   }
 

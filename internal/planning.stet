@@ -3,65 +3,156 @@
 // A line's moves don't depend on the other lines, so they're listed beforehand, as a ladder. Each
 // comes later in the order of moves than the one above it. So one sort of all the ladders' moves
 // gives the order that choosing the best next move, again and again, would.
+part proofs/planning
+
 import ./noise { Tolerance }
 
 // One way to send a line, and the size of its packet.
 pub data Rung { tolerance: Tolerance, is_withheld: Bool = false, size: Size }
 
+// Whether it's smaller than the other, and gives up more.
+pub spec fn Rung.is_below(self, other: Rung) -> Bool {
+  @size < other.size and not other.is_withheld and (@is_withheld or @tolerance > other.tolerance)
+}
+
+pub spec fn Rung.is_within(self, tolerance: Tolerance) -> Bool {
+  not @is_withheld and @tolerance <= tolerance
+}
+
 // A line starts on the first rung, and each of its moves takes it down one.
 pub type Ladder { pub readonly priority: u8, pub readonly rungs: List<Rung> }
+  claim @rungs.size >= 1
+  claim every low in 0..@rungs.size {
+    every high in 0..low { @rungs[low].is_below(@rungs[high]) }
+  }
+
+// Whether the line can be made this small without passing the tolerance or losing its scene.
+pub spec fn Ladder.reaches(self, tolerance: Tolerance, size: Int) -> Bool {
+  any rung in @rungs { rung.is_within(tolerance) and rung.size <= size }
+}
 
 pub fn Ladder.new(priority: u8, finest: Rung) -> Ladder { Ladder { priority, rungs: [finest] } }
 
 // Adds a rung if it saves something. Offer the tolerances from fine to coarse, and withholding
 // last.
 pub fn Ladder.offer(edit self, rung: Rung) {
+  proved require every above in @rungs { rung.size >= above.size or rung.is_below(above) }
+  claim @priority == old @priority and @rungs[0] == old @rungs[0]
+  claim every kept in @rungs { kept == rung or (old @rungs).has(kept) }
+  claim every tolerance: Tolerance {
+    every size: Size {
+      if (old self).reaches(tolerance, size) { @reaches(tolerance, size) }
+    }
+  }
+
+  claim if not rung.is_withheld and every above in old @rungs { above.is_within(rung.tolerance) } {
+    @reaches(rung.tolerance, rung.size)
+  }
+
   if rung.size < @rungs[@rungs.size - 1].size { @rungs.push(rung) }
 }
 
 // How far down its ladder each line is, and what the scan then costs. The overheads can add up to
 // more than an Int holds.
-pub data Plan { depths: List<Size>, cost: i128 }
+pub data Plan { depths: List<Size>, cost: i128, moves_made: Size }
+
+pub spec fn cost_of(ladders: [Ladder], depths: [Size], overhead: Size) -> Int {
+  range_list(0, ladders.size).sum(position => size_at(ladders, depths, position) + overhead)
+}
+
+pub spec fn size_at(ladders: [Ladder], depths: [Size], position: Int) -> Int {
+  ladder = ladders.get(position) else return 0
+  depth = depths.get(position) else return 0
+  ladder.rungs.get(depth)?.size else 0
+}
 
 // Makes moves until the cost is within the budget. If they run out, its cost is the least there is.
 pub fn plan(ladders: [Ladder], budget: Size, overhead: Size) -> Plan {
-  var depths = List.filled(ladders.size, Size(0)), cost = i128(0)
-  for ladder in ladders { cost += ladder.rungs[0].size + overhead }
+  claim result.depths.size == ladders.size
+  claim every position, ladder in ladders { result.depths[position] < ladder.rungs.size }
+  claim result.cost == cost_of(ladders, result.depths, overhead)
+  claim result.cost >= 0
+  claim moves_in_order(ladders) returns _
+  claim result.stops_at_first_fit(ladders, moves_in_order(ladders), budget, overhead)
+  claim never panics
 
-  for move in moves_in_order(ladders) {
-    if cost <= budget { break }
-    rungs = ladders[move.position].rungs
-    depth = depths[move.position]
-    cost -= rungs[depth].size - rungs[depth + 1].size
-    depths[move.position] = depth + 1
+  var depths = List.filled(ladders.size, Size(0)), cost = i128(0), moves_made = Size(0)
+  for done, ladder in ladders {
+    invariant cost
+      == range_list(0, done).sum(position => size_at(ladders, depths, position) + overhead)
+    invariant 0 <= cost <= done * (1 << 57)
+
+    cost += ladder.rungs[0].size + overhead
   }
 
-  Plan { depths, cost }
+  moves = moves_in_order(ladders)
+  prove depths == depths_after(ladders, moves, 0)
+  while cost > budget and moves_made < moves.size {
+    invariant moves_made <= moves.size and depths == depths_after(ladders, moves, moves_made)
+    invariant every position, ladder in ladders { depths[position] < ladder.rungs.size }
+    invariant cost == cost_of(ladders, depths, overhead)
+    invariant cost <= (ladders.size + moves_made) * (1 << 57)
+    invariant every made in 0..moves_made { cost_after(ladders, moves, made, overhead) > budget }
+
+    move = moves[moves_made]
+    rungs = ladders[move.position].rungs
+    cost -= rungs[depths[move.position]].size - rungs[move.depth].size
+    proof one_move_changes_cost(ladders, depths, overhead, move.position, move.depth)
+    depths[move.position] = move.depth
+    moves_made += 1
+  }
+
+  Plan { depths, cost, moves_made }
 }
 
-data Move { position: Size, priority: u8, tolerance: Tolerance, withholds: Bool, saved: Size }
+// It takes the line at `position` down to `depth`.
+data Move { position: Size, depth: Size, rank: Rank }
+
+// Moves are made from the lowest rank up, comparing these fields in turn.
+data Rank {
+  withholds: Bool,
+  priority: u8,
+  tolerance: Tolerance,  // Every withheld scene has the same one.
+  change_in_size: Int,   // It's 0 for withholding, whose order doesn't depend on what it saves.
+  from_end: Size,
+}
+
+Rank is Ordered
 
 fn moves_in_order(ladders: [Ladder]) -> List<Move> {
+  claim are_moves_in_order(result, ladders)
+  claim never panics
+
   var moves = List<Move>()
   for position, ladder in ladders {
+    invariant every move in moves { move.is_in(ladders) }
+    invariant every done in 0..position { has_moves_of(moves, ladders, done) }
+
     for depth in 1..ladder.rungs.size {
-      rung = ladder.rungs[depth]
-      moves.push(Move {
-        position,
-        priority: ladder.priority,
-        tolerance: rung.tolerance,
-        withholds: rung.is_withheld,
-        saved: ladder.rungs[depth - 1].size - rung.size,
-      })
+      invariant every move in moves { move.is_in(ladders) }
+      invariant every done in 0..position { has_moves_of(moves, ladders, done) }
+      invariant every above in 1..depth { moves.has(move_to(ladders, position, above)) }
+
+      moves.push(move_to(ladders, position, depth))
     }
   }
 
-  moves.sort_by(move => move.rank())
+  moves.sort_by(move => move.rank)
   moves
 }
 
-// The lowest goes first. What withholding saves has no say in its order.
-fn Move.rank(self) -> (Bool, u8, Int, Int, Int) {
-  if @withholds { return (true, @priority, 0, 0, -@position) }
-  (false, @priority, @tolerance.units, -@saved, -@position)
+fn move_to(ladders: [Ladder], position: Size, depth: Size) -> Move {
+  require position < ladders.size, 1 <= depth < ladders[position].rungs.size
+
+  ladder = ladders[position]
+  rung = ladder.rungs[depth]
+  rank = Rank {
+    withholds: rung.is_withheld,
+    priority: ladder.priority,
+    tolerance: rung.tolerance,
+    change_in_size: if rung.is_withheld { 0 } else { rung.size - ladder.rungs[depth - 1].size },
+    from_end: ladders.size - position,
+  }
+
+  Move { position, depth, rank }
 }

@@ -35,8 +35,8 @@ test "withholding comes last, and goes by priority and then position, whatever i
 
 test "a plan stops as soon as it fits, or else when the moves run out" {
   ladders = [ladder_of([50, 40, 30]), ladder_of([50, 45], withheld: 10)]
-  expect plan(ladders, 106, 3) == Plan { depths: [0, 0], cost: 106 }
-  expect plan(ladders, 105, 3) == Plan { depths: [1, 0], cost: 96 }
-  expect plan(ladders, 81, 3) == Plan { depths: [2, 1], cost: 81 }
-  expect plan(ladders, each(80, 0), 3) == Plan { depths: [2, 2], cost: 46 }
+  expect plan(ladders, 106, 3) == Plan { depths: [0, 0], cost: 106, moves_made: 0 }
+  expect plan(ladders, 105, 3) == Plan { depths: [1, 0], cost: 96, moves_made: 1 }
+  expect plan(ladders, 81, 3) == Plan { depths: [2, 1], cost: 81, moves_made: 3 }
+  expect plan(ladders, each(80, 0), 3) == Plan { depths: [2, 2], cost: 46, moves_made: 4 }
 }
