@@ -84,7 +84,6 @@ pub fn Codec.pack_scan(self, lines: [ScanLine], budget: Size, overhead: Size = 0
   // Packing a line again costs little, and keeping all its packets would take far more memory.
   var packed = at_finest
   for position, depth in plan.depths {
-    invariant packed.size == lines.size
     invariant every i in 0..lines.size {
       @is_packing_of(packed[i], lines[i].line)
         and packed[i].is_on(ladders[i].rungs[if i < position { plan.depths[i] } else { 0 }])
@@ -96,7 +95,6 @@ pub fn Codec.pack_scan(self, lines: [ScanLine], budget: Size, overhead: Size = 0
     packed[position] = @pack_checked(lines[position].line, rung.tolerance, rung.is_withheld)
   }
 
-  prove every i in 0..lines.size { @is_rung_for(ladders[i].rungs[plan.depths[i]], lines[i]) }
   proof cost_is_sum(ladders, plan.depths, overhead, packed, sent => sent.packet.size + overhead)
   PackedScan { lines: packed, cost: Size(plan.cost) }
 }
@@ -295,14 +293,11 @@ fn Codec.check_and_pack(self, lines: [ScanLine], finest: Tolerance) -> List<Pack
     }
 
     packet = @pack(entry.line, finest) catch reason {
-      prove not @settings.is_good(lines, position)
       fail :bad_line(position, :cannot_pack(reason))
     }
 
     prove entry.allows(finest) == @settings.can_meet_limit(entry)
     prove seen.has(entry.line.id()) == is_repeat(lines, position)
-    prove @settings.is_good(lines, position)
-      == (entry.allows(finest) and not seen.has(entry.line.id()))
     if not entry.allows(finest) { fail :bad_line(position, :limit_too_fine) }
     is_new = seen.add(entry.line.id())
     if not is_new { fail :bad_line(position, :repeat) }
@@ -331,8 +326,6 @@ fn Codec.ladder_for(self, entry: ScanLine, finest_first: [Tolerance], finest_siz
   finest = finest_first[0]
   var ladder = Ladder(entry.priority, Rung { tolerance: finest, size: finest_size })
   for i in 1..finest_first.size {
-    invariant ladder.priority == entry.priority
-    invariant ladder.rungs[0] == Rung { tolerance: finest, size: finest_size }
     invariant every rung in ladder.rungs {
       @is_rung_for(rung, entry) and rung.is_within(finest_first[i - 1])
     }
@@ -345,7 +338,6 @@ fn Codec.ladder_for(self, entry: ScanLine, finest_first: [Tolerance], finest_siz
     if not entry.allows(tolerance) { break }
     size = @pack_checked(entry.line, tolerance, is_withheld: false).packet.size
     ladder.offer(Rung { tolerance, size })
-    prove @does_as_well(ladder, entry.line, tolerance)
   }
 
   if entry.is_optional {

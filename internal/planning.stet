@@ -125,12 +125,10 @@ fn moves_in_order(ladders: [Ladder]) -> List<Move> {
 
   var moves = List<Move>()
   for position, ladder in ladders {
-    invariant every move in moves { move.is_in(ladders) }
     invariant every done in 0..position { has_moves_of(moves, ladders, done) }
 
     for depth in 1..ladder.rungs.size {
       invariant every move in moves { move.is_in(ladders) }
-      invariant every done in 0..position { has_moves_of(moves, ladders, done) }
       invariant every above in 1..depth { moves.has(move_to(ladders, position, above)) }
 
       moves.push(move_to(ladders, position, depth))

@@ -60,11 +60,6 @@ proof fn cost_is_sum<T: Exact>(
   }
 
   claim planning.cost_of(ladders, depths, overhead) == items.sum(cost)
-
-  prove every done in 0..=items.size {
-    range_list(0, done).sum(i => planning.size_at(ladders, depths, i) + overhead)
-      == items[..done].sum(cost)
-  }
 }
 
 proof fn cost_is_at_most_sum<T: Exact>(
@@ -80,11 +75,6 @@ proof fn cost_is_at_most_sum<T: Exact>(
   }
 
   claim planning.cost_of(ladders, depths, overhead) <= items.sum(cost)
-
-  prove every done in 0..=items.size {
-    range_list(0, done).sum(i => planning.size_at(ladders, depths, i) + overhead)
-      <= items[..done].sum(cost)
-  }
 }
 
 // The depth of a rung that does as well as the tolerance, if there is one.
@@ -118,11 +108,6 @@ proof fn even_plan_goes_no_coarser(
   claim plan.cost <= budget and planning.are_within(ladders, plan.depths, tolerance)
 
   spec depths = range_list(0, lines.size).map(i => codec.depth_for(lines, ladders, tolerance, i))
-  prove every i in 0..lines.size {
-    depths[i] < ladders[i].rungs.size
-      and ladders[i].rungs[depths[i]].is_within(tolerance)
-      and ladders[i].rungs[depths[i]].size <= codec.packet_of(lines[i].line, tolerance).size
-  }
 
   cost_is_at_most_sum(
     ladders,

@@ -103,7 +103,8 @@ pub proof fn larger_budget_moves_less(
   claim ample.cost <= larger or ample.cost == tight.cost
 
   spec moves = moves_in_order(ladders)
-  prove tight.cost == cost_after(ladders, moves, tight.moves_made, overhead)
+
+  // Wherever the smaller budget's plan stops, the larger one's would too.
   prove ample.moves_made <= tight.moves_made
   prove every position in 0..ladders.size { ample.depths[position] <= tight.depths[position] } by {
     lines_only_go_down(ladders, moves, ample.moves_made, tight.moves_made, position)
@@ -218,10 +219,8 @@ proof fn rung_within_is_reached(
   spec enough = count_within(moves, tolerance)
   claim depth <= depths_after(ladders, moves, enough)[position]
 
-  prove has_moves_of(moves, ladders, position)
-  prove moves.has(move_to(ladders, position, depth))
   if moves.find(move_to(ladders, position, depth)) is some(at) {
-    prove moves[at].is_within(tolerance)
+    // With equal priorities, the moves within a tolerance come before all the others.
     prove at < enough
     line_is_between_moves(ladders, moves, enough, at)
   }
@@ -234,10 +233,4 @@ proof fn deeper_costs_less(ladders: [Ladder], shallow: [Size], deep: [Size], ove
   }
 
   claim cost_of(ladders, deep, overhead) <= cost_of(ladders, shallow, overhead)
-
-  sum_le(
-    range_list(0, ladders.size),
-    position => size_at(ladders, deep, position) + overhead,
-    position => size_at(ladders, shallow, position) + overhead,
-  )
 }
