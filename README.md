@@ -156,15 +156,25 @@ noise means the noise that the settings state, at the original reading.
   is too wide, or a reading is above `max_count`.
 - **`pack_to_fit` uses the finest tolerance that fits,** and is never over `max_bytes`. It refuses a
   good line only if none fits.
+- **A scan is never over its budget,** and the cost that it states is right. Each line gets the packet
+  that `pack` gives at its stated tolerance, with the scene emptied if withheld. No line passes its
+  limit, and only optional scenes are withheld. See `pack_scan` and the lemmas after it in scan.stet.
+- **A larger budget is no worse.** It's never refused where a smaller one wasn't, never withholds a
+  scene that the smaller one sent, and never sends that scene coarser.
+- **With equal priorities and no limits,** a scan of good lines that would fit at one of the settings'
+  tolerances is packed, with no line coarser than that and no scene withheld.
+- **A scan's refusal is right.** It names a bad line just when there is one, and then the first, with
+  the first of the three reasons that applies. If it asks for a budget, any that large would be
+  accepted, and no smaller one would.
 - **A packet that `unpack` accepts,** even a forged one, has a good checksum and these settings'
   fingerprint. Its scene is as wide as its header says, and no wider than `max_width`.
 - **Clipped views spoil no fit.** If the lit views that aren't clipped give a gain above 0, adding
   clipped ones anywhere in the list changes nothing (`clipped_views_spoil_no_fit` in noisepack.stet).
   Otherwise the answer is the fit of all the lit views, or a refusal if they give none (`fit` in
   internal/fitting.stet). Which views give a gain, and how much, is only tested.
-- **`fit_noise`, `Codec(settings)`, `pack`, `pack_to_fit` and `unpack` can't panic or loop forever,**
-  short of running out of memory. For `fit_noise`, part of that rests on a check at run time: an
-  estimate that's out of range would be replaced by the value that gives the least noise.
+- **`fit_noise`, `Codec(settings)`, `pack`, `pack_to_fit`, `pack_scan` and `unpack` can't panic or loop
+  forever,** short of running out of memory. For `fit_noise`, part of that rests on a check at run
+  time: an estimate that's out of range would be replaced by the value that gives the least noise.
 
 The proofs take the claims of Stet's libraries as given. Two facts about all 256 low bytes of a
 step's width are worked out by the compiler at each build (internal/proofs/windows.stet).
@@ -180,7 +190,11 @@ step's width are worked out by the compiler at each build (internal/proofs/windo
 - That the fit's estimates are always in range, and which views it refuses.
 - That damage changes the checksum, and that other settings change the fingerprint. Each has 32
   bits, so they miss about one accident in 4 billion, and don't catch forgery.
-- That a refusal gives the right reason, and that a forged packet gives no reading above `max_count`.
+- That `pack`, `pack_to_fit` and `unpack` give the right reason for a refusal, and that a scan passes
+  on `pack`'s. That a forged packet gives no reading above `max_count`.
+- That a scan's moves are just those described, in that order, and so that priorities are heeded.
+  Generated scans are compared with a model that makes one move at a time, at each budget where the
+  answer changes. test/full_scan.stet packs a full disk, and test/readme.sh runs this page's examples.
 - That packets are small, and that steps use nearly all that the noise allows. A codec that never
   rounded would pass the proofs.
 - That the format doesn't drift. Packets and refusals are compared with those of the plain version
@@ -191,7 +205,8 @@ steps. It takes some minutes, so the gate doesn't run it.
 
 ## Where things are
 The packet format is at the top of noisepack.stet. In internal/, companding.stet explains the
-tables, and rounding.stet and windows.stet explain how a code is worked out from one.
+tables, and rounding.stet and windows.stet explain how a code is worked out from one. scan.stet
+packs a scan, and internal/planning.stet decides what gives way.
 
 layout.stet and rice_format.stet state what the tuned code is proved against, and the lemmas are in
 proofs/ and internal/proofs/. `stet doc FILE --code` prints a file without its proofs.
