@@ -194,7 +194,9 @@ step's width are worked out by the compiler at each build (internal/proofs/windo
   on `pack`'s. That a forged packet gives no reading above `max_count`.
 - That a scan's moves are just those described, in that order, and so that priorities are heeded.
   Generated scans are compared with a model that makes one move at a time, at each budget where the
-  answer changes. test/full_scan.stet packs a full disk, and test/readme.sh runs this page's examples.
+  answer changes. test/full_scan.stet packs 86,784 narrow lines, and slow/full_width_scan.stet, which
+  the gate doesn't run, packs as many of 5424 samples.
+- That this page's examples run as shown (test/readme.sh).
 - That packets are small, and that steps use nearly all that the noise allows. A codec that never
   rounded would pass the proofs.
 - That the format doesn't drift. Packets and refusals are compared with those of the plain version

@@ -1,4 +1,5 @@
-// Fits a full disk of 86,784 lines into budgets, and compares a smaller scan with the plain model.
+// Fits a disk of 86,784 lines into budgets, and compares a smaller scan with the plain model. The
+// lines are narrow, since the gate's build is slow. slow/full_width_scan.stet has real ones.
 import noisepack { Codec, Line, Noise, PackedScan, ScanLine, Settings }
 import parallel
 import random
@@ -53,8 +54,14 @@ fn least_budget(codec: Codec, lines: [ScanLine]) -> Size {
   codec.pack_scan(lines, 0, overhead).cost catch :no_room(needed) { Size(needed) }
 }
 
-fn send_full_disk(codec: Codec) {
-  image = parallel.filled_by(side, row => make_line(row, side))
+fn make_codec() -> Codec {
+  noise = Noise { dark_level: 400, dark_variance: 16, gain: 0.25 }
+  Codec(Settings { detectors: List.filled(image_count, noise), max_count: 16_383, seed: 42 })
+}
+
+pub fn send_full_disk(width: Size) {
+  codec = make_codec()
+  image = parallel.filled_by(side, row => make_line(row, width))
   var disk = List.filled_by(image_count * side, i => {
     ScanLine { line: Line { ..image[i % side], detector: i / side } }
   })
@@ -68,7 +75,8 @@ fn send_full_disk(codec: Codec) {
   if send(codec, disk, least).cost != least { panic("a smaller budget would have done") }
 }
 
-fn compare_with_model(codec: Codec) {
+fn compare_with_model() {
+  codec = make_codec()
   var lines = List.filled_by(150, i => ScanLine { line: make_line(30 * i, 200) })
   vary_terms(edit lines)
   (least, most) = (least_budget(codec, lines), send(codec, lines, 1 << 56).cost)
@@ -80,10 +88,7 @@ fn compare_with_model(codec: Codec) {
 }
 
 fn main() {
-  noise = Noise { dark_level: 400, dark_variance: 16, gain: 0.25 }
-  codec =
-    Codec(Settings { detectors: List.filled(image_count, noise), max_count: 16_383, seed: 42 })
-  send_full_disk(codec)
-  compare_with_model(codec)
+  send_full_disk(width: 32)
+  compare_with_model()
   Console.print("Every scan kept to its budget and its lines' terms.")
 }
