@@ -104,9 +104,9 @@ the cost is within the budget. Spare bytes aren't handed back.
    lowest priority goes first, then the latest. The line is sent at the finest tolerance with an
    empty scene, so the ground still gets its number and calibration views.
 
-If the moves run out, `pack_scan` fails with `:no_room` and the least budget that would do. Whatever
-the budget, the first bad line fails it with `:bad_line`, its position from 0, and the first of these
-that applies:
+If the moves run out, `pack_scan` fails with `:no_room(needed)`, the least budget that would do. That's
+an i128, so try again with `Size(needed)`. Whatever the budget, the first bad line fails it with
+`:bad_line`, its position from 0, and the first of these that applies:
 
 | Reason | Meaning |
 |-|-|
