@@ -1,5 +1,13 @@
 # Notes
 
+## Open question
+**May an even scan bend rule 9 or 10 to get one grain?** The ticket sends every scene at its
+priority's level. It doesn't name those rules, so they're kept, and a scene stays finer in two cases:
+- The level is past the line's limit (rule 10).
+- Its packet is larger at the level than at some finer tolerance (rule 9). The tightest budget that
+  gives that level and sends that scene has no byte to spare, and can't be refused (rule 12). A larger
+  budget may have room, but mustn't send the scene coarser than the tightest did.
+
 ## Rules that must always hold
 1. Every reading comes back within the stated multiple of its detector's noise.
 2. Calibration views come back exactly.
@@ -17,6 +25,11 @@
     with the scene emptied if withheld. No line passes its limit, and only optional scenes are withheld.
 11. With equal priorities and no limits, if a whole scan would fit at one of the settings' tolerances,
     no line goes coarser than that, and no scene is withheld.
+12. Asking for an even scan never changes a refusal or which scenes are withheld, and never makes a
+    scene finer. Rules 9 to 11 hold for even scans too.
+13. No scene goes coarser than its priority's level: the coarsest tolerance that the moves gave any
+    line of that priority, even one that was then withheld, or else the settings' finest.
+14. A scan that isn't asked to be even is sent just as its moves left it.
 
 ## Other rules
 - A line is one sweep of one detector, with its calibration views.
@@ -45,5 +58,7 @@
   it has fewer than two readings above 0, the gain is 0.
 - Below the dark view's level, noise is taken to be the dark view's.
 - A scan's line may be sent at its limit, if that's one of the settings' tolerances.
+- In an even scan, a scene that can't go at its level goes as near as it can: at the coarsest
+  tolerance, within the level and its limit, whose packet is no larger than at any finer one.
 - A packet doesn't say that its scene was withheld, so the ground can't tell that from a scene that
   was empty to begin with. An empty scene is never reported as withheld, since that saves nothing.
