@@ -20,7 +20,11 @@ pub spec fn Rung.is_within(self, tolerance: Tolerance) -> Bool {
 }
 
 // A line starts on the first rung, and each of its moves takes it down one.
-pub type Ladder { pub readonly priority: u8, pub readonly rungs: List<Rung> }
+pub type Ladder {
+  pub readonly priority: u8,
+  pub readonly rungs: List<Rung>,
+  pub readonly ties: List<Rung> = [],  // These save nothing, so only an even scan uses them.
+}
   claim @rungs.size >= 1
   claim every low in 0..@rungs.size {
     every high in 0..low { @rungs[low].is_below(@rungs[high]) }
@@ -33,8 +37,8 @@ pub spec fn Ladder.reaches(self, tolerance: Tolerance, size: Int) -> Bool {
 
 pub fn Ladder.new(priority: u8, finest: Rung) -> Ladder { Ladder { priority, rungs: [finest] } }
 
-// Adds a rung if it saves something. Offer the tolerances from fine to coarse, and withholding
-// last.
+// Adds a rung if it saves something, or a tie if it sends the scene in just as many bytes. Offer
+// the tolerances from fine to coarse, and withholding last.
 pub fn Ladder.offer(edit self, rung: Rung) {
   proved require every above in @rungs { rung.size >= above.size or rung.is_below(above) }
   claim @priority == old @priority and @rungs[0] == old @rungs[0]
@@ -49,7 +53,9 @@ pub fn Ladder.offer(edit self, rung: Rung) {
     @reaches(rung.tolerance, rung.size)
   }
 
-  if rung.size < @rungs[@rungs.size - 1].size { @rungs.push(rung) }
+  smallest = @rungs[@rungs.size - 1].size
+  if rung.size < smallest { @rungs.push(rung) }
+  if rung.size == smallest and not rung.is_withheld { @ties.push(rung) }
 }
 
 // How far down its ladder each line is, and what the scan then costs. The overheads can add up to
@@ -153,4 +159,39 @@ fn move_to(ladders: [Ladder], position: Size, depth: Size) -> Move {
   }
 
   Move { position, depth, rank }
+}
+
+// How an even scan sends each line, once the moves have taken the lines to these depths.
+pub fn even_rungs(ladders: [Ladder], depths: [Size]) -> List<Rung> {
+  levels = levels_of(ladders, depths)
+  List.filled_by(ladders.size, position => {
+    ladder = ladders[position]
+    ladder.nearest_to(levels[ladder.priority], depths[position])
+  })
+}
+
+// For each priority, the coarsest tolerance that any of its lines has been at.
+fn levels_of(ladders: [Ladder], depths: [Size]) -> [Tolerance; 256] {
+  var levels = [Tolerance(0); 256]
+  for position, ladder in ladders {
+    for depth in 0..=depths[position] {
+      levels[ladder.priority] = max(levels[ladder.priority], ladder.rungs[depth].tolerance)
+    }
+  }
+
+  levels
+}
+
+// The coarsest rung or tie that's within the level, unless the line is withheld at this depth.
+//
+// Any other tolerance would make the packet grow. Spare bytes can't pay for that, since the
+// tightest budget with this level has none, and a larger one mustn't send the scene coarser.
+fn Ladder.nearest_to(self, level: Tolerance, depth: Size) -> Rung {
+  var nearest = @rungs[depth]
+  if nearest.is_withheld { return nearest }
+  for rung in @rungs + @ties {
+    if not rung.is_withheld and nearest.tolerance < rung.tolerance <= level { nearest = rung }
+  }
+
+  nearest
 }
