@@ -42,8 +42,16 @@ pub ScanError is Shown {
 // Packs every line, within a budget in bytes, of which each packet also uses up `overhead`. Lines
 // start at the finest tolerance. They're coarsened, and then optional scenes are withheld, lowest
 // priority first, until the scan fits. README.md gives the exact order.
-pub fn Codec.pack_scan(self, lines: [ScanLine], budget: Size, overhead: Size = 0) -> PackedScan
-    fails ScanError {
+//
+// An even scan then sends each scene at the coarsest tolerance that any line of its priority was
+// given, or as near to that as it can go without passing its limit or making its packet grow.
+pub fn Codec.pack_scan(
+  self,
+  lines: [ScanLine],
+  budget: Size,
+  overhead: Size = 0,
+  is_even: Bool = false,
+) -> PackedScan fails ScanError {
   claim if succeeds { result.cost <= budget }
   claim if succeeds {
     result.cost == result.lines.sum(sent => sent.packet.size + overhead)
@@ -81,22 +89,27 @@ pub fn Codec.pack_scan(self, lines: [ScanLine], budget: Size, overhead: Size = 0
   plan = planning.plan(ladders, budget, overhead)
   if plan.cost > budget { fail :no_room(plan.cost) }
 
+  rungs = if is_even {
+    planning.even_rungs(ladders, plan.depths)
+  } else {
+    List.filled_by(lines.size, position => ladders[position].rungs[plan.depths[position]])
+  }
+
   // Packing a line again costs little, and keeping all its packets would take far more memory.
   var packed = at_finest
-  for position, depth in plan.depths {
+  for position, rung in rungs {
     invariant every i in 0..lines.size {
       @is_packing_of(packed[i], lines[i].line)
-        and packed[i].is_on(ladders[i].rungs[if i < position { plan.depths[i] } else { 0 }])
+        and packed[i].is_on(if i < position { rungs[i] } else { ladders[i].rungs[0] })
     }
 
-    if depth == 0 { continue }
-    rung = ladders[position].rungs[depth]
+    if rung == ladders[position].rungs[0] { continue }
     prove @is_rung_for(rung, lines[position])
     packed[position] = @pack_checked(lines[position].line, rung.tolerance, rung.is_withheld)
   }
 
-  proof cost_is_sum(ladders, plan.depths, overhead, packed, sent => sent.packet.size + overhead)
-  PackedScan { lines: packed, cost: Size(plan.cost) }
+  cost = packed.sum(sent => sent.packet.size + overhead)
+  PackedScan { lines: packed, cost }
 }
 
 // Each packet is the one that `pack` gives, so all that's proved of those holds for a scan's too.

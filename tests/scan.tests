@@ -22,6 +22,7 @@ const gone = line_of(0, 4, [dead; 4])
 const bay = line_of(0, 7, [1500, 1512, 1481, 1507])
 const quiet = line_of(1, 1, [398, 404, 401, 395])
 const scan = [space, sea, cloud, gone]
+const picture = [space, sea, cloud]
 
 fn optional(entry: ScanLine) -> ScanLine { ScanLine { ..entry, is_optional: true } }
 
@@ -34,8 +35,9 @@ fn expect_fit(
   cost: Size,
   overhead: Size = 0,
   withheld: [Size] = [],
+  is_even: Bool = false,
 ) {
-  packed = codec.pack_scan(lines, budget, overhead)
+  packed = codec.pack_scan(lines, budget, overhead, is_even)
   expect packed.lines.map(sent => sent.tolerance) == tolerances
   expect packed.cost == cost and packed.lines.sum(sent => sent.packet.size + overhead) == cost
   for position, sent in packed.lines {
@@ -43,6 +45,7 @@ fn expect_fit(
     var line = copy lines[position].line
     if sent.is_withheld { line.scene.clear() }
     expect sent.packet == codec.pack(line, sent.tolerance)
+    expect codec.unpack(sent.packet).tolerance == sent.tolerance
   }
 }
 
@@ -159,4 +162,68 @@ test "a refusal says what's wrong" {
   expect "{ScanError.no_room(372)}" == "the scan needs a budget of at least 372 bytes"
   expect "{ScanError.bad_line(1, :cannot_pack(:out_of_range(399)))}"
     == "the line at position 1 is refused, since the reading in column 399 is above max_count"
+}
+
+test "an even scan has one tolerance, however the settings list theirs" {
+  tolerances: List<Tolerance> = each([0.5, 1, 2, 4], [4, 1, 0.5, 2], [1, 0.5, 4, 0.5, 2, 1])
+  codec = Codec(Settings { ..settings, tolerances })
+  expect_fit(codec, picture, 625, [0.5, 0.5, 0.5], cost: 625, is_even: true)
+  expect_fit(codec, picture, 624, [1, 1, 1], cost: 495, is_even: true)
+  expect_fit(codec, picture, 494, [2, 2, 2], cost: 409, is_even: true)
+  expect_fit(codec, picture, 408, [4, 4, 4], cost: 345, is_even: true)
+  expect codec.pack_scan(picture, 344, is_even: true) fails :no_room(345)
+}
+
+test "a scan isn't even unless it's asked to be" {
+  codec = Codec(settings)
+  expect_fit(codec, picture, 624, [0.5, 0.5, 1], cost: 571)
+  expect_fit(codec, picture, 408, [2, 2, 4], cost: 354)
+  expect codec.pack_scan(picture, 624) == codec.pack_scan(picture, 624, is_even: false)
+}
+
+test "in an even scan, each priority has its own level" {
+  codec = Codec(settings)
+  two = [space, sea, ScanLine { ..cloud, priority: 1 }]
+  expect_fit(codec, two, 624, [1, 1, 0.5], cost: 549, is_even: true)
+  expect_fit(codec, two, 505, [4, 4, 0.5], cost: 505, is_even: true)
+  expect_fit(codec, two, 504, [4, 4, 1], cost: 451, is_even: true)
+
+  three = [space, ScanLine { ..sea, priority: 1 }, ScanLine { ..cloud, priority: 2 }]
+  expect_fit(codec, three, 575, [2, 1, 0.5], cost: 532, is_even: true)
+  expect_fit(codec, three, 345, [2, 4, 4], cost: 345, is_even: true)
+}
+
+test "an even scan's packets cost the overhead too, and it may be empty" {
+  codec = Codec(settings)
+  expect_fit(codec, picture, 642, [1, 1, 1], cost: 513, overhead: 6, is_even: true)
+  expect_fit(codec, [], 0, [], cost: 0, overhead: 6, is_even: true)
+}
+
+test "a line that was coarsened and then withheld still sets the level" {
+  codec = Codec(settings)
+  lines = [space, optional(sea), optional(cloud)]
+  expect_fit(codec, lines, 344, [4, 4, 0.5], cost: 213, withheld: [2], is_even: true)
+  expect_fit(codec, lines, 212, [4, 0.5, 0.5], cost: 143, withheld: [1, 2], is_even: true)
+  expect codec.pack_scan(lines, 142, is_even: true) fails :no_room(143)
+}
+
+test "all detectors share a level, even where it saves them nothing" {
+  codec = Codec(settings)
+  expect_fit(codec, [quiet, space], 409, [1, 1], cost: 378, is_even: true)
+  expect_fit(codec, [quiet, space], 377, [2, 2], cost: 279, is_even: true)
+}
+
+test "a line whose limit is finer than its level goes as near as the limit allows" {
+  codec = Codec(settings)
+  lines = [ScanLine { ..quiet, limit: each(1, 1.99) }, space, cloud]
+  expect_fit(codec, lines, 516, [0.5, 2, 4], cost: 516)
+  expect_fit(codec, lines, 516, [1, 4, 4], cost: 516, is_even: true)
+}
+
+test "a line whose packet would grow stays finer than its level, even with bytes to spare" {
+  // At 4 the scan would cost 373. That's over 372, and 400 mustn't be coarser than 372 is.
+  codec = Codec(settings)
+  expect_fit(codec, scan, each(372, 373, 400), [4, 4, 4, 1], cost: 372, is_even: true)
+  expect_fit(codec, scan, 651, [1, 1, 1, 1], cost: 522, is_even: true)
+  expect codec.pack_scan(scan, 371, is_even: true) fails :no_room(372)
 }
