@@ -33,8 +33,8 @@ fn vary_terms(edit lines: [ScanLine]) {
 }
 
 // Panics if the answer breaks a rule.
-fn send(codec: Codec, lines: [ScanLine], budget: Size) -> PackedScan {
-  packed = codec.pack_scan(lines, budget, overhead)
+fn send(codec: Codec, lines: [ScanLine], budget: Size, is_even: Bool = false) -> PackedScan {
+  packed = codec.pack_scan(lines, budget, overhead, is_even)
   if packed.lines.size != lines.size { panic("a line was lost") }
   if packed.cost != packed.lines.sum(sent => sent.packet.size + overhead) { panic("a wrong cost") }
   if packed.cost > budget { panic("a scan is over its budget") }
@@ -72,7 +72,9 @@ pub fn send_full_disk(width: Size) {
 
   vary_terms(edit disk)
   least = least_budget(codec, disk)
-  if send(codec, disk, least).cost != least { panic("a smaller budget would have done") }
+  for is_even in [false, true] {
+    if send(codec, disk, least, is_even).cost != least { panic("a smaller budget would have done") }
+  }
 }
 
 fn compare_with_model() {
@@ -81,8 +83,11 @@ fn compare_with_model() {
   vary_terms(edit lines)
   (least, most) = (least_budget(codec, lines), send(codec, lines, 1 << 56).cost)
   for budget in least..most by (most - least) / 8 {
-    if send(codec, lines, budget) != plain.pack_scan(codec, lines, budget, overhead) {
-      panic("the model differs at a budget of {budget}")
+    for is_even in [false, true] {
+      expected = plain.pack_scan(codec, lines, budget, overhead, is_even)
+      if send(codec, lines, budget, is_even) != expected {
+        panic("the model differs at a budget of {budget}")
+      }
     }
   }
 }

@@ -2,20 +2,46 @@
 // for tests, so don't share code with the real one.
 import ../../noisepack { Codec, Line, PackedLine, PackedScan, ScanError, ScanLine, Tolerance }
 
-pub fn pack_scan(codec: Codec, lines: [ScanLine], budget: Size, overhead: Size) -> PackedScan
-    fails ScanError {
+pub fn pack_scan(
+  codec: Codec,
+  lines: [ScanLine],
+  budget: Size,
+  overhead: Size,
+  is_even: Bool,
+) -> PackedScan fails ScanError {
   finest = codec.settings.tolerances.min() else panic("the settings have a tolerance")
   refuse_bad_line(codec, lines, finest)
 
   var sent = lines.map(entry => send(codec, entry.line, finest))
-  loop {
-    cost = sent.sum(line => line.packet.size + overhead)
-    if cost <= budget { return PackedScan { lines: sent, cost } }
-
+  var levels = List.filled(256, finest)
+  while cost_of(sent, overhead) > budget {
     next = best_coarsening(codec, lines, sent) else best_withholding(codec, lines, sent, finest)
-    move = next else fail :no_room(cost)
+    move = next else fail :no_room(cost_of(sent, overhead))
+    priority = lines[move.position].priority
+    levels[priority] = max(levels[priority], move.to.tolerance)
     sent[move.position] = move.to
   }
+
+  for position, entry in lines {
+    if is_even and not sent[position].is_withheld {
+      sent[position] = send_near(codec, entry, levels[entry.priority], sent[position].packet.size)
+    }
+  }
+
+  PackedScan { cost: cost_of(sent, overhead), lines: sent }
+}
+
+fn cost_of(sent: [PackedLine], overhead: Size) -> Size {
+  sent.sum(line => line.packet.size + overhead)
+}
+
+// Sends a line as near to the level as it can go, in no more bytes than its moves left it with.
+fn send_near(codec: Codec, entry: ScanLine, level: Tolerance, max_bytes: Size) -> PackedLine {
+  choices = codec.settings.tolerances
+    .filter(tolerance => tolerance <= level and tolerance <= (entry.limit else tolerance))
+    .map(tolerance => send(codec, entry.line, tolerance))
+    .filter(to => to.packet.size <= max_bytes)
+  choices.max_by(to => to.tolerance) else panic("the line can stay where its moves left it")
 }
 
 fn refuse_bad_line(codec: Codec, lines: [ScanLine], finest: Tolerance) fails ScanError {

@@ -36,13 +36,19 @@ fn draw_good_scan(codec: Codec, edit rng: random.Rng) -> List<ScanLine> {
 }
 
 // Returns the answer that both give, or none if both refuse the scan in the same way.
-fn agreed_answer(codec: Codec, lines: [ScanLine], budget: Size, overhead: Size) -> PackedScan? {
-  expected = pack_scan(codec, lines, budget, overhead) catch refusal {
-    expect codec.pack_scan(lines, budget, overhead) fails actual and actual == refusal
+fn agreed_answer(
+  codec: Codec,
+  lines: [ScanLine],
+  budget: Size,
+  overhead: Size,
+  is_even: Bool,
+) -> PackedScan? {
+  expected = pack_scan(codec, lines, budget, overhead, is_even) catch refusal {
+    expect codec.pack_scan(lines, budget, overhead, is_even) fails actual and actual == refusal
     return none
   }
 
-  expect codec.pack_scan(lines, budget, overhead) == expected
+  expect codec.pack_scan(lines, budget, overhead, is_even) == expected
   expected
 }
 
@@ -55,8 +61,11 @@ test "a scan gives way as the model does, at each budget where its answer change
   lines = draw_good_scan(codec, edit rng)
 
   var budget = 10_000
-  while budget >= 0 and agreed_answer(codec, lines, budget, overhead) is some(packed) {
+  while budget >= 0
+      and agreed_answer(codec, lines, budget, overhead, is_even: false) is some(packed) {
     expect codec.pack_scan(lines, packed.cost, overhead) == packed
+    even = agreed_answer(codec, lines, budget, overhead, is_even: true)
+    expect codec.pack_scan(lines, packed.cost, overhead, is_even: true) == even
     budget = packed.cost - 1
   }
 }
@@ -72,7 +81,7 @@ test "a scan with faults is refused as the model refuses it" (seed: u32, budget:
     if rng.below(2) == 0 { entry.line.number = 0 }
   }
 
-  _ = agreed_answer(codec, lines, budget, 0)
+  _ = agreed_answer(codec, lines, budget, 0, is_even: each(false, true))
 }
 
 test "a scan of equals goes no coarser than a tolerance at which it all fits" (
@@ -80,12 +89,13 @@ test "a scan of equals goes no coarser than a tolerance at which it all fits" (
   priority: u8,
   overhead: u8,
 ) {
+  is_even = each(false, true)
   var rng = random.new(seed)
   codec = draw_codec(edit rng)
   lines = draw_good_scan(codec, edit rng).map(entry => ScanLine { ..entry, priority, limit: none })
   for tolerance in codec.settings.tolerances {
     budget = lines.sum(entry => codec.pack(entry.line, tolerance).size + overhead)
-    for sent in codec.pack_scan(lines, budget, overhead).lines {
+    for sent in codec.pack_scan(lines, budget, overhead, is_even).lines {
       expect sent.tolerance <= tolerance and not sent.is_withheld
     }
   }
