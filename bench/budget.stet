@@ -1,5 +1,5 @@
 // Times fitting a full disk into budgets from ample to impossible, against packing each line once
-// at every tolerance. The argument is the width of a line.
+// at every tolerance, and what an even scan adds. The argument is the width of a line.
 //
 // Simulating an image takes far longer than sending it, so the disk is 16 copies of one image.
 import noisepack { Codec, Line, Noise, ScanLine, Settings, Tolerance }
@@ -42,8 +42,8 @@ fn seconds_for<E>(work: fn() fails E) -> F64 fails E {
 }
 
 // Returns the scan's cost, or the budget that it needs.
-fn fit(codec: Codec, disk: [ScanLine], budget: Size) -> Size {
-  codec.pack_scan(disk, budget, overhead).cost catch :no_room(needed) { Size(needed) }
+fn fit(codec: Codec, disk: [ScanLine], budget: Size, is_even: Bool = false) -> Size {
+  codec.pack_scan(disk, budget, overhead, is_even).cost catch :no_room(needed) { Size(needed) }
 }
 
 fn main() {
@@ -60,11 +60,15 @@ fn main() {
 
     Console.print("Packing each line at {tolerances} takes {once_each.to_fixed(2)} s.")
     (least, most) = (fit(codec, disk, 0), fit(codec, disk, 1 << 56))
-    for budget in [most, (least + most) / 2, (3 * least + most) / 4, least, 0] {
+    for budget in [most, most - 1, (least + most) / 2, (3 * least + most) / 4, least, 0] {
       seconds = seconds_for(() => { _ = fit(codec, disk, budget) })
       Console.print(
         "  A budget of {budget.with_commas()} takes {(seconds / once_each).to_fixed(2)} times that."
       )
+
+      added = seconds_for(() => { _ = fit(codec, disk, budget, is_even: true) }) - seconds
+      packings = added / once_each * F64(tolerances.size)
+      Console.print("    An even scan adds {packings.to_fixed(2)} packings of each line.")
     }
   }
 }
