@@ -69,6 +69,10 @@ pub fn Codec.pack_scan(
 
   // The lemmas below compare calls by way of their plans.
   claim if @settings.allow_scan(lines) { @measure(lines) returns _ }
+  claim if fails :bad_line(position, reason) {
+    @measure(lines) fails :bad_line(first, why) and first == position and why == reason
+  }
+
   claim if @measure(lines) returns measured {
     planning.plan(measured.ladders, budget, overhead) returns _
   }
@@ -76,7 +80,17 @@ pub fn Codec.pack_scan(
   claim if @measure(lines) returns measured {
     planned = planning.plan(measured.ladders, budget, overhead)
     if planned.cost <= budget {
-      succeeds and result.follows(measured.ladders, planned.depths)
+      succeeds
+        and if is_even {
+          planning.levels_of(measured.ladders, planned.depths) returns _
+            and result.is_even(
+              measured.ladders,
+              planned.depths,
+              planning.levels_of(measured.ladders, planned.depths),
+            )
+        } else {
+          result.follows(measured.ladders, planned.depths)
+        }
     } else {
       fails :no_room(needed) and needed == planned.cost
     }
@@ -95,6 +109,9 @@ pub fn Codec.pack_scan(
     List.filled_by(lines.size, position => ladders[position].rungs[plan.depths[position]])
   }
 
+  prove every i in 0..lines.size { @is_rung_for(rungs[i], lines[i]) }
+  prove every i in 0..lines.size { rungs[i].size <= planning.size_at(ladders, plan.depths, i) }
+
   // Packing a line again costs little, and keeping all its packets would take far more memory.
   var packed = at_finest
   for position, rung in rungs {
@@ -108,6 +125,13 @@ pub fn Codec.pack_scan(
     packed[position] = @pack_checked(lines[position].line, rung.tolerance, rung.is_withheld)
   }
 
+  proof cost_is_at_least_sum(
+    ladders,
+    plan.depths,
+    overhead,
+    packed,
+    sent => sent.packet.size + overhead,
+  )
   cost = packed.sum(sent => sent.packet.size + overhead)
   PackedScan { lines: packed, cost }
 }
@@ -119,9 +143,10 @@ pub proof fn scan_has_ordinary_packets(
   budget: Size,
   overhead: Size,
   position: Size,
+  is_even: Bool,
 ) {
   require position < lines.size
-  claim if codec.pack_scan(lines, budget, overhead) returns scan {
+  claim if codec.pack_scan(lines, budget, overhead, is_even) returns scan {
     (line, sent) = (lines[position].line, scan.lines[position])
     sent.packet == codec.pack(
       if sent.is_withheld { Line { ..line, scene: [] } } else { line },
@@ -137,10 +162,11 @@ pub proof fn larger_budget_is_no_worse(
   smaller: Size,
   larger: Size,
   overhead: Size,
+  is_even: Bool,
 ) {
   require smaller <= larger
-  claim if codec.pack_scan(lines, smaller, overhead) returns tight {
-    ample = codec.pack_scan(lines, larger, overhead)
+  claim if codec.pack_scan(lines, smaller, overhead, is_even) returns tight {
+    ample = codec.pack_scan(lines, larger, overhead, is_even)
     every position, sent in ample.lines {
       tight.lines[position].is_withheld
         or not sent.is_withheld and sent.tolerance <= tight.lines[position].tolerance
@@ -151,6 +177,15 @@ pub proof fn larger_budget_is_no_worse(
       and planning.plan(measured.ladders, smaller, overhead) returns _
       and planning.plan(measured.ladders, larger, overhead) returns _ {
     planning.larger_budget_moves_less(measured.ladders, smaller, larger, overhead)
+    if is_even
+        and codec.pack_scan(lines, smaller, overhead, is_even) returns _
+        and codec.pack_scan(lines, larger, overhead, is_even) returns _ {
+      planning.deeper_levels_are_coarser(
+        measured.ladders,
+        planning.plan(measured.ladders, larger, overhead).depths,
+        planning.plan(measured.ladders, smaller, overhead).depths,
+      )
+    }
   }
 }
 
@@ -161,9 +196,10 @@ pub proof fn refusal_gives_least_budget(
   budget: Size,
   other: Size,
   overhead: Size,
+  is_even: Bool,
 ) {
-  claim if codec.pack_scan(lines, budget, overhead) fails :no_room(needed) {
-    (codec.pack_scan(lines, other, overhead) succeeds) == (other >= needed)
+  claim if codec.pack_scan(lines, budget, overhead, is_even) fails :no_room(needed) {
+    (codec.pack_scan(lines, other, overhead, is_even) succeeds) == (other >= needed)
   }
 
   if codec.measure(lines) returns measured
@@ -174,24 +210,135 @@ pub proof fn refusal_gives_least_budget(
 }
 
 // With equal priorities and no limits, a scan goes no coarser than a tolerance at which it all
-// fits.
+// fits, whether or not it's asked to be even.
 pub proof fn even_scan_goes_no_coarser(
   codec: Codec,
   lines: [ScanLine],
   tolerance: Tolerance,
   budget: Size,
   overhead: Size,
+  is_even: Bool,
 ) {
   require codec.settings.allow_scan(lines), codec.settings.tolerances.has(tolerance)
   require every entry in lines { entry.priority == lines[0].priority and entry.limit is none }
   require lines.sum(entry => codec.packet_of(entry.line, tolerance).size + overhead) <= budget
-  claim every sent in codec.pack_scan(lines, budget, overhead).lines {
+  claim every sent in codec.pack_scan(lines, budget, overhead, is_even).lines {
     sent.tolerance <= tolerance and not sent.is_withheld
   }
 
   if codec.measure(lines) returns measured
       and planning.plan(measured.ladders, budget, overhead) returns _ {
     even_plan_goes_no_coarser(codec, lines, measured.ladders, tolerance, budget, overhead)
+  }
+}
+
+// An even scan is refused just when an ordinary one is, and in the same way.
+pub proof fn evening_changes_no_refusal(
+  codec: Codec,
+  lines: [ScanLine],
+  budget: Size,
+  overhead: Size,
+) {
+  claim if codec.pack_scan(lines, budget, overhead) fails refusal {
+    codec.pack_scan(lines, budget, overhead, is_even: true) fails same and same == refusal
+  } else {
+    codec.pack_scan(lines, budget, overhead, is_even: true) succeeds
+  }
+}
+
+// An even scan withholds the same scenes, and makes none finer, and no packet larger.
+pub proof fn evening_only_coarsens(codec: Codec, lines: [ScanLine], budget: Size, overhead: Size) {
+  claim if codec.pack_scan(lines, budget, overhead) returns ordinary {
+    even = codec.pack_scan(lines, budget, overhead, is_even: true)
+    every position, sent in even.lines {
+      sent.is_withheld == ordinary.lines[position].is_withheld
+        and sent.tolerance >= ordinary.lines[position].tolerance
+        and sent.packet.size <= ordinary.lines[position].packet.size
+        and if sent.is_withheld { sent == ordinary.lines[position] }
+    }
+  }
+}
+
+pub proof fn no_scene_passes_its_level(
+  codec: Codec,
+  lines: [ScanLine],
+  budget: Size,
+  overhead: Size,
+) {
+  claim if codec.pack_scan(lines, budget, overhead, is_even: true) returns even {
+    every position, entry in lines {
+      even.lines[position].tolerance <= codec.level_of(lines, budget, overhead, entry.priority)
+    }
+  }
+}
+
+// An even scan's scene goes at its level if it can, and otherwise as near to it as it can.
+pub proof fn scene_goes_nearest_its_level(
+  codec: Codec,
+  lines: [ScanLine],
+  budget: Size,
+  overhead: Size,
+  position: Size,
+  tolerance: Tolerance,
+) {
+  require position < lines.size, codec.settings.tolerances.has(tolerance)
+  require tolerance <= codec.level_of(lines, budget, overhead, lines[position].priority)
+  require codec.can_even_to(lines[position], tolerance)
+  claim if codec.pack_scan(lines, budget, overhead, is_even: true) returns even {
+    even.lines[position].is_withheld or even.lines[position].tolerance >= tolerance
+  }
+}
+
+// A level is the coarsest tolerance of its priority in the ordinary scan, unless a withheld line
+// set it.
+pub proof fn level_is_coarsest_given(
+  codec: Codec,
+  lines: [ScanLine],
+  budget: Size,
+  overhead: Size,
+  position: Size,
+) {
+  require position < lines.size
+  claim if codec.pack_scan(lines, budget, overhead, is_even: true) returns _ {
+    (ordinary, priority) = (codec.pack_scan(lines, budget, overhead), lines[position].priority)
+    level = codec.level_of(lines, budget, overhead, priority)
+    codec.settings.tolerances.has(level)
+      and ordinary.lines[position].tolerance <= level
+      and any other, sent in ordinary.lines {
+        lines[other].priority == priority and (sent.is_withheld or sent.tolerance == level)
+      }
+  }
+
+  if codec.pack_scan(lines, budget, overhead, is_even: true) returns _
+      and codec.measure(lines) returns measured
+      and planning.plan(measured.ladders, budget, overhead) returns planned {
+    planning.level_is_where_a_line_stopped(measured.ladders, planned.depths, position)
+  }
+}
+
+// The coarsest tolerance that a scan's moves give any line of this priority, or else the finest.
+// It means nothing if no line has the priority, or one is bad.
+pub spec fn Codec.level_of(
+  self,
+  lines: [ScanLine],
+  budget: Size,
+  overhead: Size,
+  priority: u8,
+) -> Tolerance {
+  if @measure(lines) returns measured
+      and planning.plan(measured.ladders, budget, overhead) returns planned
+      and planning.levels_of(measured.ladders, planned.depths) returns levels {
+    return levels[priority]
+  }
+
+  0
+}
+
+// Whether the tolerance is within a line's limit, and no finer one gives it a smaller packet.
+pub spec fn Codec.can_even_to(self, entry: ScanLine, tolerance: Tolerance) -> Bool {
+  entry.permits(tolerance, false) and every finer in @settings.tolerances {
+    finer >= tolerance
+      or @packet_of(entry.line, tolerance).size <= @packet_of(entry.line, finer).size
   }
 }
 
@@ -343,6 +490,11 @@ fn Codec.ladder_for(self, entry: ScanLine, finest_first: [Tolerance], finest_siz
       @is_rung_for(rung, entry) and rung.is_within(finest_first[i - 1])
     }
 
+    invariant every tie in ladder.ties {
+      @is_rung_for(tie, entry) and tie.is_within(finest_first[i - 1])
+    }
+
+    invariant every tried in 0..i { @keeps_if_free(ladder, entry, finest_first[tried]) }
     invariant if entry.limit is none {
       every tried in 0..i { @does_as_well(ladder, entry.line, finest_first[tried]) }
     }

@@ -3,7 +3,7 @@
 // A line's moves don't depend on the other lines, so they're listed beforehand, as a ladder. Each
 // comes later in the order of moves than the one above it. So one sort of all the ladders' moves
 // gives the order that choosing the best next move, again and again, would.
-part proofs/planning
+part proofs/levels, proofs/planning
 
 import ./noise { Tolerance }
 
@@ -29,6 +29,13 @@ pub type Ladder {
   claim every low in 0..@rungs.size {
     every high in 0..low { @rungs[low].is_below(@rungs[high]) }
   }
+  claim every tie in @ties {
+    every rung in @rungs {
+      rung.is_withheld or tie.tolerance <= rung.tolerance or tie.size <= rung.size
+    }
+  }
+
+pub spec fn Ladder.has(self, rung: Rung) -> Bool { @rungs.has(rung) or @ties.has(rung) }
 
 // Whether the line can be made this small without passing the tolerance or losing its scene.
 pub spec fn Ladder.reaches(self, tolerance: Tolerance, size: Int) -> Bool {
@@ -41,8 +48,18 @@ pub fn Ladder.new(priority: u8, finest: Rung) -> Ladder { Ladder { priority, run
 // the tolerances from fine to coarse, and withholding last.
 pub fn Ladder.offer(edit self, rung: Rung) {
   proved require every above in @rungs { rung.size >= above.size or rung.is_below(above) }
+  proved require rung.is_withheld or every tie in @ties { tie.tolerance <= rung.tolerance }
   claim @priority == old @priority and @rungs[0] == old @rungs[0]
   claim every kept in @rungs { kept == rung or (old @rungs).has(kept) }
+  claim every kept in @ties { kept == rung or (old @ties).has(kept) }
+  claim every kept: Rung {
+    if (old self).has(kept) { @has(kept) }
+  }
+
+  claim if not rung.is_withheld and every above in old @rungs { rung.size <= above.size } {
+    @has(rung)
+  }
+
   claim every tolerance: Tolerance {
     every size: Size {
       if (old self).reaches(tolerance, size) { @reaches(tolerance, size) }
@@ -163,6 +180,11 @@ fn move_to(ladders: [Ladder], position: Size, depth: Size) -> Move {
 
 // How an even scan sends each line, once the moves have taken the lines to these depths.
 pub fn even_rungs(ladders: [Ladder], depths: [Size]) -> List<Rung> {
+  proved require are_depths_in(depths, ladders)
+  claim levels_of(ladders, depths) returns _
+  claim are_even(result, ladders, depths, levels_of(ladders, depths))
+  claim never panics
+
   levels = levels_of(ladders, depths)
   List.filled_by(ladders.size, position => {
     ladder = ladders[position]
@@ -170,11 +192,35 @@ pub fn even_rungs(ladders: [Ladder], depths: [Size]) -> List<Rung> {
   })
 }
 
+// A tolerance for each priority.
+pub type Levels = [Tolerance; 256]
+
 // For each priority, the coarsest tolerance that any of its lines has been at.
-fn levels_of(ladders: [Ladder], depths: [Size]) -> [Tolerance; 256] {
+pub fn levels_of(ladders: [Ladder], depths: [Size]) -> Levels {
+  proved require are_depths_in(depths, ladders)
+  claim are_levels(result, ladders, depths)
+  claim never panics
+
   var levels = [Tolerance(0); 256]
   for position, ladder in ladders {
-    for depth in 0..=depths[position] {
+    invariant every done in 0..position {
+      ladders[done].stays_within(depths[done], levels[ladders[done].priority])
+    }
+
+    invariant every priority: u8 {
+      levels[priority] == 0 or was_given(ladders, depths, priority, levels[priority])
+    }
+
+    for depth in 0..depths[position] + 1 {
+      invariant every done in 0..position {
+        ladders[done].stays_within(depths[done], levels[ladders[done].priority])
+      }
+
+      invariant ladder.stays_within(depth - 1, levels[ladder.priority])
+      invariant every priority: u8 {
+        levels[priority] == 0 or was_given(ladders, depths, priority, levels[priority])
+      }
+
       levels[ladder.priority] = max(levels[ladder.priority], ladder.rungs[depth].tolerance)
     }
   }
@@ -187,9 +233,20 @@ fn levels_of(ladders: [Ladder], depths: [Size]) -> [Tolerance; 256] {
 // Any other tolerance would make the packet grow. Spare bytes can't pay for that, since the
 // tightest budget with this level has none, and a larger one mustn't send the scene coarser.
 fn Ladder.nearest_to(self, level: Tolerance, depth: Size) -> Rung {
+  proved require depth < @rungs.size and @rungs[depth].tolerance <= level
+  claim @is_nearest(result, level, depth)
+  claim never panics
+
   var nearest = @rungs[depth]
   if nearest.is_withheld { return nearest }
-  for rung in @rungs + @ties {
+  choices = @rungs + @ties
+  for done, rung in choices {
+    invariant @has(nearest) and nearest.is_within(level)
+    invariant nearest.size <= @rungs[depth].size and @rungs[depth].tolerance <= nearest.tolerance
+    invariant every i in 0..done {
+      if choices[i].is_within(level) { choices[i].tolerance <= nearest.tolerance }
+    }
+
     if not rung.is_withheld and nearest.tolerance < rung.tolerance <= level { nearest = rung }
   }
 

@@ -29,9 +29,17 @@ spec fn Codec.does_as_well(self, ladder: Ladder, line: Line, tolerance: Toleranc
   size <= 1 << 56 and ladder.reaches(tolerance, size)
 }
 
+// Whether the ladder has this tolerance, if an even scan may use it.
+spec fn Codec.keeps_if_free(self, ladder: Ladder, entry: ScanLine, tolerance: Tolerance) -> Bool {
+  size = @packet_of(entry.line, tolerance).size
+  if @can_even_to(entry, tolerance) { size <= 1 << 56 and ladder.has(Rung { tolerance, size }) }
+}
+
 spec fn Codec.is_ladder_for(self, ladder: Ladder, entry: ScanLine) -> Bool {
   ladder.priority == entry.priority
     and (every rung in ladder.rungs { @is_rung_for(rung, entry) })
+    and (every tie in ladder.ties { @is_rung_for(tie, entry) })
+    and (every tolerance in @settings.tolerances { @keeps_if_free(ladder, entry, tolerance) })
     and if entry.limit is none {
       every tolerance in @settings.tolerances { @does_as_well(ladder, entry.line, tolerance) }
     }
@@ -47,7 +55,19 @@ spec fn PackedScan.follows(self, ladders: [Ladder], depths: [Size]) -> Bool {
   }
 }
 
-proof fn cost_is_sum<T: Exact>(
+spec fn PackedScan.is_even(
+  self,
+  ladders: [Ladder],
+  depths: [Size],
+  levels: planning.Levels,
+) -> Bool {
+  @lines.size == ladders.size and depths.size == ladders.size and every i, sent in @lines {
+    rung = Rung { tolerance: sent.tolerance, is_withheld: sent.is_withheld, size: sent.packet.size }
+    ladders[i].is_nearest(rung, levels[ladders[i].priority], depths[i])
+  }
+}
+
+proof fn cost_is_at_least_sum<T: Exact>(
   ladders: [Ladder],
   depths: [Size],
   overhead: Size,
@@ -56,10 +76,10 @@ proof fn cost_is_sum<T: Exact>(
 ) {
   require items.size == ladders.size
   require every i, item in items {
-    planning.size_at(ladders, depths, i) + overhead == cost(item)
+    planning.size_at(ladders, depths, i) + overhead >= cost(item)
   }
 
-  claim planning.cost_of(ladders, depths, overhead) == items.sum(cost)
+  claim planning.cost_of(ladders, depths, overhead) >= items.sum(cost)
 }
 
 proof fn cost_is_at_most_sum<T: Exact>(
