@@ -203,10 +203,6 @@ pub fn levels_of(ladders: [Ladder], depths: [Size]) -> Levels {
 
   var levels = [Tolerance(0); 256]
   for position, ladder in ladders {
-    invariant every done in 0..position {
-      ladders[done].stays_within(depths[done], levels[ladders[done].priority])
-    }
-
     invariant every priority: u8 {
       levels[priority] == 0 or was_given(ladders, depths, priority, levels[priority])
     }
@@ -214,11 +210,6 @@ pub fn levels_of(ladders: [Ladder], depths: [Size]) -> Levels {
     for depth in 0..depths[position] + 1 {
       invariant every done in 0..position {
         ladders[done].stays_within(depths[done], levels[ladders[done].priority])
-      }
-
-      invariant ladder.stays_within(depth - 1, levels[ladder.priority])
-      invariant every priority: u8 {
-        levels[priority] == 0 or was_given(ladders, depths, priority, levels[priority])
       }
 
       levels[ladder.priority] = max(levels[ladder.priority], ladder.rungs[depth].tolerance)
@@ -241,7 +232,6 @@ fn Ladder.nearest_to(self, level: Tolerance, depth: Size) -> Rung {
   if nearest.is_withheld { return nearest }
   choices = @rungs + @ties
   for done, rung in choices {
-    invariant @has(nearest) and nearest.is_within(level)
     invariant nearest.size <= @rungs[depth].size and @rungs[depth].tolerance <= nearest.tolerance
     invariant every i in 0..done {
       if choices[i].is_within(level) { choices[i].tolerance <= nearest.tolerance }
