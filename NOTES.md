@@ -8,6 +8,11 @@ priority's level. It doesn't name those rules, so they're kept, and a scene stay
   gives that level and sends that scene has no byte to spare, and can't be refused (rule 12). A larger
   budget may have room, but mustn't send the scene coarser than the tightest did.
 
+For example, add a line of 400 `dead` to the ticket's space, sea and cloud. It takes 27, 27, 28 and 28
+bytes. A budget of 372 is accepted, but all four at 4 would cost 373, so the dead line goes at 1.
+Live lines seldom grow at the default tolerances. None did on simulated disks, and 1 did in 400 lines
+of only space, 400 samples wide.
+
 ## Rules that must always hold
 1. Every reading comes back within the stated multiple of its detector's noise.
 2. Calibration views come back exactly.

@@ -32,7 +32,7 @@ fn main() {
 | `Codec(settings)` | Builds a table for each detector and tolerance. `Settings` can be sent as JSON. |
 | `codec.pack(line, tolerance)` | Packs a line. A tolerance is a multiple of the noise's standard deviation, and has to be in the settings, which have 0.5, 1, 2 and 4 by default. |
 | `codec.pack_to_fit(line, max_bytes)` | Uses the finest tolerance that fits, for when the link is tight. |
-| `codec.pack_scan(lines, budget, overhead: 0)` | Fits a whole scan into one budget, as shown below. |
+| `codec.pack_scan(lines, budget, overhead: 0, is_even: false)` | Fits a whole scan into one budget, as shown below. |
 | `codec.unpack(packet)` | Returns the line and its tolerance. It refuses a damaged packet, or one from other settings. |
 
 Only `dead` and `saturated` are markers, so replace a converter's full-scale value with `saturated`
@@ -114,6 +114,55 @@ an i128, so try again with `Size(needed)`. Whatever the budget, the first bad li
 | `:limit_too_fine` | Its limit is finer than all the settings' tolerances. |
 | `:repeat` | An earlier line has the same detector and number. |
 
+## Sending a picture with one grain
+The moves leave neighboring lines at different tolerances, so a picture comes down streaked. Pass
+`is_even: true` if its texture matters more than its detail, as it does to a cloud mask that looks at
+texture. Leave it off to make the most of the link.
+
+The moves are the same. A priority's *level* is then the coarsest tolerance that they gave any of its
+lines, even one that was then withheld, or else the settings' finest. Every scene that's sent goes at
+its priority's level, whichever detector it's from, apart from the two cases below. So give lines
+that should match the same priority.
+
+```stet
+import weather/noisepack { Codec, Line, Noise, ScanLine, Settings }
+
+fn line_of(number: u64, samples: [u16]) -> ScanLine {
+  ScanLine { line: Line { detector: 0, number, calibration: [[399, 403]], scene: samples.repeat(100) } }
+}
+
+fn main() {
+  noise = Noise { dark_level: 400, dark_variance: 16, gain: 0.25 }
+  codec = Codec(Settings { detectors: [noise], max_count: 16_383, seed: 42 })
+
+  space = line_of(1, [398, 404, 401, 395])
+  sea = line_of(2, [1500, 1512, 1481, 1507])
+  cloud = line_of(3, [9010, 9335, 9762, 9290])
+
+  for is_even in [false, true] {
+    scan = codec.pack_scan([space, sea, cloud], budget: 624, is_even: is_even)
+    Console.print("{scan.lines.map(sent => sent.tolerance)} costs {scan.cost} bytes.")
+  }
+}
+```
+```text
+[0.50, 0.50, 1.00] costs 571 bytes.
+[1.00, 1.00, 1.00] costs 495 bytes.
+```
+
+An even scan has the same refusals and withholds the same scenes. No scene is finer, and no packet is
+larger. The answer gives each line's own tolerance, and the cost of what's really sent. The bytes that
+are freed aren't handed back, so more of the link is idle.
+
+**A scene stays finer than its level in two cases,** which its `tolerance` shows:
+- The level is past its `limit`.
+- Its packet is larger at the level than at some finer tolerance, as a dead detector's can be by a
+  byte. That could put the scan over its budget. It stays finer even if there are bytes to spare, or a
+  larger budget would send it coarser than a smaller one does.
+
+It then goes as near as it can: at the coarsest tolerance, within the level and its limit, whose packet
+is no larger than at any finer one.
+
 ## Speed and size
 These times are for one core of an AMD EPYC with AVX-512. Without AVX-512, a scan takes nearly three
 times as long, and the packets are the same.
@@ -135,6 +184,7 @@ about 0.72 s, of which fitting and the tables are under 0.01 s. Each end's table
 bench/budget.stet fits a full disk of 86,784 lines into budgets from ample to impossible. On an Intel
 Xeon, `pack_scan` takes up to 1.3 times as long as packing each line once at every tolerance. With
 lines of only 400 samples it's up to 1.8 times, or about twice if the settings have one tolerance.
+An even scan adds at most one more packing of each line.
 
 bench/unusual.stet times lines that are nothing like an image's, such as tiny or random ones.
 
@@ -166,7 +216,13 @@ noise means the noise that the settings state, at the original reading.
 - **A scan's refusal is right.** It names a bad line just when there is one, and then the first, with
   the first of the three reasons that applies. If it asks for a budget, any that large would be
   accepted, and no smaller one would.
-- **A packet that `unpack` accepts,** even a forged one, has a good checksum and these settings'
+- **An even scan keeps those four rules.** It's refused just as the ordinary scan is, withholds the same
+  scenes with the same packets, and makes no scene finer and no packet larger.
+- **An even scan's scenes go at their priority's level,** or as near as the two cases above allow, and
+  never coarser. If no scene of that priority is withheld, the level is the coarsest tolerance that
+  the ordinary scan gives it. What a withheld line adds to the level rests on the moves, which are
+  only tested.
+ even a forged one, has a good checksum and these settings'
   fingerprint. Its scene is as wide as its header says, and no wider than `max_width`.
 - **Clipped views spoil no fit.** If the lit views that aren't clipped give a gain above 0, adding
   clipped ones anywhere in the list changes nothing (`clipped_views_spoil_no_fit` in noisepack.stet).
@@ -194,8 +250,8 @@ step's width are worked out by the compiler at each build (internal/proofs/windo
   on `pack`'s. That a forged packet gives no reading above `max_count`.
 - That a scan's moves are just those described, in that order, and so that priorities are heeded.
   Generated scans are compared with a model that makes one move at a time, at each budget where the
-  answer changes. test/full_scan.stet packs 86,784 narrow lines, and slow/full_width_scan.stet, which
-  the gate doesn't run, packs as many of 5424 samples.
+  answer changes, both even and not. test/full_scan.stet packs 86,784 narrow lines, and
+  slow/full_width_scan.stet, which the gate doesn't run, packs as many of 5424 samples.
 - That this page's examples run as shown (test/readme.sh).
 - That packets are small, and that steps use nearly all that the noise allows. A codec that never
   rounded would pass the proofs.
