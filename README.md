@@ -193,47 +193,63 @@ A dithered reading takes at least about 1.35 bits, so tolerances above 4 gain li
 
 ## What's proved
 These are proved of the code that callers run, for all settings, lines and packets. A reading's
-noise means the noise that the settings state, at the original reading.
+*noise* here is the noise that the settings state, at the original reading. **Nothing proves that a fit
+is the detector's true noise.** If a fit is too high, readings move too far.
 
-- **A line comes back.** A codec's `unpack` accepts any packet from its `pack` or `pack_to_fit`,
+### Lines
+- **A line comes back.** `unpack` accepts any packet from `pack` or `pack_to_fit` with the same settings,
   and needs no other packet. The detector, number, width, calibration views and markers are exact.
   Each reading is within the tolerance times its noise, and isn't above `max_count`, so it's never a
-  marker. A second codec that's built from the same settings does as well. See `line_comes_back`,
-  `fitted_line_comes_back` and `line_reaches_the_ground` in noisepack.stet.
-- **Rounding keeps averages.** A reading's mean over all 256 dithers is off by at most 1/256 of its
-  allowed error (`average_is_kept` in internal/companding.stet).
+  marker. See `line_comes_back` and the two lemmas after it in noisepack.stet.
+- **Rounding keeps averages, if the dither is spread evenly.** A reading's mean over all 256 dithers is
+  off by at most 1/256 of its allowed error (`average_is_kept` in internal/companding.stet). The
+  dither's spread is only tested.
 - **No good line is refused.** `pack` fails just when the detector or tolerance is unknown, the scene
   is too wide, or a reading is above `max_count`.
 - **`pack_to_fit` uses the finest tolerance that fits,** and is never over `max_bytes`. It refuses a
   good line only if none fits.
+- **`unpack` accepts a packet only if its checksum is good and it has these settings' fingerprint.**
+  Even a forged packet's scene is as wide as its header says, and no wider than `max_width`.
+
+### Scans
+The first five rules hold whether or not a scan is even. See `pack_scan` and the lemmas after it in
+scan.stet.
+
 - **A scan is never over its budget,** and the cost that it states is right. Each line gets the packet
   that `pack` gives at its stated tolerance, with the scene emptied if withheld. No line passes its
-  limit, and only optional scenes are withheld. See `pack_scan` and the lemmas after it in scan.stet.
+  limit, and only optional scenes are withheld.
 - **A larger budget is no worse.** It's never refused where a smaller one wasn't, never withholds a
   scene that the smaller one sent, and never sends that scene coarser.
-- **With equal priorities and no limits,** a scan of good lines that would fit at one of the settings'
-  tolerances is packed, with no line coarser than that and no scene withheld.
-- **A scan's refusal is right.** It names a bad line just when there is one, and then the first, with
-  the first of the three reasons that applies. If it asks for a budget, any that large would be
-  accepted, and no smaller one would.
-- **An even scan keeps those four rules.** It's refused just as the ordinary scan is, withholds the same
-  scenes with the same packets, and makes no scene finer and no packet larger.
-- **An even scan's scenes go at their priority's level,** or as near as the two cases above allow, and
-  never coarser. If no scene of that priority is withheld, the level is the coarsest tolerance that
-  the ordinary scan gives it. What a withheld line adds to the level rests on the moves, which are
-  only tested.
- even a forged one, has a good checksum and these settings'
-  fingerprint. Its scene is as wide as its header says, and no wider than `max_width`.
-- **Clipped views spoil no fit.** If the lit views that aren't clipped give a gain above 0, adding
-  clipped ones anywhere in the list changes nothing (`clipped_views_spoil_no_fit` in noisepack.stet).
-  Otherwise the answer is the fit of all the lit views, or a refusal if they give none (`fit` in
-  internal/fitting.stet). Which views give a gain, and how much, is only tested.
-- **`fit_noise`, `Codec(settings)`, `pack`, `pack_to_fit`, `pack_scan` and `unpack` can't panic or loop
-  forever,** short of running out of memory. For `fit_noise`, part of that rests on a check at run
-  time: an estimate that's out of range would be replaced by the value that gives the least noise.
+- **With equal priorities and no limits, no line goes coarser than a tolerance at which the whole scan
+  would fit.** Such a scan isn't refused unless a line is bad, and no scene is withheld.
+- **A scan fails with `:bad_line` just when it has one.** It names the first, with the first of the
+  three reasons that applies.
+- **`:no_room` gives the least budget that `pack_scan` would accept** for that scan.
+- **Asking for an even scan changes no refusal and no withheld line.** It withholds no other scene, and
+  makes no scene finer and no packet larger.
+- **An even scan's scenes go at their priority's level,** and never coarser. A scene stays finer only
+  if the level is past its limit, or its packet is larger there than at a finer tolerance. It then goes
+  as near as it can. If no scene of a priority is withheld, its level is the coarsest tolerance that
+  its lines get when the scan isn't even.
 
-The proofs take the claims of Stet's libraries as given. Two facts about all 256 low bytes of a
-step's width are worked out by the compiler at each build (internal/proofs/windows.stet).
+**Which moves a scan makes is only tested.** So it isn't proved that priorities are heeded, that
+optional scenes are withheld before a scan is refused, or that a priority with a withheld scene gets
+the right level.
+
+### Fits
+- **Clipped views don't change a fit that has a gain without them.** If the lit views that aren't
+  clipped give a gain above 0, adding clipped ones anywhere in the list changes nothing
+  (`clipped_views_spoil_no_fit` in noisepack.stet). Otherwise all the lit views are fitted, so clipped
+  ones can still spoil the answer (`fit` in internal/fitting.stet). Which views give a gain, and how
+  much, is only tested.
+
+### Crashes
+- **`fit_noise`, `Codec(settings)`, `pack`, `pack_to_fit`, `pack_scan` and `unpack` can't panic or loop
+  forever,** short of running out of memory. For `fit_noise`, part of that rests on a check on every
+  call: an estimate that's out of range would be replaced by the value that gives the least noise.
+
+All these proofs take the claims of Stet's libraries as given. They also use two facts about rounding
+that the compiler checks case by case at each build (internal/proofs/windows.stet).
 
 ## What's only tested
 - That `Settings` reach the ground unchanged as JSON.
@@ -242,7 +258,8 @@ step's width are worked out by the compiler at each build (internal/proofs/windo
   too. test/fit_errs_low.stet tries 4000 simulated setups. A fit is an estimate, and about 3 in 1000
   are high by chance. For the worst setups it's about 7 in 100, as when the dark view is very short,
   or the lit views are only just clearly noisier. slow/hot_fit_errs_low.stet, which the gate doesn't
-  run, tries 1000 that also have a view near full scale.
+  run, tries 1000 that also have a view near full scale. Those setups have no spikes, drift or dead
+  samples. REVIEWS.md has views with them whose fits are far too high.
 - That the fit's estimates are always in range, and which views it refuses.
 - That damage changes the checksum, and that other settings change the fingerprint. Each has 32
   bits, so they miss about one accident in 4 billion, and don't catch forgery.
