@@ -1,18 +1,5 @@
 # Notes
 
-## Open question
-**May an even scan bend rule 9 or 10 to get one grain?** The ticket sends every scene at its
-priority's level. It doesn't name those rules, so they're kept, and a scene stays finer in two cases:
-- The level is past the line's limit (rule 10).
-- Its packet is larger at the level than at some finer tolerance (rule 9). The tightest budget that
-  gives that level and sends that scene has no byte to spare, and can't be refused (rule 12). A larger
-  budget may have room, but mustn't send the scene coarser than the tightest did.
-
-For example, add a line of 400 `dead` to the ticket's space, sea and cloud. It takes 27, 27, 28 and 28
-bytes. A budget of 372 is accepted, but all four at 4 would cost 373, so the dead line goes at 1.
-Live lines seldom grow at the default tolerances. None did on simulated disks, and 1 did in 400 lines
-of only space, 400 samples wide.
-
 ## Rules that must always hold
 1. Every reading comes back within the stated multiple of its detector's noise.
 2. Calibration views come back exactly.
@@ -64,6 +51,7 @@ of only space, 400 samples wide.
 - Below the dark view's level, noise is taken to be the dark view's.
 - A scan's line may be sent at its limit, if that's one of the settings' tolerances.
 - In an even scan, a scene that can't go at its level goes as near as it can: at the coarsest
-  tolerance, within the level and its limit, whose packet is no larger than at any finer one.
+  tolerance, within the level and its limit, whose packet is no larger than at any finer one. It bends
+  neither rule 9 nor rule 10 to get one grain, even if there are bytes to spare.
 - A packet doesn't say that its scene was withheld, so the ground can't tell that from a scene that
   was empty to begin with. An empty scene is never reported as withheld, since that saves nothing.
