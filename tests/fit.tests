@@ -1,0 +1,39 @@
+// Fits of views with faults. A fit that's too high would round real signal away.
+import noisepack { Noise, dead, fit_noise, saturated }
+
+const space = [u16(398), 404, 401, 395, 400, 406, 397, 402].repeat(50)
+const blackbody = [u16(9010), 8935, 9062, 8990, 9048, 8951, 9003, 8977].repeat(50)
+const clean_fit = Noise { dark_level: 401, dark_variance: 9.452908, gain: 0.160228 }
+
+test "a lit view with hardly any readings is left out" {
+  var strays = List.filled(400, saturated)
+  (strays[7], strays[200]) = (16_000, 0)
+  expect fit_noise(space, [strays]) fails :no_brighter_view
+  expect fit_noise(space, [blackbody, strays]) == clean_fit
+  expect fit_noise(space, [strays, blackbody]) == clean_fit
+  expect fit_noise(space, [blackbody, [9004, 9001]]) == clean_fit
+}
+
+test "a dark view with hardly any readings is refused" {
+  dark = [u16(400), 9000] + List.filled(398, dead)
+  expect fit_noise(dark, [blackbody]) fails :no_dark_readings
+  expect fit_noise(dark, []) fails :no_dark_readings
+}
+
+test "a view is thin if it has fewer than 16 readings" {
+  expect fit_noise(space, [blackbody[..16]]).gain == 0.098459
+  expect fit_noise(space, [blackbody[..15]]) fails :no_brighter_view
+
+  expect fit_noise(space[..16], [blackbody])
+    == Noise { dark_level: 404, dark_variance: 5.723273, gain: 0.160122 }
+  expect fit_noise(space[..15], [blackbody]) fails :no_dark_readings
+
+  // A spike counts as a reading.
+  expect fit_noise(space[..15] + [9000], [blackbody[..15] + [0]]) succeeds
+}
+
+test "a view is thin if over 9 in 10 of its samples are markers" {
+  marker = each(dead, saturated)
+  expect fit_noise(space, [blackbody[..40] + List.filled(360, marker)]).gain == 0.118177
+  expect fit_noise(space, [blackbody[..40] + List.filled(361, marker)]) fails :no_brighter_view
+}
