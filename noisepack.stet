@@ -56,6 +56,23 @@ pub fn fit_noise(dark_view: [u16], lit_views: [List<u16>]) -> Noise fails FitErr
   fitting.fit(dark_view, lit_views)
 }
 
+// No fit rests on a thin view. Lit ones change no fit and no refusal, wherever they are, and a dark
+// one is refused.
+pub proof fn thin_views_are_not_fitted(dark_view: [u16], lit_views: [List<u16>]) {
+  spec with_thin = fit_noise(dark_view, lit_views)
+  spec without_thin = fit_noise(dark_view, lit_views.filter(view => not is_thin(view)))
+  claim if without_thin returns fit { with_thin succeeds and with_thin == fit }
+  claim if without_thin fails :no_dark_readings { with_thin fails :no_dark_readings }
+  claim if without_thin fails :no_brighter_view { with_thin fails :no_brighter_view }
+  claim if is_thin(dark_view) { with_thin fails :no_dark_readings }
+}
+
+// Whether fewer than 16 of a view's samples are readings, or more than 9 in 10 are markers.
+pub spec fn is_thin(view: [u16]) -> Bool {
+  marker_count = view.count(sample => sample == dead or sample == saturated)
+  view.size - marker_count < 16 or 10 * marker_count > 9 * view.size
+}
+
 // If the lit views that aren't clipped give a gain, the others change nothing, wherever they are.
 pub proof fn clipped_views_spoil_no_fit(dark_view: [u16], lit_views: [List<u16>]) {
   spec unclipped = lit_views.filter(view => not is_clipped(view))

@@ -1,9 +1,33 @@
 // Fits of views with faults. A fit that's too high would round real signal away.
 import noisepack { Noise, dead, fit_noise, saturated }
+import random
+import ../simulator { Detector }
 
 const space = [u16(398), 404, 401, 395, 400, 406, 397, 402].repeat(50)
 const blackbody = [u16(9010), 8935, 9062, 8990, 9048, 8951, 9003, 8977].repeat(50)
 const clean_fit = Noise { dark_level: 401, dark_variance: 9.452908, gain: 0.160228 }
+
+const typical = Detector { dark_level: 400.0, read_noise: 4.0, gain: 0.25, max_count: 16_383 }
+
+// The fitted noise as a share of the true noise, where that's highest.
+fn worst_ratio(fit: Noise, detector: Detector) -> F64 {
+  level = detector.dark_level.to_int_clamped(0, detector.max_count)
+  max(
+    fit.sigma(level) / detector.sigma(0.0),
+    fit.sigma(detector.max_count) / detector.sigma(F64(detector.max_count - level)),
+  )
+}
+
+// Draws 200 fits' worst ratios, with 0 for a refusal. A few may be a little high by chance, and
+// most have to be of some use.
+fn expect_errs_low<E>(draw: fn(edit random.Rng) -> F64 fails E) fails E {
+  var rng = random.new(1), ratios = List<F64>()
+  for _ in 0..200 { ratios.push(draw(edit rng)) }
+
+  expect ratios.count(ratio => ratio > 1.2) == 0
+  expect ratios.count(ratio => ratio > 1.0) <= 4
+  expect ratios.count(ratio => ratio > 0.6) >= 100
+}
 
 test "a lit view with hardly any readings is left out" {
   var strays = List.filled(400, saturated)
@@ -36,4 +60,17 @@ test "a view is thin if over 9 in 10 of its samples are markers" {
   marker = each(dead, saturated)
   expect fit_noise(space, [blackbody[..40] + List.filled(360, marker)]).gain == 0.118177
   expect fit_noise(space, [blackbody[..40] + List.filled(361, marker)]) fails :no_brighter_view
+}
+
+test "a fit errs low, however few readings a view has among its markers and strays" {
+  faulty = each(0, 1)
+  expect_errs_low((edit rng) => {
+    var views = [typical.view(0.0, 100, edit rng), typical.view(9000.0, 100, edit rng)]
+    views[faulty][rng.below(100)..].fill(if rng.below(2) == 0 { dead } else { saturated })
+    for _ in 0..2 {
+      views[faulty][rng.below(100)] = u16(12_000 + rng.below(4000))
+    }
+
+    worst_ratio(fit_noise(views[0], views[1..]), typical) catch _ { 0.0 }
+  })
 }
