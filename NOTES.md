@@ -9,7 +9,7 @@
 6. A damaged packet, or one made with other settings, is refused. It doesn't crash the ground station.
 7. Adding clipped views, wherever they go in the list, never changes a fit that had a gain above 0
    from views that aren't clipped.
-8. Leaving out clipped views never costs a detector its fit, and a fit never panics.
+8. Leaving out clipped views that aren't thin never costs a detector its fit, and a fit never panics.
 9. A scan never costs more than its budget. With the same lines, a larger budget is never refused
    where a smaller one wasn't, never withholds a scene that the smaller one sent, and never sends
    that scene coarser.
@@ -22,6 +22,7 @@
 13. No scene goes coarser than its priority's level: the coarsest tolerance that the moves gave any
     line of that priority, even one that was then withheld, or else the settings' finest.
 14. A scan that isn't asked to be even is sent just as its moves left it.
+15. Adding thin lit views, anywhere in the list, never changes a fit or a refusal.
 
 ## Other rules
 - A line is one sweep of one detector, with its calibration views.
@@ -42,8 +43,7 @@
   deviations for a noisy detector, but 13 for one with a count of noise.
 - A fit's variance and gain are each divided by 1 plus three relative standard errors. Its dark level
   is raised by three standard errors, though not past the dark view's readings.
-- A fit's gain is 0 unless some lit view is clearly noisier than the dark one, which views of under
-  about eight samples seldom show.
+- A fit's gain is 0 unless some lit view is clearly noisier than the dark one.
 - The converter's rounding isn't counted as noise. A fit allows a variance of 1/4 for it, so a
   detector with well under half a count of noise is sent exactly.
 - A dark view that's clipped at 0 lowers the gain by as much as the clipping could have raised it. If

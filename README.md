@@ -40,9 +40,13 @@ before packing. For the smallest packets, fit a dark view that stays above 0, an
 below saturation. Read hand-written settings with `json.decode_strict`, since `json.decode` skips a
 misspelled `tolerances` and uses the default.
 
+A view is *thin* if fewer than 16 of its samples are readings, or more than 9 in 10 are markers. Spikes
+count as readings here. Thin lit views are left out before anything else, and a fit with no lit view
+left fails with `:no_brighter_view`. A thin dark view fails with `:no_dark_readings`.
+
 A lit view is *clipped* if more than 1 in 100 of its samples are `saturated`, not counting `dead`
 ones. Such a view looks too quiet. So if the lit views that aren't clipped give a gain above 0, their
-fit is the answer. Otherwise all the lit views are fitted.
+fit is the answer. Otherwise the clipped ones are fitted too.
 
 **Look for a `gain` of 0 after a fit.** Views that can't show the gain, such as a dark view of only
 zeros or a very short one, aren't refused, and get 0. That's safe, and right for some detectors. But

@@ -48,7 +48,7 @@ pub const saturated: u16 = counts.saturated
 
 // Fits a detector's noise to a view of no signal, such as deep space, and one or more views of
 // steady sources, such as a blackbody. The fit errs low, and more so the shorter the views are.
-// Clipped lit views are left out if the others give a gain above 0.
+// Thin lit views are left out, and then so are clipped ones if the others give a gain above 0.
 pub fn fit_noise(dark_view: [u16], lit_views: [List<u16>]) -> Noise fails FitError {
   claim never panics
   claim terminates

@@ -99,7 +99,7 @@ test "readings stay within the true noise when the dark view is clipped at 0" {
 }
 
 test "readings stay within the true noise when a short dark view is quiet by chance" {
-  expect_within_true_noise(simulated(400.0, 12.0, 0.0), 4, [100.0], each(29, 81))
+  expect_within_true_noise(simulated(400.0, 12.0, 0.0), 16, [100.0], each(111, 1064))
 }
 
 test "readings stay within the true noise when many lit views share a dark view" {
@@ -107,7 +107,13 @@ test "readings stay within the true noise when many lit views share a dark view"
 }
 
 test "readings near the dark level stay within the true noise when the gain is high" {
-  expect_within_true_noise(simulated(400.0, 4.0, 30.0), 6, [9000.0], each(890, 1164), tolerance: 1)
+  expect_within_true_noise(
+    simulated(400.0, 4.0, 30.0),
+    16,
+    [9000.0],
+    each(1134, 1164),
+    tolerance: 1,
+  )
 }
 
 const space = [u16(398), 404, 401, 395, 400, 406, 397, 402].repeat(50)

@@ -9,9 +9,11 @@ pub type FitError = no_dark_readings | no_brighter_view
 
 pub FitError is Shown {
   fn text(self) -> Text {
+    rule = "fewer than {min_readings} of its samples are readings, "
+      + "or more than {max_marker_tenths} in 10 are markers"
     match self {
-      :no_dark_readings => "the dark view has fewer than two readings"
-      :no_brighter_view => "no lit view with two or more readings is brighter than the dark view"
+      :no_dark_readings => "the dark view is thin: {rule}"
+      :no_brighter_view => "each lit view is no brighter than the dark view, or is thin: {rule}"
     }
   }
 }
@@ -32,11 +34,26 @@ const spike_deviations = 9
 // Cosmic rays may saturate this much of a lit view. With any more, the view is clipped.
 const max_saturated_percent = 1
 
+// A view is thin if it has fewer readings than this, or if more of it than this is markers.
+const min_readings = 16
+const max_marker_tenths = 9
+
 pub data Summary { mean: F64, variance: F64, size: Size }
 
 // The dark view is of no signal, such as deep space. Each lit view is of a steady source, such as a
-// blackbody or a lamp. Markers and spikes are left out, and so is a view that they leave empty.
+// blackbody or a lamp. Markers, spikes and thin lit views are left out.
 pub fn fit(dark_view: [u16], lit_views: [List<u16>]) -> Noise fails FitError {
+  if is_thin(dark_view) { fail :no_dark_readings }
+  fit_preferring_unclipped(dark_view, lit_views.filter(view => not is_thin(view)))
+}
+
+// A thin view's few readings may well be strays, and there aren't enough others to show that.
+simd fn is_thin(view: [u16]) -> Bool {
+  marker_count = count_between(view, dead, saturated)
+  view.size - marker_count < min_readings or 10 * marker_count > max_marker_tenths * view.size
+}
+
+fn fit_preferring_unclipped(dark_view: [u16], lit_views: [List<u16>]) -> Noise fails FitError {
   // Clipped views count only if the others give no gain.
   spec preferred = fit_all(dark_view, lit_views.filter(view => not is_clipped(view)))
   claim if preferred succeeds and preferred.gain > 0 {
@@ -45,7 +62,7 @@ pub fn fit(dark_view: [u16], lit_views: [List<u16>]) -> Noise fails FitError {
     fails or result == fit_all(dark_view, lit_views)
   }
 
-  // Leaving views out never costs a detector its fit, or its gain.
+  // Leaving them out never costs a detector its fit, or its gain.
   claim if fit_all(dark_view, lit_views) returns noise {
     succeeds and (result.gain > 0 or result == noise)
   }

@@ -76,17 +76,29 @@ test "the order of lit views doesn't matter, and useless ones are left out" {
 test "views that can't give a fit are refused" {
   expect fit([dead, dead, dead], [[dead, dead]]) fails :no_dark_readings
   expect fit([5], [[90, 95]]) fails :no_dark_readings
-  expect fit([5, 6], []) fails :no_brighter_view
-  expect fit([5, 6], [[saturated, 90], [1, 2]]) fails :no_brighter_view
+
+  dark = [u16(5), 6].repeat(8)
+  expect fit(dark, []) fails :no_brighter_view
+  expect fit(dark, [[saturated, 90], [u16(1), 2].repeat(8)]) fails :no_brighter_view
+}
+
+test "each refusal says what a thin view is" {
+  expect "{each(FitError.all)}".ends_with(
+    "is thin: fewer than 16 of its samples are readings, or more than 9 in 10 are markers"
+  )
 }
 
 test "a detector without noise gets none" {
-  expect fit([7, 7, 7], [[900, 900, 900]]) == Noise { dark_level: 7, dark_variance: 0, gain: 0 }
+  expect fit(List.filled(16, u16(7)), [List.filled(16, u16(900))])
+    == Noise { dark_level: 7, dark_variance: 0, gain: 0 }
 }
 
 test "no views cause a panic" (dark: List<u16>, lit: List<List<u16>>) {
-  noise = fit(dark, lit) catch _ { return }
-  expect dark.any(sample => sample >= noise.dark_level)
+  // Most generated views are thin until they're repeated.
+  for times in [1, min_readings] {
+    noise = fit(dark.repeat(times), lit.map(view => view.repeat(times))) catch _ { continue }
+    expect dark.any(sample => sample >= noise.dark_level)
+  }
 }
 
 // `fit` has a fallback for an estimate that's out of range, which no views should need.

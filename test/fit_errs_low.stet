@@ -8,6 +8,9 @@ import ../simulator { Detector }
 const max_count = 65_533
 const repeats = 400
 
+// A shorter view is thin, so it isn't fitted.
+const min_view_size = 16
+
 // A fit is an estimate, so a few are high by chance. Hardly any should have a wild slope, which
 // doubles the noise at the top of the range.
 const max_high_fits = repeats / 10
@@ -33,8 +36,8 @@ pub fn any_setup(edit rng: random.Rng) -> Setup {
   view_count = if rng.below(4) == 0 { any_size(2, 64, edit rng) } else { 1 }
   Setup {
     detector: Detector { dark_level, read_noise, gain, max_count },
-    dark_size: any_size(2, 4000, edit rng),
-    lit_size: any_size(2, 4000, edit rng),
+    dark_size: any_size(min_view_size, 4000, edit rng),
+    lit_size: any_size(min_view_size, 4000, edit rng),
     signals: List.filled_by(view_count, _ => brightest * any_between(0.5, 1.0, edit rng)),
   }
 }
