@@ -9,6 +9,15 @@ const clean_fit = Noise { dark_level: 401, dark_variance: 9.452908, gain: 0.1602
 
 const typical = Detector { dark_level: 400.0, read_noise: 4.0, gain: 0.25, max_count: 16_383 }
 
+fn shifted(view: [u16], offset: Int) -> List<u16> {
+  view.map(sample => if sample >= dead { sample } else { u16(sample + offset) })
+}
+
+// Adds a count after every so many samples.
+fn drifting(view: [u16], samples_per_count: Size) -> List<u16> {
+  List.filled_by(view.size, i => view[i] + u16(i / samples_per_count))
+}
+
 // The fitted noise as a share of the true noise, where that's highest.
 fn worst_ratio(fit: Noise, detector: Detector) -> F64 {
   level = detector.dark_level.to_int_clamped(0, detector.max_count)
@@ -73,4 +82,34 @@ test "a fit errs low, however few readings a view has among its markers and stra
 
     worst_ratio(fit_noise(views[0], views[1..]), typical) catch _ { 0.0 }
   })
+}
+
+fn expect_dark_noise(dark: [u16], low: F64, high: F64) {
+  fit = fit_noise(dark, [blackbody])
+  expect low <= fit.sigma(400) <= high
+  expect 30.0 <= fit.sigma(9000) <= 41.0
+}
+
+test "jumps in a dark view's level aren't noise" {
+  at = each(199, 200, 201)
+  expect_dark_noise(space[..at] + shifted(space[at..], 1000), 2.0, 4.0)
+  expect_dark_noise(space + shifted(space, 300) + shifted(space, 600), 2.0, 4.0)
+}
+
+test "the jump to a lit view's lost half isn't noise" {
+  at = each(200, 201)
+  lit = blackbody[..at] + List.filled(400 - at, u16(0))
+  expect 30.0 <= fit_noise(space, [lit]).sigma(9000) <= 41.0
+}
+
+test "drift across a dropout isn't noise" {
+  var dark = drifting([u16(399), 401, 401, 399].repeat(500), 10)
+  dark[500..1500].fill(dead)
+  expect_dark_noise(dark, 0.6, 1.0)
+}
+
+test "a cosmic ray in a drifting view isn't noise" {
+  var dark = drifting(space, 4)
+  dark[200] = 650
+  expect_dark_noise(dark, 2.0, 4.0)
 }
