@@ -113,3 +113,35 @@ test "a cosmic ray in a drifting view isn't noise" {
   dark[200] = 650
   expect_dark_noise(dark, 2.0, 4.0)
 }
+
+type Fault = offset | lost_frame | dropout | cosmic_ray
+
+// Splits a drifting view into two to four equal looks, with a fault where each meets the next.
+// Equal looks are the hardest, since none is small enough to pass for spikes.
+fn with_faults(view: [u16], edit rng: random.Rng) -> List<u16> {
+  var faulty = drifting(view, 1 + rng.below(4))
+  look_size = view.size / (2 + rng.below(3))
+  for start in reverse 1..view.size / look_size {
+    at = start * look_size + rng.below(3) - 1
+    height = 500 + rng.below(500)
+    match Fault.all[rng.below(Fault.all.size)] {
+      :offset => faulty = faulty[..at] + shifted(faulty[at..], height)
+      :lost_frame => faulty[at..].fill(0)
+      :dropout => faulty[at - look_size / 3..at + look_size / 3].fill(dead)
+      :cosmic_ray => faulty[at] += u16(height)
+    }
+  }
+
+  faulty
+}
+
+test "a fit errs low, whatever jumps a drifting view has" {
+  // With no gain, the true noise is the same at every level that a view drifts or jumps to.
+  detector = Detector { ..typical, read_noise: each(4.0, 12.0), gain: 0.0 }
+  faulty = each(0, 1)
+  expect_errs_low((edit rng) => {
+    var views = [detector.view(0.0, 600, edit rng), detector.view(9000.0, 600, edit rng)]
+    views[faulty] = with_faults(views[faulty], edit rng)
+    worst_ratio(fit_noise(views[0], views[1..]), detector) catch :no_brighter_view { 0.0 }
+  })
+}
