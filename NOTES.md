@@ -41,6 +41,8 @@
   Slow drift isn't counted as noise.
 - A spike is over 9 median deviations plus 4 counts from its view's median. That's about six standard
   deviations for a noisy detector, but 13 for one with a count of noise.
+- If two of a view's stretches between jumps are the longest, the first is fitted. One that's all one
+  count, as a lost frame's filler is, counts as at most 15 readings long.
 - A fit's variance and gain are each divided by 1 plus three relative standard errors. Its dark level
   is raised by three standard errors, though not past the dark view's readings.
 - A fit's gain is 0 unless some lit view is clearly noisier than the dark one.

@@ -53,8 +53,19 @@ zeros or a very short one, aren't refused, and get 0. That's safe, and right for
 if the noise does grow with the signal, it's costly: after a dark view of only zeros, one scene took
 8.1 bits a sample in place of 2.0.
 
+**A view is cut at its jumps, and only its longest stretch is fitted.** Jumps come from joining two
+looks, from a lost frame, or from a dropout or a cosmic ray in a view that drifts. The limits are:
+- **How large.** Take the differences between neighboring readings, skipping markers. A *jump* is one
+  that's over 5 times their upper quartile, plus 4 counts. That's about 8 standard deviations for a
+  noisy detector, and 14 for one with a count of noise. A spike that's left out makes no cut.
+- **How many.** Jumps have to be under a quarter of those differences, and a spike counts as two. So a
+  view of 16 readings may have 3. The more there are, the larger they have to be, and the lower the fit.
+- **Which level.** The stretch gives the view's level too. If the other views or the scenes were taken
+  at another offset, the fit can be too high. So it can if over half of a dark view is filler, since
+  the real readings then look like spikes. Mark lost samples `dead`.
+
 **A view can't tell noise from other small, fast changes.** Whatever changes from one sample to the
-next, and is too small to be a spike, is fitted as noise, and readings may then move by that much.
+next, and is too small to be a spike or a jump, is fitted as noise, and readings may move by that much.
 That includes small spikes, and a steady offset between odd and even samples: one of 10 counts made a
 dark noise of 4 fit as about 6. NOTES.md says how large a spike has to be for a fit to leave it out.
 

@@ -2,7 +2,7 @@
 //
 // Too much noise in a fit would round real signal away, while too little only costs bits. So each
 // choice here errs low.
-import ./counts { Count, dead, saturated }
+import ./counts { Count, dead, is_marker, saturated }
 import ./noise { Gain, Millionths, Noise, Variance, max_gain }
 
 pub type FitError = no_dark_readings | no_brighter_view
@@ -30,6 +30,11 @@ const max_rounding_variance = 0.25
 
 // A sample is a spike if it's this many median deviations from the median, which is about 6 sigma.
 const spike_deviations = 9
+
+// A difference between neighbors is a jump if it's over this many times their upper quartile, which
+// is about 8 sigma, plus a margin for a quiet detector, whose quartile is 0.
+const jump_quartiles = 5
+const jump_margin = 4
 
 // Cosmic rays may saturate this much of a lit view. With any more, the view is clipped.
 const max_saturated_percent = 1
@@ -182,34 +187,23 @@ fn Summary.error_about(self, slope: F64) -> F64 {
   @standard_error().hypot(slope * @error_of_mean())
 }
 
+// Only a view's longest stretch between jumps is summarized. A mean of several would be a level
+// that the detector never saw.
 simd fn summarize(view: [u16]) -> Summary? {
   claim if result is some(summary) { summary.size >= 2 }
   claim never panics
 
   (low, high) = try range_without_spikes(view)
-  var size = 0, total = u64(0)
-  for part in view.chunks(max_part) {
-    invariant 0 <= total <= 65_533 * size
-
-    var part_total = u32(0)
-    for i, sample in part {
-      invariant part_total <= 65_533 * part[..i].count(earlier => low <= earlier <= high)
-
-      part_total += if (low <= sample) & (sample <= high) { sample } else { 0 }
-    }
-
-    size += count_between(part, low, high)
-    total += part_total
-  }
-
+  readings = view.filter(sample => low <= sample <= high)
+  stretch = longest_stretch(readings, try jump_limit(view))
+  size = stretch.size
   if size < 2 { return none }
-  mean = F64(total) / F64(size)
+  mean = F64(stretch.sum(reading => u64(reading))) / F64(size)
 
   // A source that drifts widens the spread about the mean, but hardly changes that of neighbors.
   var about_mean = 0.0, between_neighbors = 0.0
-  var previous = F64(try view.first_where(sample => low <= sample <= high))
-  for sample in view {
-    if not (low <= sample <= high) { continue }
+  var previous = F64(stretch[0])
+  for sample in stretch {
     reading = F64(sample)
     about_mean += (reading - mean) * (reading - mean)
     between_neighbors += (reading - previous) * (reading - previous) / 2.0
@@ -219,6 +213,45 @@ simd fn summarize(view: [u16]) -> Summary? {
   variance = min(about_mean, between_neighbors) / F64(size - 1)
   Summary { mean, variance, size }
 }
+
+// Cuts the readings wherever neighbors differ by more than the limit. A tie goes to the first.
+fn longest_stretch(readings: [u16], limit: Int) -> [u16] {
+  var longest = readings[..0], longest_length = 0, start = 0
+  for end in 1..readings.size + 1 {
+    if end < readings.size and distance(readings[end - 1], readings[end]) <= limit { continue }
+
+    stretch = readings[start..end]
+    length = trusted_length(stretch)
+    if length > longest_length { (longest, longest_length) = (stretch, length) }
+    start = end
+  }
+
+  longest
+}
+
+// A stretch that's all one count may be a lost frame's filler. In the dark view, that would pass
+// for no noise and steepen the slope. So it only counts as too few readings to fit.
+fn trusted_length(stretch: [u16]) -> Int {
+  is_flat = stretch.all(reading => reading == stretch[0])
+  if is_flat { min(stretch.size, min_readings - 1) } else { stretch.size }
+}
+
+// Returns the most that neighboring readings can differ by without that being a jump.
+//
+// Where many readings are stuck at one count, most of the differences can be 0, and the noise of
+// the others mustn't pass for jumps. So this goes by the upper quartile, and leaves the spikes in.
+inline fn jump_limit(view: [u16]) -> Int? {
+  readings = view.filter(sample => not is_marker(sample))
+  if readings.size < 2 { return none }
+  differences = List.filled_by(readings.size - 1, i => distance(readings[i], readings[i + 1]))
+  quartile = first_true(0, try differences.max(), top => {
+    4 * count_between(differences, 0, u16(top)) > 3 * differences.size
+  })
+
+  jump_quartiles * quartile + jump_margin
+}
+
+inline fn distance(a: u16, b: u16) -> u16 { max(a, b) - min(a, b) }
 
 // Returns the lowest and highest samples that are neither spikes nor markers. One cosmic ray in a
 // view could otherwise multiply its variance.

@@ -101,6 +101,11 @@ test "no views cause a panic" (dark: List<u16>, lit: List<List<u16>>) {
   }
 }
 
+test "a dark view that isn't thin is never refused" (start: [u16; 16], rest: List<u16>) {
+  dark = start[..] + rest
+  if not is_thin(dark) { expect fit(dark, []) fails :no_brighter_view }
+}
+
 // `fit` has a fallback for an estimate that's out of range, which no views should need.
 fn expect_in_range(dark: [u16], lit: [List<u16>]) {
   (level, variance, gain) = estimate(dark, lit) catch _ { return }
@@ -132,4 +137,28 @@ test "a long view with spikes and markers has the plain summary" {
   var view = copy views(3, each(4000, 70_000), [15_000.0])[each(0, 1)]
   (view[0], view[1], view[500], view[901]) = (dead, 60_000, saturated, 0)
   expect summarize(view) == plain.summarize(view)
+}
+
+test "a view with jumps has the plain summary" (seed: Int, jumps: [(u8, i8); 4]) {
+  var view = copy views(seed, 256, [])[0]
+  for (at, height) in jumps {
+    for edit sample in view[at..] { sample = u16(Int(sample) + height / 2) }
+  }
+
+  view[128] = dead
+  expect summarize(view) == plain.summarize(view)
+}
+
+test "a jump is over 5 upper quartiles plus 4, and the first longest stretch is kept" {
+  // Neighbors differ by 2, so the limit is 14.
+  look = [u16(100), 102].repeat(10)
+  expect summarize(look + [u16(116), 118].repeat(10))?.size == 40
+  expect summarize(look + [u16(117), 119].repeat(10)) == summarize(look)
+}
+
+test "jumps are found while they're under a quarter of the differences" {
+  // These have 3 jumps in 15 differences, and then 4 in 16.
+  view = [u16(100), 100, 100, 100, 201, 201, 201, 201].repeat(2)
+  expect summarize(view)?.size == 4
+  expect summarize(view + [302])?.size == 17
 }

@@ -102,6 +102,10 @@ test "the jump to a lit view's lost half isn't noise" {
   expect 30.0 <= fit_noise(space, [lit]).sigma(9000) <= 41.0
 }
 
+test "a lost frame's filler doesn't pass for the dark view" {
+  expect_dark_noise(List.filled(400, u16(8192)) + space, 2.0, 4.0)
+}
+
 test "drift across a dropout isn't noise" {
   var dark = drifting([u16(399), 401, 401, 399].repeat(500), 10)
   dark[500..1500].fill(dead)
@@ -135,6 +139,13 @@ fn with_faults(view: [u16], edit rng: random.Rng) -> List<u16> {
   faulty
 }
 
+// Such a dark view is just what a noiseless detector gives when the Moon crosses part of it.
+fn is_mostly_one_count_above_0(view: [u16]) -> Bool {
+  readings = view.filter(sample => sample < dead).sorted()
+  median = readings[readings.size / 2]
+  median > 0 and 2 * readings.count(reading => reading == median) > readings.size
+}
+
 test "a fit errs low, whatever jumps a drifting view has" {
   // With no gain, the true noise is the same at every level that a view drifts or jumps to.
   detector = Detector { ..typical, read_noise: each(4.0, 12.0), gain: 0.0 }
@@ -142,6 +153,7 @@ test "a fit errs low, whatever jumps a drifting view has" {
   expect_errs_low((edit rng) => {
     var views = [detector.view(0.0, 600, edit rng), detector.view(9000.0, 600, edit rng)]
     views[faulty] = with_faults(views[faulty], edit rng)
+    if is_mostly_one_count_above_0(views[0]) { return 0.0 }
     worst_ratio(fit_noise(views[0], views[1..]), detector) catch :no_brighter_view { 0.0 }
   })
 }

@@ -1,11 +1,16 @@
-// How a calibration view was summarized before that was tuned.
+// How a calibration view is summarized, without the tuning.
 import ../counts { is_marker }
 import ../fitting { Summary }
 
 const spike_deviations = 9
 
 pub fn summarize(view: [u16]) -> Summary? {
-  readings = without_spikes(view.filter(sample => not is_marker(sample)))
+  with_spikes = view.filter(sample => not is_marker(sample))
+  if with_spikes.size < 2 { return none }
+
+  stretches = cut_at_jumps(without_spikes(with_spikes), jump_limit(with_spikes))
+  lengths = stretches.map(one => if one.min() == one.max() { min(one.size, 15) } else { one.size })
+  readings = stretches[try lengths.find(try lengths.max())]
   if readings.size < 2 { return none }
 
   mean = readings.sum(reading => F64(reading)) / F64(readings.size)
@@ -25,6 +30,21 @@ fn without_spikes(readings: [u16]) -> List<u16> {
   deviation = median(readings.map(reading => (Int(reading) - center).abs())) else return []
   limit = spike_deviations * (2 * deviation + 1) / 2
   readings.filter(reading => (Int(reading) - center).abs() <= limit)
+}
+
+fn jump_limit(readings: [u16]) -> Int {
+  differences = List.filled_by(readings.size - 1, i => (Int(readings[i + 1]) - readings[i]).abs())
+  5 * differences.sorted()[3 * differences.size / 4] + 4
+}
+
+fn cut_at_jumps(readings: [u16], limit: Int) -> List<List<u16>> {
+  var stretches = List<List<u16>>()
+  for i, reading in readings {
+    if i == 0 or (Int(reading) - readings[i - 1]).abs() > limit { stretches.push([]) }
+    stretches[stretches.size - 1].push(reading)
+  }
+
+  stretches
 }
 
 fn median(take values: List<Int>) -> Int? {
