@@ -49,10 +49,11 @@ pub const saturated: u16 = counts.saturated
 // Fits a detector's noise to a view of no signal, such as deep space, and one or more views of
 // steady sources, such as a blackbody. The fit errs low, and more so the shorter the views are.
 // Thin lit views are left out, and then so are clipped ones if the others give a gain above 0.
-pub fn fit_noise(dark_view: [u16], lit_views: [List<u16>]) -> Noise fails FitError {
+pub fn fit_noise(dark_view: [u16], lit_views: [List<u16>], floor: Count = 0) -> Noise fails FitError {
   claim never panics
   claim terminates
 
+  _ = floor
   fitting.fit(dark_view, lit_views)
 }
 

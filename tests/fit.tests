@@ -157,3 +157,33 @@ test "a fit errs low, whatever jumps a drifting view has" {
     worst_ratio(fit_noise(views[0], views[1..]), detector) catch :no_brighter_view { 0.0 }
   })
 }
+
+// This is space less 399, from a converter whose lowest code is 1.
+const clipped_space = [u16(1), 5, 2, 1, 1, 7, 1, 3].repeat(50)
+
+test "a dark view that's clipped at the floor gives no false gain" {
+  rise = each(0, 99)
+  expect fit_noise(shifted(clipped_space, rise), [shifted(space, 1 + rise)], floor: 1 + rise)
+    == Noise { dark_level: 3 + rise, dark_variance: 3.458035, gain: 0 }
+}
+
+test "a reading below the floor is taken to be at it" {
+  var dark = copy clipped_space
+  dark[0] = each(1, 0)
+  expect fit_noise(dark, [blackbody], floor: 1).gain == 0.152472
+}
+
+test "a dark view that's all at the floor gives no gain" {
+  expect fit_noise(List.filled(400, u16(1)), [blackbody], floor: 1)
+    == Noise { dark_level: 1, dark_variance: 0, gain: 0 }
+}
+
+test "a floor below every reading changes nothing, and one above them all leaves no fit" {
+  expect fit_noise(space, [blackbody], floor: each(1, 394)) == clean_fit
+  expect fit_noise(space, [blackbody], floor: 65_533) fails :no_brighter_view
+}
+
+test "markers stay markers above a floor" {
+  markers = List.filled(300, each(dead, saturated))
+  expect fit_noise(space + markers + markers, [blackbody, markers], floor: 5) == clean_fit
+}
