@@ -87,6 +87,40 @@ pub spec fn is_clipped(lit_view: [u16]) -> Bool {
   100 * lit_view.count(sample => sample == saturated) > lit_view.count(sample => sample != dead)
 }
 
+// Raising the floor and every reading by the same amount raises the dark level by that much, and
+// changes nothing else.
+pub proof fn offset_moves_only_dark_level(
+  dark_view: [u16],
+  lit_views: [List<u16>],
+  floor: Count,
+  raised_dark_view: [u16],
+  raised_lit_views: [List<u16>],
+  raised_floor: Count,
+) {
+  spec rise = raised_floor - floor
+  require is_raised_by(rise, dark_view, raised_dark_view)
+  require raised_lit_views.size == lit_views.size
+  require every i, view in lit_views { is_raised_by(rise, view, raised_lit_views[i]) }
+
+  spec original = fit_noise(dark_view, lit_views, floor)
+  spec raised = fit_noise(raised_dark_view, raised_lit_views, raised_floor)
+  claim if original returns fit {
+    raised succeeds
+      and raised.dark_level == fit.dark_level + rise
+      and raised.dark_variance == fit.dark_variance
+      and raised.gain == fit.gain
+  }
+  claim if original fails :no_dark_readings { raised fails :no_dark_readings }
+  claim if original fails :no_brighter_view { raised fails :no_brighter_view }
+}
+
+// Whether each reading is that much higher and still a reading, and each marker is the same.
+pub spec fn is_raised_by(rise: Int, view: [u16], raised: [u16]) -> Bool {
+  raised.size == view.size and every i, sample in view {
+    if sample < dead { raised[i] == sample + rise and raised[i] < dead } else { raised[i] == sample }
+  }
+}
+
 // What the satellite and the ground have to agree on.
 pub data Settings {
   detectors: List<Noise>,

@@ -187,3 +187,13 @@ test "markers stay markers above a floor" {
   markers = List.filled(300, each(dead, saturated))
   expect fit_noise(space + markers + markers, [blackbody, markers], floor: 5) == clean_fit
 }
+
+test "a fit errs low, whatever floor its dark view is clipped at" {
+  expect_errs_low((edit rng) => {
+    detector = Detector { ..typical, dark_level: 12.0 * rng.float(), gain: 0.0 }
+    floor = rng.below(40_000)
+    dark = shifted(detector.view(0.0, 400, edit rng), floor)
+    fit = fit_noise(dark, [shifted(detector.view(400.0, 400, edit rng), floor)], floor)
+    worst_ratio(Noise { ..fit, dark_level: fit.dark_level - floor }, detector)
+  })
+}
