@@ -23,6 +23,8 @@
     line of that priority, even one that was then withheld, or else the settings' finest.
 14. A scan that isn't asked to be even is sent just as its moves left it.
 15. Adding thin lit views, anywhere in the list, never changes a fit or a refusal.
+16. Raising the floor and every reading by the same amount raises the dark level by that much, and
+    changes nothing else.
 
 ## Other rules
 - A line is one sweep of one detector, with its calibration views.
@@ -48,8 +50,8 @@
 - A fit's gain is 0 unless some lit view is clearly noisier than the dark one.
 - The converter's rounding isn't counted as noise. A fit allows a variance of 1/4 for it, so a
   detector with well under half a count of noise is sent exactly.
-- A dark view that's clipped at 0 lowers the gain by as much as the clipping could have raised it. If
-  it has fewer than two readings above 0, the gain is 0.
+- A dark view that's clipped at the floor lowers the gain by as much as the clipping could have raised
+  it. If it has fewer than two readings above the floor, the gain is 0.
 - Below the dark view's level, noise is taken to be the dark view's.
 - A scan's line may be sent at its limit, if that's one of the settings' tolerances.
 - In an even scan, a scene that can't go at its level goes as near as it can: at the coarsest

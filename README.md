@@ -28,7 +28,7 @@ fn main() {
 
 | Call | What it does |
 |-|-|
-| `fit_noise(dark_view, lit_views)` | Fits read noise and shot noise. If it fails, as for a dead detector, use `Noise.zero()`, which is lossless. |
+| `fit_noise(dark_view, lit_views, floor: 0)` | Fits read noise and shot noise. If it fails, as for a dead detector, use `Noise.zero()`, which is lossless. |
 | `Codec(settings)` | Builds a table for each detector and tolerance. `Settings` can be sent as JSON. |
 | `codec.pack(line, tolerance)` | Packs a line. A tolerance is a multiple of the noise's standard deviation, and has to be in the settings, which have 0.5, 1, 2 and 4 by default. |
 | `codec.pack_to_fit(line, max_bytes)` | Uses the finest tolerance that fits, for when the link is tight. |
@@ -36,9 +36,14 @@ fn main() {
 | `codec.unpack(packet)` | Returns the line and its tolerance. It refuses a damaged packet, or one from other settings. |
 
 Only `dead` and `saturated` are markers, so replace a converter's full-scale value with `saturated`
-before packing. For the smallest packets, fit a dark view that stays above 0, and lit views that stay
-below saturation. Read hand-written settings with `json.decode_strict`, since `json.decode` skips a
-misspelled `tolerances` and uses the default.
+before packing. For the smallest packets, fit a dark view that stays above the floor, and lit views
+that stay below saturation. Read hand-written settings with `json.decode_strict`, since `json.decode`
+skips a misspelled `tolerances` and uses the default.
+
+**State the `floor` if your lowest possible count isn't 0,** as when a converter's lowest code is 1, or
+you've added an offset. The fit doesn't guess it, and **a floor that isn't stated can make a fit too
+high:** a dark view that was clipped at 1 made a steady noise of 3.4 fit as 14.4 at 16,000. For the fit,
+a reading below the floor is taken to be at it.
 
 A view is *thin* if fewer than 16 of its samples are readings, or more than 9 in 10 are markers. Spikes
 count as readings here. Thin lit views are left out before anything else, and a fit with no lit view

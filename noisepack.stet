@@ -49,19 +49,22 @@ pub const saturated: u16 = counts.saturated
 // Fits a detector's noise to a view of no signal, such as deep space, and one or more views of
 // steady sources, such as a blackbody. The fit errs low, and more so the shorter the views are.
 // Thin lit views are left out, and then so are clipped ones if the others give a gain above 0.
-pub fn fit_noise(dark_view: [u16], lit_views: [List<u16>], floor: Count = 0) -> Noise fails FitError {
+//
+// The floor is the lowest count that the converter can give. If the dark view is clipped at a floor
+// that isn't stated, the fit can be too high.
+pub fn fit_noise(dark_view: [u16], lit_views: [List<u16>], floor: Count = 0) -> Noise
+    fails FitError {
   claim never panics
   claim terminates
 
-  _ = floor
-  fitting.fit(dark_view, lit_views)
+  fitting.fit(dark_view, lit_views, floor)
 }
 
 // No fit rests on a thin view. Lit ones change no fit and no refusal, wherever they are, and a dark
 // one is refused.
-pub proof fn thin_views_are_not_fitted(dark_view: [u16], lit_views: [List<u16>]) {
-  spec with_thin = fit_noise(dark_view, lit_views)
-  spec without_thin = fit_noise(dark_view, lit_views.filter(view => not is_thin(view)))
+pub proof fn thin_views_are_not_fitted(dark_view: [u16], lit_views: [List<u16>], floor: Count) {
+  spec with_thin = fit_noise(dark_view, lit_views, floor)
+  spec without_thin = fit_noise(dark_view, lit_views.filter(view => not is_thin(view)), floor)
   claim if without_thin returns fit { with_thin succeeds and with_thin == fit }
   claim if without_thin fails :no_dark_readings { with_thin fails :no_dark_readings }
   claim if without_thin fails :no_brighter_view { with_thin fails :no_brighter_view }
@@ -75,10 +78,10 @@ pub spec fn is_thin(view: [u16]) -> Bool {
 }
 
 // If the lit views that aren't clipped give a gain, the others change nothing, wherever they are.
-pub proof fn clipped_views_spoil_no_fit(dark_view: [u16], lit_views: [List<u16>]) {
+pub proof fn clipped_views_spoil_no_fit(dark_view: [u16], lit_views: [List<u16>], floor: Count) {
   spec unclipped = lit_views.filter(view => not is_clipped(view))
-  claim if fit_noise(dark_view, unclipped) returns fit {
-    if fit.gain > 0 { fit_noise(dark_view, lit_views) == fit }
+  claim if fit_noise(dark_view, unclipped, floor) returns fit {
+    if fit.gain > 0 { fit_noise(dark_view, lit_views, floor) == fit }
   }
 }
 
@@ -98,6 +101,7 @@ pub proof fn offset_moves_only_dark_level(
   raised_floor: Count,
 ) {
   spec rise = raised_floor - floor
+
   require is_raised_by(rise, dark_view, raised_dark_view)
   require raised_lit_views.size == lit_views.size
   require every i, view in lit_views { is_raised_by(rise, view, raised_lit_views[i]) }
@@ -110,6 +114,7 @@ pub proof fn offset_moves_only_dark_level(
       and raised.dark_variance == fit.dark_variance
       and raised.gain == fit.gain
   }
+
   claim if original fails :no_dark_readings { raised fails :no_dark_readings }
   claim if original fails :no_brighter_view { raised fails :no_brighter_view }
 }
@@ -117,7 +122,11 @@ pub proof fn offset_moves_only_dark_level(
 // Whether each reading is that much higher and still a reading, and each marker is the same.
 pub spec fn is_raised_by(rise: Int, view: [u16], raised: [u16]) -> Bool {
   raised.size == view.size and every i, sample in view {
-    if sample < dead { raised[i] == sample + rise and raised[i] < dead } else { raised[i] == sample }
+    if sample < dead {
+      raised[i] == sample + rise and raised[i] < dead
+    } else {
+      raised[i] == sample
+    }
   }
 }
 

@@ -47,7 +47,19 @@ pub data Summary { mean: F64, variance: F64, size: Size }
 
 // The dark view is of no signal, such as deep space. Each lit view is of a steady source, such as a
 // blackbody or a lamp. Markers, spikes and thin lit views are left out.
-pub fn fit(dark_view: [u16], lit_views: [List<u16>]) -> Noise fails FitError {
+pub fn fit(dark_view: [u16], lit_views: [List<u16>], floor: Count = 0) -> Noise fails FitError {
+  noise =
+    fit_from_zero(less_floor(dark_view, floor), lit_views.map(view => less_floor(view, floor)))
+  Noise { ..noise, dark_level: noise.dark_level + floor }
+}
+
+// A reading below the floor is taken to be at it.
+fn less_floor(view: [u16], floor: Count) -> List<u16> {
+  view.map(sample => if is_marker(sample) { sample } else { max(sample, u16(floor)) - u16(floor) })
+}
+
+// Fits views whose floor is 0.
+fn fit_from_zero(dark_view: [u16], lit_views: [List<u16>]) -> Noise fails FitError {
   if is_thin(dark_view) { fail :no_dark_readings }
   fit_preferring_unclipped(dark_view, lit_views.filter(view => not is_thin(view)))
 }
@@ -89,16 +101,31 @@ simd fn is_clipped(lit_view: [u16]) -> Bool {
 
 // Fits the lit views whether or not they're clipped.
 fn fit_all(dark_view: [u16], lit_views: [List<u16>]) -> Noise fails FitError {
+  claim if succeeds { result.dark_level <= highest_reading(dark_view) }
+
   (level, variance, gain) = estimate(dark_view, lit_views)
+  highest = highest_reading(dark_view)
 
   // No proof follows these floats, though tests find them always in range. If one weren't, the
   // satellite should spend more bits, and not stop. So it gets the value that gives the least
   // noise.
   Noise {
-    dark_level: level.ceil().to_int(0, dead - 1) else (dead - 1),
+    dark_level: level.ceil().to_int(0, highest) else highest,
     dark_variance: Variance.of(Millionths.from_float(variance, :down) else 0) else 0,
     gain: Gain.of(Millionths.from_float(gain, :down) else 0) else 0,
   }
+}
+
+// Returns 0 if the view has no readings.
+simd fn highest_reading(view: [u16]) -> Count {
+  var highest = u16(0)
+  for sample in view {
+    invariant highest < dead
+
+    highest = max(highest, if is_marker(sample) { 0 } else { sample })
+  }
+
+  highest
 }
 
 // Returns the dark level, the dark variance and the gain.
@@ -261,15 +288,9 @@ inline fn range_without_spikes(view: [u16]) -> (u16, u16)? {
   claim if result is some((_, high)) { high < dead }
   claim never panics
 
-  var lowest = dead, highest = u16(0)
-  for sample in view {
-    invariant highest < dead and (lowest == dead or lowest <= highest)
-
-    lowest = min(lowest, sample)
-    highest = max(highest, if sample < dead { sample } else { 0 })
-  }
-
-  if lowest == dead { return none }
+  lowest = try view.min()
+  highest = u16(highest_reading(view))
+  if lowest > highest { return none }
   half = count_between(view, lowest, highest) / 2
   center = first_true(lowest, highest, top => count_between(view, lowest, u16(top)) > half)
   deviation = first_true(0, highest - lowest, reach => {
