@@ -197,3 +197,21 @@ test "a fit errs low, whatever floor its dark view is clipped at" {
     worst_ratio(Noise { ..fit, dark_level: fit.dark_level - floor }, detector)
   })
 }
+
+fn stepped(view: [u16], step: Int, offset: Int) -> List<u16> {
+  view.map(reading => u16(reading * step + offset))
+}
+
+const quiet_dark = [u16(100), 101, 100, 99, 100, 101, 100, 99, 100].repeat(50)
+const quiet_lit = [u16(350), 351, 350, 349].repeat(100)
+
+test "counts that go in steps are fitted in steps" {
+  expect fit_noise(quiet_dark, [quiet_lit])
+    == Noise { dark_level: 101, dark_variance: 0.121126, gain: 0 }
+
+  offset = each(0, 5)
+  fit = fit_noise(stepped(quiet_dark, 16, offset), [stepped(quiet_lit, 16, offset)])
+  expect fit.gain == 0
+  expect 31.005 <= fit.dark_variance < 31.015
+  expect fit.dark_level == 101 * 16 + offset
+}
