@@ -215,3 +215,29 @@ test "counts that go in steps are fitted in steps" {
   expect 31.005 <= fit.dark_variance < 31.015
   expect fit.dark_level == 101 * 16 + offset
 }
+
+test "a fit errs low, whatever step its counts go in" {
+  expect_errs_low((edit rng) => {
+    detector = Detector { ..typical, read_noise: 0.5 + rng.float(), gain: 0.0, max_count: 2000 }
+    step = 2 + rng.below(31)
+    dark = stepped(detector.view(0.0, 400, edit rng), step, 0)
+    fit = fit_noise(dark, [stepped(detector.view(250.0, 400, edit rng), step, 0)])
+    fit.sigma(detector.max_count * step) / (detector.read_noise * F64(step))
+  })
+}
+
+test "any step just scales a fit" (seed: Int) {
+  var rng = random.new(seed)
+  detector = Detector { ..typical, read_noise: 3.0 * rng.float(), gain: 0.01 + rng.float() }
+  (step, offset) = (2 + rng.below(31), rng.below(100))
+  dark = detector.view(0.0, 100, edit rng)
+  lit = detector.view(1000.0, 100, edit rng)
+
+  plain = fit_noise(dark, [lit])
+  scaled = fit_noise(stepped(dark, step, offset), [stepped(lit, step, offset)])
+  expect scaled.dark_level == plain.dark_level * step + offset
+
+  // Each is rounded down to millionths.
+  expect scaled.dark_variance.units / (step * step) == plain.dark_variance.units
+  expect scaled.gain.units / step == plain.gain.units
+}
