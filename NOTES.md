@@ -41,12 +41,13 @@
 - Lines with the same detector and number get the same dither, so their errors don't average out.
 - A fit leaves out markers, spikes, and lit views that aren't a count brighter than the dark view.
   Slow drift isn't counted as noise.
+- A lit view that's left out, as thin, clipped or no brighter, doesn't count toward the step.
 - A spike is over 9 median deviations plus 4 counts from its view's median. That's about six standard
   deviations for a noisy detector, but 13 for one with a count of noise.
 - If two of a view's stretches between jumps are the longest, the first is fitted. One that's all one
   count, as a lost frame's filler is, counts as at most 15 readings long.
 - A fit's variance and gain are each divided by 1 plus three relative standard errors. Its dark level
-  is raised by three standard errors, though not past the dark view's readings.
+  is raised by three standard errors and rounded up to a step, though not past the dark view's readings.
 - A fit's gain is 0 unless some lit view is clearly noisier than the dark one.
 - The converter's rounding isn't counted as noise. A fit allows a variance of 1/4 for it, so a
   detector with well under half a count of noise is sent exactly.

@@ -53,6 +53,11 @@ A lit view is *clipped* if more than 1 in 100 of its samples are `saturated`, no
 ones. Such a view looks too quiet. So if the lit views that aren't clipped give a gain above 0, their
 fit is the answer. Otherwise the clipped ones are fitted too.
 
+Counts may go in steps, as when 12 bits fill the top of a 16-bit word. The *step* is the largest whole
+number that divides every difference between the readings of the views that are fitted, so a single
+reading off that grid hides it, even a spike. The fit's rules then measure in steps wherever this page
+or NOTES.md says counts. Its answer is still in counts.
+
 **Look for a `gain` of 0 after a fit.** Views that can't show the gain, such as a dark view of only
 zeros or a very short one, aren't refused, and get 0. That's safe, and right for some detectors. But
 if the noise does grow with the signal, it's costly: after a dark view of only zeros, one scene took

@@ -43,6 +43,11 @@ const max_saturated_percent = 1
 const min_readings = 16
 const max_marker_tenths = 9
 
+// How far apart a converter's codes are, in counts. It's 16 for 12 bits at the top of a 16-bit
+// word. Views are divided by it before they're summarized, so "a count" in a rule for those means a
+// step.
+type Step = u16 where it >= 1
+
 pub data Summary { mean: F64, variance: F64, size: Size }
 
 // The dark view is of no signal, such as deep space. Each lit view is of a steady source, such as a
@@ -54,7 +59,7 @@ pub fn fit(dark_view: [u16], lit_views: [List<u16>], floor: Count = 0) -> Noise 
 }
 
 // A reading below the floor is taken to be at it.
-fn less_floor(view: [u16], floor: Count) -> List<u16> {
+simd fn less_floor(view: [u16], floor: Count) -> List<u16> {
   view.map(sample => if is_marker(sample) { sample } else { max(sample, u16(floor)) - u16(floor) })
 }
 
@@ -87,7 +92,7 @@ fn fit_preferring_unclipped(dark_view: [u16], lit_views: [List<u16>]) -> Noise f
   // A clipped view has lost the top of its noise. So it looks quiet, and would outweigh the others.
   if lit_views.any(view => is_clipped(view)) {
     unclipped = lit_views.filter(view => not is_clipped(view))
-    noise = fit_all(dark_view, unclipped) catch :no_brighter_view { Noise.zero() }
+    noise = fit_all(dark_view, unclipped) catch _ { Noise.zero() }
     if noise.gain > 0 { return noise }
   }
 
@@ -110,7 +115,7 @@ fn fit_all(dark_view: [u16], lit_views: [List<u16>]) -> Noise fails FitError {
   // satellite should spend more bits, and not stop. So it gets the value that gives the least
   // noise.
   Noise {
-    dark_level: level.ceil().to_int(0, highest) else highest,
+    dark_level: level.to_int(0, highest) else highest,
     dark_variance: Variance.of(Millionths.from_float(variance, :down) else 0) else 0,
     gain: Gain.of(Millionths.from_float(gain, :down) else 0) else 0,
   }
@@ -128,25 +133,75 @@ simd fn highest_reading(view: [u16]) -> Count {
   highest
 }
 
-// Returns the dark level, the dark variance and the gain.
+// Returns the dark level, the dark variance and the gain, in counts. They're worked out in steps.
 fn estimate(dark_view: [u16], lit_views: [List<u16>]) -> (F64, F64, F64) fails FitError {
-  (lowest, highest) = range_without_spikes(dark_view) else fail :no_dark_readings
-  dark = summarize(dark_view) else fail :no_dark_readings
-  lit = lit_views.filter_map(view => summarize(view)).filter(view => view.mean >= dark.mean + 1.0)
-  if lit.is_empty() { fail :no_brighter_view }
+  (step, dark, lit) = summarize_in_steps(dark_view, lit_views)
+  dark_steps = in_steps(dark_view, step)
+  (lowest, highest) = range_without_spikes(dark_steps) else fail :no_dark_readings
+
+  // Every reading is this many counts above a whole number of steps.
+  remainder = highest_reading(dark_view) % step
 
   // Noise starts to grow at the dark level, so that errs high, though not past the view's readings.
-  level = min(dark.mean + caution * dark.error_of_mean(), F64(highest))
+  level = min(dark.mean + caution * dark.error_of_mean(), F64(highest)).ceil()
   variance = max(lowered(dark.variance, dark.relative_error()) - max_rounding_variance, 0.0)
 
   // A slope errs low if it starts from the noisiest and dimmest that the dark view could have been.
-  var unclipped = dark
-  if lowest == 0 {
-    unclipped = before_clipping(dark_view, dark.mean) else return (level, variance, 0.0)
+  reaches_zero = lowest == 0 and remainder == 0
+  unclipped = if reaches_zero { before_clipping(dark_steps, dark.mean) } else { dark }
+  gain = unclipped.map(start => cautious_gain(start.before_rounding(), lit)) else 0.0
+
+  scale = F64(step)
+  (level * scale + F64(remainder), variance * scale * scale, min(gain * scale, F64(max_gain)))
+}
+
+// Returns the step of the views that are fitted, and their summaries in those steps. They are the
+// dark view, and the lit ones that are at least a step brighter.
+fn summarize_in_steps(dark_view: [u16], lit_views: [List<u16>]) -> (Step, Summary, List<Summary>)
+    fails FitError {
+  var candidates = copy lit_views
+  loop {
+    decreases candidates.size
+
+    step = step_of(dark_view, candidates)
+    dark = summarize(in_steps(dark_view, step)) else fail :no_dark_readings
+    var brighter = List<List<u16>>(), lit = List<Summary>()
+    for view in candidates {
+      if summarize(in_steps(view, step)) is some(summary) and summary.mean >= dark.mean + 1.0 {
+        brighter.push(view)
+        lit.push(summary)
+      }
+    }
+
+    if brighter.is_empty() { fail :no_brighter_view }
+    if brighter.size == candidates.size { return (step, dark, lit) }
+
+    // A view that's left out may have hidden a larger step.
+    candidates = brighter
+  }
+}
+
+// The largest number that divides the difference of any two readings, or 1 if they're all equal.
+fn step_of(dark_view: [u16], lit_views: [List<u16>]) -> Step {
+  origin = u16(highest_reading(dark_view))
+  var divisor = common_divisor(0, dark_view, origin)
+  for view in lit_views { divisor = common_divisor(divisor, view, origin) }
+  max(divisor, 1)
+}
+
+// The greatest common divisor of a number and each reading's distance from the origin.
+fn common_divisor(number: u16, view: [u16], origin: u16) -> u16 {
+  var divisor = number
+  for sample in view {
+    if divisor == 1 { break }
+    if not is_marker(sample) { divisor = divisor.gcd(distance(sample, origin)) }
   }
 
-  gain = min(cautious_gain(unclipped.before_rounding(), lit), F64(max_gain))
-  (level, variance, gain)
+  divisor
+}
+
+simd fn in_steps(view: [u16], step: Step) -> List<u16> {
+  view.map(sample => if is_marker(sample) { sample } else { sample / step })
 }
 
 // A converter reads 0 for anything below its range, which hides some of a view's noise. This gives

@@ -216,6 +216,32 @@ test "counts that go in steps are fitted in steps" {
   expect fit.dark_level == 101 * 16 + offset
 }
 
+test "markers, and views that are left out, don't hide the step" {
+  (dark, lit) = (stepped(space, 4, 1), stepped(blackbody, 4, 1))
+  fit = fit_noise(dark, [lit])
+  expect fit.dark_level == 401 * 4 + 1
+  expect fit_noise([dead] + dark, [lit + [saturated]]) == fit
+
+  // These are thin, clipped, and no brighter than the dark view.
+  left_out = each(copy blackbody[..15], blackbody + List.filled(5, saturated), space)
+  expect fit_noise(dark, [left_out, lit]) == fit
+}
+
+test "every reading of a fitted view counts toward the step, even a spike" {
+  (dark, lit) = (stepped(space, 6, 0), stepped(blackbody, 6, 0))
+  expect fit_noise(dark, [lit]).dark_variance.units / 1000 == 340_304
+
+  // A step of 2 allows 1 for rounding, where one of 6 allows 9.
+  expect fit_noise(dark, [lit + [2]]).dark_variance.units / 1000 == 348_304
+  expect fit_noise(dark + [2], [lit]).dark_variance.units / 1000 == 348_304
+}
+
+test "counts that go in steps are clipped only at a floor that's stated" {
+  (dark, lit) = (stepped(clipped_space, 4, -3), stepped(blackbody, 4, -3))
+  expect fit_noise(dark, [lit], floor: 1).gain.units / 4 == 152_472
+  expect fit_noise(dark, [lit]).gain.units / 4 == 153_927
+}
+
 test "a fit errs low, whatever step its counts go in" {
   expect_errs_low((edit rng) => {
     detector = Detector { ..typical, read_noise: 0.5 + rng.float(), gain: 0.0, max_count: 2000 }
