@@ -69,6 +69,8 @@ pub proof fn thin_views_are_not_fitted(dark_view: [u16], lit_views: [List<u16>],
   claim if without_thin fails :no_dark_readings { with_thin fails :no_dark_readings }
   claim if without_thin fails :no_brighter_view { with_thin fails :no_brighter_view }
   claim if is_thin(dark_view) { with_thin fails :no_dark_readings }
+
+  fitting.thin_views_are_filtered(lit_views, floor)
 }
 
 // Whether fewer than 16 of a view's samples are readings, or more than 9 in 10 are markers.
@@ -83,6 +85,8 @@ pub proof fn clipped_views_spoil_no_fit(dark_view: [u16], lit_views: [List<u16>]
   claim if fit_noise(dark_view, unclipped, floor) returns fit {
     if fit.gain > 0 { fit_noise(dark_view, lit_views, floor) == fit }
   }
+
+  fitting.clipped_views_are_filtered(lit_views, floor)
 }
 
 // Whether more than 1 in 100 of a lit view's samples are saturated. Dead ones aren't counted.
@@ -117,6 +121,10 @@ pub proof fn offset_moves_only_dark_level(
 
   claim if original fails :no_dark_readings { raised fails :no_dark_readings }
   claim if original fails :no_brighter_view { raised fails :no_brighter_view }
+
+  // With their floors taken off, the views are the same.
+  prove fitting.less_floor(raised_dark_view, raised_floor) == fitting.less_floor(dark_view, floor)
+  prove fitting.prepared(raised_lit_views, raised_floor) == fitting.prepared(lit_views, floor)
 }
 
 // Whether each reading is that much higher and still a reading, and each marker is the same.

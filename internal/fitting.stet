@@ -2,6 +2,8 @@
 //
 // Too much noise in a fit would round real signal away, while too little only costs bits. So each
 // choice here errs low.
+part proofs/fitting
+
 import ./counts { Count, dead, is_marker, saturated }
 import ./noise { Gain, Millionths, Noise, Variance, max_gain }
 
@@ -53,24 +55,28 @@ pub data Summary { mean: F64, variance: F64, size: Size }
 // The dark view is of no signal, such as deep space. Each lit view is of a steady source, such as a
 // blackbody or a lamp. Markers, spikes and thin lit views are left out.
 pub fn fit(dark_view: [u16], lit_views: [List<u16>], floor: Count = 0) -> Noise fails FitError {
-  noise =
-    fit_from_zero(less_floor(dark_view, floor), lit_views.map(view => less_floor(view, floor)))
+  dark = less_floor(dark_view, floor)
+  if is_thin(dark) { fail :no_dark_readings }
+  noise = fit_preferring_unclipped(dark, prepared(lit_views, floor))
   Noise { ..noise, dark_level: noise.dark_level + floor }
 }
 
+// Returns the lit views that aren't thin, less the floor.
+pub fn prepared(lit_views: [List<u16>], floor: Count) -> List<List<u16>> {
+  claim never panics
+
+  lit_views.map(view => less_floor(view, floor)).filter(view => not is_thin(view))
+}
+
 // A reading below the floor is taken to be at it.
-simd fn less_floor(view: [u16], floor: Count) -> List<u16> {
+pub simd fn less_floor(view: [u16], floor: Count) -> List<u16> {
+  claim never panics
+
   view.map(sample => if is_marker(sample) { sample } else { max(sample, u16(floor)) - u16(floor) })
 }
 
-// Fits views whose floor is 0.
-fn fit_from_zero(dark_view: [u16], lit_views: [List<u16>]) -> Noise fails FitError {
-  if is_thin(dark_view) { fail :no_dark_readings }
-  fit_preferring_unclipped(dark_view, lit_views.filter(view => not is_thin(view)))
-}
-
 // A thin view's few readings may well be strays, and there aren't enough others to show that.
-simd fn is_thin(view: [u16]) -> Bool {
+pub simd fn is_thin(view: [u16]) -> Bool {
   marker_count = count_between(view, dead, saturated)
   view.size - marker_count < min_readings or 10 * marker_count > max_marker_tenths * view.size
 }
@@ -99,7 +105,7 @@ fn fit_preferring_unclipped(dark_view: [u16], lit_views: [List<u16>]) -> Noise f
   fit_all(dark_view, lit_views)
 }
 
-simd fn is_clipped(lit_view: [u16]) -> Bool {
+pub simd fn is_clipped(lit_view: [u16]) -> Bool {
   live_count = lit_view.size - count_between(lit_view, dead, dead)
   100 * count_between(lit_view, saturated, saturated) > max_saturated_percent * live_count
 }
@@ -123,9 +129,11 @@ fn fit_all(dark_view: [u16], lit_views: [List<u16>]) -> Noise fails FitError {
 
 // Returns 0 if the view has no readings.
 simd fn highest_reading(view: [u16]) -> Count {
+  claim result == 0 or view.has(u16(result))
+
   var highest = u16(0)
   for sample in view {
-    invariant highest < dead
+    invariant highest < dead and (highest == 0 or view.has(highest))
 
     highest = max(highest, if is_marker(sample) { 0 } else { sample })
   }
