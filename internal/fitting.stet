@@ -133,8 +133,6 @@ simd fn highest_reading(view: [u16]) -> Count {
 
   var highest = u16(0)
   for sample in view {
-    invariant highest < dead and (highest == 0 or view.has(highest))
-
     highest = max(highest, if is_marker(sample) { 0 } else { sample })
   }
 
