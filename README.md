@@ -59,7 +59,7 @@ reading off that grid hides it, even a spike. The fit's rules then measure in st
 or NOTES.md says counts. Its answer is still in counts.
 
 **Look for a `gain` of 0 after a fit.** Views that can't show the gain, such as a dark view of only
-zeros or a very short one, aren't refused, and get 0. That's safe, and right for some detectors. But
+zeros or a very dim lit view, aren't refused, and get 0. That's safe, and right for some detectors. But
 if the noise does grow with the signal, it's costly: after a dark view of only zeros, one scene took
 8.1 bits a sample in place of 2.0.
 
@@ -76,8 +76,9 @@ looks, from a lost frame, or from a dropout or a cosmic ray in a view that drift
 
 **A view can't tell noise from other small, fast changes.** Whatever changes from one sample to the
 next, and is too small to be a spike or a jump, is fitted as noise, and readings may move by that much.
-That includes small spikes, and a steady offset between odd and even samples: one of 10 counts made a
-dark noise of 4 fit as about 6. NOTES.md says how large a spike has to be for a fit to leave it out.
+That includes small spikes, the drift across a short dropout, and a steady offset between odd and even
+samples: one of 10 counts made a dark noise of 4 fit as about 6. NOTES.md says how large a spike has to
+be for a fit to leave it out.
 
 The module `simulator` has noisy detectors and a cloudy scene to try it on.
 
@@ -194,7 +195,7 @@ times as long, and the packets are the same.
 
 `stet build bench/scan.stet -o tmp/scan && tmp/scan` times a full-disk scan: it fits 320 detectors,
 builds both ends' tables, and packs and unpacks 16 images of 5424 by 5424 14-bit samples. That takes
-about 0.72 s, of which fitting and the tables are under 0.01 s. Each end's tables take about 3 MB.
+about 0.72 s, of which fitting and the tables are under 2%. Each end's tables take about 3 MB.
 
 `stet build bench/main.stet -o tmp/bench && tmp/bench` times one such image at each tolerance:
 
@@ -262,11 +263,16 @@ optional scenes are withheld before a scan is refused, or that a priority with a
 the right level.
 
 ### Fits
+- **No fit rests on a thin view.** Adding thin lit views anywhere in the list never changes a fit or a
+  refusal, and a thin dark view fails with `:no_dark_readings` (`thin_views_are_not_fitted` in
+  noisepack.stet). That other views get a fit is only tested.
+- **Raising the floor and every reading by the same amount raises the dark level by that much.** The
+  variance, the gain and any refusal stay the same (`offset_moves_only_dark_level` in noisepack.stet).
 - **Clipped views don't change a fit that has a gain without them.** If the lit views that aren't
   clipped give a gain above 0, adding clipped ones anywhere in the list changes nothing
-  (`clipped_views_spoil_no_fit` in noisepack.stet). Otherwise all the lit views are fitted, so clipped
-  ones can still spoil the answer (`fit` in internal/fitting.stet). Which views give a gain, and how
-  much, is only tested.
+  (`clipped_views_spoil_no_fit` in noisepack.stet). Otherwise clipped views that aren't thin are fitted
+  too, and can still spoil the answer (`fit_preferring_unclipped` in internal/fitting.stet). Which views
+  give a gain, and how much, is only tested.
 
 ### Crashes
 - **`fit_noise`, `Codec(settings)`, `pack`, `pack_to_fit`, `pack_scan` and `unpack` can't panic or loop
@@ -280,11 +286,13 @@ that the compiler checks case by case at each build (internal/proofs/windows.ste
 - That `Settings` reach the ground unchanged as JSON.
 - That the dither is spread evenly, so that a real scene's averages hold and it forms no bands.
 - That the fit is near the true noise, and errs low, so that readings stay within their true noise
-  too. test/fit_errs_low.stet tries 4000 simulated setups. A fit is an estimate, and about 3 in 1000
+  too. test/fit_errs_low.stet tries 4000 simulated setups. A fit is an estimate, and about 2 in 1000
   are high by chance. For the worst setups it's about 7 in 100, as when the dark view is very short,
   or the lit views are only just clearly noisier. slow/hot_fit_errs_low.stet, which the gate doesn't
   run, tries 1000 that also have a view near full scale. Those setups have no spikes, drift or dead
-  samples. REVIEWS.md has views with them whose fits are far too high.
+  samples.
+- That a fit errs low despite strays, jumps, drift, a stated floor or counts that go in steps, within the
+  limits above. tests/fit.tests draws a few hundred views of each kind.
 - That the fit's estimates are always in range, and which views it refuses.
 - That damage changes the checksum, and that other settings change the fingerprint. Each has 32
   bits, so they miss about one accident in 4 billion, and don't catch forgery.

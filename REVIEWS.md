@@ -1,4 +1,6 @@
 # Reviews
+Each review describes the commit that it names. The six bugs below have since been fixed, within the
+limits that README.md gives, and the owner has decided that even scans stay as they are.
 
 ## 2027-01-08, at 7716650
 Three bugs, all in `fit_noise`. None was found in packing, unpacking or scans.
