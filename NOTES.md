@@ -2,29 +2,28 @@
 
 ## Rules that must always hold
 1. Every reading comes back within the stated multiple of its detector's noise.
-2. Calibration views come back exactly.
-3. Dead and saturated markers come back exactly, and a reading never turns into one.
-4. Losing a scan line never changes how any other line decodes.
-5. Rounding shifts an average by at most 1/256 of the allowed error, so smooth scenes form no bands.
-6. A damaged packet, or one made with other settings, is refused. It doesn't crash the ground station.
-7. Adding clipped views, wherever they go in the list, never changes a fit that had a gain above 0
-   from views that aren't clipped.
-8. Leaving out clipped views that aren't thin never costs a detector its fit, and a fit never panics.
-9. A scan never costs more than its budget. With the same lines, a larger budget is never refused
-   where a smaller one wasn't, never withholds a scene that the smaller one sent, and never sends
-   that scene coarser.
-10. Every line of a scan gets exactly the packet that packing it alone at its stated tolerance gives,
-    with the scene emptied if withheld. No line passes its limit, and only optional scenes are withheld.
+2. Calibration views, and dead and saturated markers, come back exactly. A reading never turns into a
+   marker.
+3. Losing a scan line never changes how any other line decodes.
+4. Rounding shifts an average by at most 1/256 of the allowed error, so smooth scenes form no bands.
+5. A damaged packet, or one made with other settings, is refused. It doesn't crash the ground station.
+6. A fit never panics.
+7. A lit view that's left out does no harm, wherever it is in the list. A thin one never changes a fit
+   or a refusal. A clipped one never changes a fit that had a gain above 0 from views that aren't
+   clipped. Leaving out clipped views that aren't thin never costs a detector its fit.
+8. Raising the floor and every reading by the same amount raises the dark level by that much, and
+   changes nothing else.
+9. A scan, even or not, never costs more than its budget. With the same lines, a larger budget is never
+   refused where a smaller one wasn't, never withholds a scene that the smaller one sent, and never
+   sends that scene coarser.
+10. Every line of a scan, even or not, gets exactly the packet that packing it alone at its stated
+    tolerance gives, with the scene emptied if withheld. No line passes its limit, and only optional
+    scenes are withheld.
 11. With equal priorities and no limits, if a whole scan would fit at one of the settings' tolerances,
-    no line goes coarser than that, and no scene is withheld.
+    no line goes coarser than that, and no scene is withheld, whether or not the scan is even.
 12. Asking for an even scan never changes a refusal or which scenes are withheld, and never makes a
-    scene finer. Rules 9 to 11 hold for even scans too.
-13. No scene goes coarser than its priority's level: the coarsest tolerance that the moves gave any
-    line of that priority, even one that was then withheld, or else the settings' finest.
-14. A scan that isn't asked to be even is sent just as its moves left it.
-15. Adding thin lit views, anywhere in the list, never changes a fit or a refusal.
-16. Raising the floor and every reading by the same amount raises the dark level by that much, and
-    changes nothing else.
+    scene finer. No scene goes coarser than its priority's level: the coarsest tolerance that the moves
+    gave any line of that priority, even one that was then withheld, or else the settings' finest.
 
 ## Other rules
 - A line is one sweep of one detector, with its calibration views.
