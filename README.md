@@ -292,7 +292,7 @@ that the compiler checks case by case at each build (internal/proofs/windows.ste
   run, tries 1000 that also have a view near full scale. Those setups have no spikes, drift or dead
   samples.
 - That a fit errs low despite strays, jumps, drift, a stated floor or counts that go in steps, within the
-  limits above. tests/fit.tests draws a few hundred views of each kind.
+  limits above. api_tests/fit.tests draws a few hundred views of each kind.
 - That the fit's estimates are always in range, and which views it refuses.
 - That damage changes the checksum, and that other settings change the fingerprint. Each has 32
   bits, so they miss about one accident in 4 billion, and don't catch forgery.
@@ -318,3 +318,10 @@ packs a scan, and internal/planning.stet decides what gives way.
 
 layout.stet and rice_format.stet state what the tuned code is proved against, and the lemmas are in
 proofs/ and internal/proofs/. `stet doc FILE --code` prints a file without its proofs.
+
+| A test of | Goes in |
+|-|-|
+| Fits or scans, as a caller sees them | api_tests/ |
+| Lines and packets, or one module's insides | The .tests file beside that module |
+| A built program, at full size or with real vector code | test/, whose scripts `stet test --scripts` runs |
+| The same, if it takes too long for the gate | slow/ |

@@ -1,3 +1,4 @@
+// Scans, as a caller sees them.
 import noisepack { Codec, Line, Noise, Received, ScanError, ScanLine, Settings, Tolerance, dead }
 
 const settings = Settings {
@@ -26,8 +27,8 @@ const picture = [space, sea, cloud]
 
 fn optional(entry: ScanLine) -> ScanLine { ScanLine { ..entry, is_optional: true } }
 
-// `withheld` lists the positions of the scenes that should be.
-fn expect_fit(
+// Packs a scan, and checks how each line was sent. `withheld` lists positions in the scan.
+fn expect_scan(
   codec: Codec,
   lines: [ScanLine],
   budget: Size,
@@ -68,18 +69,18 @@ test "the sample lines have the sizes that these cases rest on" {
 test "a scan is coarsened until it fits, however the settings list their tolerances" {
   tolerances: List<Tolerance> = each([0.5, 1, 2, 4], [4, 1, 0.5, 2], [1, 0.5, 4, 0.5, 2, 1])
   codec = Codec(Settings { ..settings, tolerances })
-  expect_fit(codec, scan, 652, [0.5, 0.5, 0.5, 0.5], cost: 652)
-  expect_fit(codec, scan, 651, [0.5, 0.5, 1, 0.5], cost: 598)
-  expect_fit(codec, scan, 521, [1, 1, 2, 0.5], cost: 471)
-  expect_fit(codec, scan, 372, [2, 4, 4, 0.5], cost: 372)
+  expect_scan(codec, scan, 652, [0.5, 0.5, 0.5, 0.5], cost: 652)
+  expect_scan(codec, scan, 651, [0.5, 0.5, 1, 0.5], cost: 598)
+  expect_scan(codec, scan, 521, [1, 1, 2, 0.5], cost: 471)
+  expect_scan(codec, scan, 372, [2, 4, 4, 0.5], cost: 372)
   expect codec.pack_scan(scan, 371) fails :no_room(372)
 }
 
 test "each packet costs the overhead too" {
   codec = Codec(settings)
-  expect_fit(codec, scan, 652, [0.5, 0.5, 1, 0.5], cost: 622, overhead: 6)
+  expect_scan(codec, scan, 652, [0.5, 0.5, 1, 0.5], cost: 622, overhead: 6)
   expect codec.pack_scan(scan, 395, overhead: 6) fails :no_room(396)
-  expect_fit(codec, [], 0, [], cost: 0, overhead: 6)
+  expect_scan(codec, [], 0, [], cost: 0, overhead: 6)
 }
 
 test "overheads that add up to more than an Int holds are refused, with the exact need" {
@@ -92,14 +93,14 @@ test "overheads that add up to more than an Int holds are refused, with the exac
 test "a line of higher priority is coarsened last" {
   codec = Codec(settings)
   lines = [space, sea, ScanLine { ..cloud, priority: each(1, 255) }, gone]
-  expect_fit(codec, lines, 532, [2, 4, 0.5, 0.5], cost: 532)
-  expect_fit(codec, lines, 531, [2, 4, 1, 0.5], cost: 478)
+  expect_scan(codec, lines, 532, [2, 4, 0.5, 0.5], cost: 532)
+  expect_scan(codec, lines, 531, [2, 4, 1, 0.5], cost: 478)
 }
 
 test "a line may reach its limit, but not pass it" {
   codec = Codec(settings)
   lines = [space, sea, ScanLine { ..cloud, limit: each(1, 1.5, 1.99) }, gone]
-  expect_fit(codec, lines, 478, [2, 4, 1, 0.5], cost: 478)
+  expect_scan(codec, lines, 478, [2, 4, 1, 0.5], cost: 478)
   expect codec.pack_scan(lines, 477) fails :no_room(478)
   expect codec.pack_scan([ScanLine { ..cloud, limit: 0.5 }], 314) fails :no_room(315)
 }
@@ -107,10 +108,10 @@ test "a line may reach its limit, but not pass it" {
 test "optional scenes are withheld once no line can be coarsened" {
   codec = Codec(settings)
   lines = [optional(space), optional(sea), optional(ScanLine { ..cloud, priority: 1 }), gone]
-  expect_fit(codec, lines, 372, [2, 4, 4, 0.5], cost: 372)
-  expect_fit(codec, lines, 371, [2, 0.5, 4, 0.5], cost: 302, withheld: [1])
-  expect_fit(codec, lines, 301, [0.5, 0.5, 4, 0.5], cost: 228, withheld: [0, 1])
-  expect_fit(codec, lines, 227, [0.5, 0.5, 0.5, 0.5], cost: 96, withheld: [0, 1, 2])
+  expect_scan(codec, lines, 372, [2, 4, 4, 0.5], cost: 372)
+  expect_scan(codec, lines, 371, [2, 0.5, 4, 0.5], cost: 302, withheld: [1])
+  expect_scan(codec, lines, 301, [0.5, 0.5, 4, 0.5], cost: 228, withheld: [0, 1])
+  expect_scan(codec, lines, 227, [0.5, 0.5, 0.5, 0.5], cost: 96, withheld: [0, 1, 2])
   expect codec.pack_scan(lines, 95) fails :no_room(96)
 
   line = Line { detector: 0, number: 2, calibration: [[399, 403]], scene: [] }
@@ -121,17 +122,17 @@ test "optional scenes are withheld once no line can be coarsened" {
 test "a scene that's already empty isn't withheld" {
   empty = ScanLine { line: Line { ..bay.line, scene: [] } }
   lines = [optional(sea), optional(empty)]
-  expect_fit(Codec(settings), lines, 46, [0.5, 0.5], cost: 46, withheld: [0])
+  expect_scan(Codec(settings), lines, 46, [0.5, 0.5], cost: 46, withheld: [0])
 }
 
 test "of two moves that save the same, the later line's is made" {
-  expect_fit(Codec(settings), each([sea, bay], [bay, sea]), 328, [0.5, 1], cost: 285)
+  expect_scan(Codec(settings), each([sea, bay], [bay, sea]), 328, [0.5, 1], cost: 285)
 }
 
 test "a line skips a tolerance that saves nothing, and waits for the next one's turn" {
   codec = Codec(settings)
-  expect_fit(codec, [quiet, space], 409, [0.5, 1], cost: 378)
-  expect_fit(codec, [quiet, space], 377, [2, 1], cost: 296)
+  expect_scan(codec, [quiet, space], 409, [0.5, 1], cost: 378)
+  expect_scan(codec, [quiet, space], 377, [2, 1], cost: 296)
 }
 
 test "the first bad line refuses a scan, for its first reason, whatever the budget" {
@@ -167,63 +168,63 @@ test "a refusal says what's wrong" {
 test "an even scan has one tolerance, however the settings list theirs" {
   tolerances: List<Tolerance> = each([0.5, 1, 2, 4], [4, 1, 0.5, 2], [1, 0.5, 4, 0.5, 2, 1])
   codec = Codec(Settings { ..settings, tolerances })
-  expect_fit(codec, picture, 625, [0.5, 0.5, 0.5], cost: 625, is_even: true)
-  expect_fit(codec, picture, 624, [1, 1, 1], cost: 495, is_even: true)
-  expect_fit(codec, picture, 494, [2, 2, 2], cost: 409, is_even: true)
-  expect_fit(codec, picture, 408, [4, 4, 4], cost: 345, is_even: true)
+  expect_scan(codec, picture, 625, [0.5, 0.5, 0.5], cost: 625, is_even: true)
+  expect_scan(codec, picture, 624, [1, 1, 1], cost: 495, is_even: true)
+  expect_scan(codec, picture, 494, [2, 2, 2], cost: 409, is_even: true)
+  expect_scan(codec, picture, 408, [4, 4, 4], cost: 345, is_even: true)
   expect codec.pack_scan(picture, 344, is_even: true) fails :no_room(345)
 }
 
 test "a scan isn't even unless it's asked to be" {
   codec = Codec(settings)
-  expect_fit(codec, picture, 624, [0.5, 0.5, 1], cost: 571)
-  expect_fit(codec, picture, 408, [2, 2, 4], cost: 354)
+  expect_scan(codec, picture, 624, [0.5, 0.5, 1], cost: 571)
+  expect_scan(codec, picture, 408, [2, 2, 4], cost: 354)
   expect codec.pack_scan(picture, 624) == codec.pack_scan(picture, 624, is_even: false)
 }
 
 test "in an even scan, each priority has its own level" {
   codec = Codec(settings)
   two = [space, sea, ScanLine { ..cloud, priority: 1 }]
-  expect_fit(codec, two, 624, [1, 1, 0.5], cost: 549, is_even: true)
-  expect_fit(codec, two, 505, [4, 4, 0.5], cost: 505, is_even: true)
-  expect_fit(codec, two, 504, [4, 4, 1], cost: 451, is_even: true)
+  expect_scan(codec, two, 624, [1, 1, 0.5], cost: 549, is_even: true)
+  expect_scan(codec, two, 505, [4, 4, 0.5], cost: 505, is_even: true)
+  expect_scan(codec, two, 504, [4, 4, 1], cost: 451, is_even: true)
 
   three = [space, ScanLine { ..sea, priority: 1 }, ScanLine { ..cloud, priority: 2 }]
-  expect_fit(codec, three, 575, [2, 1, 0.5], cost: 532, is_even: true)
-  expect_fit(codec, three, 345, [2, 4, 4], cost: 345, is_even: true)
+  expect_scan(codec, three, 575, [2, 1, 0.5], cost: 532, is_even: true)
+  expect_scan(codec, three, 345, [2, 4, 4], cost: 345, is_even: true)
 }
 
 test "an even scan's packets cost the overhead too, and it may be empty" {
   codec = Codec(settings)
-  expect_fit(codec, picture, 642, [1, 1, 1], cost: 513, overhead: 6, is_even: true)
-  expect_fit(codec, [], 0, [], cost: 0, overhead: 6, is_even: true)
+  expect_scan(codec, picture, 642, [1, 1, 1], cost: 513, overhead: 6, is_even: true)
+  expect_scan(codec, [], 0, [], cost: 0, overhead: 6, is_even: true)
 }
 
 test "a line that was coarsened and then withheld still sets the level" {
   codec = Codec(settings)
   lines = [space, optional(sea), optional(cloud)]
-  expect_fit(codec, lines, 344, [4, 4, 0.5], cost: 213, withheld: [2], is_even: true)
-  expect_fit(codec, lines, 212, [4, 0.5, 0.5], cost: 143, withheld: [1, 2], is_even: true)
+  expect_scan(codec, lines, 344, [4, 4, 0.5], cost: 213, withheld: [2], is_even: true)
+  expect_scan(codec, lines, 212, [4, 0.5, 0.5], cost: 143, withheld: [1, 2], is_even: true)
   expect codec.pack_scan(lines, 142, is_even: true) fails :no_room(143)
 }
 
 test "all detectors share a level, even where it saves them nothing" {
   codec = Codec(settings)
-  expect_fit(codec, [quiet, space], 409, [1, 1], cost: 378, is_even: true)
-  expect_fit(codec, [quiet, space], 377, [2, 2], cost: 279, is_even: true)
+  expect_scan(codec, [quiet, space], 409, [1, 1], cost: 378, is_even: true)
+  expect_scan(codec, [quiet, space], 377, [2, 2], cost: 279, is_even: true)
 }
 
 test "a line whose limit is finer than its level goes as near as the limit allows" {
   codec = Codec(settings)
   lines = [ScanLine { ..quiet, limit: each(1, 1.99) }, space, cloud]
-  expect_fit(codec, lines, 516, [0.5, 2, 4], cost: 516)
-  expect_fit(codec, lines, 516, [1, 4, 4], cost: 516, is_even: true)
+  expect_scan(codec, lines, 516, [0.5, 2, 4], cost: 516)
+  expect_scan(codec, lines, 516, [1, 4, 4], cost: 516, is_even: true)
 }
 
 test "a line whose packet would grow stays finer than its level, even with bytes to spare" {
   // At 4 the scan would cost 373. That's over 372, and 400 mustn't be coarser than 372 is.
   codec = Codec(settings)
-  expect_fit(codec, scan, each(372, 373, 400), [4, 4, 4, 1], cost: 372, is_even: true)
-  expect_fit(codec, scan, 651, [1, 1, 1, 1], cost: 522, is_even: true)
+  expect_scan(codec, scan, each(372, 373, 400), [4, 4, 4, 1], cost: 372, is_even: true)
+  expect_scan(codec, scan, 651, [1, 1, 1, 1], cost: 522, is_even: true)
   expect codec.pack_scan(scan, 371, is_even: true) fails :no_room(372)
 }
