@@ -1,6 +1,6 @@
+// Lines, packets and settings. Fits and scans are tested in api_tests/.
 import codec as bytes_codec
 import random
-import ./simulator
 
 const settings = Settings {
   detectors: [
@@ -59,100 +59,6 @@ test "readings come back within the tolerance" (
     expect received.tolerance == tolerance
     expect_faithful(line, received)
   }
-}
-
-fn simulated(dark_level: F64, read_noise: F64, gain: F64) -> simulator.Detector {
-  simulator.Detector { dark_level, read_noise, gain, max_count: 16_383 }
-}
-
-// Calibrates a detector, and sends readings from all over its range. The limit is its true noise.
-fn expect_within_true_noise(
-  detector: simulator.Detector,
-  dark_size: Size,
-  signals: [F64],
-  seed: Int,
-  tolerance: Tolerance = 4,
-) {
-  var rng = random.new(seed)
-  dark = detector.view(0.0, dark_size, edit rng)
-  fit = fit_noise(dark, signals.map(signal => detector.view(signal, 2000, edit rng)))
-
-  codec = Codec(Settings { detectors: [fit], max_count: 16_383, seed: 7, tolerances: [tolerance] })
-  scene = List.filled_by(16_384, reading => u16(reading))
-  back = codec.unpack(codec.pack(Line { detector: 0, number: 0, scene }, tolerance)).line.scene
-  var worst = 0.0
-  for reading, restored in back {
-    sigma = detector.sigma(max(F64(reading) - detector.dark_level, 0.0))
-    worst = max(worst, F64((restored - reading).abs()) / sigma)
-  }
-
-  expect worst <= F64(tolerance.units) / 100.0
-}
-
-test "a quiet detector's readings stay within its true noise" {
-  // One view's level is on a count, and the other's is halfway between two.
-  expect_within_true_noise(simulated(each(400.0, 400.5), 0.2, 0.0), 2000, [100.5], 1)
-}
-
-test "readings stay within the true noise when the dark view is clipped at 0" {
-  expect_within_true_noise(simulated(each(0.0, 6.0, 12.0), 12.0, 0.25), 2000, [200.0], 1)
-}
-
-test "readings stay within the true noise when a short dark view is quiet by chance" {
-  expect_within_true_noise(simulated(400.0, 12.0, 0.0), 16, [100.0], each(111, 1064))
-}
-
-test "readings stay within the true noise when many lit views share a dark view" {
-  expect_within_true_noise(simulated(400.0, 12.0, 0.02), 300, List.filled(64, 4000.0), each(1, 2))
-}
-
-test "readings near the dark level stay within the true noise when the gain is high" {
-  expect_within_true_noise(
-    simulated(400.0, 4.0, 30.0),
-    16,
-    [9000.0],
-    each(1134, 1164),
-    tolerance: 1,
-  )
-}
-
-const space = [u16(398), 404, 401, 395, 400, 406, 397, 402].repeat(50)
-const dim = [u16(408), 414, 411, 405, 410, 416, 407, 412].repeat(50)
-const blackbody = [u16(9010), 8935, 9062, 8990, 9048, 8951, 9003, 8977].repeat(50)
-const warm = [u16(15_010), 14_915, 15_082, 14_990, 15_068, 14_931, 15_003, 14_967].repeat(50)
-
-const hot =
-  [16_380, saturated, saturated, 16_371, saturated, saturated, saturated, 16_362].repeat(50)
-
-const half = [16_380, saturated, 16_321, saturated, 16_362, saturated, 16_290, saturated].repeat(50)
-
-fn expect_gain(lit_views: [List<u16>], gain: Gain) {
-  expect fit_noise(space, lit_views) == Noise { dark_level: 401, dark_variance: 9.452908, gain }
-}
-
-test "a lit view that saturates doesn't spoil a good fit" {
-  expect_gain([blackbody], 0.160228)
-  expect_gain([blackbody, hot], 0.160228)
-  expect_gain([hot, blackbody], 0.160228)
-
-  expect_gain([blackbody, warm], 0.174989)
-  expect_gain([half, blackbody, hot, warm], 0.174989)
-}
-
-test "a view is clipped if over 1 in 100 of its samples are saturated, not counting dead ones" {
-  var view = copy warm
-  view[..4].fill(saturated)
-  expect_gain([blackbody, view], 0.174775)
-
-  view[4] = each(saturated, dead)
-  expect_gain([blackbody, view], 0.160228)
-}
-
-test "clipped views count if the others give no gain" {
-  expect_gain([half], 0.059068)
-  expect_gain([dim], 0)
-  expect_gain([dim, half], 0.058647)
-  expect fit_noise(space, [List.filled(400, saturated)]) fails :no_brighter_view
 }
 
 type Sample = reading(Reading) | dead | saturated

@@ -1,13 +1,22 @@
-// Fits of views with faults. A fit that's too high would round real signal away.
-import noisepack { Noise, dead, fit_noise, saturated }
+// Every rule of a fit, as a caller sees it. A fit that's too high would round real signal away.
+import noisepack {
+  Codec, FitError, Gain, Line, Noise, Settings, Tolerance, dead, fit_noise, saturated,
+}
 import random
 import ../simulator { Detector }
 
 const space = [u16(398), 404, 401, 395, 400, 406, 397, 402].repeat(50)
 const blackbody = [u16(9010), 8935, 9062, 8990, 9048, 8951, 9003, 8977].repeat(50)
+const warm = [u16(15_010), 14_915, 15_082, 14_990, 15_068, 14_931, 15_003, 14_967].repeat(50)
 const clean_fit = Noise { dark_level: 401, dark_variance: 9.452908, gain: 0.160228 }
 
 const typical = Detector { dark_level: 400.0, read_noise: 4.0, gain: 0.25, max_count: 16_383 }
+
+// Returns a dark view and then a view of each signal.
+fn typical_views(seed: Int, size: Size, signals: [F64]) -> List<List<u16>> {
+  var rng = random.new(seed)
+  [typical.view(0.0, size, edit rng)] + signals.map(signal => typical.view(signal, size, edit rng))
+}
 
 fn shifted(view: [u16], offset: Int) -> List<u16> {
   view.map(sample => if sample >= dead { sample } else { u16(sample + offset) })
@@ -27,6 +36,13 @@ fn worst_ratio(fit: Noise, detector: Detector) -> F64 {
   )
 }
 
+// Whether the fitted noise is between these shares of the true noise, over the whole range.
+fn is_between(noise: Noise, low: F64, high: F64) -> Bool {
+  [0, 10, 100, 1000, 15_000].all(signal => {
+    low <= noise.sigma(400 + signal) / typical.sigma(F64(signal)) <= high
+  })
+}
+
 // Draws 200 fits' worst ratios, with 0 for a refusal. A few may be a little high by chance, and
 // most have to be of some use.
 fn expect_errs_low<E>(draw: fn(edit random.Rng) -> F64 fails E) fails E {
@@ -37,6 +53,136 @@ fn expect_errs_low<E>(draw: fn(edit random.Rng) -> F64 fails E) fails E {
   expect ratios.count(ratio => ratio > 1.0) <= 4
   expect ratios.count(ratio => ratio > 0.6) >= 100
 }
+
+// ## Clean views
+
+test "a fit worked by hand" {
+  // The variances are 1 and 100, and with 201 readings each has a relative error of 0.1.
+  dark = [u16(99), 101].repeat(100) + [100]
+  lit = [u16(1090), 1110].repeat(100) + [1100]
+
+  // The level is 100 + 3 / sqrt(201), rounded up. The variance is 1 / (1 + 3 * 0.1) - 0.25.
+  // The slope starts from a variance of 1.25 at 99.5, so it is s = 98.75 / 1000.5. The gain is
+  // s / (1 + 3 * sqrt(10^2 + 0.125^2 + s^2 * 101.25 / 201) / 98.75).
+  expect fit_noise(dark, [lit]) == Noise { dark_level: 101, dark_variance: 0.51923, gain: 0.0757 }
+}
+
+test "the fit is close to the true noise, and errs low" {
+  all = typical_views(each(0..20), 2000, [1000.0, 4000.0, 12_000.0])
+  expect is_between(fit_noise(all[0], all[1..]), 0.9, 1.02)
+}
+
+test "a lit view near the dark level doesn't give a wild slope" {
+  all = typical_views(each(0..20), 200, [3.0])
+  expect is_between(fit_noise(all[0], all[1..]), 0.0, 1.05)
+}
+
+test "short views still find that noise grows" {
+  all = typical_views(each(0..20), 32, [12_000.0])
+  expect is_between(fit_noise(all[0], all[1..]), 0.3, 1.1)
+}
+
+test "a detector without noise gets none" {
+  expect fit_noise(List.filled(16, u16(7)), [List.filled(16, u16(900))])
+    == Noise { dark_level: 7, dark_variance: 0, gain: 0 }
+}
+
+test "the order of lit views doesn't matter, and useless ones are left out" {
+  all = typical_views(2, 500, [2000.0, 9000.0, 30_000.0])
+  expect all[3].all(sample => sample == saturated)
+  expect fit_noise(all[0], [all[3], all[2], [], all[0], all[1]]) == fit_noise(all[0], all[1..3])
+}
+
+// ## From a fit to the readings that come back
+
+fn simulated(dark_level: F64, read_noise: F64, gain: F64) -> Detector {
+  Detector { dark_level, read_noise, gain, max_count: 16_383 }
+}
+
+// Calibrates a detector, and sends readings from all over its range. The limit is its true noise.
+fn expect_within_true_noise(
+  detector: Detector,
+  dark_size: Size,
+  signals: [F64],
+  seed: Int,
+  tolerance: Tolerance = 4,
+) {
+  var rng = random.new(seed)
+  dark = detector.view(0.0, dark_size, edit rng)
+  fit = fit_noise(dark, signals.map(signal => detector.view(signal, 2000, edit rng)))
+
+  codec = Codec(Settings { detectors: [fit], max_count: 16_383, seed: 7, tolerances: [tolerance] })
+  scene = List.filled_by(16_384, reading => u16(reading))
+  back = codec.unpack(codec.pack(Line { detector: 0, number: 0, scene }, tolerance)).line.scene
+  var worst = 0.0
+  for reading, restored in back {
+    sigma = detector.sigma(max(F64(reading) - detector.dark_level, 0.0))
+    worst = max(worst, F64((restored - reading).abs()) / sigma)
+  }
+
+  expect worst <= F64(tolerance.units) / 100.0
+}
+
+test "a quiet detector's readings stay within its true noise" {
+  // One view's level is on a count, and the other's is halfway between two.
+  expect_within_true_noise(simulated(each(400.0, 400.5), 0.2, 0.0), 2000, [100.5], 1)
+}
+
+test "readings stay within the true noise when the dark view is clipped at 0" {
+  expect_within_true_noise(simulated(each(0.0, 6.0, 12.0), 12.0, 0.25), 2000, [200.0], 1)
+}
+
+test "readings stay within the true noise when a short dark view is quiet by chance" {
+  expect_within_true_noise(simulated(400.0, 12.0, 0.0), 16, [100.0], each(111, 1064))
+}
+
+test "readings stay within the true noise when many lit views share a dark view" {
+  expect_within_true_noise(simulated(400.0, 12.0, 0.02), 300, List.filled(64, 4000.0), each(1, 2))
+}
+
+test "readings near the dark level stay within the true noise when the gain is high" {
+  expect_within_true_noise(
+    simulated(400.0, 4.0, 30.0),
+    16,
+    [9000.0],
+    each(1134, 1164),
+    tolerance: 1,
+  )
+}
+
+// ## Refusals
+
+test "views that can't give a fit are refused" {
+  expect fit_noise([dead, dead, dead], [[dead, dead]]) fails :no_dark_readings
+  expect fit_noise([5], [[90, 95]]) fails :no_dark_readings
+
+  dark = [u16(5), 6].repeat(8)
+  expect fit_noise(dark, []) fails :no_brighter_view
+  expect fit_noise(dark, [[saturated, 90], [u16(1), 2].repeat(8)]) fails :no_brighter_view
+}
+
+test "each refusal says what a thin view is" {
+  expect "{each(FitError.all)}".ends_with(
+    "is thin: fewer than 16 of its samples are readings, or more than 9 in 10 are markers"
+  )
+}
+
+test "no views cause a panic" (dark: List<u16>, lit: List<List<u16>>) {
+  // Most generated views are thin until they're repeated.
+  for times in [1, 16] {
+    noise = fit_noise(dark.repeat(times), lit.map(view => view.repeat(times))) catch _ { continue }
+    expect dark.any(sample => sample >= noise.dark_level)
+  }
+}
+
+test "a dark view that isn't thin is never refused" (start: [u16; 16], rest: List<u16>) {
+  dark = start[..] + rest
+  marker_count = dark.count(sample => sample >= dead)
+  is_thin = dark.size - marker_count < 16 or 10 * marker_count > 9 * dark.size
+  if not is_thin { expect fit_noise(dark, []) fails :no_brighter_view }
+}
+
+// ## Thin views
 
 test "a lit view with hardly any readings is left out" {
   var strays = List.filled(400, saturated)
@@ -82,6 +228,57 @@ test "a fit errs low, however few readings a view has among its markers and stra
 
     worst_ratio(fit_noise(views[0], views[1..]), typical) catch _ { 0.0 }
   })
+}
+
+// ## Clipped lit views
+
+const dim = [u16(408), 414, 411, 405, 410, 416, 407, 412].repeat(50)
+
+const hot =
+  [16_380, saturated, saturated, 16_371, saturated, saturated, saturated, 16_362].repeat(50)
+
+const half = [16_380, saturated, 16_321, saturated, 16_362, saturated, 16_290, saturated].repeat(50)
+
+fn expect_gain(lit_views: [List<u16>], gain: Gain) {
+  expect fit_noise(space, lit_views) == Noise { ..clean_fit, gain }
+}
+
+test "a lit view that saturates doesn't spoil a good fit" {
+  expect_gain([blackbody], 0.160228)
+  expect_gain([blackbody, hot], 0.160228)
+  expect_gain([hot, blackbody], 0.160228)
+
+  expect_gain([blackbody, warm], 0.174989)
+  expect_gain([half, blackbody, hot, warm], 0.174989)
+}
+
+test "a view is clipped if over 1 in 100 of its samples are saturated, not counting dead ones" {
+  var view = copy warm
+  view[..4].fill(saturated)
+  expect_gain([blackbody, view], 0.174775)
+
+  view[4] = each(saturated, dead)
+  expect_gain([blackbody, view], 0.160228)
+}
+
+test "clipped views count if the others give no gain" {
+  expect_gain([half], 0.059068)
+  expect_gain([dim], 0)
+  expect_gain([dim, half], 0.058647)
+  expect fit_noise(space, [List.filled(400, saturated)]) fails :no_brighter_view
+}
+
+// ## Spikes, drift and jumps
+
+test "spikes, markers and drift don't pass for noise" {
+  var all = typical_views(1, 2000, [8000.0])
+  for edit view in all {
+    for i, edit sample in view { sample += u16(i / 20) }
+    (view[7], view[500], view[501], view[900]) = (16_000, dead, saturated, 0)
+  }
+
+  expect is_between(fit_noise(all[0], all[1..]), 0.5, 1.02)
+  expect fit_noise(all[0], all[1..]).sigma(8450) > 0.9 * typical.sigma(8000.0)
 }
 
 fn expect_dark_noise(dark: [u16], low: F64, high: F64) {
@@ -158,6 +355,19 @@ test "a fit errs low, whatever jumps a drifting view has" {
   })
 }
 
+// ## The floor
+
+test "a clipped dark view still finds that noise grows" {
+  var rng = random.new(each(0..5))
+  clipped = Detector { ..typical, dark_level: each(0.0, 2.0, 8.0) }
+  noise = fit_noise(clipped.view(0.0, 2000, edit rng), [clipped.view(9000.0, 2000, edit rng)])
+  expect 0.9 < noise.sigma(15_000) / clipped.sigma(15_000.0) <= 1.0
+}
+
+test "a dark view of only zeros could hide any noise, so it gives no slope" {
+  expect fit_noise(List.filled(200, u16(0)), [[u16(1090), 1110].repeat(100)]) == Noise.zero()
+}
+
 // This is space less 399, from a converter whose lowest code is 1.
 const clipped_space = [u16(1), 5, 2, 1, 1, 7, 1, 3].repeat(50)
 
@@ -197,6 +407,8 @@ test "a fit errs low, whatever floor its dark view is clipped at" {
     worst_ratio(Noise { ..fit, dark_level: fit.dark_level - floor }, detector)
   })
 }
+
+// ## Counts that go in steps
 
 fn stepped(view: [u16], step: Int, offset: Int) -> List<u16> {
   view.map(reading => u16(reading * step + offset))
