@@ -4,6 +4,7 @@ import noisepack {
 }
 import random
 import ../simulator { Detector }
+import ../support/true_noise { ratio_at, sigma_at, worst_ratio }
 
 const space = [u16(398), 404, 401, 395, 400, 406, 397, 402].repeat(50)
 const blackbody = [u16(9010), 8935, 9062, 8990, 9048, 8951, 9003, 8977].repeat(50)
@@ -27,20 +28,11 @@ fn drifting(view: [u16], samples_per_count: Size) -> List<u16> {
   List.filled_by(view.size, i => view[i] + u16(i / samples_per_count))
 }
 
-// The fitted noise as a share of the true noise, where that's highest.
-fn worst_ratio(fit: Noise, detector: Detector) -> F64 {
-  level = detector.dark_level.to_int_clamped(0, detector.max_count)
-  max(
-    fit.sigma(level) / detector.sigma(0.0),
-    fit.sigma(detector.max_count) / detector.sigma(F64(detector.max_count - level)),
-  )
-}
-
-// Whether the fitted noise is between these shares of the true noise, over the whole range.
-fn is_between(noise: Noise, low: F64, high: F64) -> Bool {
-  [0, 10, 100, 1000, 15_000].all(signal => {
-    low <= noise.sigma(400 + signal) / typical.sigma(F64(signal)) <= high
-  })
+// Expects a fit of the typical detector to be between these shares of its noise, across its range.
+fn expect_ratios(fit: Noise, low: F64, high: F64) {
+  for reading in [400, 410, 500, 1400, 15_400] {
+    expect low <= ratio_at(reading, fit, typical) <= high
+  }
 }
 
 // Draws 200 fits' worst ratios, with 0 for a refusal. A few may be a little high by chance, and
@@ -69,17 +61,17 @@ test "a fit worked by hand" {
 
 test "the fit is close to the true noise, and errs low" {
   all = typical_views(each(0..20), 2000, [1000.0, 4000.0, 12_000.0])
-  expect is_between(fit_noise(all[0], all[1..]), 0.9, 1.02)
+  expect_ratios(fit_noise(all[0], all[1..]), 0.9, 1.02)
 }
 
 test "a lit view near the dark level doesn't give a wild slope" {
   all = typical_views(each(0..20), 200, [3.0])
-  expect is_between(fit_noise(all[0], all[1..]), 0.0, 1.05)
+  expect_ratios(fit_noise(all[0], all[1..]), 0.0, 1.05)
 }
 
 test "short views still find that noise grows" {
   all = typical_views(each(0..20), 32, [12_000.0])
-  expect is_between(fit_noise(all[0], all[1..]), 0.3, 1.1)
+  expect_ratios(fit_noise(all[0], all[1..]), 0.3, 1.1)
 }
 
 test "a detector without noise gets none" {
@@ -116,8 +108,7 @@ fn expect_within_true_noise(
   back = codec.unpack(codec.pack(Line { detector: 0, number: 0, scene }, tolerance)).line.scene
   var worst = 0.0
   for reading, restored in back {
-    sigma = detector.sigma(max(F64(reading) - detector.dark_level, 0.0))
-    worst = max(worst, F64((restored - reading).abs()) / sigma)
+    worst = max(worst, F64((restored - reading).abs()) / sigma_at(reading, detector))
   }
 
   expect worst <= F64(tolerance.units) / 100.0
@@ -277,7 +268,7 @@ test "spikes, markers and drift don't pass for noise" {
     (view[7], view[500], view[501], view[900]) = (16_000, dead, saturated, 0)
   }
 
-  expect is_between(fit_noise(all[0], all[1..]), 0.5, 1.02)
+  expect_ratios(fit_noise(all[0], all[1..]), 0.5, 1.02)
   expect fit_noise(all[0], all[1..]).sigma(8450) > 0.9 * typical.sigma(8000.0)
 }
 

@@ -1,9 +1,10 @@
 // Calibrates simulated detectors of many kinds, many times each, and compares the fits with their
 // true noise. The proofs take a fit as given, so one that's too high would move readings too far.
-import noisepack { Noise }
+import noisepack
 import parallel
 import random
 import ../simulator { Detector }
+import ../support/true_noise { ratio_at, worst_ratio }
 
 const max_count = 65_533
 const repeats = 400
@@ -42,17 +43,9 @@ pub fn any_setup(edit rng: random.Rng) -> Setup {
   }
 }
 
-// The fitted noise of a reading, as a share of its true noise.
-fn ratio_at(reading: noisepack.Count, fit: Noise, detector: Detector) -> F64 {
-  fit.sigma(reading) / detector.sigma(max(F64(reading) - detector.dark_level, 0.0))
-}
-
 // Says what's wrong, if the fits are too high more often than chance explains.
 fn complaint_about(setup: Setup, edit rng: random.Rng) -> Text? {
-  // Each variance bends up at its dark level, so a fit is highest at an end or at the true bend.
   detector = setup.detector
-  corners = [0, detector.dark_level.to_int_clamped(0, max_count), max_count]
-
   var high_fits = 0, wild_fits = 0
   for _ in 0..repeats {
     dark = detector.view(0.0, setup.dark_size, edit rng)
@@ -60,7 +53,7 @@ fn complaint_about(setup: Setup, edit rng: random.Rng) -> Text? {
 
     // A dim view may not come out brighter than the dark one.
     fit = noisepack.fit_noise(dark, lit) catch :no_brighter_view { continue }
-    if corners.any(reading => ratio_at(reading, fit, detector) > 1.0) { high_fits += 1 }
+    if worst_ratio(fit, detector) > 1.0 { high_fits += 1 }
     if ratio_at(max_count, fit, detector) > 2.0 { wild_fits += 1 }
   }
 

@@ -3,6 +3,7 @@ import noisepack { Codec, Line, Settings, Tolerance, dead, saturated }
 import parallel
 import random
 import ../simulator { Detector }
+import ../support/true_noise { sigma_at }
 
 const side = 5424
 const max_count = 16_383
@@ -19,9 +20,8 @@ fn send(codec: Codec, detector: Detector, line: Line, tolerance: Tolerance) -> E
   var errors = Errors {}
   for column, sample in line.scene {
     error = Int(back.scene[column]) - sample
-    sigma = detector.sigma(max(F64(sample) - detector.dark_level, 0.0))
     is_marker = sample == dead or sample == saturated
-    limit = if is_marker { 0.0 } else { F64(tolerance.units) / 100.0 * sigma }
+    limit = if is_marker { 0.0 } else { F64(tolerance.units) / 100.0 * sigma_at(sample, detector) }
     if F64(error.abs()) > limit { panic("{sample} came back as {back.scene[column]}") }
     errors.total += error
     errors.total_square += error * error
