@@ -96,6 +96,35 @@ test "a dead detector's line takes only a few bytes" {
   expect codec.pack(line, 1).size < 20 and codec.unpack(codec.pack(line, 1)).line == line
 }
 
+// The settings of README.md's scan examples.
+const readme_settings = Settings {
+  detectors: [Noise { dark_level: 400, dark_variance: 16, gain: 0.25 }],
+  max_count: 16_383,
+  seed: 42,
+}
+
+test "an empty line takes 14 bytes" {
+  codec = Codec(readme_settings)
+  line = Line { detector: 0, number: 0, scene: [] }
+  packet = codec.pack(line, 0.5)
+  expect packet.size == 14 and codec.unpack(packet).line == line
+  expect codec.pack_to_fit(line, 14) == packet
+  expect codec.pack_to_fit(line, 13) fails :no_room(14)
+}
+
+test "a line with every number at an end of its range comes back exactly" {
+  codec = Codec(readme_settings)
+  line = Line {
+    detector: 0,
+    number: u64.max_value(),
+    calibration: [[], [0, 65_535, 65_534, 20_000]],
+    scene: [0, 16_383, dead, saturated],
+  }
+
+  packet = codec.pack(line, 4)
+  expect packet.size == 102 and codec.unpack(packet).line == line
+}
+
 test "a tolerance of zero is lossless" {
   codec = Codec(Settings { ..settings, tolerances: [0] })
   expect codec.unpack(codec.pack(sample_line(1, 5), 0)).line == sample_line(1, 5)
@@ -161,6 +190,14 @@ test "a flipped bit, a cut or an extra byte is refused" {
 
   for size in 0..packet.size { expect codec.unpack(packet[..size]) fails :damaged }
   expect codec.unpack(packet + [0]) fails :damaged
+}
+
+test "two packets that are joined end to end are refused" {
+  codec = Codec(readme_settings)
+  space_scene = [u16(398), 404, 401, 395].repeat(100)
+  space = Line { detector: 0, number: 1, calibration: [[399, 403]], scene: space_scene }
+  sea = Line { ..space, number: 2, scene: [u16(1500), 1512, 1481, 1507].repeat(100) }
+  expect codec.unpack(codec.pack(space, 1) + codec.pack(sea, 1)) fails :damaged
 }
 
 test "a packet of the wrong length is refused, even with a good checksum" {

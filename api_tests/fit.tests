@@ -152,6 +152,10 @@ test "views that can't give a fit are refused" {
   expect fit_noise(dark, [[saturated, 90], [u16(1), 2].repeat(8)]) fails :no_brighter_view
 }
 
+test "views that are swapped are refused" {
+  expect fit_noise(blackbody, [space]) fails :no_brighter_view
+}
+
 test "each refusal says what a thin view is" {
   expect "{each(FitError.all)}".ends_with(
     "is thin: fewer than 16 of its samples are readings, or more than 9 in 10 are markers"
@@ -259,6 +263,15 @@ test "clipped views count if the others give no gain" {
   expect fit_noise(space, [List.filled(400, saturated)]) fails :no_brighter_view
 }
 
+test "a view that's stuck at full scale wipes out the gain, unless it's marked saturated" {
+  expect_gain([blackbody, List.filled(400, u16(16_383))], 0)
+  expect_gain([blackbody, List.filled(400, saturated)], 0.160228)
+}
+
+test "a dark view's saturated samples are just left out" {
+  expect fit_noise(space + List.filled(40, saturated), [blackbody]) == clean_fit
+}
+
 // ## Spikes, drift and jumps
 
 test "spikes, markers and drift don't pass for noise" {
@@ -288,6 +301,13 @@ test "the jump to a lit view's lost half isn't noise" {
   at = each(200, 201)
   lit = blackbody[..at] + List.filled(400 - at, u16(0))
   expect 30.0 <= fit_noise(space, [lit]).sigma(9000) <= 41.0
+}
+
+test "of two looks in a lit view, the longer is fitted, or else the first" {
+  expect_gain([blackbody[..192] + warm[..208]], 0.161956)
+  expect_gain([warm[..208]], 0.161956)
+  expect_gain([blackbody[..200] + warm[..200]], 0.149663)
+  expect_gain([warm[..200] + blackbody[..200]], 0.161254)
 }
 
 test "a lost frame's filler doesn't pass for the dark view" {
@@ -469,4 +489,20 @@ test "any step just scales a fit" (seed: Int) {
   // Each is rounded down to millionths.
   expect scaled.dark_variance.units / (step * step) == plain.dark_variance.units
   expect scaled.gain.units / step == plain.gain.units
+}
+
+test "the step is found across a jump, though only one stretch is fitted" {
+  (dark, lit) = (stepped(space, 4, 0), stepped(blackbody, 4, 0))
+  expect fit_noise(dark[..200] + shifted(dark[200..], 4000), [lit])
+    == Noise { dark_level: 1608, dark_variance: 141.064814, gain: 0.640898 }
+  expect fit_noise(dark[..200] + shifted(dark[200..], 4001), [lit])
+    == Noise { dark_level: 1605, dark_variance: 144.814814, gain: 0.641032 }
+}
+
+test "the floor is taken off before the step is found" {
+  (dark, lit) = (stepped(space, 4, 3), stepped(blackbody, 4, 3))
+  expect fit_noise(dark, [lit], floor: 3)
+    == Noise { dark_level: 1607, dark_variance: 151.246543, gain: 0.640914 }
+  expect fit_noise(dark, [lit], floor: 1601)
+    == Noise { dark_level: 1611, dark_variance: 67.165842, gain: 0.640438 }
 }

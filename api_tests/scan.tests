@@ -228,3 +228,19 @@ test "a line whose packet would grow stays finer than its level, even with bytes
   expect_scan(codec, scan, 651, [1, 1, 1, 1], cost: 522, is_even: true)
   expect codec.pack_scan(scan, 371, is_even: true) fails :no_room(372)
 }
+
+test "a live line whose packet would grow stays finer than its level too" {
+  codec = Codec(settings)
+  renumbered = ScanLine { line: Line { ..space.line, number: 116 } }
+  expect settings.tolerances.map(tolerance => codec.pack(renumbered.line, tolerance).size)
+    == [143, 108, 95, 97]
+  expect_scan(codec, [renumbered, sea, cloud], each(345, 390), [2, 4, 4], cost: 343, is_even: true)
+}
+
+test "an even scan keeps a limit while it withholds a scene" {
+  codec = Codec(settings)
+  lines = [ScanLine { ..sea, limit: 0.5 }, optional(space), cloud]
+  expect_scan(codec, lines, 416, [0.5, 4, 4], cost: 416, is_even: true)
+  expect_scan(codec, lines, 415, [0.5, 0.5, 4], cost: 342, withheld: [1], is_even: true)
+  expect codec.pack_scan(lines, 341, is_even: true) fails :no_room(342)
+}
