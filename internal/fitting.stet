@@ -4,8 +4,12 @@
 // choice here errs low.
 part proofs/fitting
 
-import ./counts { Count, dead, is_marker, saturated }
+import ./counts { Count, is_marker }
 import ./noise { Gain, Millionths, Noise, Variance, max_gain }
+import ./single_view {
+  Summary, distance, highest_reading, is_clipped, is_thin, max_marker_tenths, min_readings,
+  range_without_spikes, summarize,
+}
 
 pub type FitError = no_dark_readings | no_brighter_view
 
@@ -30,27 +34,10 @@ const significance = 5.0
 // much when its level is halfway between two counts, and none when it's on one.
 const max_rounding_variance = 0.25
 
-// A sample is a spike if it's this many median deviations from the median, which is about 6 sigma.
-const spike_deviations = 9
-
-// A difference between neighbors is a jump if it's over this many times their upper quartile, which
-// is about 8 sigma, plus a margin for a quiet detector, whose quartile is 0.
-const jump_quartiles = 5
-const jump_margin = 4
-
-// Cosmic rays may saturate this much of a lit view. With any more, the view is clipped.
-const max_saturated_percent = 1
-
-// A view is thin if it has fewer readings than this, or if more of it than this is markers.
-const min_readings = 16
-const max_marker_tenths = 9
-
 // How far apart a converter's codes are, in counts. It's 16 for 12 bits at the top of a 16-bit
 // word. Views are divided by it before they're summarized, so "a count" in a rule for those means a
 // step.
 type Step = u16 where it >= 1
-
-pub data Summary { mean: F64, variance: F64, size: Size }
 
 // The dark view is of no signal, such as deep space. Each lit view is of a steady source, such as a
 // blackbody or a lamp. Markers, spikes and thin lit views are left out.
@@ -73,12 +60,6 @@ pub simd fn less_floor(view: [u16], floor: Count) -> List<u16> {
   claim never panics
 
   view.map(sample => if is_marker(sample) { sample } else { max(sample, u16(floor)) - u16(floor) })
-}
-
-// A thin view's few readings may well be strays, and there aren't enough others to show that.
-pub simd fn is_thin(view: [u16]) -> Bool {
-  marker_count = count_between(view, dead, saturated)
-  view.size - marker_count < min_readings or 10 * marker_count > max_marker_tenths * view.size
 }
 
 fn fit_preferring_unclipped(dark_view: [u16], lit_views: [List<u16>]) -> Noise fails FitError {
@@ -105,11 +86,6 @@ fn fit_preferring_unclipped(dark_view: [u16], lit_views: [List<u16>]) -> Noise f
   fit_all(dark_view, lit_views)
 }
 
-pub simd fn is_clipped(lit_view: [u16]) -> Bool {
-  live_count = lit_view.size - count_between(lit_view, dead, dead)
-  100 * count_between(lit_view, saturated, saturated) > max_saturated_percent * live_count
-}
-
 // Fits the lit views whether or not they're clipped.
 fn fit_all(dark_view: [u16], lit_views: [List<u16>]) -> Noise fails FitError {
   claim if succeeds { result.dark_level <= highest_reading(dark_view) }
@@ -125,18 +101,6 @@ fn fit_all(dark_view: [u16], lit_views: [List<u16>]) -> Noise fails FitError {
     dark_variance: Variance.of(Millionths.from_float(variance, :down) else 0) else 0,
     gain: Gain.of(Millionths.from_float(gain, :down) else 0) else 0,
   }
-}
-
-// Returns 0 if the view has no readings.
-simd fn highest_reading(view: [u16]) -> Count {
-  claim result == 0 or view.has(u16(result))
-
-  var highest = u16(0)
-  for sample in view {
-    highest = max(highest, if is_marker(sample) { 0 } else { sample })
-  }
-
-  highest
 }
 
 // Returns the dark level, the dark variance and the gain, in counts. They're worked out in steps.
@@ -155,7 +119,7 @@ fn estimate(dark_view: [u16], lit_views: [List<u16>]) -> (F64, F64, F64) fails F
   // A slope errs low if it starts from the noisiest and dimmest that the dark view could have been.
   reaches_zero = lowest == 0 and remainder == 0
   unclipped = if reaches_zero { before_clipping(dark_steps, dark.mean) } else { dark }
-  gain = unclipped.map(start => cautious_gain(start.before_rounding(), lit)) else 0.0
+  gain = unclipped.map(start => cautious_gain(before_rounding(start), lit)) else 0.0
 
   scale = F64(step)
   (level * scale + F64(remainder), variance * scale * scale, min(gain * scale, F64(max_gain)))
@@ -223,29 +187,29 @@ fn before_clipping(view: [u16], mean: F64) -> Summary? {
   Summary { mean, variance, size: rest.size }
 }
 
-fn Summary.before_rounding(self) -> Summary {
-  Summary { mean: @mean - 0.5, variance: @variance + max_rounding_variance, size: @size }
+fn before_rounding(dark: Summary) -> Summary {
+  Summary { ..dark, mean: dark.mean - 0.5, variance: dark.variance + max_rounding_variance }
 }
 
 // Fits a line through the dark view by weighted least squares, and returns a low estimate of its
 // slope.
 fn cautious_gain(dark: Summary, lit: [Summary]) -> F64 {
   // A chance difference between two dim views would be a wild slope at the top of the range.
-  if not lit.any(view => view.is_clearly_noisier_than(dark)) { return 0.0 }
+  if not lit.any(view => is_clearly_noisier(view, dark)) { return 0.0 }
 
-  rise = lit.sum(view => view.pull_from(dark) * (view.variance - dark.variance))
+  rise = lit.sum(view => pull(view, dark) * (view.variance - dark.variance))
   if rise <= 0.0 { return 0.0 }
-  slope = rise / lit.sum(view => view.pull_from(dark) * (view.mean - dark.mean))
+  slope = rise / lit.sum(view => pull(view, dark) * (view.mean - dark.mean))
 
   // The lit views' errors partly cancel. The dark view's is in every term, so it doesn't.
-  lit_error = lit.sum(view => (view.pull_from(dark) * view.error_about(slope)).powi(2)).sqrt()
-  dark_error = lit.sum(view => view.pull_from(dark)) * dark.error_about(slope)
+  lit_error = lit.sum(view => (pull(view, dark) * view.error_about(slope)).powi(2)).sqrt()
+  dark_error = lit.sum(view => pull(view, dark)) * dark.error_about(slope)
   lowered(slope, lit_error.hypot(dark_error) / rise)
 }
 
 // How much a lit view's variance counts toward the slope, which is its weight times its signal.
-fn Summary.pull_from(self, dark: Summary) -> F64 {
-  (@mean - dark.mean) / (@standard_error().powi(2) + dark.standard_error().powi(2))
+fn pull(lit: Summary, dark: Summary) -> F64 {
+  (lit.mean - dark.mean) / (lit.standard_error().powi(2) + dark.standard_error().powi(2))
 }
 
 fn lowered(estimate: F64, relative_error: F64) -> F64 {
@@ -254,150 +218,11 @@ fn lowered(estimate: F64, relative_error: F64) -> F64 {
 
 // This is the likelihood ratio test. Unlike a count of standard errors, it allows for how often a
 // few readings are close together by chance.
-fn Summary.is_clearly_noisier_than(self, other: Summary) -> Bool {
-  if @variance <= other.variance { return false }
+fn is_clearly_noisier(lit: Summary, dark: Summary) -> Bool {
+  if lit.variance <= dark.variance { return false }
 
-  (freedom, other_freedom) = (F64(@size - 1), F64(other.size - 1))
-  pooled = (freedom * @variance + other_freedom * other.variance) / (freedom + other_freedom)
-  evidence = freedom * (pooled / @variance).ln() + other_freedom * (pooled / other.variance).ln()
+  (freedom, dark_freedom) = (F64(lit.size - 1), F64(dark.size - 1))
+  pooled = (freedom * lit.variance + dark_freedom * dark.variance) / (freedom + dark_freedom)
+  evidence = freedom * (pooled / lit.variance).ln() + dark_freedom * (pooled / dark.variance).ln()
   evidence > significance * significance
-}
-
-// The standard error of the variance, as a share of it.
-fn Summary.relative_error(self) -> F64 { (2.0 / F64(@size - 1)).sqrt() }
-
-fn Summary.standard_error(self) -> F64 { @variance * @relative_error() }
-
-fn Summary.error_of_mean(self) -> F64 { (@variance / F64(@size)).sqrt() }
-
-// The standard error of a view's height above a line of this slope.
-fn Summary.error_about(self, slope: F64) -> F64 {
-  @standard_error().hypot(slope * @error_of_mean())
-}
-
-// Only a view's longest stretch between jumps is summarized. A mean of several would be a level
-// that the detector never saw.
-simd fn summarize(view: [u16]) -> Summary? {
-  claim if result is some(summary) { summary.size >= 2 }
-  claim never panics
-
-  (low, high) = try range_without_spikes(view)
-  readings = view.filter(sample => low <= sample <= high)
-  stretch = longest_stretch(readings, try jump_limit(view))
-  size = stretch.size
-  if size < 2 { return none }
-  mean = F64(stretch.sum(reading => u64(reading))) / F64(size)
-
-  // A source that drifts widens the spread about the mean, but hardly changes that of neighbors.
-  var about_mean = 0.0, between_neighbors = 0.0
-  var previous = F64(stretch[0])
-  for sample in stretch {
-    reading = F64(sample)
-    about_mean += (reading - mean) * (reading - mean)
-    between_neighbors += (reading - previous) * (reading - previous) / 2.0
-    previous = reading
-  }
-
-  variance = min(about_mean, between_neighbors) / F64(size - 1)
-  Summary { mean, variance, size }
-}
-
-// Cuts the readings wherever neighbors differ by more than the limit. A tie goes to the first.
-fn longest_stretch(readings: [u16], limit: Int) -> [u16] {
-  var longest = readings[..0], longest_length = 0, start = 0
-  for end in 1..readings.size + 1 {
-    if end < readings.size and distance(readings[end - 1], readings[end]) <= limit { continue }
-
-    stretch = readings[start..end]
-    length = trusted_length(stretch)
-    if length > longest_length { (longest, longest_length) = (stretch, length) }
-    start = end
-  }
-
-  longest
-}
-
-// A stretch that's all one count may be a lost frame's filler. In the dark view, that would pass
-// for no noise and steepen the slope. So it only counts as too few readings to fit.
-fn trusted_length(stretch: [u16]) -> Int {
-  is_flat = stretch.all(reading => reading == stretch[0])
-  if is_flat { min(stretch.size, min_readings - 1) } else { stretch.size }
-}
-
-// Returns the most that neighboring readings can differ by without that being a jump.
-//
-// Where many readings are stuck at one count, most of the differences can be 0, and the noise of
-// the others mustn't pass for jumps. So this goes by the upper quartile, and leaves the spikes in.
-inline fn jump_limit(view: [u16]) -> Int? {
-  readings = view.filter(sample => not is_marker(sample))
-  if readings.size < 2 { return none }
-  differences = List.filled_by(readings.size - 1, i => distance(readings[i], readings[i + 1]))
-  quartile = first_true(0, try differences.max(), top => {
-    4 * count_between(differences, 0, u16(top)) > 3 * differences.size
-  })
-
-  jump_quartiles * quartile + jump_margin
-}
-
-inline fn distance(a: u16, b: u16) -> u16 { max(a, b) - min(a, b) }
-
-// Returns the lowest and highest samples that are neither spikes nor markers. One cosmic ray in a
-// view could otherwise multiply its variance.
-//
-// Each median is found by halving a range and counting what's in it, which is faster than a sort.
-inline fn range_without_spikes(view: [u16]) -> (u16, u16)? {
-  claim if result is some((_, high)) { high < dead }
-  claim never panics
-
-  lowest = try view.min()
-  highest = u16(highest_reading(view))
-  if lowest > highest { return none }
-  half = count_between(view, lowest, highest) / 2
-  center = first_true(lowest, highest, top => count_between(view, lowest, u16(top)) > half)
-  deviation = first_true(0, highest - lowest, reach => {
-    count_between(view, u16(max(center - reach, lowest)), u16(min(center + reach, highest))) > half
-  })
-
-  // The median of whole deviations can be half a count too low, and is 0 for a quiet detector.
-  limit = spike_deviations * (2 * deviation + 1) / 2
-  (u16(max(center - limit, lowest)), u16(min(center + limit, highest)))
-}
-
-// Returns the first number that passes a test which `last` passes, as do all after one that does.
-inline fn first_true(first: Int, last: Int, passes: fn(Int) -> Bool) -> Int {
-  require 0 <= first <= last
-  claim first <= result <= last
-
-  var low = first, high = last
-  while low < high {
-    decreases high - low
-    invariant first <= low <= high <= last
-
-    middle = low + (high - low) / 2
-    if passes(middle) { high = middle } else { low = middle + 1 }
-  }
-
-  low
-}
-
-// A part's size fits in 16 bits and its total in 32, so vectors can add them up without a guard.
-const max_part = 1 << 15
-
-inline fn count_between(view: [u16], low: u16, high: u16) -> Int {
-  claim result == view.count(sample => low <= sample <= high)
-  claim never panics
-
-  var count = 0
-  for part in view.chunks(max_part) {
-    var part_count = u16(0)
-    for i, sample in part {
-      invariant part_count == part[..i].count(earlier => low <= earlier <= high)
-
-      part_count += u16((low <= sample) & (sample <= high))
-    }
-
-    count += part_count
-  }
-
-  count
 }

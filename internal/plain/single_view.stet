@@ -1,6 +1,6 @@
 // How a calibration view is summarized, without the tuning.
 import ../counts { is_marker }
-import ../fitting { Summary }
+import ../single_view { Summary }
 
 const spike_deviations = 9
 
