@@ -1,11 +1,12 @@
 // What a caller can't see of a fit. Its rules are tested in api_tests/fit.tests.
 
-// `fit` has a fallback for an estimate that's out of range, which no views should need.
+// `Calibration.noise` has a fallback for an estimate that's out of range, which no views should
+// need.
 fn expect_in_range(dark: [u16], lit: [List<u16>]) {
-  (level, variance, gain) = estimate(dark, lit) catch _ { return }
-  expect 0.0 <= level <= 65_533.0
-  expect 0.0 <= variance <= 4_294_967_296.0
-  expect 0.0 <= gain <= 65_536.0
+  calibration = keep_brighter(dark, lit) catch _ { return }
+  expect 0.0 <= calibration.dark_level() <= 65_533.0
+  expect 0.0 <= calibration.dark_variance() <= 4_294_967_296.0
+  expect 0.0 <= calibration.gain() <= 65_536.0
 }
 
 test "any views give estimates in range" (dark: List<u16>, lit: List<List<u16>>) {

@@ -17,6 +17,9 @@ const max_saturated_percent = 1
 pub const min_readings = 16
 pub const max_marker_tenths = 9
 
+// The lowest and highest samples of a view that are neither spikes nor markers.
+pub data Range { lowest: u16, highest: u16 }
+
 pub data Summary { mean: F64, variance: F64, size: Size }
 
 // The standard error of the variance, as a share of it.
@@ -54,14 +57,20 @@ pub simd fn highest_reading(view: [u16]) -> Count {
   highest
 }
 
-// Only a view's longest stretch between jumps is summarized. A mean of several would be a level
-// that the detector never saw.
-pub simd fn summarize(view: [u16]) -> Summary? {
+pub fn summarize(view: [u16]) -> Summary? {
   claim if result is some(summary) { summary.size >= 2 }
   claim never panics
 
-  (low, high) = try range_without_spikes(view)
-  readings = view.filter(sample => low <= sample <= high)
+  summarize_within(view, try range_without_spikes(view))
+}
+
+// Only a view's longest stretch between jumps is summarized. A mean of several would be a level
+// that the detector never saw.
+pub simd fn summarize_within(view: [u16], range: Range) -> Summary? {
+  claim if result is some(summary) { summary.size >= 2 }
+  claim never panics
+
+  readings = view.filter(sample => range.lowest <= sample <= range.highest)
   stretch = longest_stretch(readings, try jump_limit(view))
   size = stretch.size
   if size < 2 { return none }
@@ -120,12 +129,11 @@ inline fn jump_limit(view: [u16]) -> Int? {
 
 pub inline fn distance(a: u16, b: u16) -> u16 { max(a, b) - min(a, b) }
 
-// Returns the lowest and highest samples that are neither spikes nor markers. One cosmic ray in a
-// view could otherwise multiply its variance.
+// Spikes are left out because one cosmic ray in a view could multiply its variance.
 //
 // Each median is found by halving a range and counting what's in it, which is faster than a sort.
-pub inline fn range_without_spikes(view: [u16]) -> (u16, u16)? {
-  claim if result is some((_, high)) { high < dead }
+pub simd fn range_without_spikes(view: [u16]) -> Range? {
+  claim if result is some(range) { range.highest < dead }
   claim never panics
 
   lowest = try view.min()
@@ -139,7 +147,7 @@ pub inline fn range_without_spikes(view: [u16]) -> (u16, u16)? {
 
   // The median of whole deviations can be half a count too low, and is 0 for a quiet detector.
   limit = spike_deviations * (2 * deviation + 1) / 2
-  (u16(max(center - limit, lowest)), u16(min(center + limit, highest)))
+  Range { lowest: u16(max(center - limit, lowest)), highest: u16(min(center + limit, highest)) }
 }
 
 // Returns the first number that passes a test which `last` passes, as do all after one that does.
