@@ -271,7 +271,7 @@ the right level.
 - **Clipped views don't change a fit that has a gain without them.** If the lit views that aren't
   clipped give a gain above 0, adding clipped ones anywhere in the list changes nothing
   (`clipped_views_spoil_no_fit` in noisepack.stet). Otherwise clipped views that aren't thin are fitted
-  too, and can still spoil the answer (`fit_preferring_unclipped` in internal/fitting.stet). Which views
+  too, and can still spoil the answer (`choose_and_estimate` in internal/fitting.stet). Which views
   give a gain, and how much, is only tested.
 
 ### Crashes

@@ -124,7 +124,8 @@ pub proof fn offset_moves_only_dark_level(
 
   // With their floors taken off, the views are the same.
   prove fitting.less_floor(raised_dark_view, raised_floor) == fitting.less_floor(dark_view, floor)
-  prove fitting.prepared(raised_lit_views, raised_floor) == fitting.prepared(lit_views, floor)
+  prove fitting.each_less_floor(raised_lit_views, raised_floor)
+    == fitting.each_less_floor(lit_views, floor)
 }
 
 // Whether each reading is that much higher and still a reading, and each marker is the same.

@@ -1,7 +1,11 @@
-// Fits a detector's noise to its calibration views.
+// Fits a detector's noise to its calibration views. This module chooses the views and their units.
+// single_view.stet summarizes each one, and estimating.stet turns the summaries into a Noise.
 //
-// Too much noise in a fit would round real signal away, while too little only costs bits. So each
-// choice here errs low.
+// A view is in one of three units, and its name says which:
+//
+//   dark_view          counts, as the caller gave them
+//   dark_above_floor   counts less the floor
+//   dark_in_steps      those, divided by the converter's step
 part proofs/fitting
 
 import ./counts { Count, is_marker }
@@ -26,65 +30,47 @@ pub FitError is Shown {
 }
 
 // The dark view is of no signal, such as deep space. Each lit view is of a steady source, such as a
-// blackbody or a lamp. Markers, spikes and thin lit views are left out.
-pub fn fit(dark_view: [u16], lit_views: [List<u16>], floor: Count = 0) -> Noise fails FitError {
-  dark = less_floor(dark_view, floor)
-  if is_thin(dark) { fail :no_dark_readings }
-  noise = fit_preferring_unclipped(dark, prepared(lit_views, floor))
+// blackbody or a lamp.
+pub fn fit(dark_view: [u16], lit_views: [List<u16>], floor: Count) -> Noise fails FitError {
+  claim (fails :no_dark_readings) == is_thin(dark_view)
+
+  if is_thin(dark_view) { fail :no_dark_readings }
+  noise = choose_and_estimate(less_floor(dark_view, floor), each_less_floor(lit_views, floor))
+    else fail :no_brighter_view
   Noise { ..noise, dark_level: noise.dark_level + floor }
 }
 
-// Returns the lit views that aren't thin, less the floor.
-pub fn prepared(lit_views: [List<u16>], floor: Count) -> List<List<u16>> {
-  claim never panics
+// Settles which lit views count, and estimates the noise from those. Returns none if none does.
+//
+// 1. A thin view never counts.
+// 2. A clipped view counts only if the others give no gain. It has lost the top of its noise, so it
+//    looks quiet, and would outweigh them.
+// 3. Of those that are left, a view counts if it's at least a step brighter than the dark view.
+fn choose_and_estimate(dark_above_floor: [u16], lit_above_floor: [List<u16>]) -> Noise? {
+  spec not_thin = lit_above_floor.filter(view => not is_thin(view))
+  spec with_clipped = keep_brighter(dark_above_floor, not_thin)?.noise()
+  spec without_clipped =
+    keep_brighter(dark_above_floor, not_thin.filter(view => not is_clipped(view)))?.noise()
+  claim result == if has_gain(without_clipped) { without_clipped } else { with_clipped }
 
-  lit_views.map(view => less_floor(view, floor)).filter(view => not is_thin(view))
-}
+  // Leaving clipped views out never costs a detector its fit, or its gain.
+  claim if with_clipped is not none { has_gain(result) or result == with_clipped }
 
-// A reading below the floor is taken to be at it.
-pub simd fn less_floor(view: [u16], floor: Count) -> List<u16> {
-  claim never panics
-
-  view.map(sample => if is_marker(sample) { sample } else { max(sample, u16(floor)) - u16(floor) })
-}
-
-fn fit_preferring_unclipped(dark_view: [u16], lit_views: [List<u16>]) -> Noise fails FitError {
-  // Clipped views count only if the others give no gain.
-  spec preferred = fit_all(dark_view, lit_views.filter(view => not is_clipped(view)))
-  claim if preferred succeeds and preferred.gain > 0 {
-    succeeds and result == preferred
-  } else {
-    fails or result == fit_all(dark_view, lit_views)
+  usable = lit_above_floor.filter(view => not is_thin(view))
+  if usable.any(view => is_clipped(view)) {
+    unclipped = usable.filter(view => not is_clipped(view))
+    preferred = keep_brighter(dark_above_floor, unclipped)?.noise()
+    if preferred is some(noise) and noise.gain > 0 { return noise }
   }
 
-  // Leaving them out never costs a detector its fit, or its gain.
-  claim if fit_all(dark_view, lit_views) returns noise {
-    succeeds and (result.gain > 0 or result == noise)
-  }
-
-  // A clipped view has lost the top of its noise. So it looks quiet, and would outweigh the others.
-  if lit_views.any(view => is_clipped(view)) {
-    unclipped = lit_views.filter(view => not is_clipped(view))
-    noise = fit_all(dark_view, unclipped) catch _ { Noise.zero() }
-    if noise.gain > 0 { return noise }
-  }
-
-  fit_all(dark_view, lit_views)
-}
-
-// Fits the lit views whether or not they're clipped.
-fn fit_all(dark_view: [u16], lit_views: [List<u16>]) -> Noise fails FitError {
-  claim if succeeds { result.dark_level <= highest_reading(dark_view) }
-
-  keep_brighter(dark_view, lit_views).noise()
+  keep_brighter(dark_above_floor, usable)?.noise()
 }
 
 // Leaves out the lit views that aren't a step brighter than the dark view. The step is that of the
-// views that are kept.
-fn keep_brighter(dark_above_floor: [u16], take lit_above_floor: List<List<u16>>) -> Calibration
-    fails FitError {
-  claim if succeeds {
-    result.highest_above_floor == highest_reading(dark_above_floor)
+// views that are kept. Returns none if there are none.
+fn keep_brighter(dark_above_floor: [u16], take lit_above_floor: List<List<u16>>) -> Calibration? {
+  claim if result is some(chosen) {
+    chosen.highest_above_floor == highest_reading(dark_above_floor)
   }
 
   highest_above_floor = highest_reading(dark_above_floor)
@@ -94,8 +80,10 @@ fn keep_brighter(dark_above_floor: [u16], take lit_above_floor: List<List<u16>>)
 
     step = step_of(dark_above_floor, kept, origin: u16(highest_above_floor))
     dark_in_steps = in_steps(dark_above_floor, step)
-    dark_range = range_without_spikes(dark_in_steps) else fail :no_dark_readings
-    dark = summarize_within(dark_in_steps, dark_range) else fail :no_dark_readings
+
+    // Only a thin view has no summary, and `fit` refuses a thin dark view.
+    dark_range = try range_without_spikes(dark_in_steps)
+    dark = try summarize_within(dark_in_steps, dark_range)
 
     tried = kept.size
     var brighter = List<List<u16>>(), lit = List<Summary>()
@@ -106,7 +94,7 @@ fn keep_brighter(dark_above_floor: [u16], take lit_above_floor: List<List<u16>>)
       }
     }
 
-    if brighter.is_empty() { fail :no_brighter_view }
+    if brighter.is_empty() { return none }
     if brighter.size == tried {
       return Calibration { step, highest_above_floor, dark_in_steps, dark_range, dark, lit }
     }
@@ -135,6 +123,19 @@ fn common_divisor(number: u16, view: [u16], origin: u16) -> u16 {
   divisor
 }
 
-simd fn in_steps(view: [u16], step: Step) -> List<u16> {
-  view.map(sample => if is_marker(sample) { sample } else { sample / step })
+// A reading below the floor is taken to be at it.
+pub simd fn less_floor(view: [u16], floor: Count) -> List<u16> {
+  claim never panics
+
+  view.map(sample => if is_marker(sample) { sample } else { max(sample, u16(floor)) - u16(floor) })
+}
+
+pub fn each_less_floor(views: [List<u16>], floor: Count) -> List<List<u16>> {
+  claim never panics
+
+  views.map(view => less_floor(view, floor))
+}
+
+simd fn in_steps(above_floor: [u16], step: Step) -> List<u16> {
+  above_floor.map(sample => if is_marker(sample) { sample } else { sample / step })
 }

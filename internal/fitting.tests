@@ -3,7 +3,7 @@
 // `Calibration.noise` has a fallback for an estimate that's out of range, which no views should
 // need.
 fn expect_in_range(dark: [u16], lit: [List<u16>]) {
-  calibration = keep_brighter(dark, lit) catch _ { return }
+  calibration = keep_brighter(dark, lit) else return
   expect 0.0 <= calibration.dark_level() <= 65_533.0
   expect 0.0 <= calibration.dark_variance() <= 4_294_967_296.0
   expect 0.0 <= calibration.gain() <= 65_536.0

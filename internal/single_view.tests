@@ -12,6 +12,15 @@ test "any view has the plain summary" (view: List<u16>, shift: u8) {
   expect summarize(close) == plain.summarize(close)
 }
 
+// A fit relies on this, since it refuses a dark view only for being thin.
+test "any view that isn't thin has a summary" (start: [u16; 16], rest: List<u16>, shift: u8) {
+  wide = start[..] + rest
+  close = wide.map(sample => sample >> (shift % 16))
+  for view in [wide, close] {
+    if not is_thin(view) { expect summarize(view) is not none }
+  }
+}
+
 test "a long view with spikes and markers has the plain summary" {
   var rng = random.new(3)
   size = each(4000, 70_000)

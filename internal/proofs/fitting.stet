@@ -1,8 +1,15 @@
 // Why thin and clipped views can be left out before the floor is taken off, or after.
 part of fitting
 
+spec fn has_gain(fit: Noise?) -> Bool { fit is some(noise) and noise.gain > 0 }
+
+// The lit views that aren't thin, less the floor.
+pub spec fn usable_of(lit_views: [List<u16>], floor: Count) -> [List<u16>] {
+  each_less_floor(lit_views, floor).filter(view => not is_thin(view))
+}
+
 pub proof fn thin_views_are_filtered(lit_views: [List<u16>], floor: Count) {
-  claim prepared(lit_views.filter(view => not is_thin(view)), floor) == prepared(lit_views, floor)
+  claim usable_of(lit_views.filter(view => not is_thin(view)), floor) == usable_of(lit_views, floor)
 
   if lit_views.last() is some(last) {
     floor_keeps_markers(last, floor)
@@ -11,8 +18,8 @@ pub proof fn thin_views_are_filtered(lit_views: [List<u16>], floor: Count) {
 }
 
 pub proof fn clipped_views_are_filtered(lit_views: [List<u16>], floor: Count) {
-  claim prepared(lit_views.filter(view => not is_clipped(view)), floor)
-    == prepared(lit_views, floor).filter(view => not is_clipped(view))
+  claim usable_of(lit_views.filter(view => not is_clipped(view)), floor)
+    == usable_of(lit_views, floor).filter(view => not is_clipped(view))
 
   if lit_views.last() is some(last) {
     floor_keeps_markers(last, floor)
