@@ -325,3 +325,5 @@ proofs/ and internal/proofs/. `stet doc FILE --code` prints a file without its p
 | Lines and packets, or one module's insides | The .tests file beside that module |
 | A built program, at full size or with real vector code | test/, whose scripts `stet test --scripts` runs |
 | The same, if it takes too long for the gate | slow/ |
+
+support/ has the simulated imagery and the true noise, which tests and benchmarks share.

@@ -6,8 +6,8 @@ import noisepack { Codec, Line, Noise, ScanLine, Settings, Tolerance }
 import parallel
 import random
 import ../simulator { Detector }
+import ../support/imagery { scan_row, side }
 
-const side = 5424
 const image_count = 16
 const detector_count = 320
 const overhead = 6
@@ -17,14 +17,7 @@ const detector = Detector { dark_level: 400.0, read_noise: 4.0, gain: 0.25, max_
 fn make_disk(width: Size) -> List<ScanLine> {
   image = parallel.filled_by(side, row => {
     var rng = random.stream(1, row)
-    Line {
-      detector: row % detector_count,
-      number: 0,
-      calibration: [detector.view(0.0, 32, edit rng), detector.view(9000.0, 32, edit rng)],
-      scene: List.filled_by(width, column => {
-        detector.observe(18_000.0 * simulator.weather(row, column), edit rng)
-      }),
-    }
+    scan_row(detector, row, edit rng, position: row % detector_count, width: width)
   })
 
   // With every scene optional, and no limits, there are the most moves.

@@ -1,9 +1,9 @@
 // Times packing and unpacking on one core, for a full disk as a geostationary imager scans it.
-import noisepack { Codec, Line, Settings }
+import noisepack { Codec, Settings }
 import random
 import ../simulator { Detector }
+import ../support/imagery { calibrate, scan_row, side }
 
-const side = 5424
 const detector_count = 16
 const max_count = 16_383
 
@@ -27,20 +27,10 @@ fn main() {
     Detector { dark_level: 400.0, read_noise: 4.0 + F64(index) / 4.0, gain: 0.25, max_count }
   })
 
-  detectors = imager.map(detector => {
-    noisepack.fit_noise(detector.view(0.0, 4000, edit rng), [detector.view(9000.0, 4000, edit rng)])
-  })
-
+  detectors = imager.map(detector => calibrate(detector, edit rng))
   lines = List.filled_by(side, row => {
-    detector = imager[row % detector_count]
-    Line {
-      detector: row % detector_count,
-      number: u64(row),
-      calibration: [detector.view(0.0, 32, edit rng), detector.view(9000.0, 32, edit rng)],
-      scene: List.filled_by(side, column => {
-        detector.observe(17_000.0 * simulator.weather(row, column), edit rng)
-      }),
-    }
+    position = row % detector_count
+    scan_row(imager[position], row, edit rng, position, brightest: 17_000.0)
   })
 
   start = Clock.monotonic()

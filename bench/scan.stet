@@ -7,12 +7,11 @@ import noisepack { Codec, Line, Noise, Settings }
 import parallel
 import random
 import ../simulator { Detector }
+import ../support/imagery { blackbody, scan_row, side }
 
-const side = 5424
 const image_count = 16
 const detector_count = 320
 const max_count = 16_383
-const blackbody = 9000.0
 
 data Views { space: List<u16>, lit: List<List<u16>> }
 
@@ -45,15 +44,8 @@ fn make_imager(edit rng: random.Rng) -> List<Detector> {
 
 fn make_line(imager: [Detector], row: Size) -> Line {
   var rng = random.stream(1, row)
-  detector = imager[row % detector_count]
-  Line {
-    detector: row % detector_count,
-    number: 0,
-    calibration: [detector.view(0.0, 32, edit rng), detector.view(blackbody, 32, edit rng)],
-    scene: List.filled_by(side, column => {
-      detector.observe(18_000.0 * simulator.weather(row, column), edit rng)
-    }),
-  }
+  position = row % detector_count
+  scan_row(imager[position], row, edit rng, position)
 }
 
 // Every fourth line has to fit a budget, of from 1.9 to 3.5 bits a sample.

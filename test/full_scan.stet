@@ -5,22 +5,15 @@ import parallel
 import random
 import ../internal/plain/scan as plain
 import ../simulator { Detector }
+import ../support/imagery { scan_row, side }
 
-const side = 5424
 const image_count = 16
 const overhead = 6
 const detector = Detector { dark_level: 400.0, read_noise: 4.0, gain: 0.25, max_count: 16_383 }
 
 fn make_line(row: Size, width: Size) -> Line {
   var rng = random.stream(1, row)
-  Line {
-    detector: 0,
-    number: u64(row),
-    calibration: [detector.view(0.0, 32, edit rng), detector.view(9000.0, 32, edit rng)],
-    scene: List.filled_by(width, column => {
-      detector.observe(18_000.0 * simulator.weather(row, column), edit rng)
-    }),
-  }
+  scan_row(detector, row, edit rng, width: width)
 }
 
 fn vary_terms(edit lines: [ScanLine]) {

@@ -3,9 +3,9 @@ import noisepack { Codec, Line, Settings, Tolerance, dead, saturated }
 import parallel
 import random
 import ../simulator { Detector }
+import ../support/imagery { calibrate, scan_row, side }
 import ../support/true_noise { sigma_at }
 
-const side = 5424
 const max_count = 16_383
 
 data Errors { total: Int = 0, total_square: Int = 0 }
@@ -32,15 +32,8 @@ fn send(codec: Codec, detector: Detector, line: Line, tolerance: Tolerance) -> E
 
 fn scan(imager: [Detector], row: Size, width: Size) -> Line {
   var rng = random.stream(1, row)
-  detector = imager[row % imager.size]
-  Line {
-    detector: row % imager.size,
-    number: u64(row),
-    calibration: [detector.view(0.0, 32, edit rng), detector.view(9000.0, 32, edit rng)],
-    scene: List.filled_by(width, column => {
-      detector.observe(17_000.0 * simulator.weather(row, column), edit rng)
-    }),
-  }
+  position = row % imager.size
+  scan_row(imager[position], row, edit rng, position, width, brightest: 17_000.0)
 }
 
 fn main() {
@@ -49,10 +42,7 @@ fn main() {
     Detector { dark_level: 400.0, read_noise: 4.0 + F64(index), gain: 0.25, max_count }
   })
 
-  detectors = imager.map(detector => {
-    noisepack.fit_noise(detector.view(0.0, 4000, edit rng), [detector.view(9000.0, 4000, edit rng)])
-  })
-
+  detectors = imager.map(detector => calibrate(detector, edit rng))
   settings = Settings { detectors, max_count, seed: 42 }
   codec = Codec(settings)
   by_row = parallel.map(List.filled_by(side, row => row), row => {

@@ -5,6 +5,7 @@ import parallel
 import random
 import ../internal/plain/codec as plain
 import ../simulator { Detector }
+import ../support/imagery { calibrate, scan_row }
 
 fn compare(settings: Settings, lines: [Line]) {
   (tuned, original) = (Codec(settings), plain.Codec(settings))
@@ -30,16 +31,9 @@ fn compare_weather(index: Size) {
     max_count: 16_383,
   }
 
-  fit = noisepack.fit_noise(detector.view(0.0, 4000, edit rng), [
-    detector.view(9000.0, 4000, edit rng),
-  ])
-  lines = List.filled_by(17, turn => Line {
-    detector: 0,
-    number: u64(turn),
-    calibration: [detector.view(0.0, 32, edit rng), detector.view(9000.0, 32, edit rng)],
-    scene: List.filled_by(5424, column => {
-      detector.observe(18_000.0 * simulator.weather(320 * turn + index, column), edit rng)
-    }),
+  fit = calibrate(detector, edit rng)
+  lines = List.filled_by(17, turn => {
+    Line { ..scan_row(detector, 320 * turn + index, edit rng), number: u64(turn) }
   })
 
   compare(Settings { detectors: [fit], max_count: 16_383, seed: 42 }, lines)
