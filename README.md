@@ -326,4 +326,4 @@ proofs/ and internal/proofs/. `stet doc FILE --code` prints a file without its p
 | A built program, at full size or with real vector code | test/, whose scripts `stet test --scripts` runs |
 | The same, if it takes too long for the gate | slow/ |
 
-support/ has the simulated imagery and the true noise, which tests and benchmarks share.
+support/ has the simulated imagery, the true noise and the timer, which tests and benchmarks share.

@@ -7,6 +7,7 @@ import parallel
 import random
 import ../simulator { Detector }
 import ../support/imagery { scan_row, side }
+import ../support/timing { time_of }
 
 const image_count = 16
 const detector_count = 320
@@ -28,14 +29,8 @@ fn make_disk(width: Size) -> List<ScanLine> {
   })
 }
 
-fn seconds_for<E>(work: fn() fails E) -> F64 fails E {
-  start = Clock.monotonic()
-  work()
-  (Clock.monotonic() - start).float_seconds()
-}
-
 // Returns the scan's cost, or the budget that it needs.
-fn fit(codec: Codec, disk: [ScanLine], budget: Size, is_even: Bool = false) -> Size {
+fn cost_of(codec: Codec, disk: [ScanLine], budget: Size, is_even: Bool = false) -> Size {
   codec.pack_scan(disk, budget, overhead, is_even).cost catch :no_room(needed) { Size(needed) }
 }
 
@@ -45,21 +40,22 @@ fn main() {
   for tolerances in tolerance_lists {
     detectors = List.filled(detector_count, noise)
     codec = Codec(Settings { detectors, max_count: 16_383, seed: 42, tolerances })
-    once_each = seconds_for(() => {
+    once_each = time_of(() => {
       for entry in disk {
         for tolerance in tolerances { _ = codec.pack(entry.line, tolerance) }
       }
-    })
+    }).float_seconds()
 
     Console.print("Packing each line at {tolerances} takes {once_each.to_fixed(2)} s.")
-    (least, most) = (fit(codec, disk, 0), fit(codec, disk, 1 << 56))
+    (least, most) = (cost_of(codec, disk, 0), cost_of(codec, disk, 1 << 56))
     for budget in [most, most - 1, (least + most) / 2, (3 * least + most) / 4, least, 0] {
-      seconds = seconds_for(() => { _ = fit(codec, disk, budget) })
+      seconds = time_of(() => { _ = cost_of(codec, disk, budget) }).float_seconds()
       Console.print(
         "  A budget of {budget.with_commas()} takes {(seconds / once_each).to_fixed(2)} times that."
       )
 
-      added = seconds_for(() => { _ = fit(codec, disk, budget, is_even: true) }) - seconds
+      even_time = time_of(() => { _ = cost_of(codec, disk, budget, is_even: true) })
+      added = even_time.float_seconds() - seconds
       packings = added / once_each * F64(tolerances.size)
       Console.print("    An even scan adds {packings.to_fixed(2)} packings of each line.")
     }

@@ -3,21 +3,11 @@ import noisepack { Codec, Settings }
 import random
 import ../simulator { Detector }
 import ../support/imagery { calibrate, scan_row, side }
+import ../support/timing { best_of }
 
 const detector_count = 16
 const max_count = 16_383
-
-// The fastest of several runs is the one that other programs disturbed least.
-fn best_time<E>(work: fn() fails E) -> Duration fails E {
-  var best = 1h
-  for _ in 0..5 {
-    start = Clock.monotonic()
-    work()
-    best = min(best, Clock.monotonic() - start)
-  }
-
-  best
-}
+const runs = 5
 
 fn rate(time: Duration) -> Text { (F64(side * side) / time.float_seconds() / 1e6).to_fixed(0) }
 
@@ -39,11 +29,11 @@ fn main() {
 
   for tolerance in codec.settings.tolerances {
     var packets = List.filled(side, List<u8>()), checksum = 0
-    packing = best_time(() => {
+    packing = best_of(runs, () => {
       for row, line in lines { packets[row] = codec.pack(line, tolerance) }
     })
 
-    unpacking = best_time(() => {
+    unpacking = best_of(runs, () => {
       for packet in packets { checksum += codec.unpack(packet).line.scene[0] }
     })
 

@@ -8,6 +8,7 @@ import parallel
 import random
 import ../simulator { Detector }
 import ../support/imagery { blackbody, scan_row, side }
+import ../support/timing { time_of }
 
 const image_count = 16
 const detector_count = 320
@@ -23,13 +24,6 @@ data Totals {
   bytes: Int = 0,
   lines_by_tolerance: [Int; 4] = [0; 4],
   checksum: u32 = 0,
-}
-
-fn timed<T, E>(edit total: Duration, work: fn() -> T fails E) -> T fails E {
-  start = Clock.monotonic()
-  answer = work()
-  total += Clock.monotonic() - start
-  answer
 }
 
 fn make_imager(edit rng: random.Rng) -> List<Detector> {
@@ -58,32 +52,37 @@ fn pack(codec: Codec, line: Line, turn: Size) -> List<u8> {
   }
 }
 
+fn unpack_image(ground: Codec, packets: [List<u8>], edit totals: Totals) {
+  for row, packet in packets {
+    received = ground.unpack(packet)
+    totals.bytes += packet.size
+    totals.lines_by_tolerance[ground.settings.tolerances.find(received.tolerance) else 0] += 1
+    totals.checksum = totals.checksum *% 31 +% packet.load_le32(packet.size - 4)
+    totals.checksum +%= received.line.scene[row]
+  }
+}
+
 fn scan(views: [Views], edit image: [Line], edit totals: Totals) {
-  detectors = timed(edit totals.fitting, () => {
-    views.map(seen => noisepack.fit_noise(seen.space, seen.lit) catch _ { Noise.zero() })
+  var detectors = List<Noise>()
+  totals.fitting += time_of(() => {
+    detectors =
+      views.map(seen => noisepack.fit_noise(seen.space, seen.lit) catch _ { Noise.zero() })
   })
 
   settings = Settings { detectors, max_count, seed: 42 }
-  satellite = timed(edit totals.building, () => Codec(settings))
-  ground = timed(edit totals.building, () => Codec(settings))
+  var ends = List<Codec>()
+  totals.building += time_of(() => { ends = [Codec(settings), Codec(settings)] })
+  (satellite, ground) = (ends[0], ends[1])
 
   totals.checksum = 0
   for channel in 0..image_count {
     for row, edit line in image { line.number = u64(channel * side + row) }
-    packets = timed(edit totals.packing, () => {
-      List.filled_by(side, row => pack(satellite, image[row], row + channel))
+    var packets = List<List<u8>>()
+    totals.packing += time_of(() => {
+      packets = List.filled_by(side, row => pack(satellite, image[row], row + channel))
     })
 
-    start = Clock.monotonic()
-    for row, packet in packets {
-      received = ground.unpack(packet)
-      totals.bytes += packet.size
-      totals.lines_by_tolerance[settings.tolerances.find(received.tolerance) else 0] += 1
-      totals.checksum = totals.checksum *% 31 +% packet.load_le32(packet.size - 4)
-      totals.checksum +%= received.line.scene[row]
-    }
-
-    totals.unpacking += Clock.monotonic() - start
+    totals.unpacking += time_of(() => unpack_image(ground, packets, edit totals))
   }
 }
 

@@ -1,19 +1,17 @@
 // Times lines that are nothing like a full-disk scan's, so that tuning for that doesn't slow them.
 import noisepack { Codec, Line, Noise, Settings, Tolerance, dead }
 import random
+import ../support/timing { best_of }
 
 const typical = Noise { dark_level: 400, dark_variance: 25, gain: 0.25 }
 const quiet = Noise { dark_level: 400, dark_variance: 0.5, gain: 0.001 }
 const loud = Noise { dark_level: 100, dark_variance: 900, gain: 40 }
 
-// Returns the time of one call, in microseconds, from the fastest of several rounds.
-fn best_time<E>(calls: Size, work: fn(Size) fails E) -> Text fails E {
-  var best = 1h
-  for _ in 0..7 {
-    start = Clock.monotonic()
+// Formats the time of one call, as a column of the table.
+fn microseconds_each<E>(calls: Size, work: fn(Size) fails E) -> Text fails E {
+  best = best_of(7, () => {
     for call in 0..calls { work(call) }
-    best = min(best, Clock.monotonic() - start)
-  }
+  })
 
   (best.float_seconds() * 1e6 / F64(calls)).to_fixed(2).pad_start(9)
 }
@@ -34,9 +32,10 @@ fn time_lines(
   })
 
   var packets = List.filled(lines.size, List<u8>()), checksum = 0
-  building = best_time(3, _ => { checksum += Codec(settings).settings.max_count })
-  packing = best_time(lines.size, i => { packets[i] = codec.pack(lines[i], tolerance) })
-  unpacking = best_time(lines.size, i => { checksum += codec.unpack(packets[i]).line.scene[0] })
+  building = microseconds_each(3, _ => { checksum += Codec(settings).settings.max_count })
+  packing = microseconds_each(lines.size, i => { packets[i] = codec.pack(lines[i], tolerance) })
+  unpacking =
+    microseconds_each(lines.size, i => { checksum += codec.unpack(packets[i]).line.scene[0] })
   Console.print("{name.pad_end(28)}{building}{packing}{unpacking}   {checksum}")
 }
 
