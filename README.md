@@ -226,7 +226,7 @@ is the detector's true noise.** If a fit is too high, readings move too far.
 - **A line comes back.** `unpack` accepts any packet from `pack` or `pack_to_fit` with the same settings,
   and needs no other packet. The detector, number, width, calibration views and markers are exact.
   Each reading is within the tolerance times its noise, and isn't above `max_count`, so it's never a
-  marker. See `line_comes_back` and the two lemmas after it in noisepack.stet.
+  marker. See `line_comes_back` and the two lemmas after it in promises/lines.stet.
 - **Rounding keeps averages, if the dither is spread evenly.** A reading's mean over all 256 dithers is
   off by at most 1/256 of its allowed error (`average_is_kept` in internal/companding.stet). The
   dither's spread is only tested.
@@ -238,8 +238,8 @@ is the detector's true noise.** If a fit is too high, readings move too far.
   Even a forged packet's scene is as wide as its header says, and no wider than `max_width`.
 
 ### Scans
-The first five rules hold whether or not a scan is even. See `pack_scan` and the lemmas after it in
-scan.stet.
+The first five rules hold whether or not a scan is even. See the claims on `pack_scan`, and
+promises/scans.stet.
 
 - **A scan is never over its budget,** and the cost that it states is right. Each line gets the packet
   that `pack` gives at its stated tolerance, with the scene emptied if withheld. No line passes its
@@ -265,12 +265,12 @@ the right level.
 ### Fits
 - **No fit rests on a thin view.** Adding thin lit views anywhere in the list never changes a fit or a
   refusal, and a thin dark view fails with `:no_dark_readings` (`thin_views_are_not_fitted` in
-  noisepack.stet). That other views get a fit is only tested.
+  promises/fits.stet). That other views get a fit is only tested.
 - **Raising the floor and every reading by the same amount raises the dark level by that much.** The
-  variance, the gain and any refusal stay the same (`offset_moves_only_dark_level` in noisepack.stet).
+  variance, the gain and any refusal stay the same (`offset_moves_only_dark_level` in promises/fits.stet).
 - **Clipped views don't change a fit that has a gain without them.** If the lit views that aren't
   clipped give a gain above 0, adding clipped ones anywhere in the list changes nothing
-  (`clipped_views_spoil_no_fit` in noisepack.stet). Otherwise clipped views that aren't thin are fitted
+  (`clipped_views_spoil_no_fit` in promises/fits.stet). Otherwise clipped views that aren't thin are fitted
   too, and can still spoil the answer (`choose_and_estimate` in internal/fitting.stet). Which views
   give a gain, and how much, is only tested.
 

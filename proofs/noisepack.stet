@@ -1,6 +1,14 @@
 // A packet byte for byte, and why the scene that's read from one is faithful.
 part of noisepack
 
+spec fn are_for(tables: [Table], fit: Noise, settings: Settings) -> Bool {
+  tables.size == settings.tolerances.size and every i in 0..tables.size {
+    tables[i].noise == fit
+      and tables[i].tolerance == settings.tolerances[i]
+      and tables[i].max_count == settings.max_count
+  }
+}
+
 spec fn Codec.can_pack(self, line: Line, tolerance: Tolerance) -> Bool {
   @settings.allow(line) and @settings.tolerances.has(tolerance)
 }
