@@ -78,7 +78,7 @@ pub proof fn refusal_gives_least_budget(
 
 // With equal priorities and no limits, a scan goes no coarser than a tolerance at which it all
 // fits, whether or not it's asked to be even.
-pub proof fn even_scan_goes_no_coarser(
+pub proof fn equal_priorities_go_no_coarser(
   codec: Codec,
   lines: [ScanLine],
   tolerance: Tolerance,
@@ -95,7 +95,7 @@ pub proof fn even_scan_goes_no_coarser(
 
   if codec.measure(lines) returns measured
       and planning.plan(measured.ladders, budget, overhead) returns _ {
-    even_plan_goes_no_coarser(codec, lines, measured.ladders, tolerance, budget, overhead)
+    plan_for_equals_goes_no_coarser(codec, lines, measured.ladders, tolerance, budget, overhead)
   }
 }
 
@@ -262,4 +262,25 @@ spec fn is_repeat(lines: [ScanLine], position: Int) -> Bool {
     lines[earlier].line.detector == entry.line.detector
       and lines[earlier].line.number == entry.line.number
   }
+}
+
+// ## Old names
+
+// Use `equal_priorities_go_no_coarser`. This is only here for callers whose proofs cite it.
+pub proof fn even_scan_goes_no_coarser(
+  codec: Codec,
+  lines: [ScanLine],
+  tolerance: Tolerance,
+  budget: Size,
+  overhead: Size,
+  is_even: Bool,
+) {
+  require codec.settings.allow_scan(lines), codec.settings.tolerances.has(tolerance)
+  require every entry in lines { entry.priority == lines[0].priority and entry.limit is none }
+  require lines.sum(entry => codec.packet_of(entry.line, tolerance).size + overhead) <= budget
+  claim every sent in codec.pack_scan(lines, budget, overhead, is_even).lines {
+    sent.tolerance <= tolerance and not sent.is_withheld
+  }
+
+  equal_priorities_go_no_coarser(codec, lines, tolerance, budget, overhead, is_even)
 }

@@ -111,7 +111,7 @@ spec fn Codec.depth_for(
   ladder.rungs.find_where(rung => rung.is_within(tolerance) and rung.size <= size) else 0
 }
 
-proof fn even_plan_goes_no_coarser(
+proof fn plan_for_equals_goes_no_coarser(
   codec: Codec,
   lines: [ScanLine],
   ladders: [Ladder],

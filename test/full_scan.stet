@@ -60,8 +60,10 @@ pub fn send_full_disk(width: Size) {
   })
 
   budget = disk.sum(entry => codec.pack(entry.line, 1).size + overhead)
-  even = send(codec, disk, budget)
-  if even.lines.any(sent => sent.tolerance > 1) { panic("a line went coarser than it had to") }
+
+  // The lines have equal priorities and no limits, and they'd all fit at a tolerance of 1.
+  packed = send(codec, disk, budget)
+  if packed.lines.any(sent => sent.tolerance > 1) { panic("a line went coarser than it had to") }
 
   vary_terms(edit disk)
   least = least_budget(codec, disk)
