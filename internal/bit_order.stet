@@ -47,20 +47,9 @@ pub proof fn loaded_half_bits(bytes: [u8], at: Int) {
   claim every j in 0..32 { has_bit(word, j) == bit_at(bytes, 8 * at + j) }
 }
 
-pub proof fn shifted_up(word: u64, shift: Int) {
-  require 0 <= shift < 64
-  claim every j in 0..64 { has_bit(word <<% shift, j) == has_bit(word, j - shift) } by bits
-}
-
 pub proof fn shifted_down(word: u64, shift: Int) {
   require 0 <= shift < 64
   claim every j in 0..64 { has_bit(word >> shift, j) == has_bit(word, j + shift) } by bits
-}
-
-pub proof fn joined(low: u64, high: u64) {
-  claim every j in 0..64 {
-    has_bit(low | high, j) == (has_bit(low, j) or has_bit(high, j))
-  } by bits
 }
 
 pub proof fn only_bit(bit: Int) {

@@ -32,8 +32,8 @@ fn restore_all(rounding: Table, take codes: List<u16>, take dithers: List<u8>) -
 // Tries every reading with every dither. The limit is worked out in floats, from the spec's words.
 fn expect_faithful(noise: Noise, tolerance: Tolerance, max_count: Count) {
   rounding = Table.new(noise, tolerance, max_count)
-  proved = plain.Table.new(noise, tolerance, max_count)
-  expect rounding.code_count() == proved.code_count()
+  model = plain.Table.new(noise, tolerance, max_count)
+  expect rounding.code_count() == model.code_count()
 
   size = max_count + 1
   dithers = List.filled_by(256 * size, i => u8(i / size))
@@ -43,7 +43,7 @@ fn expect_faithful(noise: Noise, tolerance: Tolerance, max_count: Count) {
 
   for reading in 0..=max_count {
     probe = u8(reading * 7 % 256)
-    expect rounding.rounder.round(u16(reading), probe) == proved.round(u16(reading), probe)
+    expect rounding.rounder.round(u16(reading), probe) == model.round(u16(reading), probe)
 
     signal = F64(max(reading - noise.dark_level, 0))
     variance = (F64(noise.dark_variance.units) + F64(noise.gain.units) * signal) / 1e6
@@ -53,8 +53,8 @@ fn expect_faithful(noise: Noise, tolerance: Tolerance, max_count: Count) {
     for dither in 0..256 {
       code = codes[dither * size + reading]
       restored = Int(all_restored[dither * size + reading])
-      expect code == proved.round(u16(reading), u8(dither))
-      expect restored == proved.restore(code, u8(dither))
+      expect code == model.round(u16(reading), u8(dither))
+      expect restored == model.restore(code, u8(dither))
       (lowest, highest) = (min(lowest, restored), max(highest, restored))
       total_error += restored - reading
     }

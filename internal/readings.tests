@@ -24,9 +24,9 @@ test "packing adds nothing to the table's own rounding" (readings: List<Reading>
   out = packed(readings.map(reading => u16(reading)), rounding, offsets)
 
   var input = cursor.new(out)
-  proved = plain_table.Table.new(typical, 1, 1023)
+  model = plain_table.Table.new(typical, 1, 1023)
   expected = List.filled_by(readings.size, i => {
-    proved.restore(proved.round(readings[i], dithers[i]), dithers[i])
+    model.restore(model.round(readings[i], dithers[i]), dithers[i])
   })
 
   expect unpacked(edit input, rounding, offsets, readings.size) == expected and input.is_at_end()

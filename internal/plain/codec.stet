@@ -1,5 +1,6 @@
-// The package as it was before it was tuned. Only tests use this folder: they check that the tuned
-// code gives the same packets, readings and refusals. So don't share code between the two.
+// This folder has plain, slow models of the package's parts, and this file is the codec's. Only
+// tests use them, to check that the shipped code gives the same answers and refusals. So don't
+// share code between the two.
 import crc
 import cursor
 import leb128

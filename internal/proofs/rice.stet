@@ -153,7 +153,3 @@ proof fn low_bits_of(byte: u8, count: Int) {
     has_bit(u64(byte) & ((u64(1) <<% count) -% 1), j) == (j < count and has_bit(byte, j))
   } by bits
 }
-
-pub proof fn mask_tests_bit(number: u16, bit: Split) {
-  claim (number & (u16(1) <<% bit) != 0) == has_bit(number, bit) by bits
-}
