@@ -180,6 +180,11 @@ pub fn Codec.pack_to_fit(self, line: Line, max_bytes: Size) -> List<u8> fails Pa
   fail :no_room(sizes.min() else panic("the settings have a tolerance"))
 }
 
+// Enough bytes for a usual line's header, two views of 32 samples and a few runs of markers, with
+// the spare ones that the Rice writer needs, so the list only has to grow for the readings. It's no
+// limit.
+const room_before_readings = 200
+
 // Returns none if the packet would be over `max_bytes`, perhaps without checking all the readings.
 fn Codec.pack_within(self, line: Line, tolerance: Tolerance, max_bytes: Size) -> List<u8>?
     fails PackError {
@@ -206,7 +211,7 @@ fn Codec.pack_within(self, line: Line, tolerance: Tolerance, max_bytes: Size) ->
   }
 
   var scene = markers.Separator(line.scene, @settings.max_count), packet = List<u8>()
-  packet.reserve(200)
+  packet.reserve(room_before_readings)
   @settings.header_for(line, tolerance).write(edit packet)
   rounding.rounder.prefetch()
   views.write(line.calibration, edit packet)

@@ -14,11 +14,12 @@ import ./rice_format {
   bits_of, block_of, has_block, high_of, is_unary, length_of, split_of, unary_start,
 }
 
-// No writer makes a unary number this long, but it's accepted.
+// No writer makes a unary number over 66. But the first reader, plain/rice.stet, looks through two
+// whole words of 56 bits for a number's 1, and this one has to refuse just the same packets.
 const max_unary = 111
 
 // This many planes are read whether a block has them or not, since its split is hard to predict.
-const usual_planes = 3
+const planes_always_read = 3
 
 const stretch_words = 64
 
@@ -262,13 +263,13 @@ inline fn Index.block_at(
     rice_format.high_is_unary(sent, k)
   }
 
-  for bit in 0..usual_planes { @add_plane(edit low, planes, bit, input, word_count) }
+  for bit in 0..planes_always_read { @add_plane(edit low, planes, bit, input, word_count) }
 
-  if split > usual_planes {
+  if split > planes_always_read {
     if split > 15 { return none }
     highest = u16.max_value() >> split
     if masks.bitmask_x32(k => block[k] > highest) != 0 { return none }
-    for bit in usual_planes..split { @add_plane(edit low, planes, bit, input, word_count) }
+    for bit in planes_always_read..split { @add_plane(edit low, planes, bit, input, word_count) }
   }
 
   prove every k in 0..block_size { block[k] <= u16.max_value() >> split }

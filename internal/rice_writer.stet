@@ -16,7 +16,8 @@ import ./rice_format {
 import ./rice { Block, Split, block_size, ones_of, set_ones, size_of, word_bits }
 import ./rows { batch_rows, batch_size, row_at }
 
-const usual_planes = 4
+// A usual block's two words of planes hold this many, so one with a higher split is unusual.
+const max_usual_planes = 4
 
 // A vector has a word for this many blocks.
 const lane_count = 8
@@ -34,7 +35,7 @@ pub type Writer {
   // The rest is room to work on a batch.
   pub readonly numbers: [u16; batch_size] = [0; batch_size],
   splits: [SplitByte; batch_rows] = [0; batch_rows],
-  planes: [[u8; 4 * batch_rows]; usual_planes] = [[0; 4 * batch_rows]; usual_planes],
+  planes: [[u8; 4 * batch_rows]; max_usual_planes] = [[0; 4 * batch_rows]; max_usual_planes],
   highs: [u8; batch_size] = [0; batch_size],
   group_bits: [u64; 2 * batch_rows] = [0; 2 * batch_rows],
   group_sizes: [u64; 2 * batch_rows] = [0; 2 * batch_rows],
@@ -238,8 +239,8 @@ inline fn Writer.split_pair(edit self, first: BlockIndex) {
   at = first * block_size
   var low_bytes = [u8(0); 2 * block_size]
   for k in 0..2 * block_size { low_bytes[k] = u8.wrap(@numbers[at + k]) }
-  for bit in 0..usual_planes {
-    invariant every plane in 0..usual_planes {
+  for bit in 0..max_usual_planes {
+    invariant every plane in 0..max_usual_planes {
       every j in 0..at + if plane < bit { 64 } else { 0 } {
         bit_at(@planes[plane], j) == has_bit(@numbers[j], plane)
       }
@@ -419,7 +420,8 @@ inline fn Parts.plan(self, start: u64, end: u64, block: ProofOnly<List<u16>>) ->
   last_two = if @split > 2 { @high_planes } else { @low_planes }
   last_byte = (last_two <<% Int(32 * (@split & 1))) >> 56
 
-  fits = (@split <= usual_planes) & (late_start - start <= word_bits) & (@late_size <= word_bits)
+  fits =
+    (@split <= max_usual_planes) & (late_start - start <= word_bits) & (@late_size <= word_bits)
   tail = if @split == 0 { late_tail } else { last_byte >> (8 - shift) }
   plan = Plan {
     early,

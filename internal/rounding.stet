@@ -31,6 +31,11 @@ type Column =
   | margin      // The most that the estimated threshold can be off, in those fractions.
   | first_reading
 
+const column_count = Column.all.size
+
+// This column is the last, so a search of it can run on into the numbers that follow the columns.
+const first_reading_column = Int(Column.first_reading)
+
 // This many numbers of a column fit in two vectors, so one instruction looks up a row in them.
 const max_runs_at_once = 64
 
@@ -46,10 +51,10 @@ pub type Rounder {
   pub readonly max_count: ProofOnly<Int>,
 }
   claim @run_count == @runs.size and are_joined(@runs, @max_count)
-  claim @columns.size == 7 * @run_count + max_runs_at_once
+  claim @columns.size == column_count * @run_count + max_runs_at_once
   claim every i in 0..@run_count { has_entry(@columns, @runs, i, @fraction_bits) }
   claim every i in 0..@run_count + max_runs_at_once {
-    @columns[6 * @run_count + i] == first_reading_of(@runs, i)
+    @columns[first_reading_column * @run_count + i] == first_reading_of(@runs, i)
   }
 
 pub fn Rounder.new(runs: [Run]) -> Rounder {
@@ -63,14 +68,14 @@ pub fn Rounder.new(runs: [Run]) -> Rounder {
 
   // The last run has no width and no readings. It's only there to follow the one before.
   run_count = runs.size
-  var columns = List.filled(Column.all.size * run_count + max_runs_at_once, u16.max_value())
+  var columns = List.filled(column_count * run_count + max_runs_at_once, u16.max_value())
   for i in 0..run_count {
     invariant every done in 0..i { has_entry(columns, runs, done, fraction_bits) }
     invariant every done in 0..i {
-      columns[6 * run_count + done] == first_reading_of(runs, done)
+      columns[first_reading_column * run_count + done] == first_reading_of(runs, done)
     }
 
-    invariant every at in 7 * run_count..columns.size { columns[at] == 65_535 }
+    invariant every at in column_count * run_count..columns.size { columns[at] == 65_535 }
 
     (run, next_width) = (runs[i], runs.get(i + 1)?.width else 0)
     prove is_in_place(runs, i, max_count) and run.width <= widest and next_width <= widest

@@ -23,7 +23,7 @@ proof fn offsets_rise(numbers: [u16], i: Int) {
 }
 
 spec fn is_usual(block: [u16]) -> Bool {
-  split_of(block) <= usual_planes
+  split_of(block) <= max_usual_planes
     and unary_start(block, 16) <= word_bits
     and unary_start(block, 32) - unary_start(block, 16) <= word_bits
 }
@@ -45,7 +45,7 @@ spec fn high_at(numbers: [u16], j: Int) -> Int { high_of(block_of(numbers, j / 3
 spec fn Writer.is_split(self, j: Int) -> Bool {
   0 <= j < batch_size
     and @highs[j] == high_at(@numbers, j)
-    and every bit in 0..usual_planes { bit_at(@planes[bit], j) == has_bit(@numbers[j], bit) }
+    and every bit in 0..max_usual_planes { bit_at(@planes[bit], j) == has_bit(@numbers[j], bit) }
 }
 
 // ## Groups
@@ -210,7 +210,7 @@ proof fn tail_is_piece(word: u64, block: [u16], block_start: Int, start: u64, en
 }
 
 proof fn planes_are_pieces(parts: Parts, late_tail: u64, block: [u16], shift: Int) {
-  require parts.are_of(block), parts.split <= usual_planes, 0 <= shift < 8
+  require parts.are_of(block), parts.split <= max_usual_planes, 0 <= shift < 8
   require is_piece(late_tail, block, unary_start(block, 32) - shift, unary_start(block, 32))
 
   spec (low, high, split) = (parts.low_planes, parts.high_planes, parts.split)

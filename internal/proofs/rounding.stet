@@ -128,7 +128,7 @@ spec fn Cells.entry(self, k: masks.Lane32) -> Entry {
 spec fn has_entry(columns: [u16], runs: [Run], i: Int, fraction_bits: FractionBits) -> Bool {
   run = runs.get(i) else return false
   next_width = runs.get(i + 1)?.width else 0
-  columns.size >= 7 * runs.size
+  columns.size >= column_count * runs.size
     and columns[i] == run.width
     and columns[runs.size + i] == 65_535 / max(run.width, 1)
     and columns[2 * runs.size + i] == run.last_code()
