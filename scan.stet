@@ -186,8 +186,9 @@ fn Codec.check_and_pack(self, lines: [ScanLine], finest: Tolerance) -> List<Pack
 
   var packed = List<PackedLine>(), seen = Set<(Size, u64)>()
   for position, entry in lines {
-    invariant packed.size == position
+    // No earlier line was bad, which is why a refusal names the first.
     invariant every i in 0..position { @settings.is_good(lines, i) }
+    invariant packed.size == position
     invariant every i in 0..position { @is_start_of(packed[i], lines[i], finest) }
     invariant every i in 0..position { seen.has(lines[i].line.id()) }
     invariant every id: (Size, u64) {

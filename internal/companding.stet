@@ -192,8 +192,6 @@ inline fn add_run(
   claim width == 0 or are_begun(runs, start + cells * width, max_count)
 
   last = runs[runs.size - 1]
-  prove is_in_place(runs, runs.size - 1, max_count)
-  prove width <= cells * width and (width == 0 or cells <= cells * width)
   runs.push(Run {
     start: u16(start),
     width: u16(width),
@@ -215,8 +213,6 @@ fn starts_of(runs: [Run]) -> List<u16> {
   if runs.all(run => run.width <= 1) {
     prove every i in 0..runs.size {
       is_lossless(runs[i]) and (i == runs.size - 1 or runs[i].end() == runs[i].last_code())
-    } by {
-      prove is_in_place(runs, i, last.start)
     }
 
     return starts

@@ -82,7 +82,6 @@ pub inline fn Separator.next(edit self, wanted: Size, edit readings: [u16]) -> S
     decreases @scene.size - column
     invariant 0 <= count <= wanted and @last_run_end <= column <= @scene.size
     invariant all == readings[..count] + readings_of(@scene[column..])
-    invariant every i in 0..count { readings[i] <= @max_count }
     invariant every at in @last_run_end..column { @scene[at] <= @max_count }
 
     spec (earlier, from) = (readings[..count], column)

@@ -367,17 +367,11 @@ fn read_slowly(bytes: [u8], start: Limit, sent: ProofOnly<List<u16>>) -> (Block,
   prove if is_there { split == split_of(sent) }
   for k in 0..block_size {
     invariant if is_there { position == start + unary_start(sent, k) }
-    invariant every j in 0..k {
-      if is_there { has_bits_of(block[j], sent[j], 0, split) }
-    }
 
     prove if is_there { is_unary(bytes, position, position + high_of(sent, k) + 1) } by {
-      rice_format.unary_is_in_bytes(bytes, start, sent, k + 1)
       rice_format.high_is_unary(sent, k)
     }
 
-    proof rice_format.high_is_unary(sent, k)
-    proof high_part_has_bits(sent[k], split)
     high = unary_at(bytes, position)
     prove if is_there { high == sent[k] >> split }
     block[k] = u16.of(high << split) else fail Malformed {}

@@ -139,13 +139,7 @@ inline fn Writer.prepare(edit self, block_count: Size, start: Size) -> u64 {
   claim @earlier == old @earlier and @all_numbers == old @all_numbers
   claim never panics
 
-  for first in 0..block_count by 16 {
-    invariant every i in 0..first {
-      i >= batch_rows or @splits[i] == split_of(block_of(@numbers, i))
-    }
-
-    @choose_splits(first)
-  }
+  for first in 0..block_count by 16 { @choose_splits(first) }
 
   for first in 0..block_count by 2 {
     invariant every j in 0..min(first * block_size, batch_size) { @is_split(j) }
@@ -153,16 +147,10 @@ inline fn Writer.prepare(edit self, block_count: Size, start: Size) -> u64 {
     @split_pair(first)
   }
 
-  for first in 0..2 * block_count by lane_count {
-    invariant every group in 0..min(first, 2 * block_count) { @is_grouped(group) }
-
-    @make_groups(first, proof_only(block_count))
-  }
+  for first in 0..2 * block_count by lane_count { @make_groups(first, proof_only(block_count)) }
 
   var end = u64(start), unusual = u64(0)
   for first in 0..block_count by lane_count {
-    invariant end <= 8 + 1024 * first
-      and (first > block_count or end == start + offset_of(@numbers, first))
     invariant every i in 0..block_count {
       has_bit(unusual, i) == (i < first and not is_usual(block_of(@numbers, i)))
     }
@@ -219,7 +207,6 @@ inline fn Writer.choose_splits(edit self, first: BlockIndex) {
 
   prove every k in 0..256 { sums[k] == tree_total(@numbers, at + 2 * k, 1) }
   fours = pair_sums<128>(sums)
-  prove every k in 0..128 { fours[k] == tree_total(@numbers, at + 4 * k, 2) }
   eights = pair_sums<64>(fours)
   halves = pair_sums<32>(eights)
   totals = pair_sums<16>(halves)
@@ -435,9 +422,7 @@ inline fn Parts.plan(self, start: u64, end: u64, block: ProofOnly<List<u16>>) ->
   }
 
   prove if @are_of(block) and fits { plan.has_words_of(block, start) } by {
-    spec (middle, planes) = (unary_start(block, 16), unary_start(block, 32))
     tail_is_piece(early, block, start, start, late_start)
-    rice_format.pieces_join(early_tail, @late, block, middle - late_start % 8, middle, planes)
     tail_is_piece(late, block, start, late_start, plane_start)
     planes_are_pieces(self, late_tail, block, shift)
   }

@@ -153,7 +153,6 @@ pub simd fn Rounder.round(self, reading: u16, dither: u8) -> u16 {
   claim never panics
 
   run = @run_of(reading)
-  proof entry_is_right(self, run)
   proof code_is_in_range(self, reading, dither)
   (width, last_code) = (@get(:width, run), @get(:last_code, run))
   slot = slots_per_cell - 1 - dither

@@ -43,10 +43,7 @@ proof fn count_is_of_run(rounding: Table, i: Int, code: Int, dither: u8) {
 
   if starts.is_empty() {} else {
     prove has_starts_of(starts, run, run.cells)
-    if i + 1 < runs.size {
-      prove is_in_place(runs, i + 1, rounding.max_count)
-      prove has_starts_of(starts, runs[i + 1], runs[i + 1].cells)
-    }
+    if i + 1 < runs.size { prove is_in_place(runs, i + 1, rounding.max_count) }
 
     prove starts[code + 1] == starts[code] + run.width
   }

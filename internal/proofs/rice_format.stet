@@ -27,12 +27,6 @@ pub proof fn high_is_unary(block: [u16], k: Int) {
   spec (start, end) = (unary_start(block, k), unary_start(block, k + 1))
   claim end == start + high_of(block, k) + 1 and high_of(block, k) <= 66
   claim every at in start..end { block_bit(block, at) == (at == end - 1) }
-
-  prove every other in 0..=32 {
-    unary_start(block, other) <= start or unary_start(block, other) >= end
-  } by {
-    starts_rise(block, min(other, k + 1), max(other, k))
-  }
 }
 
 pub proof fn plane_is_piece(plane: u32, block: [u16], bit: Int) {

@@ -202,12 +202,6 @@ spec fn has_bits_of(number: u16, sent: u16, from: Int, to: Int) -> Bool {
   }
 }
 
-proof fn high_part_has_bits(number: u16, split: Split) {
-  spec high = (number >> split) <<% split
-  claim has_bits_of(high, number, 0, split) by bits
-  claim high == Int(number >> split) << split by bits
-}
-
 proof fn same_bits_same_number(one: u16, other: u16) {
   require every bit in 0..16 { has_bit(one, bit) == has_bit(other, bit) }
   claim one == other by bits

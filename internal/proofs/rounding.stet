@@ -44,9 +44,7 @@ proof fn code_is_in_range(rounder: Rounder, reading: u16, dither: u8) {
   claim 0 <= rounder.code_of(reading, dither) <= 65_535
 
   spec i = rounder.run_with(reading)
-  spec (run, next) = (rounder.runs[i], rounder.runs[i + 1])
   prove is_in_place(rounder.runs, i, rounder.max_count)
-  prove rounder.code_of(reading, dither) == run.code_for(next.width, reading, dither)
 }
 
 // ## The search

@@ -43,6 +43,8 @@ pub proof fn nearest_window_fits(width: u16, next_width: u16, slot: Slot) {
 
   // Each bound is what two cells of the wider width would give.
   prove fine <= 512 * error + 1 + 2 * width * slot
+
+  // The prover finds the lower one by itself, but the argument needs both.
   prove fine >= 512 * (width - error - 1) + 2 * next_width * slot
 }
 
@@ -115,10 +117,7 @@ proof fn window_slides_to_nearest(width: u16, next_width: u16, reading: Int, slo
   spec slot = slots - 1
   twice_total_is_right(width)
   totals_part(min(width, next_width), max(width, next_width), slot, slots)
-  if slots > 1 {
-    threshold_is_past_middle(width, next_width, slot - 1)
-    window_slides_to_nearest(width, next_width, reading, slot)
-  }
+  if slots > 1 { window_slides_to_nearest(width, next_width, reading, slot) }
 }
 
 pub proof fn equal_cells_have_even_thresholds(width: u16, slot: Slot) {
