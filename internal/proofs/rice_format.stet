@@ -37,12 +37,6 @@ pub proof fn plane_is_piece(plane: u32, block: [u16], bit: Int) {
   claim is_piece(plane, block, start, start + 32)
 }
 
-pub proof fn pieces_join(low: u64, high: u64, block: [u16], from: Int, middle: Int, to: Int) {
-  require is_piece(low, block, from, middle), is_piece(high, block, middle, to)
-  require from <= middle <= to, middle - from < 64
-  claim is_piece(low | (high <<% (middle - from)), block, from, to)
-}
-
 pub proof fn more_blocks_are_longer(numbers: [u16], fewer: Int, more: Int) {
   require 0 <= fewer <= more
   claim bits_of(numbers, fewer).is_prefix_of(bits_of(numbers, more))

@@ -48,14 +48,6 @@ pub proof fn nearest_window_fits(width: u16, next_width: u16, slot: Slot) {
   prove fine >= 512 * (width - error - 1) + 2 * next_width * slot
 }
 
-pub proof fn threshold_is_past_middle(width: u16, next_width: u16, slot: Slot) {
-  claim fine_threshold(width, next_width, slot) >= 512 * middle_of(width)
-
-  twice_total_is_right(width)
-  totals_part(0, width, 1, slot + 1)
-  prove every slots in 0..=256 { total_of(0, slots) == 0 }
-}
-
 pub proof fn middle_is_half(width: u16) { claim width - 2 <= 2 * middle_of(width) <= width }
 
 // The formula at `roughness`, in 131,072ths of a count.
