@@ -1,89 +1,144 @@
 # noisepack
-Stops a weather imager from spending its downlink on noise. It fits each detector's noise from
-calibration views, and rounds readings in steps that widen as that noise grows. A seeded dither is
-added before rounding and subtracted afterward, so smooth scenes keep their averages and form no
-bands. Each scan line becomes one packet, which decodes by itself.
+This package stops a weather imager from spending its downlink on random noise. It measures each
+detector's noise, and rounds the detector's readings in steps that widen as that noise grows. You choose
+how far a reading may move, as a multiple of its noise. On simulated weather, allowing half of the noise
+takes a 14-bit sample to about 3.2 bits, where packing it exactly takes 7.8.
 
-## Using it
-Add it to a program with `stet add DIR weather/noisepack`, where DIR is this folder.
+A seeded offset, the *dither*, is added before rounding and subtracted afterward, so smooth scenes keep
+their averages and form no bands. Each scan line becomes one packet, which decodes by itself.
+
+It's proved that each reading comes back within the chosen multiple of the noise that the settings
+state, and that calibration views and markers come back exactly. That a fit finds a detector's true
+noise is only tested. [What's proved](#whats-proved) and [What's only tested](#whats-only-tested) have
+the details.
+
+## Fit, pack and unpack
+Add the package to a program with `stet add DIR weather/noisepack`, where DIR is this folder.
 
 ```stet
 import weather/noisepack { Codec, Line, Settings, dead, saturated }
 
 fn main() {
-  // Real views should have hundreds of samples. The shorter they are, the lower the fit.
+  // Fit a detector's noise to a dark view and a lit one. Each should have hundreds of samples.
   space = [u16(398), 404, 401, 395, 400, 406, 397, 402].repeat(50)
   blackbody = [u16(9010), 8935, 9062, 8990, 9048, 8951, 9003, 8977].repeat(50)
   noise = noisepack.fit_noise(space, [blackbody])
+  Console.print("The dark level is {noise.dark_level}, and the gain is {noise.gain}.")
+  Console.print("A reading of 7800 has a noise of {noise.sigma(7800).to_fixed(1)} counts.")
 
   // The satellite and the ground each build this, from the same settings.
   codec = Codec(Settings { detectors: [noise], max_count: 16_383, seed: 42 })
 
+  // Pack a line, so that no reading moves by more than half of its noise.
   scene: List<u16> = [1500, 1512, dead, 7800, saturated]
   line = Line { detector: 0, number: 17, calibration: [[399, 403], [9004, 8968]], scene }
-  packet = codec.pack(line, 0.5)  // No reading moves by more than half of its noise.
-  Console.print("{codec.unpack(packet).line.scene}")
+  packet = codec.pack(line, 0.5)
+
+  // Unpack it on the ground.
+  received = codec.unpack(packet)
+  Console.print("{scene} came back as {received.line.scene}.")
 }
 ```
+```text
+The dark level is 401, and the gain is 0.160228.
+A reading of 7800 has a noise of 34.6 counts.
+[1500, 1512, 65534, 7800, 65535] came back as [1497, 1508, 65534, 7783, 65535].
+```
+
+1. **Fit** each detector's noise. A *view* is a list of samples of something steady. The dark view is of
+   no signal, such as deep space, and each lit view is of a source such as a blackbody. The fit gives the
+   *dark level*, which is the count with no signal, the variance there, and the *gain*, which is the
+   variance that each count of signal adds. Read [Getting a good fit](#getting-a-good-fit) before you
+   use real views, since a fit that's too high rounds real signal away.
+2. **Pack** each line, which is one sweep of one detector, with its calibration views. A sample is a
+   reading, or one of the markers `dead` and `saturated`, which print as 65534 and 65535. The *tolerance*
+   is how far a reading may move, as a multiple of its noise's standard deviation.
+3. **Unpack** each packet, in any order. `unpack` takes one whole packet, so the link has to mark where
+   each starts and ends.
 
 | Call | What it does |
 |-|-|
 | `fit_noise(dark_view, lit_views, floor: 0)` | Fits read noise and shot noise. If it fails, as for a dead detector, use `Noise.zero()`, which is lossless. |
-| `Codec(settings)` | Builds a table for each detector and tolerance. `Settings` can be sent as JSON. |
-| `codec.pack(line, tolerance)` | Packs a line. A tolerance is a multiple of the noise's standard deviation, and has to be in the settings, which have 0.5, 1, 2 and 4 by default. |
-| `codec.pack_to_fit(line, max_bytes)` | Uses the finest tolerance that fits, for when the link is tight. |
-| `codec.pack_scan(lines, budget, overhead: 0, is_even: false)` | Fits a whole scan into one budget, as shown below. |
+| `Codec(settings)` | Builds a table for each detector and tolerance. |
+| `codec.pack(line, tolerance)` | Packs a line. The tolerance has to be in the settings, which have 0.5, 1, 2 and 4 by default. |
+| `codec.pack_to_fit(line, max_bytes)` | Uses the finest tolerance that fits, for when the link is tight. If none does, it fails, and says how many bytes the line needs. |
+| `codec.pack_scan(lines, budget, overhead: 0, is_even: false)` | Fits a whole scan into one budget, as [shown below](#fitting-a-scan-into-a-budget). |
 | `codec.unpack(packet)` | Returns the line and its tolerance. It refuses a damaged packet, or one from other settings. |
 
-Only `dead` and `saturated` are markers, so replace a converter's full-scale value with `saturated`
-before packing. For the smallest packets, fit a dark view that stays above the floor, and lit views
-that stay below saturation. Read hand-written settings with `json.decode_strict`, since `json.decode`
-skips a misspelled `tolerances` and uses the default.
+When you pack real lines:
+- **Give each picture new line numbers.** Lines with the same detector and number get the same dither,
+  so their errors don't average out. With one number reused, an average of 1000 pictures at tolerance 4
+  was off by about 58 counts, against 4 with new numbers.
+- **Replace a converter's full-scale value with `saturated`,** since only `dead` and `saturated` are
+  markers.
+- **Send the `Settings` to the ground as JSON.** Read hand-written ones with `json.decode_strict`, since
+  `json.decode` skips a misspelled `tolerances` and uses the default.
 
-**State the `floor` if your lowest possible count isn't 0,** as when a converter's lowest code is 1, or
-you've added an offset. The fit doesn't guess it, and **a floor that isn't stated can make a fit too
-high:** a dark view that was clipped at 1 made a steady noise of 3.4 fit as 14.4 at 16,000. For the fit,
-a reading below the floor is taken to be at it.
+To try the package without a satellite, use the module `simulator`, which has noisy detectors and a
+cloudy scene. `stet build demo/main.stet -o tmp/demo && tmp/demo` calibrates a simulated imager, and
+sends a picture over a bad link.
 
-A view is *thin* if fewer than 16 of its samples are readings, or more than 9 in 10 are markers. Spikes
-count as readings here. Thin lit views are left out before anything else, and a fit with no lit view
-left fails with `:no_brighter_view`. A thin dark view fails with `:no_dark_readings`.
+## Getting a good fit
+A fit that's too high lets readings move too far, and one that's too low only costs bits. So a fit errs
+low, and more so the shorter its views are. For the smallest packets, use a dark view that stays above
+the floor, and lit views that stay below saturation.
 
-A lit view is *clipped* if more than 1 in 100 of its samples are `saturated`, not counting `dead`
-ones. Such a view looks too quiet. So if the lit views that aren't clipped give a gain above 0, their
-fit is the answer. Otherwise the clipped ones are fitted too.
+### Before you fit
+- **Mark full scale as `saturated` before fitting,** as well as before packing. A lit view that's stuck
+  at 16,383 can leave a gain of 0.
+- **Mark lost samples `dead`.** If over half of a dark view is filler, the real readings look like
+  spikes, and the fit can be too high.
+- **State the `floor` if your lowest possible count isn't 0,** as when a converter's lowest code is 1, or
+  you've added an offset. The fit doesn't guess it, and a floor that isn't stated can make a fit too
+  high. A dark view that was clipped at 1 made a steady noise of 3.4 fit as 14.4 at 16,000. For the fit,
+  a reading below the floor is taken to be at it.
+- **Invert a channel whose counts fall** as its signal rises.
+
+### After you fit
+- **Look at the `dark_level`.** Below that level, the noise is taken to be the dark view's, so a dark
+  view that isn't dark lets dim readings move too far. With the Moon in over half of a space view, a dark
+  noise of 4 fitted as 26.
+- **Look for a `gain` of 0.** Views that can't show the gain, such as a dark view of only zeros or a very
+  dim lit view, aren't refused, and get 0. That's safe, and right for some detectors. But it's costly if
+  the noise does grow with the signal. After a dark view of only zeros, one scene took 8.1 bits a sample
+  in place of 2.0.
+
+### Which views count
+1. A view is *thin* if fewer than 16 of its samples are readings, or more than 9 in 10 are markers. Spikes
+   count as readings here. A thin dark view fails with `:no_dark_readings`, and a thin lit view is left
+   out.
+2. A lit view is *clipped* if more than 1 in 100 of its samples are `saturated`, not counting `dead`
+   ones. Such a view looks too quiet. So if the lit views that aren't clipped give a gain above 0, their
+   fit is the answer. Otherwise the clipped ones are fitted too.
+3. A lit view that isn't at least a count brighter than the dark view is left out.
+
+A fit with no lit view left fails with `:no_brighter_view`.
 
 Counts may go in steps, as when 12 bits fill the top of a 16-bit word. The *step* is the largest whole
-number that divides every difference between the readings of the views that are fitted, so a single
-reading off that grid hides it, even a spike. The fit's rules then measure in steps wherever this page
-or NOTES.md says counts. Its answer is still in counts.
+number that divides every difference between the readings of the views that count, so a single reading
+off that grid hides it, even a spike. The fit's rules then measure in steps wherever this page or
+NOTES.md says counts. Its answer is still in counts.
 
-**Look for a `gain` of 0 after a fit.** Views that can't show the gain, such as a dark view of only
-zeros or a very dim lit view, aren't refused, and get 0. That's safe, and right for some detectors. But
-if the noise does grow with the signal, it's costly: after a dark view of only zeros, one scene took
-8.1 bits a sample in place of 2.0.
+### Which samples count
+Markers and spikes are left out, and slow drift isn't counted as noise. A *spike* is a reading that's
+over 9 median deviations plus 4 counts from its view's median. That's about 6 standard deviations for a
+noisy detector, and 13 for one with a count of noise.
 
-**A view is cut at its jumps, and only its longest stretch is fitted.** Jumps come from joining two
-looks, from a lost frame, or from a dropout or a cosmic ray in a view that drifts. The limits are:
-- **How large.** Take the differences between neighboring readings, skipping markers. A *jump* is one
-  that's over 5 times their upper quartile, plus 4 counts. That's about 8 standard deviations for a
-  noisy detector, and 14 for one with a count of noise. A spike that's left out makes no cut.
-- **How many.** Jumps have to be under a quarter of those differences, and a spike counts as two. So a
-  view of 16 readings may have 3. The more there are, the larger they have to be, and the lower the fit.
-- **Which level.** The stretch gives the view's level too. If the other views or the scenes were taken
-  at another offset, the fit can be too high. So it can if over half of a dark view is filler, since
-  the real readings then look like spikes. Mark lost samples `dead`.
+A view is then cut at its jumps, and only its longest stretch is fitted. Jumps come from joining two
+looks, from a lost frame, or from a dropout or a cosmic ray in a view that drifts. Take the differences
+between neighboring readings, skipping markers. A *jump* is one that's over 5 times their upper quartile,
+plus 4 counts. That's about 8 standard deviations for a noisy detector, and 14 for one with a count of
+noise. A spike that's left out makes no cut.
 
-**A view can't tell noise from other small, fast changes.** Whatever changes from one sample to the
-next, and is too small to be a spike or a jump, is fitted as noise, and readings may move by that much.
-That includes small spikes, the drift across a short dropout, and a steady offset between odd and even
-samples: one of 10 counts made a dark noise of 4 fit as about 6. NOTES.md says how large a spike has to
-be for a fit to leave it out.
-
-The module `simulator` has noisy detectors and a cloudy scene to try it on.
-
-`stet build demo/main.stet -o tmp/demo && tmp/demo` calibrates a simulated imager, and sends a
-picture over a bad link.
+This has three limits:
+- **Small, fast changes are fitted as noise,** and readings may move by that much. That's whatever changes
+  from one sample to the next, and is too small to be a spike or a jump. It includes small spikes, the
+  drift across a short dropout, and a steady offset between odd and even samples. One such offset of 10
+  counts made a dark noise of 4 fit as about 6.
+- **Jumps have to be under a quarter of the differences,** and a spike counts as two. So a view of 16
+  readings may have 3. The more there are, the larger they have to be, and the lower the fit.
+- **The longest stretch gives the view's level too.** If the other views or the scenes were taken at
+  another offset, the fit can be too high.
 
 ## Fitting a scan into a budget
 ```stet
@@ -182,40 +237,13 @@ are freed aren't handed back, so more of the link is idle.
 
 **A scene stays finer than its level in two cases,** which its `tolerance` shows:
 - The level is past its `limit`.
-- Its packet is larger at the level than at some finer tolerance, as a dead detector's can be by a
-  byte. That could put the scan over its budget. It stays finer even if there are bytes to spare, or a
+- Its packet is larger at the level than at some finer tolerance, which could put the scan over its
+  budget. A dead detector's can be larger by a byte. **A live line can stay finer too,** most of all when
+  the tolerances are close together. It stays finer even if there are bytes to spare, since otherwise a
   larger budget would send it coarser than a smaller one does.
 
 It then goes as near as it can: at the coarsest tolerance, within the level and its limit, whose packet
 is no larger than at any finer one.
-
-## Speed and size
-These times are for one core of an AMD EPYC with AVX-512. Without AVX-512, a scan takes nearly three
-times as long, and the packets are the same.
-
-`stet build bench/scan.stet -o tmp/scan && tmp/scan` times a full-disk scan: it fits 320 detectors,
-builds both ends' tables, and packs and unpacks 16 images of 5424 by 5424 14-bit samples. That takes
-about 0.72 s, of which fitting and the tables are under 2%. Each end's tables take about 3 MB.
-
-`stet build bench/main.stet -o tmp/bench && tmp/bench` times one such image at each tolerance:
-
-| Tolerance | Bits a sample | Packs, million samples a second | Unpacks |
-|-|-|-|-|
-| 0 (lossless) | 7.76 | 530 | 1020 |
-| 0.5 | 3.21 | 1340 | 1400 |
-| 1 | 2.29 | 1300 | 1750 |
-| 2 | 1.73 | 1120 | 1950 |
-| 4 | 1.50 | 1300 | 2100 |
-
-bench/budget.stet fits a full disk of 86,784 lines into budgets from ample to impossible. On an Intel
-Xeon, `pack_scan` takes up to 1.3 times as long as packing each line once at every tolerance. With
-lines of only 400 samples it's up to 1.8 times, or about twice if the settings have one tolerance.
-An even scan adds at most one more packing of each line.
-
-bench/unusual.stet times lines that are nothing like an image's, such as tiny or random ones.
-
-Rounding adds noise of its own: a tolerance of 0.5 raises the total by about 4%, and 1 by about 15%.
-A dithered reading takes at least about 1.35 bits, so tolerances above 4 gain little.
 
 ## What's proved
 These are proved of the code that callers run, for all settings, lines and packets. A reading's
@@ -265,7 +293,8 @@ the right level.
 ### Fits
 - **No fit rests on a thin view.** Adding thin lit views anywhere in the list never changes a fit or a
   refusal, and a thin dark view fails with `:no_dark_readings` (`thin_views_are_not_fitted` in
-  promises/fits.stet). That other views get a fit is only tested.
+  promises/fits.stet). No other dark view gets that refusal (`fit` in internal/fitting.stet). That other
+  views get a fit is only tested.
 - **Raising the floor and every reading by the same amount raises the dark level by that much.** The
   variance, the gain and any refusal stay the same (`offset_moves_only_dark_level` in promises/fits.stet).
 - **Clipped views don't change a fit that has a gain without them.** If the lit views that aren't
@@ -283,46 +312,82 @@ All these proofs take the claims of Stet's libraries as given. They also use two
 that the compiler checks case by case at each build (internal/proofs/windows.stet).
 
 ## What's only tested
-- That `Settings` reach the ground unchanged as JSON.
-- That the dither is spread evenly, so that a real scene's averages hold and it forms no bands.
-- That the fit is near the true noise, and errs low, so that readings stay within their true noise
+Tests check each of these, and no proof does.
+
+- `Settings` reach the ground unchanged as JSON.
+- The dither is spread evenly, so that a real scene's averages hold and it forms no bands.
+- The fit is near the true noise, and errs low, so that readings stay within their true noise
   too. test/fit_errs_low.stet tries 4000 simulated setups. A fit is an estimate, and about 2 in 1000
   are high by chance. For the worst setups it's about 7 in 100, as when the dark view is very short,
   or the lit views are only just clearly noisier. slow/hot_fit_errs_low.stet, which the gate doesn't
   run, tries 1000 that also have a view near full scale. Those setups have no spikes, drift or dead
   samples.
-- That a fit errs low despite strays, jumps, drift, a stated floor or counts that go in steps, within the
-  limits above. api_tests/fit.tests draws a few hundred views of each kind.
-- That the fit's estimates are always in range, and which views it refuses.
-- That damage changes the checksum, and that other settings change the fingerprint. Each has 32
+- A fit errs low despite strays, jumps, drift, a stated floor or counts that go in steps, within the
+  limits in [Getting a good fit](#getting-a-good-fit). api_tests/fit.tests draws a few hundred views of each kind.
+- The fit's estimates are always in range, and it fails with `:no_brighter_view` only if no lit view
+  counts.
+- Damage changes the checksum, and other settings change the fingerprint. Each has 32
   bits, so they miss about one accident in 4 billion, and don't catch forgery.
-- That `pack`, `pack_to_fit` and `unpack` give the right reason for a refusal, and that a scan passes
-  on `pack`'s. That a forged packet gives no reading above `max_count`.
-- That a scan's moves are just those described, in that order, and so that priorities are heeded.
+- `pack`, `pack_to_fit` and `unpack` give the right reason for a refusal, and a scan passes
+  on `pack`'s. A forged packet gives no reading above `max_count`.
+- A scan's moves are just those described, in that order, and so priorities are heeded.
   Generated scans are compared with a model that makes one move at a time, at each budget where the
   answer changes, both even and not. test/full_scan.stet packs 86,784 narrow lines, and
   slow/full_width_scan.stet, which the gate doesn't run, packs as many of 5424 samples.
-- That this page's examples run as shown (test/readme.sh).
-- That packets are small, and that steps use nearly all that the noise allows. A codec that never
+- This page's examples run as shown (test/readme.sh).
+- Packets are small, and steps use nearly all that the noise allows. A codec that never
   rounded would pass the proofs.
-- That the format doesn't drift. Packets and refusals are compared with those of the plain version
+- The format doesn't drift. Packets and refusals are compared with those of the plain version
   in internal/plain/, on simulated weather, generated lines and forged packets.
 
 slow/every_window.stet checks the rounding's main fact again, without the prover, for every pair of
 steps. It takes some minutes, so the gate doesn't run it.
 
-## Where things are
-The packet format is at the top of noisepack.stet. In internal/, companding.stet explains the
-tables, and rounding.stet and windows.stet explain how a code is worked out from one. scan.stet
-packs a scan, and internal/planning.stet decides what gives way.
+## Speed and size
+These times are for one core of an AMD EPYC with AVX-512. Without AVX-512, a scan takes nearly three
+times as long, and the packets are the same.
 
-layout.stet and rice_format.stet state what the tuned code is proved against, and the lemmas are in
-proofs/ and internal/proofs/. `stet doc FILE --code` prints a file without its proofs.
+`stet build bench/scan.stet -o tmp/scan && tmp/scan` times a full-disk scan: it fits 320 detectors,
+builds both ends' tables, and packs and unpacks 16 images of 5424 by 5424 14-bit samples. That takes
+about 0.72 s, of which fitting and the tables are under 2%. Each end's tables take about 3 MB.
+
+`stet build bench/main.stet -o tmp/bench && tmp/bench` times one such image at each tolerance:
+
+| Tolerance | Bits a sample | Packs, million samples a second | Unpacks |
+|-|-|-|-|
+| 0 (lossless) | 7.76 | 530 | 1020 |
+| 0.5 | 3.21 | 1340 | 1400 |
+| 1 | 2.29 | 1300 | 1750 |
+| 2 | 1.73 | 1120 | 1950 |
+| 4 | 1.50 | 1300 | 2100 |
+
+bench/budget.stet fits a full disk of 86,784 lines into budgets from ample to impossible. On an Intel
+Xeon, `pack_scan` takes up to 1.3 times as long as packing each line once at every tolerance. With
+lines of only 400 samples it's up to 1.8 times, or about twice if the settings have one tolerance.
+An even scan adds at most one more packing of each line.
+
+bench/unusual.stet times lines that are nothing like an image's, such as tiny or random ones.
+
+Rounding adds noise of its own: a tolerance of 0.5 raises the total by about 4%, and 1 by about 15%.
+A dithered reading takes at least about 1.35 bits, so tolerances above 4 gain little.
+
+## Where things are
+The packet format is at the top of noisepack.stet, which packs and unpacks a line. scan.stet packs a
+scan, and internal/planning.stet decides what gives way.
+
+The rest is in internal/. There, fitting.stet chooses a fit's views, single_view.stet summarizes each
+one, and estimating.stet works out the noise. companding.stet explains the tables, and rounding.stet and
+windows.stet explain how a code is worked out from one. plain/ has slow models for tests to compare with.
+
+promises/ has the lemmas that callers can rely on, and proofs/ and internal/proofs/ have those that only
+serve other proofs. internal/layout.stet and internal/rice_format.stet state what the tuned code is proved
+against. `stet doc FILE --code` prints a file without its proofs.
 
 | A test of | Goes in |
 |-|-|
 | Fits or scans, as a caller sees them | api_tests/ |
-| Lines and packets, or one module's insides | The .tests file beside that module |
+| Lines and packets | noisepack.tests |
+| One module's insides | The .tests file beside that module |
 | A built program, at full size or with real vector code | test/, whose scripts `stet test --scripts` runs |
 | The same, if it takes too long for the gate | slow/ |
 
