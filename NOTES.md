@@ -26,23 +26,17 @@
     gave any line of that priority, even one that was then withheld, or else the settings' finest.
 
 ## Other rules
-- A line is one sweep of one detector, with its calibration views.
-- `unpack` takes one whole packet, so the link has to mark where each starts and ends.
-- Counts rise with the signal. A channel whose counts fall has to be inverted first.
-- `pack` refuses a reading above `max_count`. A calibration view may hold any 16-bit values.
+
+### Lines
+- A calibration view may hold any 16-bit values, even above `max_count`.
 - A scene has at most `max_width` samples, which is 2^20 unless the settings say otherwise.
 - A tolerance is from 0 to 1000, in hundredths. Errors are whole counts, so a reading whose allowed
   error is under one count comes back exactly.
 - Steps narrow near 0 and `max_count`, so averages hold there too.
-- If no tolerance fits, `pack_to_fit` fails, and says how many bytes the line needs.
 - A packet is tied to the seed, `max_count`, its tolerance and its own detector's noise. Refitting
   another detector, or adding a tolerance, doesn't disturb it.
-- Lines with the same detector and number get the same dither, so their errors don't average out.
-- A fit leaves out markers, spikes, and lit views that aren't a count brighter than the dark view.
-  Slow drift isn't counted as noise.
-- A lit view that's left out, as thin, clipped or no brighter, doesn't count toward the step.
-- A spike is over 9 median deviations plus 4 counts from its view's median. That's about six standard
-  deviations for a noisy detector, but 13 for one with a count of noise.
+
+### Fits
 - If two of a view's stretches between jumps are the longest, the first is fitted. One that's all one
   count, as a lost frame's filler is, counts as at most 15 readings long.
 - A fit's variance and gain are each divided by 1 plus three relative standard errors. Its dark level
@@ -52,10 +46,7 @@
   detector with well under half a count of noise is sent exactly.
 - A dark view that's clipped at the floor lowers the gain by as much as the clipping could have raised
   it. If it has fewer than two readings above the floor, the gain is 0.
-- Below the dark view's level, noise is taken to be the dark view's.
-- A scan's line may be sent at its limit, if that's one of the settings' tolerances.
-- In an even scan, a scene that can't go at its level goes as near as it can: at the coarsest
-  tolerance, within the level and its limit, whose packet is no larger than at any finer one. It bends
-  neither rule 9 nor rule 10 to get one grain, even if there are bytes to spare.
+
+### Scans
 - A packet doesn't say that its scene was withheld, so the ground can't tell that from a scene that
   was empty to begin with. An empty scene is never reported as withheld, since that saves nothing.
