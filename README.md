@@ -292,15 +292,14 @@ the right level.
 
 ### Fits
 - **No fit rests on a thin view.** Adding thin lit views anywhere in the list never changes a fit or a
-  refusal, and a thin dark view fails with `:no_dark_readings` (`thin_views_are_not_fitted` in
-  promises/fits.stet). No other dark view gets that refusal (`fit` in internal/fitting.stet). That other
-  views get a fit is only tested.
+  refusal, and a fit fails with `:no_dark_readings` just when its dark view is thin
+  (`thin_views_are_not_fitted` in promises/fits.stet). That other views get a fit is only tested.
 - **Raising the floor and every reading by the same amount raises the dark level by that much.** The
   variance, the gain and any refusal stay the same (`offset_moves_only_dark_level` in promises/fits.stet).
 - **Clipped views don't change a fit that has a gain without them.** If the lit views that aren't
   clipped give a gain above 0, adding clipped ones anywhere in the list changes nothing
-  (`clipped_views_spoil_no_fit` in promises/fits.stet). Otherwise clipped views that aren't thin are fitted
-  too, and can still spoil the answer (`choose_and_estimate` in internal/fitting.stet). Which views
+  (`clipped_views_spoil_no_fit` in promises/fits.stet). Otherwise clipped views that aren't thin are
+  fitted too, and can still spoil the answer (`choose_and_estimate` in internal/fitting.stet). Which views
   give a gain, and how much, is only tested.
 
 ### Crashes
@@ -323,7 +322,8 @@ Tests check each of these, and no proof does.
   run, tries 1000 that also have a view near full scale. Those setups have no spikes, drift or dead
   samples.
 - A fit errs low despite strays, jumps, drift, a stated floor or counts that go in steps, within the
-  limits in [Getting a good fit](#getting-a-good-fit). api_tests/fit.tests draws a few hundred views of each kind.
+  limits in [Getting a good fit](#getting-a-good-fit). api_tests/fit.tests draws a few hundred views of
+  each kind.
 - The fit's estimates are always in range, and it fails with `:no_brighter_view` only if no lit view
   counts.
 - Damage changes the checksum, and other settings change the fingerprint. Each has 32

@@ -2,14 +2,14 @@
 part of noisepack
 
 // No fit rests on a thin view. Lit ones change no fit and no refusal, wherever they are, and a dark
-// one is refused.
+// one is refused, in a way that no other is.
 pub proof fn thin_views_are_not_fitted(dark_view: [u16], lit_views: [List<u16>], floor: Count) {
   spec with_thin = fit_noise(dark_view, lit_views, floor)
   spec without_thin = fit_noise(dark_view, lit_views.filter(view => not is_thin(view)), floor)
   claim if without_thin returns fit { with_thin succeeds and with_thin == fit }
   claim if without_thin fails :no_dark_readings { with_thin fails :no_dark_readings }
   claim if without_thin fails :no_brighter_view { with_thin fails :no_brighter_view }
-  claim if is_thin(dark_view) { with_thin fails :no_dark_readings }
+  claim (with_thin fails :no_dark_readings) == is_thin(dark_view)
 
   fitting.thin_views_are_filtered(lit_views, floor)
 }
